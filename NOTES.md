@@ -1,0 +1,39 @@
+# Notes
+
+## Open questions
+- **Does a change of shares apply to the past?** We assume not. Each task counts under the shares that held when it was taken, so new shares neither wipe out a debt nor invent one.
+- **Is a debt ever written off?** We assume not. A kind that has nothing waiting for months goes on earning its share, and gets many turns in a row when its work arrives.
+- **What should a kind with a share of 0% get?** We follow the brief's rule to the letter. Such a kind earns nothing, but still gets a turn if every other kind with work waiting is further ahead of its share.
+- **Who wins a tie?** The brief doesn't say. We choose the kind with the larger share, and then the older task.
+
+## Rules that always hold
+
+### Who may see and do what
+- A visitor sees nothing but the sign-in form. People join only by the product owner's invitation.
+- An observer sees the board, the mix, every task and the log, and changes none of them.
+- A developer also adds tasks, takes the next one, and finishes or hands back their own. They can edit or withdraw a task that they added, while it's waiting and hasn't been pushed ahead.
+- A product owner can do all that to anyone's task. Only they set the shares, push a task ahead, move one to another kind, restore a withdrawn one, manage people and see email addresses.
+
+### The order
+- The next task is the oldest waiting one in the kind that's most points short of its share. A kind with nothing waiting is skipped.
+- Work that the owner has pushed ahead goes before all of that, in the order in which it was pushed.
+- Nobody gets any task but the next one, and nobody takes one in another's name.
+- Two developers never get the same task, even if they ask together.
+- Only the owner can override the order.
+- A new task joins the back of its queue.
+- A developer can't take several tasks and give back the ones that they don't fancy. Once they've taken a later task, only the owner can hand back an earlier one.
+
+### The accounts
+- The shares are whole percentages that add up to 100.
+- Each kind is charged exactly the points of its tasks that have been taken, urgent or not.
+- What some kinds are owed is exactly what the others are ahead by.
+- A task's kind and size can't change once it has been taken.
+- Every change to a task or to the shares is logged under the name of whoever made it. The log is never rewritten, and no task is ever deleted.
+
+## Other rules
+- A task is charged when it's taken, and not when it's finished.
+- A task that's handed back is refunded, and returns to the place in the queue that it had.
+- A task's size is 1, 2, 3, 5, 8, 13 or 21 points.
+- Until the owner sets them, the shares are 30% legal changes, 40% service improvements and 30% upkeep.
+- The button takes whichever task is next when the server gets the request, which may not be the one that was on the screen. The page says which it was.
+- The charts' weeks begin on Monday at 00:00 UTC.
