@@ -1,0 +1,19 @@
+// How a piece of work is described. A form shows the message that follows each `where`.
+
+pub table Kind | label: Str             | short_label: Str {
+  legal        | "Legal changes"        | "Legal"
+  service      | "Service improvements" | "Service"
+  upkeep       | "Upkeep"               | "Upkeep"
+}
+
+pub type Points = Int
+  where it is 1 | 2 | 3 | 5 | 8 | 13 | 21, "Choose a size of 1, 2, 3, 5, 8, 13 or 21 points."
+
+pub const sizes: List<Points> = [1, 2, 3, 5, 8, 13, 21]
+
+pub type Title = Text
+  where not it.is_blank() and it.char_count() <= 120, "Enter a title of up to 120 characters."
+
+pub type Notes = Text where it.char_count() <= 2_000, "Keep the notes to 2,000 characters."
+
+pub data Details { title: Title, kind: Kind, points: Points, notes: Notes = "" }

@@ -1,0 +1,11 @@
+// Changing what's waiting.
+import server/backend { Tx }
+import ../share/work { Details }
+import ./state { State, Task }
+
+// Returns the new task's number.
+export mutation add(edit db: State, edit tx: Tx, details: Details) -> Int {
+  number = db.tasks.size() + 1
+  db.tasks.insert(number, Task { details, author_id: tx.user_id, added_at: tx.now })
+  number
+}

@@ -1,0 +1,48 @@
+import test_tabs { BrowserTab, css, role }
+import server/scenarios { wait }
+import ./account { joined }
+import ./main { play }
+
+with scenarios
+
+fn fill_in(tab: BrowserTab, title: Str, kind: Str, points: Int) {
+  tab.click("New task")
+  tab.type("Title", title)
+  tab.click(role(:radio, kind))
+  tab.click(role(:radio, "{points}"))
+}
+
+test "a new task joins the back of its own kind's queue" with test_tabs {
+  play(() => {
+    tab = joined("ann").open_tab("/")
+    for (title, kind) in [("Patch", "Upkeep"), ("New rates", "Legal"), ("Backups", "Upkeep")] {
+      fill_in(tab, title, kind, 5)
+      tab.click("Add task")
+    }
+
+    expect tab.texts(css(".queue.upkeep .task-title")) == ["Patch", "Backups"]
+    expect tab.texts(css(".queue.legal .task-title")) == ["New rates"]
+    expect tab.count(css(".queue.service .task-title")) == 0
+  })
+}
+
+test "a blank title is explained, and the rest of the form stays" with test_tabs {
+  play(() => {
+    tab = joined("ann").open_tab("/")
+    fill_in(tab, " ", "Legal", 8)
+    tab.click("Add task")
+    expect tab.is_visible("Enter a title of up to 120 characters.")
+    expect tab.is_checked(role(:radio, "8"))
+  })
+}
+
+test "a task is added once, whatever the network does" with test_tabs {
+  play(() => {
+    tab = joined("ann").open_tab("/")
+    fill_in(tab, "Patch", "Upkeep", 3)
+    tab.set_network(each(:lost_request(1), :lost_reply(1), :repeat(5s)))
+    tab.click("Add task")
+    wait(45s)
+    expect tab.texts(css(".queue .task-title")) == ["Patch"]
+  })
+}
