@@ -13,4 +13,6 @@
 .sign-in-again[open] { display: grid; gap: 1rem }
 .sign-in-again > .row { order: -1 }
 .sign-in-again::backdrop { background: var(--background) }
-fieldset[name=code] { display: contents }
+.doorstep { padding-block-start: 10vh }
+.motif { display: grid; grid-template-columns: 3fr 4fr 3fr; gap: 3px; font-size: 0.75rem; font-weight: 600 }
+.motif span { padding-block-start: 0.25rem; border-block-start: 0.5rem solid var(--kind); color: var(--kind-text) }

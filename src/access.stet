@@ -1,7 +1,23 @@
 // Who may see and do what. Queries and mutations get their rows from these functions, and don't
 // test the user themselves.
-import server/backend { User }
+import calls
+import server/backend { Tx, User }
+import ../share/roles { Role }
 import ./state { State, Task }
+
+// What someone may do whichever task it's about, and the lowest role that may.
+pub table Action | least: Role | refusal: Str {
+  add_task       | :developer  | "An observer can't add tasks."
+  manage_people  | :owner      | "Only the product owner can manage the team."
+}
+
+pub fn allowed(user: User) -> List<Action> {
+  Action.all.filter(action => user.role >= action.least.rank)
+}
+
+pub fn permit(tx: Tx, action: Action) {
+  if tx.role < action.least.rank { fail calls.forbidden(action.refusal) }
+}
 
 // Everyone who is signed in sees every task, oldest first.
 pub fn all_tasks(db: State, _user: User) -> List<(Int, Task)> { db.tasks.all().to_list() }

@@ -1,7 +1,7 @@
 import test_tabs { BrowserTab, css, role }
 import server/scenarios { wait }
-import ./account { joined }
 import ./main { play }
+import ./people { invited }
 
 with scenarios
 
@@ -14,7 +14,7 @@ fn fill_in(tab: BrowserTab, title: Str, kind: Str, points: Int) {
 
 test "a new task joins the back of its own kind's queue" with test_tabs {
   play(() => {
-    tab = joined("ann").open_tab("/")
+    tab = invited("ann").open_tab("/")
     for (title, kind) in [("Patch", "Upkeep"), ("New rates", "Legal"), ("Backups", "Upkeep")] {
       fill_in(tab, title, kind, 5)
       tab.click("Add task")
@@ -28,7 +28,7 @@ test "a new task joins the back of its own kind's queue" with test_tabs {
 
 test "a blank title is explained, and the rest of the form stays" with test_tabs {
   play(() => {
-    tab = joined("ann").open_tab("/")
+    tab = invited("ann").open_tab("/")
     fill_in(tab, " ", "Legal", 8)
     tab.click("Add task")
     expect tab.is_visible("Enter a title of up to 120 characters.")
@@ -38,11 +38,20 @@ test "a blank title is explained, and the rest of the form stays" with test_tabs
 
 test "a task is added once, whatever the network does" with test_tabs {
   play(() => {
-    tab = joined("ann").open_tab("/")
+    tab = invited("ann").open_tab("/")
     fill_in(tab, "Patch", "Upkeep", 3)
     tab.set_network(each(:lost_request(1), :lost_reply(1), :repeat(5s)))
     tab.click("Add task")
     wait(45s)
     expect tab.texts(css(".queue .task-title")) == ["Patch"]
+  })
+}
+
+test "an observer isn't offered the form, and is refused without it" with test_tabs {
+  play(() => {
+    vic = invited("vic", :observer)
+    expect not vic.open_tab("/").is_visible("New task")
+    adding = Server.backlog.add(Details { title: "Patch", kind: :upkeep, points: 3 })
+    expect vic.send(adding) fails e and e.message == "An observer can't add tasks."
   })
 }

@@ -4,15 +4,19 @@ import ../../share/work { Kind }
 import ../../src/board
 import ./layout { Shell }
 import ./task_forms { NewTaskDialog }
+import ../../src/account
 
 view BoardScreen() at "/" in Shell {
   live cards = await Server.board.show()
+  live me = await Server.account.me()
   var is_adding = false
 
   <title>"Board · Fair Turn"</title>
   <header>
     <h1>"Board"</h1>
-    <button on.click={@is_adding = true}><Icon name={icons.plus}/>"New task"</button>
+    if @me.may.has(:add_task) {
+      <button on.click={@is_adding = true}><Icon name={icons.plus}/>"New task"</button>
+    }
   </header>
   <div class="columns">
     for kind in Kind.all {

@@ -1,6 +1,7 @@
 // What the screens share.
 import avatar { Avatar }
 import icons { Icon }
+import router
 import widgets/toasts
 import ../../src/account
 import ./sign_in { SignInAgain }
@@ -19,7 +20,7 @@ pub view Layout(children: view()) {
 
 // Goes around the screens that need an account.
 pub view Shell(children: view()) in Layout {
-  live name = await Server.account.my_name()
+  live me = await Server.account.me()
 
   // Shows what the rest of the team does, as they do it.
   task live { await Server.follow_changes() }
@@ -27,8 +28,14 @@ pub view Shell(children: view()) in Layout {
   <div class="shell">
     <header>
       <a class="brand" href="/"><Icon name={icons.scale}/>"Fair Turn"</a>
+      <nav>
+        <NavLink to="/" section=""><Icon name={icons.kanban}/>"Board"</NavLink>
+        if @me.may.has(:manage_people) {
+          <NavLink to="/people" section="people"><Icon name={icons.users}/>"Team"</NavLink>
+        }
+      </nav>
       <div class="row">
-        <a href="/account" aria-label="Your account"><Avatar name={@name}/></a>
+        <a href="/account" aria-label="Your account"><Avatar name={@me.name}/></a>
         <button class="ghost small" on.click={Server.sign_out("/")}>"Sign out"</button>
       </div>
     </header>
@@ -37,8 +44,17 @@ pub view Shell(children: view()) in Layout {
   <toasts.ToastList/>
 }
 
+// `section` is the first segment of the addresses at which this link is the current one.
+view NavLink(to: Href, section: Str, children: view()) {
+  <a href={to} aria-current={if (router.segments().first() else "") == section { "page" }}>
+    children()
+  </a>
+}
+
 // Goes around the screens that a visitor may see.
-pub view Doorstep(children: view()) in Layout { <main class="flow narrow">children()</main> }
+pub view Doorstep(children: view()) in Layout {
+  <main class="flow narrow doorstep">children()</main>
+}
 
 // An input and its label. If what's typed is refused, Stet puts the reason after the label, inside
 // the div.

@@ -1,0 +1,12 @@
+// Each account has one role, which is saved as its rank (`user.role`).
+
+// The gap between the ranks is for later roles, since a saved rank can't change its meaning.
+pub table Role | rank: Int | label: Str {
+  observer     | 0         | "Observer"
+  developer    | 1         | "Developer"
+  owner        | 5         | "Product owner"
+}
+
+pub fn with_rank(rank: Int) -> Role {
+  Role.all.last_where(role => role.rank <= rank) else :observer
+}
