@@ -1,0 +1,90 @@
+// The accounts. Each task that's taken is charged to its own kind, and every kind earns its share
+// of that task's points. What a kind has earned and not yet spent is what it's owed.
+import ./work { Kind, Points }
+
+pub type Percent = Int where 0 <= it <= 100, "Enter a whole percentage from 0 to 100."
+
+pub data Shares { legal: Percent, service: Percent, upkeep: Percent }
+  where legal + service + upkeep == 100, "The shares have to add up to 100%."
+
+pub fn Shares.percent(self, kind: Kind) -> Percent {
+  match kind {
+    :legal => @legal
+    :service => @service
+    :upkeep => @upkeep
+  }
+}
+
+// Hundredths of a point. A percentage of any task is a whole number of them, so nothing is rounded.
+pub type Hundredths = Int
+
+// One task's entry in the accounts, with the shares that held when it was taken.
+pub data Charge { kind: Kind, points: Points, shares: Shares }
+
+pub data Account { earned: Hundredths = 0, spent_points: Int = 0 }
+
+pub data Ledger {
+  legal: Account = Account {},
+  service: Account = Account {},
+  upkeep: Account = Account {},
+}
+
+pub fn Ledger.account(self, kind: Kind) -> Account {
+  match kind {
+    :legal => @legal
+    :service => @service
+    :upkeep => @upkeep
+  }
+}
+
+// How far a kind is short of its share. It's negative for one that's ahead.
+pub fn Ledger.owed(self, kind: Kind) -> Hundredths {
+  account = @account(kind)
+  account.earned - 100 * account.spent_points
+}
+
+pub fn Ledger.total_points(self) -> Int {
+  @legal.spent_points + @service.spent_points + @upkeep.spent_points
+}
+
+// What some kinds are owed is exactly what the others are ahead by.
+pub spec fn Ledger.is_balanced(self) -> Bool {
+  @owed(:legal) + @owed(:service) + @owed(:upkeep) == 0
+}
+
+pub fn Ledger.charged(self, charge: Charge) -> Ledger {
+  claim every kind: Kind {
+    result.owed(kind)
+      == @owed(kind)
+        + charge.points * charge.shares.percent(kind)
+        - (if kind == charge.kind { charge.points * 100 } else { 0 })
+  }
+
+  claim result.is_balanced() == @is_balanced()
+
+  @posted(charge.kind, charge.points, charge.shares)
+}
+
+pub fn Ledger.refunded(self, charge: Charge) -> Ledger {
+  @posted(charge.kind, -charge.points, charge.shares)
+}
+
+// Nobody can move the accounts by taking a task and handing it back.
+pub proof fn refund_undoes_charge(ledger: Ledger, charge: Charge) {
+  claim ledger.charged(charge).refunded(charge) == ledger
+}
+
+fn Ledger.posted(self, kind: Kind, points: Int, shares: Shares) -> Ledger {
+  Ledger {
+    legal: @legal.posted(points, shares.legal, is_own: kind is :legal),
+    service: @service.posted(points, shares.service, is_own: kind is :service),
+    upkeep: @upkeep.posted(points, shares.upkeep, is_own: kind is :upkeep),
+  }
+}
+
+fn Account.posted(self, points: Int, share: Percent, is_own: Bool) -> Account {
+  Account {
+    earned: @earned + points * share,
+    spent_points: if is_own { @spent_points + points } else { @spent_points },
+  }
+}
