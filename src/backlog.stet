@@ -9,5 +9,6 @@ export mutation add(edit db: State, edit tx: Tx, details: Details) -> Int {
   access.permit(tx, :add_task)
   number = db.tasks.size() + 1
   db.tasks.insert(number, Task { details, author_id: tx.user_id, added_at: tx.now })
+  db.record(tx, number, :added(details))
   number
 }

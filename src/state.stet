@@ -1,7 +1,8 @@
-// What the server saves, and the rules that it follows. Rows are held in memory, and each change is
-// synced to a log on disk before the reply is sent.
+// What the server saves. rules.stet says how it may change.
+part rules
+
 import server/members
-import server/saved_state
+import server/saved_state { Tx }
 import server/store
 import ../share/roles { Role }
 import ../share/work { Details }
@@ -12,6 +13,17 @@ pub type UserName = Text
 
 pub data Task { details: Details, author_id: Text, added_at: Moment }
 
+pub type Event = added(Details)
+
+pub data Entry { at: Moment, actor_id: Text, task_number: Int?, event: Event }
+pub data EntryIndexes { task: store.Index<Int> }
+
+pub EntryIndexes is store.Indexes<Int, Entry> {
+  fn add_keys(edit self, _number: Int, entry: Entry) {
+    if entry.task_number is some(number) { @task.add(number) }
+  }
+}
+
 // Everyone who is signed in may see all of these rows.
 pub type State {
   // By user id. Show these to others, and not email addresses.
@@ -19,6 +31,9 @@ pub type State {
 
   // By number. Those count from 1 in the order that tasks were added, so the lowest is the oldest.
   pub tasks: store.Table<Int, Task> = store.Table(),
+
+  // What everyone has done, numbered from 1 in the order that they did it.
+  pub log: store.Table<Int, Entry, store.InMemory, EntryIndexes> = store.Table(),
 }
 
 pub State is store.Tables
@@ -34,28 +49,8 @@ pub const store_options: saved_state.Options = saved_state.Options {
   },
 }
 
-pub State is saved_state.Stored {
-  keeps_members = true
-  keeps_jobs = true
-  staff_role = Role.owner.rank  // The lowest rank for an export that takes `Staff`.
+pub fn State.next_entry_number(self) -> Int { @log.size() + 1 }
 
-  // This runs after every change, whichever mutation, job or sign-up made it. If a rule is broken,
-  // nothing is saved. To add a rule, copy one of these, and test it in state.tests.
-  fn rules(before: State, after: State, edit tx: saved_state.Tx) {
-    // A new table won't compile until it's listed here. Give it a rule, or write `name: _`.
-    State { names, tasks } = after
-
-    only_own_name = names.all_changes(before.names, (member_id, _, _) => member_id == tx.user_id)
-    tx.guard_rule(
-      "only the owner can set someone else's name",
-      only_own_name or tx.role >= Role.owner.rank,
-    )
-
-    joins_at_back = tasks.all_changes(before.tasks, (number, old_task, new_task) => {
-      new_task is not none and (old_task is not none or number == before.tasks.size() + 1)
-    })
-
-    kept_joins_at_back = tx.keeps_rule("a new task goes last, and none is deleted", joins_at_back)
-    proved require kept_joins_at_back
-  }
+pub fn State.record(edit self, tx: Tx, task_number: Int?, take event: Event) {
+  @log.insert(@next_entry_number(), Entry { at: tx.now, actor_id: tx.user_id, task_number, event })
 }

@@ -1,30 +1,74 @@
-// These tests break each rule in `State.rules` on purpose. The mutations never do, so nothing else
-// would notice if a rule were weakened or removed. The same works for a rule that you add.
+// These tests break each rule on purpose. The mutations never do, so nothing else would notice if
+// one were weakened.
 
-// Returns whether the rules let `user_id` make this edit, starting from a State in which Ann has
-// one task.
-fn is_allowed(user_id: Str, role: Int = 0, make_edit: fn(edit State)) -> Bool {
-  var before = State {}
-  before.tasks.insert(1, task_by("ann"))
-  var after = copy before, tx = saved_state.fake_tx(user_id, Moment.epoch(), role)
-  make_edit(edit after)
-  saved_state.run_rules(before, after, edit tx)
-  tx.broken_rule is none  // It's an Error, whose text() is the rule's message, or else its name.
+// Pat is the product owner, Vic is an observer, and everyone else is a developer.
+table role_of(user_id: Str) -> Role {
+  "pat" => :owner
+  "vic" => :observer
+  else  => :developer
 }
 
-test "only the owner can set someone else's name" {
-  expect is_allowed("ann", current => current.names.put("ann", "Ann"))
-  expect not is_allowed("bo", current => current.names.put("ann", "Ann"))
-  expect is_allowed("bo", Role.owner.rank, current => current.names.put("ann", "Ann"))
+const patch = Details { title: "Patch", kind: :upkeep, points: 3 }
+
+fn task_by(author_id: Str) -> Task { Task { details: patch, author_id, added_at: Moment.epoch() } }
+
+// Ann added tasks 1 and 2, which are waiting.
+fn sample() -> State {
+  var db = State {}
+  for number in 1..=2 { db.tasks.insert(number, task_by("ann")) }
+  db.record(saved_state.fake_tx("ann", Moment.epoch()), 1, :added(patch))
+  db
+}
+
+// Returns the name of the first rule that this edit of the sample breaks.
+fn broken_by(user_id: Str, make_edit: fn(edit State, Tx)) -> Text? {
+  before = sample()
+  var after = copy before, tx = saved_state.fake_tx(user_id, Moment.epoch(), role_of(user_id).rank)
+  make_edit(edit after, tx)
+  saved_state.run_rules(before, after, edit tx)
+  tx.broken_rule.map(rule => "{rule.text()}")
+}
+
+// The same for saving one task, with an entry in the log.
+fn broken_by_saving(user_id: Str, number: Int, task: Task) -> Text? {
+  broken_by(user_id, (db, tx) => {
+    db.tasks.put(number, task)
+    db.record(tx, number, :added(patch))
+  })
+}
+
+test "only the owner names someone else" {
+  expect broken_by(each("ann", "pat"), (db, _) => db.names.put("ann", "Ann")) is none
+  expect broken_by("bo", (db, _) => db.names.put("ann", "Ann"))
+    == "only the owner names someone else"
+}
+
+test "an observer changes no task" {
+  expect broken_by_saving("vic", 3, task_by("vic")) == "an observer changes no task"
 }
 
 test "a new task goes last, and none is deleted" {
-  expect is_allowed("ann", current => current.tasks.put(2, task_by("ann")))
-  expect not is_allowed("ann", current => current.tasks.put(each(0, 3), task_by("ann")))
-  expect not is_allowed("ann", current => current.tasks.remove(1))
+  rule = "a new task goes last, and none is deleted"
+  last = sample().tasks.size() + 1
+  expect broken_by_saving("bo", last, task_by("bo")) is none
+  expect broken_by_saving("bo", each(0, 1, last + 1), task_by("bo")) == rule
+  expect broken_by_saving("bo", last, task_by("ann")) == rule
+  expect broken_by("pat", (db, _) => db.tasks.remove(1)) == rule
 }
 
-fn task_by(author_id: Str) -> Task {
-  details = Details { title: "Patch", kind: :upkeep, points: 3 }
-  Task { details, author_id, added_at: Moment.epoch() }
+test "every change is logged" {
+  renamed = Task { ..task_by("ann"), details: Details { ..patch, title: "Upgrade" } }
+  expect broken_by("ann", (db, _) => db.tasks.put(1, renamed)) == "every change is logged"
+  expect broken_by("ann", (db, tx) => {
+    db.tasks.put(1, renamed)
+    db.record(tx, 2, :added(patch))
+  }) == "every change is logged"
+}
+
+test "the log is never rewritten or forged" {
+  rule = "the log is never rewritten or forged"
+  entry = Entry { at: Moment.epoch(), actor_id: "pat", task_number: 1, event: :added(patch) }
+  expect broken_by("pat", (db, _) => db.log.remove(1)) == rule
+  expect broken_by("pat", (db, _) => db.log.put(1, entry)) == rule
+  expect broken_by("bo", (db, _) => db.log.put(2, entry)) == rule
 }
