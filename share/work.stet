@@ -17,3 +17,10 @@ pub type Title = Text
 pub type Notes = Text where it.char_count() <= 2_000, "Keep the notes to 2,000 characters."
 
 pub data Details { title: Title, kind: Kind, points: Points, notes: Notes = "" }
+
+pub table Status | label: Str {
+  waiting        | "Waiting"
+  in_progress    | "In progress"
+  done           | "Done"
+  withdrawn      | "Withdrawn"
+}

@@ -3,11 +3,13 @@
 import calls
 import server/backend { Tx, User }
 import ../share/roles { Role }
-import ./state { State, Task }
+import ./saved_task { Task }
+import ./state { State }
 
 // What someone may do whichever task it's about, and the lowest role that may.
 pub table Action | least: Role | refusal: Str {
   add_task       | :developer  | "An observer can't add tasks."
+  take_task      | :developer  | "An observer can't take tasks."
   manage_people  | :owner      | "Only the product owner can manage the team."
 }
 

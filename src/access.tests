@@ -2,6 +2,7 @@ import server/access_test { Customer }
 import server/scenarios { anonymous }
 import server/two_worlds
 import ./account { signed_in }
+import ./backlog { add_tasks }
 import ./main { play }
 import ./people { id_of, invited }
 
@@ -13,6 +14,7 @@ test "each route keeps users apart" with scenarios {
     :shared("/_calls/reset/*"),
     :shared("/_calls/board/*"),
     :shared("/_calls/backlog/*"),
+    :shared("/_calls/turns/*"),
   ])
 }
 
@@ -43,6 +45,9 @@ fn set_up_users(name: Str) -> Customer {
   expect signed_out.post("/_calls/sign_out", "").status() == 204
   (observer, leaver) = (invited("observer-{name}", :observer), invited("left-{name}", :owner))
   leaving = Server.people.set_disabled(id_of(owner, "left-{name}"), true)
+
+  // Each turn that it tries uses one up.
+  for _ in 0..30 { add_tasks(user, [("Patch", :upkeep, 1)]) }
   Customer {
     people: [user],
     staff: [copy owner],

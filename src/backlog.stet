@@ -2,7 +2,8 @@
 import server/backend { Tx }
 import ../share/work { Details }
 import ./access
-import ./state { State, Task }
+import ./saved_task { Task }
+import ./state { State }
 
 // Returns the new task's number.
 export mutation add(edit db: State, edit tx: Tx, details: Details) -> Int {

@@ -1,9 +1,17 @@
 import test_tabs { BrowserTab, css, role }
-import server/scenarios { wait }
+import server/scenarios { TestClient, wait }
+import ../share/work { Kind, Points }
 import ./main { play }
 import ./people { invited }
 
 with scenarios
+
+// Adds each title, kind and size in order, so on a new board they're numbered from 1.
+pub fn add_tasks(author: TestClient, tasks: [(Str, Kind, Points)]) {
+  for (title, kind, points) in tasks {
+    _ = author.send(Server.backlog.add(Details { title, kind, points }))
+  }
+}
 
 fn fill_in(tab: BrowserTab, title: Str, kind: Str, points: Int) {
   tab.click("New task")

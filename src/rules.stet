@@ -9,7 +9,7 @@ pub State is saved_state.Stored {
 
   fn rules(before: State, after: State, edit tx: Tx) {
     // A new table won't compile until it's listed here.
-    State { names, tasks, log } = after
+    State { names, tasks, log, shares: _, ledger: _ } = after
     is_owner = tx.role >= Role.owner.rank
 
     only_own_name = names.all_changes(before.names, (id, _, _) => id == tx.user_id)
@@ -27,6 +27,16 @@ pub State is saved_state.Stored {
       tx.keeps_rule("a new task goes last, and none is deleted", keeps_ages(before, after, tx))
     proved require kept_ages
 
+    kept_order =
+      tx.keeps_rule("a task is only taken in its turn", is_taken_in_turn(before, after, tx))
+    proved require kept_order
+
+    kept_holders = tx.keeps_rule(
+      "a task that's taken keeps its developer and its charge",
+      keeps_turns(before, after),
+    )
+    proved require kept_holders
+
     kept_logged = tx.keeps_rule("every change is logged", is_logged(before, after))
     proved require kept_logged
 
@@ -36,6 +46,14 @@ pub State is saved_state.Stored {
 
     kept_log = tx.keeps_rule("the log is never rewritten or forged", only_adds_own)
     proved require kept_log
+  }
+
+  fn invariants(before: State, after: State, edit checks: saved_state.Checks) {
+    adds_up = account_adds_up(before, after, :legal)
+      and account_adds_up(before, after, :service)
+      and account_adds_up(before, after, :upkeep)
+    kept_accounts = checks.keeps_rule("the accounts are the sum of the tasks taken", adds_up)
+    proved require kept_accounts
   }
 }
 
@@ -49,8 +67,40 @@ fn keeps_ages(before: State, after: State, tx: Tx) -> Bool {
   })
 }
 
+fn is_taken_in_turn(before: State, after: State, tx: Tx) -> Bool {
+  after.tasks.all_changes(before.tasks, (number, old_task, new_task) => {
+    turn = new_task?.turn() else return true
+    old_task?.turn() is not none
+      or (before.next_ticket()?.number == number
+        and new_task?.details == old_task?.details
+        and turn.developer_id == tx.user_id
+        and turn.shares == before.shares)
+  })
+}
+
+fn keeps_turns(before: State, after: State) -> Bool {
+  after.tasks.all_changes(before.tasks, (_, old_task, new_task) => {
+    (some(old_turn), some(new_turn)) = (old_task?.turn(), new_task?.turn()) else return true
+    new_turn == old_turn and new_task?.details == old_task?.details
+  })
+}
+
 fn is_logged(before: State, after: State) -> Bool {
   number = before.next_entry_number()
   entry = if before.log.has(number) { none } else { after.log.get(number) }
   after.tasks.all_changes(before.tasks, (task_number, _, _) => entry?.task_number == task_number)
+}
+
+fn account_adds_up(before: State, after: State, kind: Kind) -> Bool {
+  (was, now) = (before.ledger.account(kind), after.ledger.account(kind))
+  spent = after.tasks.total_change(before.tasks, task => {
+    if task.turn() is not none and task.details.kind == kind { task.details.points } else { 0 }
+  })
+
+  earned = after.tasks.total_change(before.tasks, task => {
+    task.details.points * (task.turn()?.shares.percent(kind) else 0)
+  })
+
+  spent == i128(now.spent_points) - i128(was.spent_points)
+    and earned == i128(now.earned) - i128(was.earned)
 }

@@ -4,16 +4,18 @@ part rules
 import server/members
 import server/saved_state { Tx }
 import server/store
+import ../share/ledger { Charge, Hundredths, Ledger, Shares }
 import ../share/roles { Role }
-import ../share/work { Details }
+import ../share/rota { Rota, Ticket }
+import ../share/work { Details, Kind }
+import ./saved_task { Task, TaskIndexes }
 
 // A form shows the message that follows each `where`.
 pub type UserName = Text
   where not it.is_blank() and it.char_count() <= 100, "Enter a name of up to 100 characters."
 
-pub data Task { details: Details, author_id: Text, added_at: Moment }
-
-pub type Event = added(Details)
+// `owed` is what the task's kind was owed just before it was taken.
+pub type Event = added(Details) | taken(charge: Charge, owed: Hundredths, was_urgent: Bool)
 
 pub data Entry { at: Moment, actor_id: Text, task_number: Int?, event: Event }
 pub data EntryIndexes { task: store.Index<Int> }
@@ -30,10 +32,13 @@ pub type State {
   pub names: store.Table<Text, UserName> = store.Table(),
 
   // By number. Those count from 1 in the order that tasks were added, so the lowest is the oldest.
-  pub tasks: store.Table<Int, Task> = store.Table(),
+  pub tasks: store.Table<Int, Task, store.InMemory, TaskIndexes> = store.Table(),
 
   // What everyone has done, numbered from 1 in the order that they did it.
   pub log: store.Table<Int, Entry, store.InMemory, EntryIndexes> = store.Table(),
+
+  pub shares: Shares = Shares { legal: 30, service: 40, upkeep: 30 },
+  pub ledger: Ledger = Ledger {},
 }
 
 pub State is store.Tables
@@ -49,8 +54,36 @@ pub const store_options: saved_state.Options = saved_state.Options {
   },
 }
 
+pub fn State.rota(self) -> Rota {
+  waiting = @tasks.all_with_key(it => it.status, "waiting").to_list()
+  Rota { waiting: waiting.map(row => row.1.ticket(row.0)), ledger: @ledger, shares: @shares }
+}
+
+// This repeats what `Rota.next` claims in terms of the saved rows, so it also covers finding them.
+pub fn State.next_ticket(self) -> Ticket? {
+  claim if result is some(chosen) {
+    @tasks.row(chosen.number) is some(task)
+      and task.stage is :waiting
+      and chosen == task.ticket(chosen.number)
+  }
+
+  claim every number: Int {
+    if @tasks.row(number) is some(other) and other.stage is :waiting {
+      result is some(chosen) and rota.may_precede(chosen, other.ticket(number), @ledger)
+    }
+  }
+
+  @rota().next()
+}
+
 pub fn State.next_entry_number(self) -> Int { @log.size() + 1 }
 
 pub fn State.record(edit self, tx: Tx, task_number: Int?, take event: Event) {
   @log.insert(@next_entry_number(), Entry { at: tx.now, actor_id: tx.user_id, task_number, event })
+}
+
+// Saves a changed task, and logs what happened to it.
+pub fn State.save_task(edit self, tx: Tx, number: Int, take task: Task, take event: Event) {
+  @tasks.put(number, task)
+  @record(tx, number, event)
 }

@@ -1,6 +1,8 @@
 // These tests break each rule on purpose. The mutations never do, so nothing else would notice if
 // one were weakened.
 
+import ./saved_task { Turn }
+
 // Pat is the product owner, Vic is an observer, and everyone else is a developer.
 table role_of(user_id: Str) -> Role {
   "pat" => :owner
@@ -12,10 +14,17 @@ const patch = Details { title: "Patch", kind: :upkeep, points: 3 }
 
 fn task_by(author_id: Str) -> Task { Task { details: patch, author_id, added_at: Moment.epoch() } }
 
-// Ann added tasks 1 and 2, which are waiting.
+fn taken_by(developer_id: Str, shares: Shares = State {}.shares) -> Task {
+  turn = Turn { developer_id, at: Moment.epoch(), shares, entry_number: 2 }
+  Task { ..task_by("ann"), stage: :in_progress(turn) }
+}
+
+// Ann added tasks 1 and 2, which are waiting, and task 3, which Bo has taken.
 fn sample() -> State {
   var db = State {}
   for number in 1..=2 { db.tasks.insert(number, task_by("ann")) }
+  db.tasks.insert(3, taken_by("bo"))
+  db.ledger = db.ledger.charged(taken_by("bo").charge() else never)
   db.record(saved_state.fake_tx("ann", Moment.epoch()), 1, :added(patch))
   db
 }
@@ -29,9 +38,11 @@ fn broken_by(user_id: Str, make_edit: fn(edit State, Tx)) -> Text? {
   tx.broken_rule.map(rule => "{rule.text()}")
 }
 
-// The same for saving one task, with an entry in the log.
+// The same for saving one task, with an entry in the log and the accounts kept right.
 fn broken_by_saving(user_id: Str, number: Int, task: Task) -> Text? {
   broken_by(user_id, (db, tx) => {
+    if db.tasks.get(number)?.charge() is some(charge) { db.ledger = db.ledger.refunded(charge) }
+    if task.charge() is some(charge) { db.ledger = db.ledger.charged(charge) }
     db.tasks.put(number, task)
     db.record(tx, number, :added(patch))
   })
@@ -44,7 +55,7 @@ test "only the owner names someone else" {
 }
 
 test "an observer changes no task" {
-  expect broken_by_saving("vic", 3, task_by("vic")) == "an observer changes no task"
+  expect broken_by_saving("vic", 4, task_by("vic")) == "an observer changes no task"
 }
 
 test "a new task goes last, and none is deleted" {
@@ -71,4 +82,33 @@ test "the log is never rewritten or forged" {
   expect broken_by("pat", (db, _) => db.log.remove(1)) == rule
   expect broken_by("pat", (db, _) => db.log.put(1, entry)) == rule
   expect broken_by("bo", (db, _) => db.log.put(2, entry)) == rule
+}
+
+test "a task is only taken in its turn" {
+  rule = "a task is only taken in its turn"
+  user_id = each("cy", "pat")
+  expect broken_by_saving(user_id, 1, taken_by(user_id)) is none
+  expect broken_by_saving(user_id, 2, taken_by(user_id)) == rule
+  expect broken_by_saving(user_id, 1, taken_by("bo")) == rule
+  expect broken_by_saving("ann", 4, taken_by("ann")) == rule
+  expect broken_by_saving("cy", 1, taken_by("cy", Shares { legal: 0, service: 0, upkeep: 100 }))
+    == rule
+  expect broken_by_saving("ann", 1, Task {
+    ..taken_by("ann"),
+    details: Details { ..patch, points: 1 },
+  }) == rule
+}
+
+test "a task that's taken keeps its developer and its charge" {
+  rule = "a task that's taken keeps its developer and its charge"
+  expect broken_by_saving(each("cy", "pat"), 3, taken_by("cy")) == rule
+  details = each(Details { ..patch, points: 1 }, Details { ..patch, kind: :legal })
+  expect broken_by_saving("pat", 3, Task { ..taken_by("bo"), details }) == rule
+}
+
+test "the accounts are the sum of the tasks taken" {
+  rule = "the accounts are the sum of the tasks taken"
+  expect broken_by("pat", (db, _) => { db.ledger.upkeep.spent_points = 0 }) == rule
+  expect broken_by("pat", (db, _) => { db.ledger.service.earned += 1 }) == rule
+  expect broken_by("pat", (db, _) => { db.ledger.legal.earned = 0 }) == rule
 }

@@ -1,0 +1,58 @@
+// A task, as it's saved.
+import server/store
+import ../share/ledger { Charge, Shares }
+import ../share/rota { Ticket }
+import ../share/work { Details, Status }
+
+// Who took a task and when. `entry_number` is its place in the log, which orders turns even if the
+// clock doesn't.
+pub data Turn { developer_id: Text, at: Moment, shares: Shares, entry_number: Int }
+
+pub type Stage = waiting | in_progress(Turn) | done(Turn) | withdrawn
+
+// Why the owner pushed a task ahead, and that push's place in the log.
+pub data Urgency { reason: Text, entry_number: Int }
+
+pub data Task {
+  details: Details,
+  author_id: Text,
+  added_at: Moment,
+  stage: Stage = :waiting,
+  urgency: Urgency? = none,
+}
+
+pub data TaskIndexes { status: store.Index<Text> }
+
+pub TaskIndexes is store.Indexes<Int, Task> {
+  fn add_keys(edit self, _number: Int, task: Task) { @status.add(task.status().name) }
+}
+
+pub fn Task.status(self) -> Status {
+  match @stage {
+    :waiting => :waiting
+    :in_progress(_) => :in_progress
+    :done(_) => :done
+    :withdrawn => :withdrawn
+  }
+}
+
+pub fn Task.turn(self) -> Turn? {
+  match @stage {
+    :in_progress(turn) | :done(turn) => turn
+    :waiting | :withdrawn => none
+  }
+}
+
+// What the task has put in the accounts, if it has been taken.
+pub fn Task.charge(self) -> Charge? {
+  Charge { kind: @details.kind, points: @details.points, shares: (try @turn()).shares }
+}
+
+pub fn Task.ticket(self, number: Int) -> Ticket {
+  Ticket {
+    number,
+    kind: @details.kind,
+    points: @details.points,
+    urgent_place: @urgency?.entry_number,
+  }
+}

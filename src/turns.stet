@@ -1,0 +1,29 @@
+// Taking the next task.
+import calls
+import server/backend { Tx }
+import ../share/work { Details }
+import ./access
+import ./saved_task { Turn }
+import ./state { State }
+
+pub data Taken { number: Int, details: Details }
+
+// The caller doesn't name a task, so two who ask together each get one, and neither is refused.
+export mutation take_next(edit db: State, edit tx: Tx) -> Taken {
+  access.permit(tx, :take_task)
+  number = db.next_ticket()?.number
+    else fail calls.invalid("Nothing is waiting. Someone may have just taken the last task.")
+  var task = db.tasks.get(number) else panic("a ticket is for a saved task")
+  task.stage = :in_progress(Turn {
+    developer_id: tx.user_id,
+    at: tx.now,
+    shares: db.shares,
+    entry_number: db.next_entry_number(),
+  })
+
+  charge = task.charge() else panic("it has just been taken")
+  owed = db.ledger.owed(charge.kind)
+  db.ledger = db.ledger.charged(charge)
+  db.save_task(tx, number, task, :taken(charge, owed, task.urgency is not none))
+  Taken { number, details: task.details }
+}
