@@ -1,5 +1,6 @@
 // The accounts. Each task that's taken is charged to its own kind, and every kind earns its share
 // of that task's points. What a kind has earned and not yet spent is what it's owed.
+import json { Json }
 import ./work { Kind, Points }
 
 pub type Percent = Int where 0 <= it <= 100, "Enter a whole percentage from 0 to 100."
@@ -28,6 +29,11 @@ pub data Ledger {
   service: Account = Account {},
   upkeep: Account = Account {},
 }
+
+// These are saved, and the whole team may see every part of them.
+pub Shares is Json
+pub Account is Json
+pub Ledger is Json
 
 pub fn Ledger.account(self, kind: Kind) -> Account {
   match kind {

@@ -7,6 +7,10 @@
 .service { --kind: light-dark(#12897f, #3dbfb2); --kind-text: light-dark(#0a625b, #7fdcd2); --kind-soft: light-dark(#e3f5f2, #14312e) }
 .upkeep { --kind: light-dark(#cf7a10, #eda545); --kind-text: light-dark(#874b00, #f5c583); --kind-soft: light-dark(#fdf1de, #382914) }
 
+body { background: var(--sidebar) }
+.kind-badge { background: var(--kind-soft); color: var(--kind-text) }
+.eyebrow { color: var(--muted-foreground); font-size: 0.75rem; font-weight: 600; letter-spacing: 0.06em; text-transform: uppercase }
+
 .sign-in { width: 100%; max-width: 24rem; margin-inline: auto }
 .signed-out { visibility: hidden }
 .sign-in-again { width: 26rem; border: 0; background: none; box-shadow: none }

@@ -3,6 +3,8 @@
 import calls
 import server/backend { Tx, User }
 import ../share/roles { Role }
+import ../share/rota { Rota }
+import ../share/work { Status }
 import ./saved_task { Task }
 import ./state { State }
 
@@ -21,5 +23,12 @@ pub fn permit(tx: Tx, action: Action) {
   if tx.role < action.least.rank { fail calls.forbidden(action.refusal) }
 }
 
-// Everyone who is signed in sees every task, oldest first.
-pub fn all_tasks(db: State, _user: User) -> List<(Int, Task)> { db.tasks.all().to_list() }
+// ## Reading
+// The team shares one board, so whoever is signed in may read all of it. Each of these takes a
+// User, which a visitor's request doesn't have.
+
+pub fn current_rota(db: State, _user: User) -> Rota { db.rota() }
+
+pub fn tasks_with(db: State, _user: User, status: Status) -> List<(Int, Task)> {
+  db.tasks.all_with_key(it => it.status, status.name).to_list()
+}

@@ -1,17 +1,25 @@
 // What the board shows.
 import server/backend { User }
-import ../share/work { Details }
+import ../share/rota { Rota }
+import ../share/work { Status }
 import ./access
-import ./account
+import ./cards { Card }
 import ./state { State }
 
-pub data Card { key number: Int, details: Details, author: Text, added_at: Moment }
+pub data Board { rota: Rota, waiting: List<Card>, in_progress: List<Card> }
 
-export query show(user: User, db: State) -> List<Card> {
-  access.all_tasks(db, user).map(((number, task)) => Card {
-    number,
-    details: task.details,
-    author: account.name_of(db, task.author_id),
-    added_at: task.added_at,
-  })
+export query show(user: User, db: State) -> Board {
+  Board {
+    rota: access.current_rota(db, user),
+    waiting: cards_with(db, user, :waiting),
+    in_progress: cards_with(db, user, :in_progress)
+      .sorted_by(card => (card.taken?.is_me != true, card.summary.turn else 0)),
+  }
+}
+
+// Urgent tasks come first, as they were pushed, and then the oldest.
+fn cards_with(db: State, user: User, status: Status) -> List<Card> {
+  access.tasks_with(db, user, status)
+    .sorted_by(((number, task)) => (task.urgency is none, task.urgency?.entry_number else number))
+    .map(((number, task)) => cards.card_of(db, user, number, task))
 }

@@ -1,6 +1,7 @@
 import tasks
 import server/scenarios { TestClient, anonymous, kill, start }
 import ./backlog { add_tasks }
+import ./board { add_five_tasks }
 import ./main { play }
 import ./people { invited }
 
@@ -14,10 +15,7 @@ pub fn take_tasks(developer: TestClient, count: Int) -> List<Int> {
 test "each turn goes to the oldest task of the kind that's most short, across a restart" {
   play(() => {
     ann = invited("ann")
-    add_tasks(ann, [
-      ("Patch", :upkeep, 2), ("Backups", :upkeep, 1), ("Rates", :legal, 5),
-      ("Search", :service, 8), ("Letters", :service, 1),
-    ])
+    add_five_tasks(ann)
 
     // Service has the largest share. Its 8 points leave the others owed 2.4 each, and Patch is
     // older.

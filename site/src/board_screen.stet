@@ -1,34 +1,79 @@
-// The board, which has a queue for each kind of work.
+// The board: the next task, what's being worked on, and a queue for each kind of work.
 import icons { Icon }
+import ../../share/words
 import ../../share/work { Kind }
-import ../../src/board
-import ./layout { Shell }
-import ./task_forms { NewTaskDialog }
 import ../../src/account
+import ../../src/board { Board }
+import ./layout { Shell }
+import ./task_card { TaskCard }
+import ./task_forms { NewTaskDialog }
+import ./up_next { UpNext }
+
+// Turns beyond this are too uncertain to be worth numbering.
+const numbered_turns = 20
 
 view BoardScreen() at "/" in Shell {
-  live cards = await Server.board.show()
+  live shown = await Server.board.show()
   live me = await Server.account.me()
+  live order = @shown.rota.forecast(numbered_turns).map(ticket => ticket.number)
   var is_adding = false
 
   <title>"Board · Fair Turn"</title>
-  <header>
-    <h1>"Board"</h1>
-    if @me.may.has(:add_task) {
-      <button on.click={@is_adding = true}><Icon name={icons.plus}/>"New task"</button>
-    }
-  </header>
-  <div class="columns">
-    for kind in Kind.all {
-      <section class="queue {kind.name}">
-        <h2>{kind.label}</h2>
-        <ol class="list">
-          for card in @cards if card.details.kind == kind {
-            <li class="task-title">{card.details.title}</li>
-          }
-        </ol>
-      </section>
+  <h1 class="sr-only">"The team's board"</h1>
+  <div class="top">
+    <UpNext shown={@shown} may_take={@me.may.has(:take_task)}/>
+  </div>
+
+  <div class="stack in-progress" tabindex="-1">
+    <h2>"In progress"</h2>
+    if @shown.in_progress.is_empty() {
+      <p class="muted">"Nobody has a task in hand."</p>
+    } else {
+      <ul class="thirds">
+        for card in @shown.in_progress key card.summary.number { <TaskCard card={card}/> }
+      </ul>
     }
   </div>
+
+  <div class="stack">
+    <div class="row">
+      <h2>"Waiting"</h2>
+      if @me.may.has(:add_task) {
+        <button class="end" on.click={@is_adding = true}>
+          <Icon name={icons.plus}/>"New task"
+        </button>
+      }
+    </div>
+    <div class="thirds">
+      for kind in Kind.all { <Queue kind={kind} shown={@shown} order={@order}/> }
+    </div>
+  </div>
   if @is_adding { <NewTaskDialog on.close={@is_adding = false}/> }
+}
+
+// `order` has the numbers of the tasks that will be taken next, from all the queues.
+view Queue(kind: Kind, shown: Board, order: List<Int>) {
+  live waiting = shown.waiting.filter(card => card.summary.details.kind == kind)
+  live points = @waiting.sum(card => card.summary.details.points)
+  live owed = shown.rota.ledger.owed(kind)
+
+  <section class="queue {kind.name}" aria-label={kind.label} tabindex="-1">
+    <header>
+      <h3>{kind.label}</h3>
+      <span class="standing" class.owed={@owed > 0}>{words.standing(@owed)}</span>
+      <small>
+        "{shown.rota.shares.percent(kind)}% share · {@waiting.size.with_noun("task", "tasks")} · "
+        {words.points(@points)}
+      </small>
+    </header>
+    if @waiting.is_empty() {
+      <p class="nothing">"Nothing is waiting, so this kind is skipped."</p>
+    } else {
+      <ol>
+        for card in @waiting key card.summary.number {
+          <TaskCard card={card} turns_before={order.find(card.summary.number)}/>
+        }
+      </ol>
+    }
+  </section>
 }

@@ -1,0 +1,103 @@
+// These read the board back, and compare it with answers that were worked out by hand.
+import test_tabs { css }
+import server/scenarios { TestClient, becomes_true, wait }
+import ./backlog { add_tasks }
+import ./main { play }
+import ./people { invited }
+import ./turns { take_tasks }
+
+with scenarios
+
+// Under the first shares, these are taken in the order Search, Patch, Rates, Backups, Letters.
+pub fn add_five_tasks(author: TestClient) {
+  add_tasks(author, [
+    ("Patch", :upkeep, 2), ("Backups", :upkeep, 1), ("Rates", :legal, 5),
+    ("Search", :service, 8), ("Letters", :service, 1),
+  ])
+}
+
+test "an empty board says so, and has nothing to take" with test_tabs {
+  play(() => {
+    tab = invited("ann").open_tab("/")
+    expect tab.is_visible("Nothing is waiting") and tab.is_disabled("Take the next task")
+    expect tab.texts(css(".queue .standing")) == List.filled(3, "On its share")
+    expect tab.is_visible("Nobody has a task in hand.")
+  })
+}
+
+test "taking a task moves it, and updates each kind's standing and the order" with test_tabs {
+  play(() => {
+    ann = invited("ann")
+    add_five_tasks(ann)
+    tab = ann.open_tab("/")
+    tab.click("Take the next task")
+    expect tab.is_visible("#4 is yours: Search")
+    expect tab.texts(css(".in-progress :is(.task-title, .badge)"))
+      == ["Search", "Service", "8 points"]
+    expect tab.texts(css(".queue .standing"))
+      == ["Owed 2.4 points", "4.8 points ahead", "Owed 2.4 points"]
+    expect tab.texts(css(".queue header small")) == [
+      "30% share · 1 task · 5 points",
+      "40% share · 1 task · 1 point",
+      "30% share · 2 tasks · 3 points",
+    ]
+    expect tab.texts(css(".queue :is(.task-title, .turn)"))
+      == ["Rates", "Turn 2", "Letters", "Turn 4", "Patch", "Next", "Backups", "Turn 3"]
+
+    wait(2s)
+    tab.click("Take the next task")
+    expect tab.texts(css(".up-next :is(.next-title, .badge, .why)")) == [
+      "Rates",
+      "Legal",
+      "5 points",
+      "Legal is 3 points short of its share, and this is its oldest task.",
+    ]
+  })
+}
+
+test "two developers who see the same next task get different ones, and are told" with test_tabs {
+  play(() => {
+    ann = invited("ann")
+    add_five_tasks(ann)
+    (fast, slow) = (ann.open_tab("/"), invited("bo").open_tab("/"))
+    slow.set_network(:late_request(2s))
+    slow.click("Take the next task")
+    fast.click("Take the next task")
+    expect fast.is_visible("#4 is yours: Search")
+    expect becomes_true(
+      5s,
+      () => slow.is_visible("The board had just moved on, so #1 is yours: Patch"),
+    )
+
+    // Each sees their own task first.
+    wait(10s)
+    in_hand = css(".in-progress :is(.task-title, .developer)")
+    expect slow.texts(in_hand) == ["Patch", "You", "Search", "ann"]
+    expect fast.texts(in_hand) == ["Search", "You", "Patch", "bo"]
+  })
+}
+
+test "one press takes one task, whatever the network does" with test_tabs {
+  play(() => {
+    ann = invited("ann")
+    add_five_tasks(ann)
+    tab = ann.open_tab("/")
+    tab.set_network(each(:ok, :lost_request(1), :lost_reply(1), :repeat(5s)))
+    tab.double_click("Take the next task")
+    wait(45s)
+    expect tab.texts(css(".in-progress .task-title")) == ["Search"]
+  })
+}
+
+test "an observer's board follows the team, and has no buttons" with test_tabs {
+  play(() => {
+    (ann, tab) = (invited("ann"), invited("vic", :observer).open_tab("/"))
+    add_five_tasks(ann)
+    _ = take_tasks(ann, 1)
+    expect becomes_true(
+      15s,
+      () => tab.texts(css(".next-title")) == ["Patch"] and tab.is_visible("ann"),
+    )
+    expect tab.count(css("main button")) == 0
+  })
+}

@@ -1,0 +1,36 @@
+// A task as the page gets it.
+import server/backend { User }
+import ../share/work { Details, Status }
+import ./account
+import ./saved_task { Task }
+import ./state { State }
+
+// What a decision about a task depends on. A screen may be out of date, so the page passes this
+// back, and a mutation refuses if any of it has changed. `turn` differs each time that it's taken.
+pub data Summary { number: Int, details: Details, status: Status, turn: Int?, is_urgent: Bool }
+
+pub data Stamp { name: Text, at: Moment, is_me: Bool }
+pub data Card { summary: Summary, added: Stamp, taken: Stamp?, urgent_reason: Text? }
+
+pub fn summary_of(number: Int, task: Task) -> Summary {
+  Summary {
+    number,
+    details: task.details,
+    status: task.status(),
+    turn: task.turn()?.entry_number,
+    is_urgent: task.urgency is not none,
+  }
+}
+
+pub fn card_of(db: State, user: User, number: Int, task: Task) -> Card {
+  Card {
+    summary: summary_of(number, task),
+    added: stamp(db, user, task.author_id, task.added_at),
+    taken: task.turn().map(turn => stamp(db, user, turn.developer_id, turn.at)),
+    urgent_reason: task.urgency?.reason,
+  }
+}
+
+fn stamp(db: State, user: User, person_id: Str, at: Moment) -> Stamp {
+  Stamp { name: account.name_of(db, person_id), at, is_me: person_id == user.id }
+}
