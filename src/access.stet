@@ -23,6 +23,53 @@ pub fn permit(tx: Tx, action: Action) {
   if tx.role < action.least.rank { fail calls.forbidden(action.refusal) }
 }
 
+// ## Changing a task
+
+pub type Move = finish | reopen | hand_back
+
+// The status that a task needs for each move.
+table Move.starts_from(self) -> Status {
+  :finish or :hand_back => :in_progress
+  :reopen               => :done
+}
+
+// Returns the task if the caller may make this move. Otherwise the page shows why they may not.
+pub fn task_to(move: Move, db: State, tx: Tx, number: Int) -> Task {
+  task = db.tasks.get(number) else fail calls.not_found("There's no task #{number}.")
+  if task.status() != move.starts_from() {
+    fail calls.invalid(
+      "That can't be done, since #{number} is now {task.status().label.lower_ascii()}."
+    )
+  }
+
+  if refusal(db, tx.user_id, tx.role, task, move) is some(reason) { fail calls.forbidden(reason) }
+  task
+}
+
+// The page offers just these.
+pub fn moves(db: State, user: User, task: Task) -> List<Move> {
+  Move.all.filter(
+    move => task.status() == move.starts_from()
+      and refusal(db, user.id, user.role, task, move) is none
+  )
+}
+
+fn refusal(db: State, user_id: Str, rank: Int, task: Task, move: Move) -> Text? {
+  if rank >= Role.owner.rank { return none }
+  if rank < Role.developer.rank { return "An observer can't change tasks." }
+
+  turn = task.turn() else panic("these moves start from a task that's taken")
+  if turn.developer_id != user_id {
+    return "Only its developer or the product owner can do that."
+  }
+
+  if move is :hand_back and db.has_later_turn(turn) {
+    return "You've taken another task since, so only the product owner can hand this one back."
+  }
+
+  none
+}
+
 // ## Reading
 // The team shares one board, so whoever is signed in may read all of it. Each of these takes a
 // User, which a visitor's request doesn't have.

@@ -1,7 +1,9 @@
 // These read the board back, and compare it with answers that were worked out by hand.
+import calls { Seen }
 import test_tabs { css }
 import server/scenarios { TestClient, becomes_true, wait }
 import ./backlog { add_tasks }
+import ./cards { Summary }
 import ./main { play }
 import ./people { invited }
 import ./turns { take_tasks }
@@ -14,6 +16,17 @@ pub fn add_five_tasks(author: TestClient) {
     ("Patch", :upkeep, 2), ("Backups", :upkeep, 1), ("Rates", :legal, 5),
     ("Search", :service, 8), ("Letters", :service, 1),
   ])
+}
+
+pub fn card(viewer: TestClient, number: Int) -> Card {
+  shown = viewer.send(Server.board.show())
+  copy (shown.waiting + shown.in_progress).first_where(it => it.summary.number == number)
+    else panic("not shown")
+}
+
+// A task as it is now, to pass to a mutation.
+pub fn seen(viewer: TestClient, number: Int) -> Seen<Summary> {
+  Seen.of(card(viewer, number).summary)
 }
 
 test "an empty board says so, and has nothing to take" with test_tabs {

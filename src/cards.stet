@@ -1,6 +1,8 @@
 // A task as the page gets it.
-import server/backend { User }
+import calls { Seen }
+import server/backend { Tx, User }
 import ../share/work { Details, Status }
+import ./access { Move }
 import ./account
 import ./saved_task { Task }
 import ./state { State }
@@ -10,9 +12,24 @@ import ./state { State }
 pub data Summary { number: Int, details: Details, status: Status, turn: Int?, is_urgent: Bool }
 
 pub data Stamp { name: Text, at: Moment, is_me: Bool }
-pub data Card { summary: Summary, added: Stamp, taken: Stamp?, urgent_reason: Text? }
 
-pub fn summary_of(number: Int, task: Task) -> Summary {
+pub data Card {
+  summary: Summary,
+  added: Stamp,
+  taken: Stamp?,
+  urgent_reason: Text?,
+  moves: List<Move>,
+}
+
+// Returns the task that the caller saw, and its number, if it's unchanged and they may move it.
+pub fn seen_task(db: State, tx: Tx, seen: Seen<Summary>, move: Move) -> (Int, Task) {
+  number = seen.value.number
+  task = access.task_to(move, db, tx, number)
+  seen.check_unchanged(summary_of(number, task))
+  (number, task)
+}
+
+fn summary_of(number: Int, task: Task) -> Summary {
   Summary {
     number,
     details: task.details,
@@ -28,6 +45,7 @@ pub fn card_of(db: State, user: User, number: Int, task: Task) -> Card {
     added: stamp(db, user, task.author_id, task.added_at),
     taken: task.turn().map(turn => stamp(db, user, turn.developer_id, turn.at)),
     urgent_reason: task.urgency?.reason,
+    moves: access.moves(db, user, task),
   }
 }
 

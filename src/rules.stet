@@ -37,6 +37,12 @@ pub State is saved_state.Stored {
     )
     proved require kept_holders
 
+    kept_own_turns = tx.keeps_rule(
+      "a developer moves only their own task, and hands back only their latest",
+      is_owner or moves_own_turns(before, after, tx),
+    )
+    proved require kept_own_turns
+
     kept_logged = tx.keeps_rule("every change is logged", is_logged(before, after))
     proved require kept_logged
 
@@ -82,6 +88,14 @@ fn keeps_turns(before: State, after: State) -> Bool {
   after.tasks.all_changes(before.tasks, (_, old_task, new_task) => {
     (some(old_turn), some(new_turn)) = (old_task?.turn(), new_task?.turn()) else return true
     new_turn == old_turn and new_task?.details == old_task?.details
+  })
+}
+
+fn moves_own_turns(before: State, after: State, tx: Tx) -> Bool {
+  after.tasks.all_changes(before.tasks, (_, old_task, new_task) => {
+    turn = old_task?.turn() else return true
+    turn.developer_id == tx.user_id
+      and (new_task?.turn() is not none or not before.has_later_turn(turn))
   })
 }
 

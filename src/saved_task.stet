@@ -21,10 +21,13 @@ pub data Task {
   urgency: Urgency? = none,
 }
 
-pub data TaskIndexes { status: store.Index<Text> }
+pub data TaskIndexes { status: store.Index<Text>, developer: store.Index<Text> }
 
 pub TaskIndexes is store.Indexes<Int, Task> {
-  fn add_keys(edit self, _number: Int, task: Task) { @status.add(task.status().name) }
+  fn add_keys(edit self, _number: Int, task: Task) {
+    @status.add(task.status().name)
+    if task.turn() is some(turn) { @developer.add(turn.developer_id) }
+  }
 }
 
 pub fn Task.status(self) -> Status {

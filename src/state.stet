@@ -8,14 +8,19 @@ import ../share/ledger { Charge, Hundredths, Ledger, Shares }
 import ../share/roles { Role }
 import ../share/rota { Rota, Ticket }
 import ../share/work { Details, Kind }
-import ./saved_task { Task, TaskIndexes }
+import ./saved_task { Task, TaskIndexes, Turn }
 
 // A form shows the message that follows each `where`.
 pub type UserName = Text
   where not it.is_blank() and it.char_count() <= 100, "Enter a name of up to 100 characters."
 
 // `owed` is what the task's kind was owed just before it was taken.
-pub type Event = added(Details) | taken(charge: Charge, owed: Hundredths, was_urgent: Bool)
+pub type Event =
+  | added(Details)
+  | taken(charge: Charge, owed: Hundredths, was_urgent: Bool)
+  | finished
+  | reopened
+  | handed_back(Charge)
 
 pub data Entry { at: Moment, actor_id: Text, task_number: Int?, event: Event }
 pub data EntryIndexes { task: store.Index<Int> }
@@ -74,6 +79,18 @@ pub fn State.next_ticket(self) -> Ticket? {
   }
 
   @rota().next()
+}
+
+// Whether this turn's developer has, or has finished, a task that they took after it.
+pub fn State.has_later_turn(self, turn: Turn) -> Bool {
+  claim result == any number: Int {
+    @tasks.row(number)?.turn() is some(other)
+      and other.developer_id == turn.developer_id
+      and other.entry_number > turn.entry_number
+  }
+
+  theirs = @tasks.all_with_key(it => it.developer, turn.developer_id).values()
+  theirs.any(task => task.turn() is some(other) and other.entry_number > turn.entry_number)
 }
 
 pub fn State.next_entry_number(self) -> Int { @log.size() + 1 }

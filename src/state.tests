@@ -1,8 +1,6 @@
 // These tests break each rule on purpose. The mutations never do, so nothing else would notice if
 // one were weakened.
 
-import ./saved_task { Turn }
-
 // Pat is the product owner, Vic is an observer, and everyone else is a developer.
 table role_of(user_id: Str) -> Role {
   "pat" => :owner
@@ -14,17 +12,20 @@ const patch = Details { title: "Patch", kind: :upkeep, points: 3 }
 
 fn task_by(author_id: Str) -> Task { Task { details: patch, author_id, added_at: Moment.epoch() } }
 
-fn taken_by(developer_id: Str, shares: Shares = State {}.shares) -> Task {
-  turn = Turn { developer_id, at: Moment.epoch(), shares, entry_number: 2 }
+fn taken_by(developer_id: Str, shares: Shares = State {}.shares, entry_number: Int = 2) -> Task {
+  turn = Turn { developer_id, at: Moment.epoch(), shares, entry_number }
   Task { ..task_by("ann"), stage: :in_progress(turn) }
 }
 
-// Ann added tasks 1 and 2, which are waiting, and task 3, which Bo has taken.
+// Ann added tasks 1 and 2, which are waiting, and 3 and 4, which Bo took in that order.
 fn sample() -> State {
   var db = State {}
   for number in 1..=2 { db.tasks.insert(number, task_by("ann")) }
-  db.tasks.insert(3, taken_by("bo"))
-  db.ledger = db.ledger.charged(taken_by("bo").charge() else never)
+  for (number, task) in [(3, taken_by("bo")), (4, taken_by("bo", entry_number: 3))] {
+    db.tasks.insert(number, task)
+    db.ledger = db.ledger.charged(task.charge() else never)
+  }
+
   db.record(saved_state.fake_tx("ann", Moment.epoch()), 1, :added(patch))
   db
 }
@@ -55,7 +56,7 @@ test "only the owner names someone else" {
 }
 
 test "an observer changes no task" {
-  expect broken_by_saving("vic", 4, task_by("vic")) == "an observer changes no task"
+  expect broken_by_saving("vic", 5, task_by("vic")) == "an observer changes no task"
 }
 
 test "a new task goes last, and none is deleted" {
@@ -90,7 +91,7 @@ test "a task is only taken in its turn" {
   expect broken_by_saving(user_id, 1, taken_by(user_id)) is none
   expect broken_by_saving(user_id, 2, taken_by(user_id)) == rule
   expect broken_by_saving(user_id, 1, taken_by("bo")) == rule
-  expect broken_by_saving("ann", 4, taken_by("ann")) == rule
+  expect broken_by_saving("ann", 5, taken_by("ann")) == rule
   expect broken_by_saving("cy", 1, taken_by("cy", Shares { legal: 0, service: 0, upkeep: 100 }))
     == rule
   expect broken_by_saving("ann", 1, Task {
@@ -111,4 +112,15 @@ test "the accounts are the sum of the tasks taken" {
   expect broken_by("pat", (db, _) => { db.ledger.upkeep.spent_points = 0 }) == rule
   expect broken_by("pat", (db, _) => { db.ledger.service.earned += 1 }) == rule
   expect broken_by("pat", (db, _) => { db.ledger.legal.earned = 0 }) == rule
+}
+
+test "a developer moves only their own task, and hands back only their latest" {
+  rule = "a developer moves only their own task, and hands back only their latest"
+  done = Task { ..task_by("ann"), stage: :done(taken_by("bo").turn() else never) }
+  expect broken_by_saving(each("bo", "pat"), 3, done) is none
+  expect broken_by_saving("ann", 3, done) == rule
+  expect broken_by_saving("bo", 4, task_by("ann")) is none
+  expect broken_by_saving("ann", 4, task_by("ann")) == rule
+  expect broken_by_saving("bo", 3, task_by("ann")) == rule
+  expect broken_by_saving("pat", 3, task_by("ann")) is none
 }

@@ -1,9 +1,10 @@
-// Taking the next task.
-import calls
+// Taking the next task, and then finishing it or handing it back.
+import calls { Seen }
 import server/backend { Tx }
 import ../share/work { Details }
 import ./access
-import ./saved_task { Turn }
+import ./cards { Summary, seen_task }
+import ./saved_task { Task, Turn }
 import ./state { State }
 
 pub data Taken { number: Int, details: Details }
@@ -26,4 +27,24 @@ export mutation take_next(edit db: State, edit tx: Tx) -> Taken {
   db.ledger = db.ledger.charged(charge)
   db.save_task(tx, number, task, :taken(charge, owed, task.urgency is not none))
   Taken { number, details: task.details }
+}
+
+export mutation finish(edit db: State, edit tx: Tx, seen: Seen<Summary>) {
+  (number, task) = seen_task(db, tx, seen, :finish)
+  turn = task.turn() else panic("it's in progress")
+  db.save_task(tx, number, Task { ..task, stage: :done(turn) }, :finished)
+}
+
+export mutation reopen(edit db: State, edit tx: Tx, seen: Seen<Summary>) {
+  (number, task) = seen_task(db, tx, seen, :reopen)
+  turn = task.turn() else panic("it's done")
+  db.save_task(tx, number, Task { ..task, stage: :in_progress(turn) }, :reopened)
+}
+
+// The task keeps its number and any urgency, and so its place in the queue.
+export mutation hand_back(edit db: State, edit tx: Tx, seen: Seen<Summary>) {
+  (number, task) = seen_task(db, tx, seen, :hand_back)
+  charge = task.charge() else panic("it's in progress")
+  db.ledger = db.ledger.refunded(charge)
+  db.save_task(tx, number, Task { ..task, stage: :waiting }, :handed_back(charge))
 }

@@ -1,7 +1,9 @@
 import tasks
+import test_tabs { css }
 import server/scenarios { TestClient, anonymous, kill, start }
+import ./account { signed_in }
 import ./backlog { add_tasks }
-import ./board { add_five_tasks }
+import ./board { add_five_tasks, card, seen }
 import ./main { play }
 import ./people { invited }
 
@@ -60,5 +62,70 @@ test "neither an observer nor a stranger can take a task" {
     add_tasks(invited("ann"), [("Patch", :upkeep, 2)])
     expect take_tasks(invited("vic", :observer), 1) fails e and e.kind is :forbidden
     expect take_tasks(anonymous(), 1) fails e and e.kind is :signed_out
+  })
+}
+
+test "a finished task leaves the board, and stays charged" with test_tabs {
+  play(() => {
+    ann = invited("ann")
+    add_five_tasks(ann)
+    tab = ann.open_tab("/")
+    tab.click("Take the next task")
+    tab.click("Finish Search")
+    expect tab.is_visible("Nobody has a task in hand.")
+    expect tab.texts(css(".queue.service .standing")) == ["4.8 points ahead"]
+  })
+}
+
+test "a task that's handed back is refunded, and is next again" with test_tabs {
+  play(() => {
+    ann = invited("ann")
+    add_five_tasks(ann)
+    tab = ann.open_tab("/")
+    tab.click("Take the next task")
+    tab.click("More for Search")
+    tab.click("Hand back")
+    tab.click("Hand it back")
+    expect tab.texts(css(".queue .standing")) == List.filled(3, "On its share")
+    expect tab.texts(css(".next-title")) == ["Search"]
+  })
+}
+
+test "only its developer or the owner can finish a task or hand it back" {
+  play(() => {
+    (ann, other) = (invited("ann"), invited("bo", each(:developer, :observer)))
+    add_five_tasks(ann)
+    _ = take_tasks(ann, 1)
+    expect card(other, 4).moves.is_empty()
+    expect other.send(Server.turns.finish(seen(other, 4))) fails e and e.kind is :forbidden
+    expect other.send(Server.turns.hand_back(seen(other, 4))) fails e and e.kind is :forbidden
+    signed_in("owner").send(Server.turns.finish(seen(ann, 4)))
+  })
+}
+
+test "a developer can't skip a task by taking two and handing back the first" {
+  play(() => {
+    ann = invited("ann")
+    add_five_tasks(ann)
+    expect take_tasks(ann, 2) == [4, 1]
+    if each(true, false) { ann.send(Server.turns.finish(seen(ann, 1))) }
+    expect card(ann, 4).moves == [:finish]
+    expect ann.send(Server.turns.hand_back(seen(ann, 4))) fails e
+      and e.message.starts_with("You've taken another task since")
+    signed_in("owner").send(Server.turns.hand_back(seen(ann, 4)))
+  })
+}
+
+test "a screen that's behind can't refund a task twice, or take it from its new developer" {
+  play(() => {
+    (ann, bo, owner) = (invited("ann"), invited("bo"), signed_in("owner"))
+    add_five_tasks(ann)
+    _ = take_tasks(ann, 1)
+    handing_back = Server.turns.hand_back(seen(ann, 4))
+    ann.send(handing_back)
+    expect owner.send(handing_back) fails e
+      and e.message == "That can't be done, since #4 is now waiting."
+    expect take_tasks(bo, 1) == [4]
+    expect owner.send(handing_back) fails e and e.code == "changed_elsewhere"
   })
 }

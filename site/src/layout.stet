@@ -2,6 +2,7 @@
 import avatar { Avatar }
 import icons { Icon }
 import router
+import widgets/dialog
 import widgets/toasts
 import ../../src/account
 import ./sign_in { SignInAgain }
@@ -42,6 +43,7 @@ pub view Shell(children: view()) in Layout {
     <main class="flow">children()</main>
   </div>
   <toasts.ToastList/>
+  <dialog.ConfirmDialog/>
 }
 
 // `section` is the first segment of the addresses at which this link is the current one.

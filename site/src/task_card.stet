@@ -5,6 +5,7 @@ import widgets/relative_time { RelativeTime }
 import ../../share/words
 import ../../share/work { Kind }
 import ../../src/cards { Card }
+import ./task_actions { TaskActions }
 
 // `turns_before` is how many tasks will be taken ahead of this one, if that's known.
 pub view TaskCard(card: Card, turns_before: Int? = none) {
@@ -36,6 +37,7 @@ pub view TaskCard(card: Card, turns_before: Int? = none) {
           </span>
           <small><RelativeTime at={taken.at} is_past={true}/></small>
         </div>
+        <TaskActions card={card}/>
       </div>
     }
   </li>

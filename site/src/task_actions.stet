@@ -1,0 +1,60 @@
+// The buttons for a task. The server says which moves this person may make.
+import calls
+import icons { Icon }
+import widgets/dialog
+import widgets/menus
+import widgets/toasts
+import ../../share/words
+import ../../src/access { Move }
+import ../../src/cards { Card }
+import ../../src/turns
+
+table label_of(move: Move) -> Str {
+  :finish    => "Finish"
+  :reopen    => "Reopen"
+  :hand_back => "Hand back"
+}
+
+pub view TaskActions(card: Card) {
+  live decision = calls.deciding_on(card.summary)
+  live details = card.summary.details
+  live in_menu = card.moves.filter(move => move != :finish)
+
+  fn make(move: Move) {
+    match move {
+      :finish => await finish()
+      :reopen => await Server.turns.reopen(@decision.seen)
+      :hand_back => await hand_back()
+    }
+  }
+
+  fn finish() {
+    news = "#{card.summary.number} is done."
+    await Server.turns.finish(@decision.seen)
+    toasts.show(news, kind: :success)
+  }
+
+  fn hand_back() {
+    refund = "{@details.kind.short_label} gets its {words.points(@details.points)} back"
+    detail = "It returns to its place in the queue, and {refund}."
+    if await dialog.confirm("Hand back “{@details.title}”?", detail, accept: "Hand it back") {
+      await Server.turns.hand_back(@decision.seen)
+    }
+  }
+
+  <div class="row end task-actions">
+    if card.moves.has(:finish) {
+      <button class="small" aria-label="Finish {@details.title}" on.click={await make(:finish)}>
+        <Icon name={icons.check}/>"Finish"
+      </button>
+    }
+    if not @in_menu.is_empty() {
+      <menus.Menu aria-label="More for {@details.title}" class="ghost icon small">
+        view label() { <Icon name={icons.ellipsis}/> }
+        for move in @in_menu {
+          <menus.MenuItem on.click={await make(move)}>{label_of(move)}</menus.MenuItem>
+        }
+      </menus.Menu>
+    }
+  </div>
+}
