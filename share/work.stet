@@ -16,6 +16,9 @@ pub type Title = Text
 
 pub type Notes = Text where it.char_count() <= 2_000, "Keep the notes to 2,000 characters."
 
+pub type Reason = Text
+  where not it.is_blank() and it.char_count() <= 200, "Say why, in up to 200 characters."
+
 pub data Details { title: Title, kind: Kind, points: Points, notes: Notes = "" }
 
 pub table Status | label: Str {

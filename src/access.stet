@@ -25,31 +25,39 @@ pub fn permit(tx: Tx, action: Action) {
 
 // ## Changing a task
 
-pub type Move = finish | reopen | hand_back
+pub type Move = finish | reopen | hand_back | push_ahead | put_back
 
-// The status that a task needs for each move.
-table Move.starts_from(self) -> Status {
-  :finish or :hand_back => :in_progress
-  :reopen               => :done
+// Whether a move makes sense for a task as it stands, whoever is asking.
+table applies(move: Move, status: Status, is_urgent: Bool) -> Bool {
+  :finish or :hand_back | :in_progress | _     => true
+  :reopen               | :done        | _     => true
+  :push_ahead           | :waiting     | false => true
+  :put_back             | :waiting     | true  => true
+  _                     | _            | _     => false
 }
 
 // Returns the task if the caller may make this move. Otherwise the page shows why they may not.
 pub fn task_to(move: Move, db: State, tx: Tx, number: Int) -> Task {
   task = db.tasks.get(number) else fail calls.not_found("There's no task #{number}.")
-  if task.status() != move.starts_from() {
-    fail calls.invalid(
-      "That can't be done, since #{number} is now {task.status().label.lower_ascii()}."
-    )
+  if not applies(move, task.status(), task.urgency is not none) {
+    fail calls.invalid("That can't be done, since #{number} is now {situation(task)}.")
   }
 
   if refusal(db, tx.user_id, tx.role, task, move) is some(reason) { fail calls.forbidden(reason) }
   task
 }
 
+fn situation(task: Task) -> Text {
+  match task.status() {
+    :waiting if task.urgency is not none => "pushed ahead"
+    status => status.label.lower_ascii()
+  }
+}
+
 // The page offers just these.
 pub fn moves(db: State, user: User, task: Task) -> List<Move> {
   Move.all.filter(
-    move => task.status() == move.starts_from()
+    move => applies(move, task.status(), task.urgency is not none)
       and refusal(db, user.id, user.role, task, move) is none
   )
 }
@@ -58,16 +66,14 @@ fn refusal(db: State, user_id: Str, rank: Int, task: Task, move: Move) -> Text? 
   if rank >= Role.owner.rank { return none }
   if rank < Role.developer.rank { return "An observer can't change tasks." }
 
-  turn = task.turn() else panic("these moves start from a task that's taken")
-  if turn.developer_id != user_id {
-    return "Only its developer or the product owner can do that."
+  match move {
+    :push_ahead | :put_back => "Only the product owner can override the order."
+    :finish | :reopen | :hand_back if task.turn()?.developer_id != user_id =>
+      "Only its developer or the product owner can do that."
+    :hand_back if task.turn() is some(turn) and db.has_later_turn(turn) =>
+      "You've taken another task since, so only the product owner can hand this one back."
+    :finish | :reopen | :hand_back => none
   }
-
-  if move is :hand_back and db.has_later_turn(turn) {
-    return "You've taken another task since, so only the product owner can hand this one back."
-  }
-
-  none
 }
 
 // ## Reading

@@ -15,6 +15,7 @@ test "each route keeps users apart" with scenarios {
     :shared("/_calls/board/*"),
     :shared("/_calls/backlog/*"),
     :shared("/_calls/turns/*"),
+    :shared("/_calls/steering/*"),
   ])
 }
 
@@ -51,7 +52,7 @@ fn set_up_users(name: Str) -> Customer {
   Customer {
     people: [user],
     staff: [copy owner],
-    staff_only: ["/_calls/people/*"],
+    staff_only: ["/_calls/people/*", "/_calls/steering/*"],
     refused: [(signed_out, "/_calls/account/me /_calls/board/*"), (observer, not_for_observers)],
     leavers: [(leaver, owner.new_call(leaving))],
   }

@@ -8,6 +8,7 @@ import ./board
 import ./people
 import ./reset
 import ./state { database }
+import ./steering
 import ./turns
 
 // To keep one user from filling the server, add `calls_per_tenant` (`stet doc OVERLOAD`).
@@ -24,6 +25,7 @@ pub fn add(edit router: backend.Router) {
   board.add_routes(edit router)
   people.add_routes(edit router)
   reset.add_routes(edit router)
+  steering.add_routes(edit router)
   turns.add_routes(edit router)
   backend.add_sign_out(edit router, database)
   router.background(() => account_mail.send_links(database))

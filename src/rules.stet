@@ -43,6 +43,10 @@ pub State is saved_state.Stored {
     )
     proved require kept_own_turns
 
+    kept_overrides =
+      tx.keeps_rule("only the owner overrides the order", is_owner or keeps_places(before, after))
+    proved require kept_overrides
+
     kept_logged = tx.keeps_rule("every change is logged", is_logged(before, after))
     proved require kept_logged
 
@@ -96,6 +100,18 @@ fn moves_own_turns(before: State, after: State, tx: Tx) -> Bool {
     turn = old_task?.turn() else return true
     turn.developer_id == tx.user_id
       and (new_task?.turn() is not none or not before.has_later_turn(turn))
+  })
+}
+
+// A task would change its place by being pushed ahead or put back, by moving to another kind's
+// queue, or by returning after it has been withdrawn.
+fn keeps_places(before: State, after: State) -> Bool {
+  after.tasks.all_changes(before.tasks, (_, old_task, new_task) => {
+    task = new_task else return false
+    was = old_task else return task.urgency is none
+    task.urgency == was.urgency
+      and task.details.kind == was.details.kind
+      and (was.stage is not :withdrawn or task.stage is :withdrawn)
   })
 }
 

@@ -2,7 +2,7 @@
 import server/store
 import ../share/ledger { Charge, Shares }
 import ../share/rota { Ticket }
-import ../share/work { Details, Status }
+import ../share/work { Details, Reason, Status }
 
 // Who took a task and when. `entry_number` is its place in the log, which orders turns even if the
 // clock doesn't.
@@ -11,7 +11,7 @@ pub data Turn { developer_id: Text, at: Moment, shares: Shares, entry_number: In
 pub type Stage = waiting | in_progress(Turn) | done(Turn) | withdrawn
 
 // Why the owner pushed a task ahead, and that push's place in the log.
-pub data Urgency { reason: Text, entry_number: Int }
+pub data Urgency { reason: Reason, entry_number: Int }
 
 pub data Task {
   details: Details,

@@ -7,7 +7,7 @@ import server/store
 import ../share/ledger { Charge, Hundredths, Ledger, Shares }
 import ../share/roles { Role }
 import ../share/rota { Rota, Ticket }
-import ../share/work { Details, Kind }
+import ../share/work { Details, Kind, Reason }
 import ./saved_task { Task, TaskIndexes, Turn }
 
 // A form shows the message that follows each `where`.
@@ -21,6 +21,8 @@ pub type Event =
   | finished
   | reopened
   | handed_back(Charge)
+  | pushed_ahead(Reason)
+  | put_back
 
 pub data Entry { at: Moment, actor_id: Text, task_number: Int?, event: Event }
 pub data EntryIndexes { task: store.Index<Int> }

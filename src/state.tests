@@ -1,6 +1,8 @@
 // These tests break each rule on purpose. The mutations never do, so nothing else would notice if
 // one were weakened.
 
+import ./saved_task { Urgency }
+
 // Pat is the product owner, Vic is an observer, and everyone else is a developer.
 table role_of(user_id: Str) -> Role {
   "pat" => :owner
@@ -17,7 +19,8 @@ fn taken_by(developer_id: Str, shares: Shares = State {}.shares, entry_number: I
   Task { ..task_by("ann"), stage: :in_progress(turn) }
 }
 
-// Ann added tasks 1 and 2, which are waiting, and 3 and 4, which Bo took in that order.
+// Ann added tasks 1 and 2, which are waiting, and 3 and 4, which Bo took in that order. She has
+// withdrawn task 5.
 fn sample() -> State {
   var db = State {}
   for number in 1..=2 { db.tasks.insert(number, task_by("ann")) }
@@ -26,6 +29,7 @@ fn sample() -> State {
     db.ledger = db.ledger.charged(task.charge() else never)
   }
 
+  db.tasks.insert(5, Task { ..task_by("ann"), stage: :withdrawn })
   db.record(saved_state.fake_tx("ann", Moment.epoch()), 1, :added(patch))
   db
 }
@@ -56,7 +60,7 @@ test "only the owner names someone else" {
 }
 
 test "an observer changes no task" {
-  expect broken_by_saving("vic", 5, task_by("vic")) == "an observer changes no task"
+  expect broken_by_saving("vic", 6, task_by("vic")) == "an observer changes no task"
 }
 
 test "a new task goes last, and none is deleted" {
@@ -91,7 +95,7 @@ test "a task is only taken in its turn" {
   expect broken_by_saving(user_id, 1, taken_by(user_id)) is none
   expect broken_by_saving(user_id, 2, taken_by(user_id)) == rule
   expect broken_by_saving(user_id, 1, taken_by("bo")) == rule
-  expect broken_by_saving("ann", 5, taken_by("ann")) == rule
+  expect broken_by_saving("ann", 6, taken_by("ann")) == rule
   expect broken_by_saving("cy", 1, taken_by("cy", Shares { legal: 0, service: 0, upkeep: 100 }))
     == rule
   expect broken_by_saving("ann", 1, Task {
@@ -123,4 +127,16 @@ test "a developer moves only their own task, and hands back only their latest" {
   expect broken_by_saving("ann", 4, task_by("ann")) == rule
   expect broken_by_saving("bo", 3, task_by("ann")) == rule
   expect broken_by_saving("pat", 3, task_by("ann")) is none
+}
+
+test "only the owner overrides the order" {
+  rule = "only the owner overrides the order"
+  urgent = Task { ..task_by("ann"), urgency: Urgency { reason: "Now", entry_number: 2 } }
+  moved = Task { ..task_by("ann"), details: Details { ..patch, kind: :legal } }
+  for (number, task) in [(2, copy urgent), (2, moved), (5, task_by("ann"))] {
+    expect broken_by_saving("pat", number, task) is none
+    expect broken_by_saving("ann", number, task) == rule
+  }
+
+  expect broken_by_saving("ann", 6, urgent) == rule
 }

@@ -7,24 +7,31 @@ import widgets/toasts
 import ../../share/words
 import ../../src/access { Move }
 import ../../src/cards { Card }
+import ../../src/steering
 import ../../src/turns
+import ./task_forms { PushDialog }
 
 table label_of(move: Move) -> Str {
-  :finish    => "Finish"
-  :reopen    => "Reopen"
-  :hand_back => "Hand back"
+  :finish     => "Finish"
+  :reopen     => "Reopen"
+  :hand_back  => "Hand back"
+  :push_ahead => "Push ahead"
+  :put_back   => "Put back in line"
 }
 
 pub view TaskActions(card: Card) {
   live decision = calls.deciding_on(card.summary)
   live details = card.summary.details
   live in_menu = card.moves.filter(move => move != :finish)
+  var is_pushing = false
 
   fn make(move: Move) {
     match move {
       :finish => await finish()
       :reopen => await Server.turns.reopen(@decision.seen)
       :hand_back => await hand_back()
+      :push_ahead => @is_pushing = true
+      :put_back => await Server.steering.put_back(@decision.seen)
     }
   }
 
@@ -57,4 +64,11 @@ pub view TaskActions(card: Card) {
       </menus.Menu>
     }
   </div>
+  if @is_pushing {
+    <PushDialog
+      details={@details}
+      on.push={await Server.steering.push_ahead(@decision.seen, value)}
+      on.close={@is_pushing = false}
+    />
+  }
 }

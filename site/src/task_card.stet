@@ -14,6 +14,7 @@ pub view TaskCard(card: Card, turns_before: Int? = none) {
   <li class="card task" class.mine={card.taken?.is_me == true}>
     <div class="heading">
       <span class="task-title">{@details.title}</span>
+      if card.taken is none { <TaskActions card={card}/> }
     </div>
     if card.urgent_reason is some(reason) { <UrgentNote reason={reason}/> }
     <div class="row facts">

@@ -2,7 +2,8 @@
 import editing { Draft }
 import widgets/dialog
 import widgets/toasts
-import ../../share/work { Details, Kind, sizes }
+import ../../share/words
+import ../../share/work { Details, Kind, Reason, sizes }
 import ../../src/backlog
 import ./layout { Field }
 
@@ -25,6 +26,31 @@ pub view NewTaskDialog(on.close) {
       <footer>
         <button type="button" on.click={on.close()}>"Cancel"</button>
         <button class="primary">"Add task"</button>
+      </footer>
+    </form>
+  </dialog.AlertDialog>
+}
+
+pub view PushDialog(details: Details, on.push: Reason, on.close) {
+  fn push(reason: Reason) { await on.push(reason) }
+
+  <dialog.AlertDialog aria-label="Urgent work" on.close={on.close()}>
+    <form
+      on.submit={
+        await push(form)
+        form.reset()
+        on.close()
+      }
+    >
+      <h2>"Push “{details.title}” ahead?"</h2>
+      <p class="muted">
+        "It will go before everything but earlier urgent work. {details.kind.short_label} will be "
+        "charged its {words.points(details.points)}, so the other kinds catch up afterward."
+      </p>
+      <Field label="Why is it urgent?" name="reason" required autofocus autocomplete="off"/>
+      <footer>
+        <button type="button" on.click={on.close()}>"Cancel"</button>
+        <button class="primary">"Push it ahead"</button>
       </footer>
     </form>
   </dialog.AlertDialog>
