@@ -10,6 +10,7 @@
 body { background: var(--sidebar) }
 .kind-badge { background: var(--kind-soft); color: var(--kind-text) }
 .task-actions { --gap: 0.25rem; flex: none }
+.reading { width: 100%; max-width: 48rem; margin-inline: auto }
 .eyebrow { color: var(--muted-foreground); font-size: 0.75rem; font-weight: 600; letter-spacing: 0.06em; text-transform: uppercase }
 
 .sign-in { width: 100%; max-width: 24rem; margin-inline: auto }

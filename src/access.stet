@@ -6,7 +6,7 @@ import ../share/roles { Role }
 import ../share/rota { Rota }
 import ../share/work { Status }
 import ./saved_task { Task }
-import ./state { State }
+import ./state { Entry, State }
 
 // What someone may do whichever task it's about, and the lowest role that may.
 pub table Action | least: Role | refusal: Str {
@@ -38,7 +38,7 @@ table applies(move: Move, status: Status, is_urgent: Bool) -> Bool {
 
 // Returns the task if the caller may make this move. Otherwise the page shows why they may not.
 pub fn task_to(move: Move, db: State, tx: Tx, number: Int) -> Task {
-  task = db.tasks.get(number) else fail calls.not_found("There's no task #{number}.")
+  task = find_task(db, number)
   if not applies(move, task.status(), task.urgency is not none) {
     fail calls.invalid("That can't be done, since #{number} is now {situation(task)}.")
   }
@@ -84,4 +84,14 @@ pub fn current_rota(db: State, _user: User) -> Rota { db.rota() }
 
 pub fn tasks_with(db: State, _user: User, status: Status) -> List<(Int, Task)> {
   db.tasks.all_with_key(it => it.status, status.name).to_list()
+}
+
+pub fn one_task(db: State, _user: User, number: Int) -> Task { find_task(db, number) }
+
+pub fn entries_about(db: State, _user: User, task_number: Int) -> List<(Int, Entry)> {
+  db.log.all_with_key(it => it.task, task_number).to_list()
+}
+
+fn find_task(db: State, number: Int) -> Task {
+  db.tasks.get(number) else fail calls.not_found("There's no task #{number}.")
 }

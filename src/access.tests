@@ -1,22 +1,19 @@
 import server/access_test { Customer }
-import server/scenarios { anonymous }
+import server/scenarios { TestClient, anonymous }
 import server/two_worlds
 import ./account { signed_in }
 import ./backlog { add_tasks }
+import ./board { seen }
 import ./main { play }
 import ./people { id_of, invited }
+import ./turns { take_tasks }
+import ./steering
 
 // This finds each export by itself, and fails if a role can use one that it shouldn't. The team
-// shares one board, so the exports for that are listed as shared.
-test "each route keeps users apart" with scenarios {
+// shares one board, so nothing is kept apart between two users of one role.
+test "each role is refused what it may not use" with scenarios {
   set_time_limit(5m)
-  access_test.run(play, set_up_users, [
-    :shared("/_calls/reset/*"),
-    :shared("/_calls/board/*"),
-    :shared("/_calls/backlog/*"),
-    :shared("/_calls/turns/*"),
-    :shared("/_calls/steering/*"),
-  ])
+  access_test.run(play, set_up_users, [:shared("/*")])
 }
 
 // The test above lets a `:shared` route send anything. This one plays a scene twice, changing only
@@ -37,7 +34,7 @@ test "only the owner can tell what a member's email address is" with scenarios {
 // What an observer may use follows `except`, so that a route that's added later is refused too.
 const not_for_observers = """
   /_calls/* except /_calls/account/* /_calls/reset/* /_calls/session /_calls/sign_out
-  /_calls/live /_calls/board/*
+  /_calls/live /_calls/board/* /_calls/activity/*
   """
 
 // This is called for each of two users, on one server.
@@ -48,12 +45,29 @@ fn set_up_users(name: Str) -> Customer {
   leaving = Server.people.set_disabled(id_of(owner, "left-{name}"), true)
 
   // Each turn that it tries uses one up.
-  for _ in 0..30 { add_tasks(user, [("Patch", :upkeep, 1)]) }
+  fill_board(user, owner)
   Customer {
     people: [user],
     staff: [copy owner],
     staff_only: ["/_calls/people/*", "/_calls/steering/*"],
-    refused: [(signed_out, "/_calls/account/me /_calls/board/*"), (observer, not_for_observers)],
+    refused: [
+      (signed_out, "/_calls/account/me /_calls/board/* /_calls/activity/*"),
+      (observer, not_for_observers),
+    ],
     leavers: [(leaver, owner.new_call(leaving))],
   }
+}
+
+// Makes each move once, and leaves tasks in every state, with plenty for the turns that are tried.
+fn fill_board(developer: TestClient, owner: TestClient) {
+  for _ in 0..30 { add_tasks(developer, [("Patch", :upkeep, 1)]) }
+  [done, reopened, waiting, urgent] = take_tasks(developer, 4) else never
+  for number in [done, reopened] { developer.send(Server.turns.finish(seen(owner, number))) }
+  developer.send(Server.turns.reopen(seen(owner, reopened)))
+  for number in [urgent, waiting] {
+    developer.send(Server.turns.hand_back(seen(owner, number)))
+    owner.send(Server.steering.push_ahead(seen(owner, number), "Now"))
+  }
+
+  owner.send(Server.steering.put_back(seen(owner, waiting)))
 }

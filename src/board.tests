@@ -7,6 +7,7 @@ import ./cards { Summary }
 import ./main { play }
 import ./people { invited }
 import ./turns { take_tasks }
+import ./activity
 
 with scenarios
 
@@ -19,9 +20,7 @@ pub fn add_five_tasks(author: TestClient) {
 }
 
 pub fn card(viewer: TestClient, number: Int) -> Card {
-  shown = viewer.send(Server.board.show())
-  copy (shown.waiting + shown.in_progress).first_where(it => it.summary.number == number)
-    else panic("not shown")
+  viewer.send(Server.activity.of_task(number)).card
 }
 
 // A task as it is now, to pass to a mutation.

@@ -19,10 +19,11 @@ table label_of(move: Move) -> Str {
   :put_back   => "Put back in line"
 }
 
-pub view TaskActions(card: Card) {
+// Unless it `has_room`, every move but Finish goes in a menu.
+pub view TaskActions(card: Card, has_room: Bool = false) {
   live decision = calls.deciding_on(card.summary)
   live details = card.summary.details
-  live in_menu = card.moves.filter(move => move != :finish)
+  live in_menu = card.moves.filter(move => not has_room and move != :finish)
   var is_pushing = false
 
   fn make(move: Move) {
@@ -49,10 +50,15 @@ pub view TaskActions(card: Card) {
     }
   }
 
-  <div class="row end task-actions">
-    if card.moves.has(:finish) {
-      <button class="small" aria-label="Finish {@details.title}" on.click={await make(:finish)}>
-        <Icon name={icons.check}/>"Finish"
+  <div class="row task-actions" class.end={not has_room}>
+    for move in card.moves if not @in_menu.has(move) {
+      <button
+        class.small={not has_room}
+        aria-label="{label_of(move)} {@details.title}"
+        on.click={await make(move)}
+      >
+        if move is :finish { <Icon name={icons.check}/> }
+        {label_of(move)}
       </button>
     }
     if not @in_menu.is_empty() {

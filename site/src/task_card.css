@@ -2,6 +2,7 @@
 .task.mine { border-color: var(--primary-text); box-shadow: 0 0 0 1px var(--primary-text) }
 .heading { display: flex; align-items: start; justify-content: space-between; gap: 0.5rem }
 .task-title { color: inherit; font-weight: 600; text-decoration: none }
+.task-title:hover { text-decoration: underline }
 .facts { --gap: 0.5rem }
 small { color: var(--muted-foreground) }
 .holder { flex-wrap: nowrap; margin-block-start: auto; padding-block-start: 0.625rem; border-block-start: 1px solid var(--border) }

@@ -3,7 +3,7 @@ import avatar { Avatar }
 import icons { Icon }
 import widgets/relative_time { RelativeTime }
 import ../../share/words
-import ../../share/work { Kind }
+import ../../share/work { Kind, Status }
 import ../../src/cards { Card }
 import ./task_actions { TaskActions }
 
@@ -13,7 +13,7 @@ pub view TaskCard(card: Card, turns_before: Int? = none) {
 
   <li class="card task" class.mine={card.taken?.is_me == true}>
     <div class="heading">
-      <span class="task-title">{@details.title}</span>
+      <a class="task-title" href="/tasks/{card.summary.number}">{@details.title}</a>
       if card.taken is none { <TaskActions card={card}/> }
     </div>
     if card.urgent_reason is some(reason) { <UrgentNote reason={reason}/> }
@@ -46,6 +46,12 @@ pub view TaskCard(card: Card, turns_before: Int? = none) {
 
 pub view KindBadge(kind: Kind) {
   <span class="badge kind-badge {kind.name}">{kind.short_label}</span>
+}
+
+pub view StatusBadge(status: Status) {
+  <span class="badge" class.primary={status is :in_progress} class.success={status is :done}>
+    {status.label}
+  </span>
 }
 
 pub view UrgentNote(reason: Str) {

@@ -1,0 +1,2 @@
+article { border-inline-start: 6px solid var(--kind); overflow-wrap: anywhere }
+.notes { white-space: pre-wrap }

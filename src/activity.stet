@@ -1,0 +1,60 @@
+// The log, put into words.
+import server/backend { User }
+import ../share/words
+import ./access
+import ./account
+import ./cards { Card }
+import ./state { Entry, Event, State }
+
+// It reads as "`actor` `verb` the task", followed by `detail`.
+pub data Line {
+  key number: Int,
+  at: Moment,
+  actor: Text,
+  verb: Text,
+  task: TaskLink?,
+  detail: Text,
+}
+
+pub data TaskLink { number: Int, title: Text }
+pub data TaskStory { card: Card, lines: List<Line> }
+
+export query of_task(user: User, db: State, number: Int) -> TaskStory {
+  TaskStory {
+    card: cards.card_of(db, user, number, access.one_task(db, user, number)),
+    lines: access.entries_about(db, user, number).map(row => line_of(db, user, row.0, row.1)),
+  }
+}
+
+fn line_of(db: State, user: User, number: Int, entry: Entry) -> Line {
+  (verb, detail) = describe(entry.event)
+  task = entry.task_number.map(it => TaskLink {
+    number: it,
+    title: access.one_task(db, user, it).details.title,
+  })
+
+  Line { number, at: entry.at, actor: account.name_of(db, entry.actor_id), verb, task, detail }
+}
+
+fn describe(event: Event) -> (Text, Text) {
+  match event {
+    :added(details) => ("added", "{details.kind.short_label}, {words.points(details.points)}.")
+    :taken(charge, owed, was_urgent) => {
+      charged =
+        "{charge.kind.short_label} {standing(owed)}, and was charged {words.points(charge.points)}."
+      ("took", if was_urgent { "It was urgent. {charged}" } else { charged })
+    }
+    :finished => ("finished", "")
+    :reopened => ("reopened", "")
+    :handed_back(charge) =>
+      ("handed back", "{charge.kind.short_label} was refunded {words.points(charge.points)}.")
+    :pushed_ahead(reason) => ("pushed ahead", "“{reason}”")
+    :put_back => ("put back", "It waits its turn again.")
+  }
+}
+
+fn standing(owed: Int) -> Text {
+  if owed == 0 { return "was on its share" }
+  amount = words.exact_points(owed)
+  if owed > 0 { "was owed {amount}" } else { "was {amount} ahead" }
+}
