@@ -12,6 +12,7 @@ import ./state { Entry, State }
 pub table Action | least: Role | refusal: Str {
   add_task       | :developer  | "An observer can't add tasks."
   take_task      | :developer  | "An observer can't take tasks."
+  change_kind    | :owner      | "Only the product owner can change a task's kind."
   manage_people  | :owner      | "Only the product owner can manage the team."
 }
 
@@ -25,11 +26,13 @@ pub fn permit(tx: Tx, action: Action) {
 
 // ## Changing a task
 
-pub type Move = finish | reopen | hand_back | push_ahead | put_back
+pub type Move = finish | reopen | hand_back | push_ahead | put_back | revise | withdraw | restore
 
 // Whether a move makes sense for a task as it stands, whoever is asking.
 table applies(move: Move, status: Status, is_urgent: Bool) -> Bool {
   :finish or :hand_back | :in_progress | _     => true
+  :revise or :withdraw  | :waiting     | _     => true
+  :restore              | :withdrawn   | _     => true
   :reopen               | :done        | _     => true
   :push_ahead           | :waiting     | false => true
   :put_back             | :waiting     | true  => true
@@ -67,12 +70,16 @@ fn refusal(db: State, user_id: Str, rank: Int, task: Task, move: Move) -> Text? 
   if rank < Role.developer.rank { return "An observer can't change tasks." }
 
   match move {
-    :push_ahead | :put_back => "Only the product owner can override the order."
+    :push_ahead | :put_back | :restore => "Only the product owner can override the order."
+    :revise | :withdraw if task.author_id != user_id =>
+      "Only its author or the product owner can do that."
+    :revise | :withdraw if task.urgency is not none =>
+      "The product owner has pushed this ahead, so only they can change it."
     :finish | :reopen | :hand_back if task.turn()?.developer_id != user_id =>
       "Only its developer or the product owner can do that."
     :hand_back if task.turn() is some(turn) and db.has_later_turn(turn) =>
       "You've taken another task since, so only the product owner can hand this one back."
-    :finish | :reopen | :hand_back => none
+    :finish | :reopen | :hand_back | :revise | :withdraw => none
   }
 }
 

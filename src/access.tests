@@ -49,7 +49,7 @@ fn set_up_users(name: Str) -> Customer {
   Customer {
     people: [user],
     staff: [copy owner],
-    staff_only: ["/_calls/people/*", "/_calls/steering/*"],
+    staff_only: ["/_calls/people/*", "/_calls/steering/*", "/_calls/backlog/restore"],
     refused: [
       (signed_out, "/_calls/account/me /_calls/board/* /_calls/activity/*"),
       (observer, not_for_observers),
@@ -70,4 +70,6 @@ fn fill_board(developer: TestClient, owner: TestClient) {
   }
 
   owner.send(Server.steering.put_back(seen(owner, waiting)))
+  owner.send(Server.backlog.withdraw(seen(owner, waiting)))
+  owner.send(Server.backlog.restore(seen(owner, waiting)))
 }

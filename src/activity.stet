@@ -1,6 +1,7 @@
 // The log, put into words.
 import server/backend { User }
 import ../share/words
+import ../share/work { Details }
 import ./access
 import ./account
 import ./cards { Card }
@@ -50,7 +51,25 @@ fn describe(event: Event) -> (Text, Text) {
       ("handed back", "{charge.kind.short_label} was refunded {words.points(charge.points)}.")
     :pushed_ahead(reason) => ("pushed ahead", "“{reason}”")
     :put_back => ("put back", "It waits its turn again.")
+    :edited(was, now) => ("edited", differences(was, now).join(" "))
+    :withdrawn => ("withdrew", "")
+    :restored => ("restored", "It has its old place in the queue.")
   }
+}
+
+fn differences(was: Details, now: Details) -> List<Text> {
+  var found = List<Text>()
+  if now.title != was.title { found.push("It was called “{was.title}”.") }
+  if now.kind != was.kind {
+    found.push("It moved from {was.kind.short_label} to {now.kind.short_label}.")
+  }
+
+  if now.points != was.points {
+    found.push("Its size went from {was.points} to {now.points}.")
+  }
+
+  if now.notes != was.notes { found.push("Its notes changed.") }
+  found
 }
 
 fn standing(owed: Int) -> Text {

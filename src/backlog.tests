@@ -1,8 +1,12 @@
 import test_tabs { BrowserTab, css, role }
 import server/scenarios { TestClient, wait }
 import ../share/work { Kind, Points }
+import ./account { signed_in }
+import ./board { add_five_tasks, card, seen }
 import ./main { play }
 import ./people { invited }
+import ./turns { take_tasks }
+import ./steering
 
 with scenarios
 
@@ -61,5 +65,87 @@ test "an observer isn't offered the form, and is refused without it" with test_t
     expect not vic.open_tab("/").is_visible("New task")
     adding = Server.backlog.add(Details { title: "Patch", kind: :upkeep, points: 3 })
     expect vic.send(adding) fails e and e.message == "An observer can't add tasks."
+  })
+}
+
+test "an edited task keeps its place, and the log says what changed" with test_tabs {
+  play(() => {
+    ann = invited("ann")
+    add_five_tasks(ann)
+    tab = ann.open_tab("/")
+    tab.click("More for Patch")
+    tab.click("Edit")
+    expect tab.is_disabled(role(:radio, "Legal"))
+    tab.type("Title", "Upgrade")
+    tab.click(role(:radio, "13"))
+    tab.type("Notes (optional)", "Both servers")
+    tab.click("Save")
+    expect tab.texts(css(".queue.upkeep :is(.task-title, .size)"))
+      == ["Upgrade", "13 points", "Backups", "1 point"]
+    tab.click(role(:link, "Upgrade"))
+    expect tab.is_visible("Both servers")
+    expect tab.is_visible("It was called “Patch”. Its size went from 2 to 13. Its notes changed.")
+  })
+}
+
+test "only the owner moves a task to another kind, where it queues by its age" with test_tabs {
+  play(() => {
+    ann = invited("ann")
+    add_five_tasks(ann)
+    patch = card(ann, 1).summary.details
+    moving = Server.backlog.revise(1, Edit.of(patch, Details { ..patch, kind: :service }))
+    expect ann.send(moving) fails e
+      and e.message == "Only the product owner can change a task's kind."
+
+    tab = signed_in("owner").open_tab("/")
+    tab.click("More for Patch")
+    tab.click("Edit")
+    tab.click(role(:radio, "Service"))
+    tab.click("Save")
+    expect tab.texts(css(".queue.service .task-title")) == ["Patch", "Search", "Letters"]
+  })
+}
+
+test "a task can't be edited if it's someone else's, has changed or has been taken" {
+  play(() => {
+    (ann, bo, owner) = (invited("ann"), invited("bo"), signed_in("owner"))
+    add_five_tasks(ann)
+    search = card(ann, 4).summary.details
+    shrinking = Server.backlog.revise(4, Edit.of(search, Details { ..search, points: 1 }))
+    expect card(bo, 4).moves.is_empty()
+    expect bo.send(shrinking) fails e and e.kind is :forbidden
+    _ = owner.send(Server.backlog.revise(4, Edit.of(search, Details { ..search, points: 13 })))
+    expect ann.send(shrinking) fails e and e.code == "changed_elsewhere"
+    expect take_tasks(bo, 1) == [4]
+    expect owner.send(shrinking) fails e and e.message.contains("#4 is now in progress")
+  })
+}
+
+test "a withdrawn task is never handed out, until the owner restores it" with test_tabs {
+  play(() => {
+    ann = invited("ann")
+    add_five_tasks(ann)
+    expect invited("bo").send(Server.backlog.withdraw(seen(ann, 4))) fails e
+      and e.kind is :forbidden
+    tab = ann.open_tab("/")
+    tab.click("More for Search")
+    tab.click("Withdraw")
+    tab.click("Withdraw it")
+    expect take_tasks(ann, 4) == [5, 1, 3, 2]
+    expect take_tasks(ann, 1) fails e and e.message.starts_with("Nothing is waiting.")
+
+    expect ann.send(Server.backlog.restore(seen(ann, 4))) fails e and e.kind is :forbidden
+    signed_in("owner").open_tab("/tasks/4").click("Restore Search")
+    expect take_tasks(ann, 1) == [4]
+  })
+}
+
+test "an author can't withdraw a task that the owner has pushed ahead" {
+  play(() => {
+    ann = invited("ann")
+    add_five_tasks(ann)
+    signed_in("owner").send(Server.steering.push_ahead(seen(ann, 2), "Now"))
+    expect ann.send(Server.backlog.withdraw(seen(ann, 2))) fails e
+      and e.message.starts_with("The product owner has pushed this ahead")
   })
 }

@@ -47,6 +47,12 @@ pub State is saved_state.Stored {
       tx.keeps_rule("only the owner overrides the order", is_owner or keeps_places(before, after))
     proved require kept_overrides
 
+    kept_authors = tx.keeps_rule(
+      "a developer edits or withdraws only their own task",
+      is_owner or edits_own_tasks(before, after, tx),
+    )
+    proved require kept_authors
+
     kept_logged = tx.keeps_rule("every change is logged", is_logged(before, after))
     proved require kept_logged
 
@@ -112,6 +118,14 @@ fn keeps_places(before: State, after: State) -> Bool {
     task.urgency == was.urgency
       and task.details.kind == was.details.kind
       and (was.stage is not :withdrawn or task.stage is :withdrawn)
+  })
+}
+
+fn edits_own_tasks(before: State, after: State, tx: Tx) -> Bool {
+  after.tasks.all_changes(before.tasks, (_, old_task, new_task) => {
+    (some(was), some(task)) = (old_task, new_task) else return true
+    if task.details == was.details and task.stage is not :withdrawn { return true }
+    was.author_id == tx.user_id and was.stage is :waiting and was.urgency is none
   })
 }
 

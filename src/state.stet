@@ -23,6 +23,9 @@ pub type Event =
   | handed_back(Charge)
   | pushed_ahead(Reason)
   | put_back
+  | edited(was: Details, now: Details)
+  | withdrawn
+  | restored
 
 pub data Entry { at: Moment, actor_id: Text, task_number: Int?, event: Event }
 pub data EntryIndexes { task: store.Index<Int> }

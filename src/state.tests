@@ -140,3 +140,13 @@ test "only the owner overrides the order" {
 
   expect broken_by_saving("ann", 6, urgent) == rule
 }
+
+test "a developer edits or withdraws only their own task" {
+  rule = "a developer edits or withdraws only their own task"
+  changed = each(
+    Task { ..task_by("ann"), stage: :withdrawn },
+    Task { ..task_by("ann"), details: Details { ..patch, points: 21 } },
+  )
+  expect broken_by_saving(each("ann", "pat"), 1, changed) is none
+  expect broken_by_saving("bo", each(1, 4), changed) == rule
+}

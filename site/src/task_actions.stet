@@ -6,10 +6,11 @@ import widgets/menus
 import widgets/toasts
 import ../../share/words
 import ../../src/access { Move }
+import ../../src/backlog
 import ../../src/cards { Card }
 import ../../src/steering
 import ../../src/turns
-import ./task_forms { PushDialog }
+import ./task_forms { EditTaskDialog, PushDialog }
 
 table label_of(move: Move) -> Str {
   :finish     => "Finish"
@@ -17,6 +18,9 @@ table label_of(move: Move) -> Str {
   :hand_back  => "Hand back"
   :push_ahead => "Push ahead"
   :put_back   => "Put back in line"
+  :revise     => "Edit"
+  :withdraw   => "Withdraw"
+  :restore    => "Restore"
 }
 
 // Unless it `has_room`, every move but Finish goes in a menu.
@@ -25,6 +29,7 @@ pub view TaskActions(card: Card, has_room: Bool = false) {
   live details = card.summary.details
   live in_menu = card.moves.filter(move => not has_room and move != :finish)
   var is_pushing = false
+  var is_editing = false
 
   fn make(move: Move) {
     match move {
@@ -33,6 +38,9 @@ pub view TaskActions(card: Card, has_room: Bool = false) {
       :hand_back => await hand_back()
       :push_ahead => @is_pushing = true
       :put_back => await Server.steering.put_back(@decision.seen)
+      :revise => @is_editing = true
+      :withdraw => await withdraw()
+      :restore => await Server.backlog.restore(@decision.seen)
     }
   }
 
@@ -47,6 +55,14 @@ pub view TaskActions(card: Card, has_room: Bool = false) {
     detail = "It returns to its place in the queue, and {refund}."
     if await dialog.confirm("Hand back “{@details.title}”?", detail, accept: "Hand it back") {
       await Server.turns.hand_back(@decision.seen)
+    }
+  }
+
+  fn withdraw() {
+    detail = "It leaves the queue, and only the product owner can restore it."
+    question = "Withdraw “{@details.title}”?"
+    if await dialog.confirm(question, detail, accept: "Withdraw it", is_destructive: true) {
+      await Server.backlog.withdraw(@decision.seen)
     }
   }
 
@@ -70,6 +86,9 @@ pub view TaskActions(card: Card, has_room: Bool = false) {
       </menus.Menu>
     }
   </div>
+  if @is_editing {
+    <EditTaskDialog card={card} on.close={@is_editing = false}/>
+  }
   if @is_pushing {
     <PushDialog
       details={@details}

@@ -4,7 +4,9 @@ import widgets/dialog
 import widgets/toasts
 import ../../share/words
 import ../../share/work { Details, Kind, Reason, sizes }
+import ../../src/account
 import ../../src/backlog
+import ../../src/cards { Card }
 import ./layout { Field }
 
 pub view NewTaskDialog(on.close) {
@@ -22,10 +24,33 @@ pub view NewTaskDialog(on.close) {
       }
     >
       <h2>"Add a task"</h2>
-      <TaskFields details={edit @draft}/>
+      <TaskFields details={edit @draft} may_choose_kind={true}/>
       <footer>
         <button type="button" on.click={on.close()}>"Cancel"</button>
         <button class="primary">"Add task"</button>
+      </footer>
+    </form>
+  </dialog.AlertDialog>
+}
+
+pub view EditTaskDialog(card: Card, on.close) {
+  live me = Server.account.me()
+  var draft = Draft.of(card.summary.details)
+
+  <dialog.AlertDialog aria-label="Edit the task" on.close={on.close()}>
+    <form
+      edits={edit @draft}
+      key={card.summary.number}
+      on.submit={
+        await Server.backlog.revise(card.summary.number, form)
+        on.close()
+      }
+    >
+      <h2>"Edit task #{card.summary.number}"</h2>
+      <TaskFields details={edit @draft} may_choose_kind={@me?.may.has(:change_kind) == true}/>
+      <footer>
+        <button type="button" on.click={on.close()}>"Cancel"</button>
+        <button class="primary">"Save"</button>
       </footer>
     </form>
   </dialog.AlertDialog>
@@ -56,15 +81,18 @@ pub view PushDialog(details: Details, on.push: Reason, on.close) {
   </dialog.AlertDialog>
 }
 
-view TaskFields(edit details: Draft<Details>) {
+view TaskFields(edit details: Draft<Details>, may_choose_kind: Bool) {
   <Field label="Title" value={edit @details.title} required autofocus autocomplete="off"/>
-  <fieldset class="choices" name="kind">
+  <fieldset class="choices" name="kind" disabled={not may_choose_kind}>
     <legend>"Kind of work"</legend>
     for kind in Kind.all {
       <label class={kind.name}>
         <input type="radio" name="kind" value={kind} checked={edit @details.kind} required/>
         {kind.short_label}
       </label>
+    }
+    if not may_choose_kind {
+      <small class="muted">"Only the product owner can change this."</small>
     }
   </fieldset>
   <fieldset class="choices" name="points">
