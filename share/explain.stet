@@ -1,7 +1,16 @@
-// Says why it's a task's turn, so that nobody has to take the board on trust.
+// Says who is owed and why it's a task's turn, so that nobody has to take the board on trust.
+import ./ledger { Ledger }
 import ./rota { Rota, Ticket }
 import ./words
 import ./work { Kind }
+
+pub fn who_is_owed(accounts: Ledger) -> Text {
+  owed = Kind.all.filter(kind => accounts.owed(kind) > 0).sorted_by(kind => -accounts.owed(kind))
+  if owed.is_empty() { return "Every kind is on its share" }
+  owed
+    .map(kind => "{kind.short_label} is owed {words.exact_points(accounts.owed(kind))}")
+    .join(", and ")
+}
 
 pub fn turn(rota: Rota, next: Ticket) -> Text {
   name = next.kind.short_label

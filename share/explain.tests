@@ -24,3 +24,9 @@ expect why([], Kind.all)
 expect why([:service, :upkeep], [:service, :upkeep])
   == "Service is the least ahead of its share, and this is its oldest task."
     + " Legal is owed more, but has nothing waiting."
+
+test "the kind that's owed most is named first" {
+  shares = Shares { legal: 20, service: 30, upkeep: 50 }
+  expect who_is_owed(Ledger {}.charged(Charge { kind: :service, points: 5, shares }))
+    == "Upkeep is owed 2.5 points, and Legal is owed 1 point"
+}

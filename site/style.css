@@ -2,10 +2,27 @@
 
 @palette { color: #1f4e8c; gray: warm }
 
-/* Each kind of work keeps its colors on every screen: one for marks, one for text and one for surfaces. */
-.legal { --kind: light-dark(#7456c9, #a48cf0); --kind-text: light-dark(#5537a8, #c6b6fa); --kind-soft: light-dark(#f1edfc, #2a2342) }
-.service { --kind: light-dark(#12897f, #3dbfb2); --kind-text: light-dark(#0a625b, #7fdcd2); --kind-soft: light-dark(#e3f5f2, #14312e) }
-.upkeep { --kind: light-dark(#cf7a10, #eda545); --kind-text: light-dark(#874b00, #f5c583); --kind-soft: light-dark(#fdf1de, #382914) }
+/* Each kind of work keeps its colors on every screen. */
+.legal {
+  --kind: light-dark(#7456c9, #a48cf0);
+  --on-kind: light-dark(#fff, #190f38);
+  --kind-soft: light-dark(#f1edfc, #252038);
+  --kind-text: light-dark(#5537a8, #c6b6fa);
+}
+
+.service {
+  --kind: light-dark(#0f8278, #3dbfb2);
+  --on-kind: light-dark(#fff, #052824);
+  --kind-soft: light-dark(#e3f5f2, #142b29);
+  --kind-text: light-dark(#0a625b, #7fdcd2);
+}
+
+.upkeep {
+  --kind: light-dark(#e39321, #eda545);
+  --on-kind: #2e1a00;
+  --kind-soft: light-dark(#fdf1de, #302414);
+  --kind-text: light-dark(#874b00, #f5c583);
+}
 
 body { background: var(--sidebar) }
 .kind-badge { background: var(--kind-soft); color: var(--kind-text) }

@@ -1,6 +1,8 @@
+import calls { Edit }
 import server/access_test { Customer }
 import server/scenarios { TestClient, anonymous }
 import server/two_worlds
+import ../share/work { Details }
 import ./account { signed_in }
 import ./backlog { add_tasks }
 import ./board { seen }
@@ -70,6 +72,13 @@ fn fill_board(developer: TestClient, owner: TestClient) {
   }
 
   owner.send(Server.steering.put_back(seen(owner, waiting)))
-  owner.send(Server.backlog.withdraw(seen(owner, waiting)))
-  owner.send(Server.backlog.restore(seen(owner, waiting)))
+  rates = Details { title: "Rates", kind: :legal, points: 2 }
+  own = developer.send(Server.backlog.add(rates))
+  _ = developer.send(Server.backlog.revise(own, Edit.of(rates, Details {
+    ..rates,
+    notes: "By May",
+  })))
+
+  developer.send(Server.backlog.withdraw(seen(owner, own)))
+  owner.send(Server.backlog.restore(seen(owner, own)))
 }

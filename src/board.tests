@@ -113,3 +113,23 @@ test "an observer's board follows the team, and has no buttons" with test_tabs {
     expect tab.count(css("main button")) == 0
   })
 }
+
+test "the chart compares points taken with the shares, and names who is owed" with test_tabs {
+  play(() => {
+    ann = invited("ann")
+    add_five_tasks(ann)
+    tab = ann.open_tab("/")
+    expect tab.is_visible("Every kind is on its share")
+    expect tab.texts(css(".mix-bar span"))
+      == ["Agreed", "30%", "40%", "30%", "Actual", "Nothing has been taken yet"]
+
+    // Of 15 points, legal has had 5, service 8 and upkeep 2. Upkeep's share of them is 4.5.
+    _ = take_tasks(ann, 3)
+    tab.reload()
+    expect tab.is_visible("Upkeep is owed 2.5 points")
+    expect tab.texts(css(".mix-bar .solid span")) == ["33%", "53%", "13%"]
+    for (kind, points) in [("legal", 5), ("service", 8), ("upkeep", 2)] {
+      expect tab.attribute(css(".solid .{kind}"), "style") == "flex-grow: {points};"
+    }
+  })
+}

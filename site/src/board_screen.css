@@ -1,5 +1,7 @@
 .top, .thirds { display: grid; grid-template-columns: minmax(0, 1fr); gap: 1rem }
 ul, ol { margin: 0; padding: 0; list-style: none }
+div.stack { --gap: 0.625rem; margin-block-start: 0.75rem }
+.verdict { margin: 0; font-size: 1rem; font-weight: 600 }
 
 @media (width >= 56rem) {
   .top { grid-template-columns: minmax(0, 7fr) minmax(0, 5fr) }

@@ -1,10 +1,12 @@
 // The board: the next task, what's being worked on, and a queue for each kind of work.
 import icons { Icon }
+import ../../share/explain
 import ../../share/words
 import ../../share/work { Kind }
 import ../../src/account
 import ../../src/board { Board }
 import ./layout { Shell }
+import ./mix_bars { MixBars }
 import ./task_card { TaskCard }
 import ./task_forms { NewTaskDialog }
 import ./up_next { UpNext }
@@ -22,6 +24,11 @@ view BoardScreen() at "/" in Shell {
   <h1 class="sr-only">"The team's board"</h1>
   <div class="top">
     <UpNext shown={@shown} may_take={@me.may.has(:take_task)}/>
+    <section class="card stack" aria-label="The mix so far">
+      <h2 class="eyebrow">"The mix so far"</h2>
+      <p class="verdict">{explain.who_is_owed(@shown.rota.ledger)}</p>
+      <MixBars accounts={@shown.rota.ledger} shares={@shown.rota.shares}/>
+    </section>
   </div>
 
   <div class="stack in-progress" tabindex="-1">

@@ -1,6 +1,6 @@
 /* A row of radio buttons, each of which is drawn as a tile. */
 .choices { display: flex; flex-flow: row wrap; gap: 0.375rem; padding: 0; border: 0 }
-.choices legend { margin-block-end: 0.375rem }
+.choices legend { margin-block-end: 0 }
 .choices :global(small) { flex-basis: 100% }
 .choices:disabled label:not(:has(:checked)) { opacity: 0.5 }
 

@@ -1,0 +1,57 @@
+// The chart of the agreed mix against the actual one.
+import ../../share/ledger { Ledger, Shares }
+import ../../share/words
+import ../../share/work { Kind }
+
+pub view MixBars(accounts: Ledger, shares: Shares) {
+  live agreed: List<Int> = Kind.all.map(kind => shares.percent(kind))
+  live earned: List<Int> = Kind.all.map(kind => accounts.account(kind).earned)
+
+  <div class="bars">
+    // Once the shares have changed, a kind is owed by their average, and not by today's.
+    if @earned == @agreed.map(percent => percent * accounts.total_points()) {
+      <MixBar label="Agreed" amounts={@agreed}/>
+    } else {
+      <MixBar label="Agreed now" amounts={@agreed}/>
+      <MixBar label="Agreed, on average" amounts={@earned}/>
+    }
+    <MixBar
+      label="Actual"
+      amounts={Kind.all.map(kind => accounts.account(kind).spent_points)}
+      is_solid={true}
+    />
+  </div>
+  <Legend/>
+}
+
+// `amounts` has one for each kind, in order.
+view MixBar(label: Str, amounts: List<Int>, is_solid: Bool = false) {
+  live total = amounts.sum()
+
+  <div class="mix-bar">
+    <span class="label">{label}</span>
+    <div class="track" class.solid={is_solid}>
+      if @total == 0 { <span class="unused">"Nothing has been taken yet"</span> }
+      for kind in Kind.all if amounts[Int(kind)] > 0 {
+        amount = amounts[Int(kind)]
+        percent = words.percent(amount, @total)
+        <span
+          class={kind.name}
+          class.thin={amount * 10 < @total}
+          style.flex-grow="{amount}"
+          role="img"
+          aria-label="{kind.label}, {percent}"
+          data-tip="{kind.label}, {percent}"
+        >
+          {percent}
+        </span>
+      }
+    </div>
+  </div>
+}
+
+pub view Legend() {
+  <ul class="row legend">
+    for kind in Kind.all { <li class={kind.name}>{kind.label}</li> }
+  </ul>
+}
