@@ -1,7 +1,7 @@
 // The log, put into words.
 import server/backend { User }
 import ../share/words
-import ../share/work { Details }
+import ../share/work { Details, Kind }
 import ./access
 import ./account
 import ./cards { Card }
@@ -54,6 +54,10 @@ fn describe(event: Event) -> (Text, Text) {
     :edited(was, now) => ("edited", differences(was, now).join(" "))
     :withdrawn => ("withdrew", "")
     :restored => ("restored", "It has its old place in the queue.")
+    :shares_set(shares) => {
+      parts = Kind.all.map(kind => "{kind.short_label} {shares.percent(kind)}%")
+      ("set the shares", "{parts.join(", ")}.")
+    }
   }
 }
 

@@ -9,12 +9,16 @@ pub State is saved_state.Stored {
 
   fn rules(before: State, after: State, edit tx: Tx) {
     // A new table won't compile until it's listed here.
-    State { names, tasks, log, shares: _, ledger: _ } = after
+    State { names, tasks, log, shares, ledger: _ } = after
     is_owner = tx.role >= Role.owner.rank
 
     only_own_name = names.all_changes(before.names, (id, _, _) => id == tx.user_id)
     kept_names = tx.keeps_rule("only the owner names someone else", is_owner or only_own_name)
     proved require kept_names
+
+    kept_shares =
+      tx.keeps_rule("only the owner sets the shares", is_owner or shares == before.shares)
+    proved require kept_shares
 
     no_task_changed = tasks.all_changes(before.tasks, (_, _, _) => false)
     kept_observers = tx.keeps_rule(
@@ -133,6 +137,7 @@ fn is_logged(before: State, after: State) -> Bool {
   number = before.next_entry_number()
   entry = if before.log.has(number) { none } else { after.log.get(number) }
   after.tasks.all_changes(before.tasks, (task_number, _, _) => entry?.task_number == task_number)
+    and (after.shares == before.shares or entry?.event == Event.shares_set(after.shares))
 }
 
 fn account_adds_up(before: State, after: State, kind: Kind) -> Bool {

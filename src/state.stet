@@ -26,6 +26,7 @@ pub type Event =
   | edited(was: Details, now: Details)
   | withdrawn
   | restored
+  | shares_set(Shares)
 
 pub data Entry { at: Moment, actor_id: Text, task_number: Int?, event: Event }
 pub data EntryIndexes { task: store.Index<Int> }

@@ -150,3 +150,14 @@ test "a developer edits or withdraws only their own task" {
   expect broken_by_saving(each("ann", "pat"), 1, changed) is none
   expect broken_by_saving("bo", each(1, 4), changed) == rule
 }
+
+test "only the owner sets the shares, and that's logged" {
+  shares = Shares { legal: 0, service: 0, upkeep: 100 }
+  expect broken_by("pat", (db, _) => { db.shares = shares }) == "every change is logged"
+  broken = ["pat", "ann"].map(user_id => broken_by(user_id, (db, tx) => {
+    db.shares = shares
+    db.record(tx, none, :shares_set(shares))
+  }))
+
+  expect broken[0] is none and broken[1] == "only the owner sets the shares"
+}

@@ -1,10 +1,25 @@
 // What only the product owner does to the order.
-import calls { Seen }
+import calls { Edit, Seen }
 import server/backend { Tx }
+import ../share/ledger { Shares }
 import ../share/work { Reason }
+import ./access
 import ./cards { Summary, seen_task }
 import ./saved_task { Task, Urgency }
 import ./state { State }
+
+// The new shares count from the next task that's taken. What's already owed stays owed.
+// allow(mass-assignment): the owner is meant to set all three shares.
+export mutation set_shares(edit db: State, edit tx: Tx, change: Edit<Shares>) -> Shares {
+  access.permit(tx, :set_shares)
+  shares = change.over(db.shares)
+  if shares != db.shares {
+    db.shares = shares
+    db.record(tx, none, :shares_set(shares))
+  }
+
+  shares
+}
 
 export mutation push_ahead(edit db: State, edit tx: Tx, seen: Seen<Summary>, reason: Reason) {
   (number, task) = seen_task(db, tx, seen, :push_ahead)

@@ -1,5 +1,5 @@
-import test_tabs { css }
-import server/scenarios { becomes_true }
+import test_tabs { BrowserTab, css, role }
+import server/scenarios { Reply, TestClient, becomes_true }
 import ./account { signed_in }
 import ./board { add_five_tasks, card, seen }
 import ./main { play }
@@ -72,4 +72,80 @@ test "the owner is told if a task was taken while their push was on its way" wit
     expect take_tasks(ann, 1) == [4]
     expect becomes_true(10s, () => tab.has_text(css("body"), "#4 is now in progress"))
   })
+}
+
+// ## The shares
+
+pub fn share_out(owner: TestClient, legal: Int, service: Int, upkeep: Int) {
+  current = owner.send(Server.board.show()).rota.shares
+  _ = owner.send(Server.steering.set_shares(Edit.of(current, Shares { legal, service, upkeep })))
+}
+
+fn type_shares(tab: BrowserTab, legal: Int, service: Int, upkeep: Int) {
+  tab.type(role(:field, "Legal"), "{legal}")
+  tab.type(role(:field, "Service"), "{service}")
+  tab.type(role(:field, "Upkeep"), "{upkeep}")
+}
+
+test "the owner previews new shares, which then decide the order" with test_tabs {
+  play(() => {
+    ann = invited("ann")
+    add_five_tasks(ann)
+    tab = signed_in("owner").open_tab("/")
+    tab.click("Change shares")
+    type_shares(tab, 25, 15, 50)
+    expect tab.is_visible("That's 90%, which leaves 10% to give out.")
+    tab.click("Save shares")
+    expect tab.has_text(css("dialog"), "The shares have to add up to 100%.")
+
+    type_shares(tab, 25, 15, 60)
+    expect tab.texts(css(".preview li")) == ["2", "5", "1", "8", "1"]
+    expect tab.texts(css(".preview .upkeep")) == ["2", "1"]
+    tab.click("Save shares")
+    expect tab.texts(css(".mix-bar [role=img]")) == ["25%", "15%", "60%"]
+    expect take_tasks(ann, 5) == [1, 3, 2, 4, 5]
+  })
+}
+
+test "new shares leave old debts alone, and a refund uses the shares that were charged"
+    with test_tabs {
+  play(() => {
+    ann = invited("ann")
+    add_five_tasks(ann)
+    expect take_tasks(ann, 1) == [4]
+    share_out(signed_in("owner"), 10, 90, 0)
+    tab = ann.open_tab("/")
+    expect tab.is_visible("Legal is owed 2.4 points, and Upkeep is owed 2.4 points")
+    expect tab.texts(css(".mix-bar span"))
+      == ["Agreed now", "10%", "90%", "Agreed, on average", "30%", "40%", "30%", "Actual", "100%"]
+
+    ann.send(Server.turns.hand_back(seen(ann, 4)))
+    expect becomes_true(15s, () => tab.is_visible("Every kind is on its share"))
+  })
+}
+
+test "nobody but the owner can set the shares" with test_tabs {
+  play(() => {
+    ann = invited("ann", each(:developer, :observer))
+    expect not ann.open_tab("/").is_visible("Change shares")
+    expect share_out(ann, 0, 0, 100) fails e
+      and e.message == "Only the product owner can set the shares."
+  })
+}
+
+test "the server refuses shares that don't add up, or that replace some the owner hasn't seen" {
+  play(() => {
+    owner = signed_in("owner")
+    expect post_shares(owner, `{"legal":50,"service":40,"upkeep":30}`).status() == 400
+    expect post_shares(owner, `{"legal":110,"service":-10,"upkeep":0}`).status() == 400
+    expect post_shares(owner, `{"legal":50,"service":20,"upkeep":30}`).status() == 200
+    expect post_shares(owner, `{"legal":20,"service":50,"upkeep":30}`).contains("changed_elsewhere")
+    expect owner.send(Server.board.show()).rota.shares.legal == 50
+  })
+}
+
+// Sends a change from the first shares, with none of the page's checks.
+fn post_shares(owner: TestClient, shares: Str) -> Reply {
+  body = `{"change":{"was":{"legal":30,"service":40,"upkeep":30},"now":` + shares + "}}"
+  owner.post("/_calls/steering/set_shares", body)
 }

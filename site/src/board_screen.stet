@@ -7,6 +7,7 @@ import ../../src/account
 import ../../src/board { Board }
 import ./layout { Shell }
 import ./mix_bars { MixBars }
+import ./shares_form { ChangeShares }
 import ./task_card { TaskCard }
 import ./task_forms { NewTaskDialog }
 import ./up_next { UpNext }
@@ -25,7 +26,10 @@ view BoardScreen() at "/" in Shell {
   <div class="top">
     <UpNext shown={@shown} may_take={@me.may.has(:take_task)}/>
     <section class="card stack" aria-label="The mix so far">
-      <h2 class="eyebrow">"The mix so far"</h2>
+      <div class="row">
+        <h2 class="eyebrow">"The mix so far"</h2>
+        if @me.may.has(:set_shares) { <ChangeShares current={@shown.rota}/> }
+      </div>
       <p class="verdict">{explain.who_is_owed(@shown.rota.ledger)}</p>
       <MixBars accounts={@shown.rota.ledger} shares={@shown.rota.shares}/>
     </section>
