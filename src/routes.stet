@@ -6,6 +6,7 @@ import ./account_mail
 import ./activity
 import ./backlog
 import ./board
+import ./mix
 import ./people
 import ./reset
 import ./state { database }
@@ -25,6 +26,7 @@ pub fn add(edit router: backend.Router) {
   activity.add_routes(edit router)
   backlog.add_routes(edit router)
   board.add_routes(edit router)
+  mix.add_routes(edit router)
   people.add_routes(edit router)
   reset.add_routes(edit router)
   steering.add_routes(edit router)

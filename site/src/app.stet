@@ -5,6 +5,7 @@ import site
 import ./layout { Doorstep }
 import ./account_screen
 import ./board_screen
+import ./mix_screen
 import ./people_screen
 import ./reset_screens
 import ./sign_in { SignInForm }

@@ -32,6 +32,7 @@ pub view Shell(children: view()) in Layout {
       <a class="brand" href="/"><Icon name={icons.scale}/>"Fair Turn"</a>
       <nav>
         <NavLink to="/" section=""><Icon name={icons.kanban}/>"Board"</NavLink>
+        <NavLink to="/mix" section="mix"><Icon name={icons.chart_pie}/>"Mix"</NavLink>
         if @me.may.has(:manage_people) {
           <NavLink to="/people" section="people"><Icon name={icons.users}/>"Team"</NavLink>
         }

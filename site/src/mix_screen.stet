@@ -1,0 +1,45 @@
+// How the team's effort has been shared out, and which kind is owed some.
+import ../../share/explain
+import ../../share/words
+import ../../src/account
+import ../../src/mix
+import ./accounts_table { AccountsTable }
+import ./layout { Shell }
+import ./mix_bars { MixBars }
+import ./owed_bars { OwedBars }
+import ./shares_form { ChangeShares }
+
+view MixScreen() at "/mix" in Shell {
+  live report = await Server.mix.report()
+  live me = await Server.account.me()
+  live accounts = @report.rota.ledger
+
+  <title>"Mix · Fair Turn"</title>
+  <header>
+    <hgroup>
+      <h1>{explain.who_is_owed(@accounts)}</h1>
+      <p>"The team has taken {words.points(@accounts.total_points())} of work so far."</p>
+    </hgroup>
+    if @me.may.has(:set_shares) { <ChangeShares current={@report.rota}/> }
+  </header>
+  <div class="charts">
+    <Chart title="Agreed and actual" about="Each kind's part of all the points taken.">
+      <MixBars accounts={@accounts} shares={@report.rota.shares}/>
+    </Chart>
+    <Chart
+      title="Who is owed effort"
+      about="The kind that's furthest to the right is asked for a task first."
+    >
+      <OwedBars accounts={@accounts}/>
+    </Chart>
+  </div>
+  <h2>"The accounts, in points"</h2>
+  <AccountsTable report={@report}/>
+}
+
+view Chart(title: Str, about: Str, children: view()) {
+  <section class="card stack" aria-label={title}>
+    <hgroup><h2>{title}</h2><p>{about}</p></hgroup>
+    children()
+  </section>
+}

@@ -1,0 +1,53 @@
+// These read each chart back, and compare it with answers that were worked out by hand.
+import test_tabs { css }
+import server/scenarios
+import ./account { signed_in }
+import ./board { add_five_tasks, seen }
+import ./main { play }
+import ./people { invited }
+import ./steering { share_out }
+import ./turns { take_tasks }
+
+with scenarios
+
+test "a new board's mix is empty, and owes nothing" with test_tabs {
+  play(() => {
+    tab = invited("vic", :observer).open_tab("/mix")
+    expect tab.is_visible("Every kind is on its share")
+    expect tab.is_visible("The team has taken 0 points of work so far.")
+    expect tab.texts(css(".owed-row .amount")) == List.filled(3, "On its share")
+    expect not tab.is_visible("Change shares")
+  })
+}
+
+test "the accounts count what's been taken, each under the shares of its day" with test_tabs {
+  play(() => {
+    (ann, owner) = (invited("ann"), signed_in("owner"))
+    add_five_tasks(ann)
+    expect take_tasks(ann, 1) == [4]
+    ann.send(Server.turns.finish(seen(ann, 4)))
+    share_out(owner, 20, 20, 60)
+    for number in [3, 2] {
+      owner.send(Server.steering.push_ahead(seen(owner, number), "Now"))
+    }
+
+    expect take_tasks(ann, 1) == [3]
+
+    // That's 8 service points at 30/40/30, and 5 urgent legal points at 20/20/60.
+    tab = ann.open_tab("/mix")
+    expect tab.is_visible("Upkeep is owed 5.4 points")
+    expect tab.is_visible("The team has taken 13 points of work so far.")
+    expect tab.texts(css(".mix-bar [role=img]"))
+      == ["20%", "20%", "60%", "26%", "32%", "42%", "38%", "62%"]
+    expect tab.texts(css("tbody :is(th, td)")) == [
+      "Legal", "20%", "3.4", "5", "5", "1.6 points ahead",
+      "Service", "20%", "4.2", "8", "0", "3.8 points ahead",
+      "Upkeep", "60%", "5.4", "0", "0", "Owed 5.4 points",
+    ]
+    expect tab.texts(css(".owed-row.ahead span"))
+      == ["Legal", "1.6 points ahead", "Service", "3.8 points ahead"]
+    for (kind, width) in [("legal", 29), ("service", 70), ("upkeep", 100)] {
+      expect tab.attribute(css(".owed-row.{kind} .bar"), "style") == "width: {width}%;"
+    }
+  })
+}
