@@ -90,6 +90,8 @@ fn refusal(db: State, user_id: Str, rank: Int, task: Task, move: Move) -> Text? 
 
 pub fn current_rota(db: State, _user: User) -> Rota { db.rota() }
 
+pub fn all_tasks(db: State, _user: User) -> List<(Int, Task)> { db.tasks.all().to_list() }
+
 pub fn tasks_with(db: State, _user: User, status: Status) -> List<(Int, Task)> {
   db.tasks.all_with_key(it => it.status, status.name).to_list()
 }

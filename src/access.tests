@@ -33,10 +33,12 @@ test "only the owner can tell what a member's email address is" with scenarios {
   })
 }
 
+const reads = "/_calls/board/* /_calls/activity/* /_calls/mix/* /_calls/register/*"
+
 // What an observer may use follows `except`, so that a route that's added later is refused too.
 const not_for_observers = """
   /_calls/* except /_calls/account/* /_calls/reset/* /_calls/session /_calls/sign_out
-  /_calls/live /_calls/board/* /_calls/activity/* /_calls/mix/*
+  /_calls/live {reads}
   """
 
 // This is called for each of two users, on one server.
@@ -52,10 +54,7 @@ fn set_up_users(name: Str) -> Customer {
     people: [user],
     staff: [copy owner],
     staff_only: ["/_calls/people/*", "/_calls/steering/*", "/_calls/backlog/restore"],
-    refused: [
-      (signed_out, "/_calls/account/me /_calls/board/* /_calls/activity/* /_calls/mix/*"),
-      (observer, not_for_observers),
-    ],
+    refused: [(signed_out, "/_calls/account/me {reads}"), (observer, not_for_observers)],
     leavers: [(leaver, owner.new_call(leaving))],
   }
 }

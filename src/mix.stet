@@ -1,22 +1,53 @@
 // The figures behind the charts.
-import server/backend { User }
+import time
+import server/backend { Now, User }
+import ../share/ledger { Ledger }
 import ../share/rota { Rota }
 import ../share/work { Kind }
 import ./access
 import ./saved_task { Task }
 import ./state { State }
 
-// A list of amounts has one for each kind, in order.
-pub data Report { rota: Rota, urgent_points: List<Int> }
+const weeks_shown = 12
+const turns_shown = 40
 
-export query report(user: User, db: State) -> Report {
-  taken = (access.tasks_with(db, user, :done) + access.tasks_with(db, user, :in_progress)).map(
-    row => row.1
-  )
+// A list of points has an amount for each kind, in order.
+pub data Week { monday: time.Date, points: List<Int> }
+
+// `balances` has the accounts before the latest turns, and then after each of them.
+pub data Report { rota: Rota, urgent_points: List<Int>, weeks: List<Week>, balances: List<Ledger> }
+
+export query report(user: User, now: Now, db: State) -> Report {
+  rows = access.tasks_with(db, user, :done) + access.tasks_with(db, user, :in_progress)
+  taken = rows.map(row => row.1).sorted_by(task => task.turn()?.entry_number else 0)
   Report {
     rota: access.current_rota(db, user),
     urgent_points: points_by_kind(taken, task => task.urgency is not none),
+    weeks: latest_weeks(taken, now),
+    balances: latest_balances(taken),
   }
+}
+
+fn latest_weeks(taken: [Task], now: Moment) -> List<Week> {
+  List
+    .filled_by(weeks_shown, weeks_ago => {
+      monday = monday_of(now - 168h * weeks_ago)
+      points =
+        points_by_kind(taken, task => task.turn() is some(turn) and monday_of(turn.at) == monday)
+      Week { monday, points }
+    })
+    .reversed()
+}
+
+fn monday_of(at: Moment) -> time.Date { time.date(at).monday() }
+
+fn latest_balances(taken: [Task]) -> List<Ledger> {
+  var balances: List<Ledger> = [Ledger {}]
+  for turn, charge in taken.filter_map(task => task.charge()) {
+    balances.push(balances[turn].charged(charge))
+  }
+
+  balances[max(0, taken.size - turns_shown)..]
 }
 
 fn points_by_kind(taken: [Task], counts: fn(Task) -> Bool) -> List<Int> {

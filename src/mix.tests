@@ -1,7 +1,8 @@
 // These read each chart back, and compare it with answers that were worked out by hand.
 import test_tabs { css }
-import server/scenarios
+import server/scenarios { wait }
 import ./account { signed_in }
+import ./backlog { add_tasks }
 import ./board { add_five_tasks, seen }
 import ./main { play }
 import ./people { invited }
@@ -49,5 +50,46 @@ test "the accounts count what's been taken, each under the shares of its day" wi
     for (kind, width) in [("legal", 29), ("service", 70), ("upkeep", 100)] {
       expect tab.attribute(css(".owed-row.{kind} .bar"), "style") == "width: {width}%;"
     }
+  })
+}
+
+test "the history has each turn in its order and its week, but none that was handed back"
+    with test_tabs {
+  play(() => {
+    ann = invited("ann")
+    add_five_tasks(ann)
+    expect take_tasks(ann, 1) == [4]
+    wait(158h)  // It's now 23:00 on Sunday, March 7.
+    expect take_tasks(ann, 1) == [1]
+    wait(2h)
+    expect take_tasks(ann, 2) == [3, 2]
+    ann.send(Server.turns.hand_back(seen(ann, 2)))
+
+    tab = ann.open_tab("/mix")
+    expect tab.texts(css(".lines span")) == ["Owed 5", "On share", "5 ahead", "3 turns ago", "Now"]
+    expect tab.attribute(css(".lines svg"), "viewBox") == "0 -500 300 1000"
+    expect Kind.all.map(kind => tab.attribute(css("polyline.{kind.name}"), "points") else "") == [
+      "0,0 100,-240 200,-300 300,50",
+      "0,0 100,480 200,400 300,200",
+      "0,0 100,-240 200,-100 300,-250",
+    ]
+
+    (last_week, this_week) = (".weeks li:nth-child(11)", ".weeks li:nth-child(12)")
+    expect tab.texts(css(".weeks .total")) == ["10", "5"]
+    expect tab.name_of(css("{last_week} .column")) == "Week of Mar 1: Legal 0, Service 8, Upkeep 2"
+    expect tab.name_of(css("{this_week} .column")) == "Week of Mar 8: Legal 5, Service 0, Upkeep 0"
+    expect tab.attribute(css("{last_week} .upkeep"), "style") == "height: 20%;"
+    expect tab.attribute(css("{this_week} .legal"), "style") == "height: 50%;"
+  })
+}
+
+test "turns that are too old to chart still count in the balances" {
+  play(() => {
+    ann = invited("ann")
+    for _ in 0..42 { add_tasks(ann, [("Patch", :upkeep, 1)]) }
+    _ = take_tasks(ann, 42)
+    shown = ann.send(Server.mix.report())
+    expect shown.balances.size == 41 and shown.balances[0].owed(:service) == 80
+    expect shown.balances[40] == shown.rota.ledger
   })
 }

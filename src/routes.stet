@@ -8,6 +8,7 @@ import ./backlog
 import ./board
 import ./mix
 import ./people
+import ./register
 import ./reset
 import ./state { database }
 import ./steering
@@ -28,6 +29,7 @@ pub fn add(edit router: backend.Router) {
   board.add_routes(edit router)
   mix.add_routes(edit router)
   people.add_routes(edit router)
+  register.add_routes(edit router)
   reset.add_routes(edit router)
   steering.add_routes(edit router)
   turns.add_routes(edit router)

@@ -7,6 +7,7 @@ import ./account_screen
 import ./board_screen
 import ./mix_screen
 import ./people_screen
+import ./register_screen
 import ./reset_screens
 import ./sign_in { SignInForm }
 import ./task_screen

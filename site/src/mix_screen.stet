@@ -4,6 +4,7 @@ import ../../share/words
 import ../../src/account
 import ../../src/mix
 import ./accounts_table { AccountsTable }
+import ./history_charts { BalanceLines, WeeklyColumns }
 import ./layout { Shell }
 import ./mix_bars { MixBars }
 import ./owed_bars { OwedBars }
@@ -23,21 +24,34 @@ view MixScreen() at "/mix" in Shell {
     if @me.may.has(:set_shares) { <ChangeShares current={@report.rota}/> }
   </header>
   <div class="charts">
-    <Chart title="Agreed and actual" about="Each kind's part of all the points taken.">
+    <Panel title="Agreed and actual" about="Each kind's part of all the points taken.">
       <MixBars accounts={@accounts} shares={@report.rota.shares}/>
-    </Chart>
-    <Chart
+    </Panel>
+    <Panel
       title="Who is owed effort"
       about="The kind that's furthest to the right is asked for a task first."
     >
       <OwedBars accounts={@accounts}/>
-    </Chart>
+    </Panel>
+    <Panel
+      title="Turn by turn"
+      about="Each kind's balance in points. A line drops when its kind gets a turn."
+    >
+      <BalanceLines balances={@report.balances}/>
+    </Panel>
+    <Panel title="Week by week" about="The points that were taken in each week.">
+      <WeeklyColumns weeks={@report.weeks}/>
+    </Panel>
   </div>
-  <h2>"The accounts, in points"</h2>
-  <AccountsTable report={@report}/>
+  <Panel
+    title="The accounts, in points"
+    about="A kind is due its share of every task that's taken."
+  >
+    <AccountsTable report={@report}/>
+  </Panel>
 }
 
-view Chart(title: Str, about: Str, children: view()) {
+view Panel(title: Str, about: Str, children: view()) {
   <section class="card stack" aria-label={title}>
     <hgroup><h2>{title}</h2><p>{about}</p></hgroup>
     children()

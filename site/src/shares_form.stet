@@ -67,7 +67,7 @@ view ShareField(kind: Kind, edit percent: Draft<Percent>) {
           value={edit @percent}
           required
         />
-        "%"
+        <span>"%"</span>
       </span>
     </label>
   </div>

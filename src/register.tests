@@ -1,0 +1,38 @@
+import test_tabs { css, role }
+import server/scenarios { wait }
+import ./backlog
+import ./board { add_five_tasks, seen }
+import ./main { play }
+import ./people { invited }
+import ./turns { take_tasks }
+
+with scenarios
+
+test "the table has every task, to search, filter, sort and page through" with test_tabs {
+  play(() => {
+    (ann, jo) = (invited("ann"), invited("jo"))
+    tab = ann.open_tab("/tasks")
+    expect tab.is_visible("No tasks have been added yet.")
+    add_five_tasks(ann)
+    expect take_tasks(jo, 2) == [4, 1]
+    jo.send(Server.turns.finish(seen(jo, 4)))
+    ann.send(Server.backlog.withdraw(seen(ann, 2)))
+
+    titles = css(".row-link")
+    tab.reload()
+    expect tab.texts(titles) == ["Letters", "Search", "Rates", "Backups", "Patch"]
+    tab.type(css("input[type=search]"), "JO")
+    wait(1s)
+    expect tab.texts(titles) == ["Search", "Patch"]
+    tab.visit("/tasks?filter=status:done")
+    expect tab.texts(css("tbody :is(th, td)"))
+      == ["Search", "#4", "Service", "8", "Done", "jo", "Mar 1, 2027"]
+    tab.visit("/tasks?filter=kind:upkeep&sort=-points")
+    expect tab.texts(titles) == ["Patch", "Backups"]
+    tab.click(role(:link, "Backups"))
+    expect tab.address() == "/tasks/2" and tab.is_visible("Withdrawn")
+
+    second = ann.send(Server.register.search(Query { sort: "title", page: 2, page_size: 2 }))
+    expect second.rows.map(row => row.number) == [1, 3] and second.total == 5
+  })
+}
