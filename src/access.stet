@@ -102,6 +102,10 @@ pub fn entries_about(db: State, _user: User, task_number: Int) -> List<(Int, Ent
   db.log.all_with_key(it => it.task, task_number).to_list()
 }
 
+pub fn latest_entries(db: State, _user: User, before: Int?, count: Int) -> List<(Int, Entry)> {
+  db.log.all().before(before).reversed().limit(count).to_list()
+}
+
 fn find_task(db: State, number: Int) -> Task {
   db.tasks.get(number) else fail calls.not_found("There's no task #{number}.")
 }

@@ -20,6 +20,18 @@ pub data Line {
 pub data TaskLink { number: Int, title: Text }
 pub data TaskStory { card: Card, lines: List<Line> }
 
+// `older` is what to pass as `before` for the following page, if there is one.
+pub data LogPage { lines: List<Line>, older: Int? }
+
+const page_size = 50
+
+export query latest(user: User, db: State, before: Int?) -> LogPage {
+  entries = access.latest_entries(db, user, before, page_size)
+  lines = entries.map(((number, entry)) => line_of(db, user, number, entry))
+  older = if lines.last() is some(last) and last.number > 1 { some(last.number) } else { none }
+  LogPage { lines, older }
+}
+
 export query of_task(user: User, db: State, number: Int) -> TaskStory {
   TaskStory {
     card: cards.card_of(db, user, number, access.one_task(db, user, number)),

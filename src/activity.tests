@@ -5,7 +5,7 @@ import ./board { add_five_tasks, seen }
 import ./main { play }
 import ./people { invited }
 import ./turns { take_tasks }
-import ./steering
+import ./steering { share_out }
 
 with scenarios
 
@@ -50,5 +50,28 @@ test "a task's address shows nothing to a visitor, and explains a wrong number" 
     visitor = open_tab("/tasks/1")
     expect visitor.is_visible("Sign in") and not visitor.received_text().contains("Patch")
     expect ann.open_tab("/tasks/6").is_visible("There's no task #6.")
+  })
+}
+
+test "the log is newest first, and its second page starts where the first ends" with test_tabs {
+  play(() => {
+    ann = invited("ann")
+    tab = ann.open_tab("/log")
+    expect tab.is_visible("Nothing has happened yet.")
+    for _ in 0..10 { add_five_tasks(ann) }
+    _ = take_tasks(ann, 1)
+    share_out(signed_in("owner"), 20, 45, 35)
+
+    tab.reload()
+    expect tab.count(css(".deed")) == 50
+    expect tab.texts(css(".timeline p"))[..4] == [
+      "Product owner set the shares",
+      "Legal 20%, Service 45%, Upkeep 35%.",
+      "ann took Search",
+      "Service was on its share, and was charged 8 points.",
+    ]
+    tab.click("Older")
+    expect tab.texts(css(".deed")) == ["ann added Backups", "ann added Patch"]
+    expect not tab.is_visible("Older")
   })
 }

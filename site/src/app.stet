@@ -5,6 +5,7 @@ import site
 import ./layout { Doorstep }
 import ./account_screen
 import ./board_screen
+import ./log_screen
 import ./mix_screen
 import ./people_screen
 import ./register_screen

@@ -34,6 +34,7 @@ pub view Shell(children: view()) in Layout {
         <NavLink to="/" section=""><Icon name={icons.kanban}/>"Board"</NavLink>
         <NavLink to="/mix" section="mix"><Icon name={icons.chart_pie}/>"Mix"</NavLink>
         <NavLink to="/tasks" section="tasks"><Icon name={icons.list}/>"Tasks"</NavLink>
+        <NavLink to="/log" section="log"><Icon name={icons.scroll_text}/>"Log"</NavLink>
         if @me.may.has(:manage_people) {
           <NavLink to="/people" section="people"><Icon name={icons.users}/>"Team"</NavLink>
         }
