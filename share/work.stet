@@ -19,6 +19,9 @@ pub type Notes = Text where it.char_count() <= 2_000, "Keep the notes to 2,000 c
 pub type Reason = Text
   where not it.is_blank() and it.char_count() <= 200, "Say why, in up to 200 characters."
 
+pub type Comment = Text
+  where not it.is_blank() and it.char_count() <= 1_000, "Write a comment of up to 1,000 characters."
+
 pub data Details { title: Title, kind: Kind, points: Points, notes: Notes = "" }
 
 pub table Status | label: Str {

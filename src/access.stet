@@ -12,6 +12,7 @@ import ./state { Entry, State }
 pub table Action | least: Role | refusal: Str {
   add_task       | :developer  | "An observer can't add tasks."
   take_task      | :developer  | "An observer can't take tasks."
+  comment        | :developer  | "An observer can't comment."
   change_kind    | :owner      | "Only the product owner can change a task's kind."
   set_shares     | :owner      | "Only the product owner can set the shares."
   manage_people  | :owner      | "Only the product owner can manage the team."

@@ -33,7 +33,10 @@ test "only the owner can tell what a member's email address is" with scenarios {
   })
 }
 
-const reads = "/_calls/board/* /_calls/activity/* /_calls/mix/* /_calls/register/*"
+const reads = """
+  /_calls/board/show /_calls/mix/report /_calls/register/search
+  /_calls/activity/latest /_calls/activity/of_task
+  """
 
 // What an observer may use follows `except`, so that a route that's added later is refused too.
 const not_for_observers = """

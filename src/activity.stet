@@ -1,7 +1,7 @@
-// The log, put into words.
-import server/backend { User }
+// The log, put into words, and the comments that people add to it.
+import server/backend { Tx, User }
 import ../share/words
-import ../share/work { Details, Kind }
+import ../share/work { Comment, Details, Kind }
 import ./access
 import ./account
 import ./cards { Card }
@@ -39,6 +39,12 @@ export query of_task(user: User, db: State, number: Int) -> TaskStory {
   }
 }
 
+export mutation comment(user: User, edit db: State, edit tx: Tx, number: Int, text: Comment) {
+  access.permit(tx, :comment)
+  _ = access.one_task(db, user, number)
+  db.record(tx, number, :commented(text))
+}
+
 fn line_of(db: State, user: User, number: Int, entry: Entry) -> Line {
   (verb, detail) = describe(entry.event)
   task = entry.task_number.map(it => TaskLink {
@@ -66,6 +72,7 @@ fn describe(event: Event) -> (Text, Text) {
     :edited(was, now) => ("edited", differences(was, now).join(" "))
     :withdrawn => ("withdrew", "")
     :restored => ("restored", "It has its old place in the queue.")
+    :commented(text) => ("commented on", "“{text.trim()}”")
     :shares_set(shares) => {
       parts = Kind.all.map(kind => "{kind.short_label} {shares.percent(kind)}%")
       ("set the shares", "{parts.join(", ")}.")

@@ -75,3 +75,21 @@ test "the log is newest first, and its second page starts where the first ends" 
     expect not tab.is_visible("Older")
   })
 }
+
+test "a developer comments on anyone's task, and an observer only reads it" with test_tabs {
+  play(() => {
+    (ann, bo, vic) = (invited("ann"), invited("bo"), invited("vic", :observer))
+    add_five_tasks(ann)
+    tab = bo.open_tab("/tasks/3")
+    tab.type("Your comment", "The ministry hasn't sent them.")
+    tab.click("Add comment")
+    expect tab.value("Your comment") == ""
+    expect bo.send(Server.activity.comment(6, "Hello")) fails e and e.kind is :not_found
+
+    watching = vic.open_tab("/tasks/3")
+    expect watching.texts(css(".timeline p"))[2..]
+      == ["bo commented on this task", "“The ministry hasn't sent them.”"]
+    expect not watching.is_visible("Add comment")
+    expect vic.send(Server.activity.comment(3, "Hello")) fails e and e.kind is :forbidden
+  })
+}

@@ -10,7 +10,7 @@ pub State is saved_state.Stored {
   fn rules(before: State, after: State, edit tx: Tx) {
     // A new table won't compile until it's listed here.
     State { names, tasks, log, shares, ledger: _ } = after
-    is_owner = tx.role >= Role.owner.rank
+    (is_developer, is_owner) = (tx.role >= Role.developer.rank, tx.role >= Role.owner.rank)
 
     only_own_name = names.all_changes(before.names, (id, _, _) => id == tx.user_id)
     kept_names = tx.keeps_rule("only the owner names someone else", is_owner or only_own_name)
@@ -20,11 +20,9 @@ pub State is saved_state.Stored {
       tx.keeps_rule("only the owner sets the shares", is_owner or shares == before.shares)
     proved require kept_shares
 
-    no_task_changed = tasks.all_changes(before.tasks, (_, _, _) => false)
-    kept_observers = tx.keeps_rule(
-      "an observer changes no task",
-      tx.role >= Role.developer.rank or no_task_changed,
-    )
+    is_untouched = tasks.all_changes(before.tasks, (_, _, _) => false)
+      and log.all_changes(before.log, (_, _, _) => false)
+    kept_observers = tx.keeps_rule("an observer changes nothing", is_developer or is_untouched)
     proved require kept_observers
 
     kept_ages =

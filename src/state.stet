@@ -7,7 +7,7 @@ import server/store
 import ../share/ledger { Charge, Hundredths, Ledger, Shares }
 import ../share/roles { Role }
 import ../share/rota { Rota, Ticket }
-import ../share/work { Details, Kind, Reason }
+import ../share/work { Comment, Details, Kind, Reason }
 import ./saved_task { Task, TaskIndexes, Turn }
 
 // A form shows the message that follows each `where`.
@@ -26,6 +26,7 @@ pub type Event =
   | edited(was: Details, now: Details)
   | withdrawn
   | restored
+  | commented(Comment)
   | shares_set(Shares)
 
 pub data Entry { at: Moment, actor_id: Text, task_number: Int?, event: Event }

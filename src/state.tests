@@ -59,8 +59,9 @@ test "only the owner names someone else" {
     == "only the owner names someone else"
 }
 
-test "an observer changes no task" {
-  expect broken_by_saving("vic", 6, task_by("vic")) == "an observer changes no task"
+test "an observer changes nothing" {
+  expect broken_by_saving("vic", 6, task_by("vic")) == "an observer changes nothing"
+  expect broken_by("vic", (db, tx) => db.record(tx, 1, :finished)) == "an observer changes nothing"
 }
 
 test "a new task goes last, and none is deleted" {

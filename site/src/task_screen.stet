@@ -1,6 +1,7 @@
 // One task, and all that has happened to it.
 import locale
 import ../../share/words
+import ../../src/account
 import ../../src/activity
 import ./layout { Shell }
 import ./task_actions { TaskActions }
@@ -9,6 +10,7 @@ import ./timeline { Timeline }
 
 view TaskScreen(number: Int) at "/tasks/{number}" in Shell {
   live story = await Server.activity.of_task(number)
+  live me = await Server.account.me()
   live card = @story.card
   live details = @card.summary.details
 
@@ -31,5 +33,19 @@ view TaskScreen(number: Int) at "/tasks/{number}" in Shell {
     </article>
     <h2>"History"</h2>
     <Timeline lines={@story.lines} names_tasks={false}/>
+    if @me.may.has(:comment) { <CommentForm number={number}/> }
   </div>
+}
+
+view CommentForm(number: Int) {
+  <form
+    class="card"
+    on.submit={
+      await Server.activity.comment(number, form)
+      form.reset()
+    }
+  >
+    <div><label>"Your comment" <textarea name="text" required></textarea></label></div>
+    <div><button>"Add comment"</button></div>
+  </form>
 }
