@@ -12,7 +12,7 @@
 - A visitor sees nothing but the sign-in form. People join only by the product owner's invitation.
 - An observer sees the board, the mix, every task and the log, and changes none of them.
 - A developer also adds tasks, comments on them, takes the next one, and finishes or hands back their own. They can edit or withdraw a task that they added, while it's waiting and hasn't been pushed ahead.
-- A product owner can do all that to anyone's task. Only they set the shares, push a task ahead, move one to another kind, restore a withdrawn one, manage people and see email addresses.
+- A product owner can do all that to anyone's task. Only they set the shares, push a task ahead, move one to another kind, restore a withdrawn one, invite, name and disable people, and see email addresses.
 
 ### The order
 - The next task is the oldest waiting one in the kind that's most points short of its share. A kind with nothing waiting is skipped.

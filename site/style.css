@@ -25,6 +25,10 @@
 }
 
 body { background: var(--sidebar) }
+
+/* A dialog inherits from wherever it's written, which may be a table's cell. */
+dialog { overflow-wrap: anywhere; text-align: start; white-space: normal }
+
 .kind-badge { background: var(--kind-soft); color: var(--kind-text) }
 .task-actions { --gap: 0.25rem; flex: none }
 .reading { width: 100%; max-width: 48rem; margin-inline: auto }

@@ -63,3 +63,18 @@ test "an owner can disable another, even the first, but not themselves" with sce
     expect ann.send(leaving) fails e and e.kind is :forbidden
   })
 }
+
+test "the owner can rename anyone, including themselves, and nobody else can"
+    with scenarios, test_tabs {
+  play(() => {
+    (owner, ann) = (signed_in("owner"), invited("ann"))
+    tab = owner.open_tab("/people")
+    tab.click("Manage owner@example.com")
+    tab.click("Rename")
+    tab.type("New name", "Pat")
+    tab.click("Save")
+    expect owner.send(Server.account.me()).name == "Pat"
+    posing = Server.people.rename(id_of(owner, "ann"), Edit.of("ann", "Pat"))
+    expect ann.send(posing) fails e and e.kind is :forbidden
+  })
+}

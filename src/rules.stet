@@ -12,8 +12,10 @@ pub State is saved_state.Stored {
     State { names, tasks, log, shares, ledger: _ } = after
     (is_developer, is_owner) = (tx.role >= Role.developer.rank, tx.role >= Role.owner.rank)
 
-    only_own_name = names.all_changes(before.names, (id, _, _) => id == tx.user_id)
-    kept_names = tx.keeps_rule("only the owner names someone else", is_owner or only_own_name)
+    // The first owner's account is given its name as it's made.
+    is_first_name =
+      names.all_changes(before.names, (id, was, _) => id == tx.user_id and was is none)
+    kept_names = tx.keeps_rule("only the owner renames people", is_owner or is_first_name)
     proved require kept_names
 
     kept_shares =

@@ -23,6 +23,7 @@ fn taken_by(developer_id: Str, shares: Shares = State {}.shares, entry_number: I
 // withdrawn task 5.
 fn sample() -> State {
   var db = State {}
+  db.names.insert("ann", "Annie")
   for number in 1..=2 { db.tasks.insert(number, task_by("ann")) }
   for (number, task) in [(3, taken_by("bo")), (4, taken_by("bo", entry_number: 3))] {
     db.tasks.insert(number, task)
@@ -53,10 +54,10 @@ fn broken_by_saving(user_id: Str, number: Int, task: Task) -> Text? {
   })
 }
 
-test "only the owner names someone else" {
-  expect broken_by(each("ann", "pat"), (db, _) => db.names.put("ann", "Ann")) is none
-  expect broken_by("bo", (db, _) => db.names.put("ann", "Ann"))
-    == "only the owner names someone else"
+test "only the owner renames people" {
+  expect broken_by("pat", (db, _) => db.names.put("ann", "Ann")) is none
+  expect broken_by(each("ann", "bo"), (db, _) => db.names.put("ann", "Ann"))
+    == "only the owner renames people"
 }
 
 test "an observer changes nothing" {

@@ -7,9 +7,9 @@ view AccountScreen() at "/account" in Shell {
   var is_changed = false
 
   <title>"Your account"</title>
-  <hgroup><h1>"Your account"</h1><p>{@me.role.label}</p></hgroup>
+  <hgroup class="reading"><h1>"Your account"</h1><p>"{@me.name} · {@me.role.label}"</p></hgroup>
   <form
-    class="card"
+    class="card reading"
     on.submit={
       @is_changed = false
       await Server.account.change_password(form)

@@ -1,10 +1,12 @@
 // The owner's list of accounts. For anyone else the query is refused, and they get the error page.
 import avatar { Avatar }
+import editing { Draft }
 import icons { Icon }
 import extra/data_table
 import widgets/dialog
 import widgets/menus
 import ../../share/roles { Role }
+import ../../src/account { UserName }
 import ../../src/people { Person }
 import ./layout { Field, Shell }
 
@@ -27,16 +29,18 @@ view PeopleScreen() at "/people" in Shell {
     </hgroup>
     <button class="primary" on.click={@is_inviting = true}>"Invite someone"</button>
   </header>
-  <data_table.DataTable table={@table} label="People">
-    view cell(person, field) {
-      match field {
-        "name" => <span class="row"><Avatar name={person.name}/>{person.name}</span>
-        "role" => <RoleCell person={person}/>
-        "actions" => if person.may_change { <PersonMenu person={person}/> }
-        else => "{@table.cell_text(person, field)}"
+  <div class="card">
+    <data_table.DataTable table={@table} label="People">
+      view cell(person, field) {
+        match field {
+          "name" => <span class="row"><Avatar name={person.name}/>{person.name}</span>
+          "role" => <RoleCell person={person}/>
+          "actions" => <PersonMenu person={person}/>
+          else => "{@table.cell_text(person, field)}"
+        }
       }
-    }
-  </data_table.DataTable>
+    </data_table.DataTable>
+  </div>
   if @is_inviting { <InviteDialog on.close={@is_inviting = false}/> }
 }
 
@@ -49,22 +53,53 @@ view RoleCell(person: Person) {
 }
 
 view PersonMenu(person: Person) {
+  var is_renaming = false
+
   <menus.Menu aria-label="Manage {person.email}" class="ghost icon">
     view label() { <Icon name={icons.ellipsis}/> }
-    for role in Role.all if role != person.role {
-      <menus.MenuItem on.click={await Server.people.set_role(person.id, role)}>
-        "Make {role.label.lower_ascii()}"
+    <menus.MenuItem on.click={@is_renaming = true}>"Rename"</menus.MenuItem>
+    if person.may_change {
+      for role in Role.all if role != person.role {
+        <menus.MenuItem on.click={await Server.people.set_role(person.id, role)}>
+          "Make {role.label.lower_ascii()}"
+        </menus.MenuItem>
+      }
+      <menus.MenuItem
+        on.click={await Server.people.set_disabled(person.id, not person.is_disabled)}
+      >
+        if person.is_disabled { "Enable account" } else { "Disable account" }
       </menus.MenuItem>
     }
-    <menus.MenuItem on.click={await Server.people.set_disabled(person.id, not person.is_disabled)}>
-      if person.is_disabled { "Enable account" } else { "Disable account" }
-    </menus.MenuItem>
     if person.is_invited {
       <menus.MenuItem on.click={await Server.people.withdraw(person.id)}>
         "Withdraw invitation"
       </menus.MenuItem>
     }
   </menus.Menu>
+  if @is_renaming {
+    <RenameDialog id={person.id} name={person.name} on.close={@is_renaming = false}/>
+  }
+}
+
+view RenameDialog(id: Text, name: UserName, on.close) {
+  var draft = Draft<UserName>.of(name)
+
+  <dialog.AlertDialog aria-label="Rename someone" on.close={on.close()}>
+    <form
+      edits={edit @draft}
+      key={id}
+      on.submit={
+        await Server.people.rename(id, form)
+        on.close()
+      }
+    >
+      <Field label="New name" value={edit @draft} required autocomplete="off"/>
+      <footer>
+        <button type="button" on.click={on.close()}>"Cancel"</button>
+        <button class="primary">"Save"</button>
+      </footer>
+    </form>
+  </dialog.AlertDialog>
 }
 
 view InviteDialog(on.close) {

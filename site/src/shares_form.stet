@@ -39,7 +39,7 @@ view SharesDialog(current: Rota, on.close) {
       </div>
       <div class="outcome" role="status">
         if @draft.value() is some(shares) {
-          <Preview proposed={Rota { ..current, shares }}/>
+          <Preview proposed={Rota { ..copy current, shares }}/>
         } else if @total < 100 {
           <p class="alert warning">"That's {@total}%, which leaves {100 - @total}% to give out."</p>
         } else if @total > 100 {
