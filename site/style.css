@@ -24,7 +24,7 @@
   --kind-text: light-dark(#874b00, #f5c583);
 }
 
-body { background: var(--sidebar) }
+html { background: var(--sidebar) }
 
 /* A dialog inherits from wherever it's written, which may be a table's cell. */
 dialog { overflow-wrap: anywhere; text-align: start; white-space: normal }
@@ -40,6 +40,6 @@ dialog { overflow-wrap: anywhere; text-align: start; white-space: normal }
 .sign-in-again[open] { display: grid; gap: 1rem }
 .sign-in-again > .row { order: -1 }
 .sign-in-again::backdrop { background: var(--background) }
-.doorstep { padding-block-start: 10vh }
+.doorstep { width: 100%; max-width: 26rem; margin-inline: auto; padding: 12vh 1rem 2rem }
 .motif { display: grid; grid-template-columns: 3fr 4fr 3fr; gap: 3px; font-size: 0.75rem; font-weight: 600 }
 .motif span { padding-block-start: 0.25rem; border-block-start: 0.5rem solid var(--kind); color: var(--kind-text) }

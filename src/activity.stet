@@ -7,13 +7,14 @@ import ./account
 import ./cards { Card }
 import ./state { Entry, Event, State }
 
-// It reads as "`actor` `verb` the task", followed by `detail`.
+// It reads as "`actor` `verb` the task`particle`", as in "Ann handed the task back".
 pub data Line {
   key number: Int,
   at: Moment,
   actor: Text,
   verb: Text,
   task: TaskLink?,
+  particle: Text,
   detail: Text,
 }
 
@@ -52,7 +53,8 @@ fn line_of(db: State, user: User, number: Int, entry: Entry) -> Line {
     title: access.one_task(db, user, it).details.title,
   })
 
-  Line { number, at: entry.at, actor: account.name_of(db, entry.actor_id), verb, task, detail }
+  actor = account.name_of(db, entry.actor_id)
+  Line { number, at: entry.at, actor, verb, task, particle: particle(entry.event), detail }
 }
 
 fn describe(event: Event) -> (Text, Text) {
@@ -66,9 +68,9 @@ fn describe(event: Event) -> (Text, Text) {
     :finished => ("finished", "")
     :reopened => ("reopened", "")
     :handed_back(charge) =>
-      ("handed back", "{charge.kind.short_label} was refunded {words.points(charge.points)}.")
-    :pushed_ahead(reason) => ("pushed ahead", "“{reason}”")
-    :put_back => ("put back", "It waits its turn again.")
+      ("handed", "{charge.kind.short_label} was refunded {words.points(charge.points)}.")
+    :pushed_ahead(reason) => ("pushed", "“{reason}”")
+    :put_back => ("put", "It waits its turn again.")
     :edited(was, now) => ("edited", differences(was, now).join(" "))
     :withdrawn => ("withdrew", "")
     :restored => ("restored", "It has its old place in the queue.")
@@ -78,6 +80,12 @@ fn describe(event: Event) -> (Text, Text) {
       ("set the shares", "{parts.join(", ")}.")
     }
   }
+}
+
+table particle(event: Event) -> Str {
+  :handed_back(_) or :put_back => " back"
+  :pushed_ahead(_)             => " ahead"
+  else                         => ""
 }
 
 fn differences(was: Details, now: Details) -> List<Text> {

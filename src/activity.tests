@@ -31,9 +31,9 @@ test "a task's screen tells its whole story, and no other's" with test_tabs {
       "Upkeep, 2 points.",
       "ann took this task",
       "Upkeep was owed 2.4 points, and was charged 2 points.",
-      "ann handed back this task",
+      "ann handed this task back",
       "Upkeep was refunded 2 points.",
-      "Product owner pushed ahead this task",
+      "Product owner pushed this task ahead",
       "“A known hole”",
       "bo took this task",
       "It was urgent. Upkeep was owed 2.4 points, and was charged 2 points.",

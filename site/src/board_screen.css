@@ -1,6 +1,6 @@
 .top, .thirds { display: grid; grid-template-columns: minmax(0, 1fr); gap: 1rem }
 ul, ol { margin: 0; padding: 0; list-style: none }
-div.stack { --gap: 0.625rem; margin-block-start: 0.75rem }
+div.stack { --gap: 0.625rem; padding-block-start: 0.75rem }
 .verdict { margin: 0; font-size: 1rem; font-weight: 600 }
 
 @media (width >= 56rem) {

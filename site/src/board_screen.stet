@@ -1,5 +1,4 @@
 // The board: the next task, what's being worked on, and a queue for each kind of work.
-import icons { Icon }
 import ../../share/explain
 import ../../share/words
 import ../../share/work { Kind }
@@ -9,7 +8,6 @@ import ./layout { Shell }
 import ./mix_bars { MixBars }
 import ./shares_form { ChangeShares }
 import ./task_card { TaskCard }
-import ./task_forms { NewTaskDialog }
 import ./up_next { UpNext }
 
 // Turns beyond this are too uncertain to be worth numbering.
@@ -19,12 +17,11 @@ view BoardScreen() at "/" in Shell {
   live shown = await Server.board.show()
   live me = await Server.account.me()
   live order = @shown.rota.forecast(numbered_turns).map(ticket => ticket.number)
-  var is_adding = false
 
   <title>"Board · Fair Turn"</title>
   <h1 class="sr-only">"The team's board"</h1>
   <div class="top">
-    <UpNext shown={@shown} may_take={@me.may.has(:take_task)}/>
+    <UpNext shown={@shown} may={@me.may}/>
     <section class="card stack" aria-label="The mix so far">
       <div class="row">
         <h2 class="eyebrow">"The mix so far"</h2>
@@ -47,19 +44,11 @@ view BoardScreen() at "/" in Shell {
   </div>
 
   <div class="stack">
-    <div class="row">
-      <h2>"Waiting"</h2>
-      if @me.may.has(:add_task) {
-        <button class="end" on.click={@is_adding = true}>
-          <Icon name={icons.plus}/>"New task"
-        </button>
-      }
-    </div>
+    <h2>"Waiting"</h2>
     <div class="thirds">
       for kind in Kind.all { <Queue kind={kind} shown={@shown} order={@order}/> }
     </div>
   </div>
-  if @is_adding { <NewTaskDialog on.close={@is_adding = false}/> }
 }
 
 // `order` has the numbers of the tasks that will be taken next, from all the queues.

@@ -60,7 +60,7 @@ view NavLink(to: Href, section: Str, children: view()) {
 
 // Goes around the screens that a visitor may see.
 pub view Doorstep(children: view()) in Layout {
-  <main class="flow narrow doorstep">children()</main>
+  <main class="stack doorstep">children()</main>
 }
 
 // An input and its label. If what's typed is refused, Stet puts the reason after the label, inside

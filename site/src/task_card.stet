@@ -36,7 +36,7 @@ pub view TaskCard(card: Card, turns_before: Int? = none) {
           <span class="developer">
             if taken.is_me { "You" } else { {taken.name} }
           </span>
-          <small><RelativeTime at={taken.at} is_past={true}/></small>
+          <small>"Taken " <RelativeTime at={taken.at} is_past={true}/></small>
         </div>
         <TaskActions card={card}/>
       </div>

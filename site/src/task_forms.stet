@@ -1,5 +1,6 @@
 // The dialogs in which a task is described.
 import editing { Draft }
+import icons { Icon }
 import widgets/dialog
 import widgets/toasts
 import ../../share/words
@@ -9,7 +10,14 @@ import ../../src/backlog
 import ../../src/cards { Card }
 import ./layout { Field }
 
-pub view NewTaskDialog(on.close) {
+pub view NewTask() {
+  var is_open = false
+
+  <button on.click={@is_open = true}><Icon name={icons.plus}/>"New task"</button>
+  if @is_open { <NewTaskDialog on.close={@is_open = false}/> }
+}
+
+view NewTaskDialog(on.close) {
   var draft = Draft<Details>.blank()
 
   <dialog.AlertDialog aria-label="Add a task" on.close={on.close()}>

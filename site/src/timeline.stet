@@ -20,6 +20,7 @@ pub view Timeline(lines: List<Line>, names_tasks: Bool) {
                 "this task"
               }
             }
+            {line.particle}
           </p>
           if not line.detail.is_empty() { <p class="muted detail">{line.detail}</p> }
         </div>

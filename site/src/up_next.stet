@@ -3,18 +3,20 @@ import icons { Icon }
 import widgets/toasts
 import ../../share/explain
 import ../../share/words
+import ../../src/access { Action }
 import ../../src/board { Board }
 import ../../src/turns
 import ./task_card { KindBadge, UrgentNote }
+import ./task_forms { NewTask }
 
-pub view UpNext(shown: Board, may_take: Bool) {
+pub view UpNext(shown: Board, may: List<Action>) {
   live next = shown.rota.next()
   live next_card = shown.waiting.first_where(card => card.summary.number == @next?.number)
 
   <section class="card up-next {@next?.kind.name else "idle"}" aria-label="Up next">
     <h2 class="eyebrow">"Up next"</h2>
     if @next is some(ticket) and @next_card is some(card) {
-      <p class="next-title">{card.summary.details.title}</p>
+      <a class="next-title" href="/tasks/{ticket.number}">{card.summary.details.title}</a>
       <div class="row">
         <KindBadge kind={ticket.kind}/>
         <span class="badge">{words.points(ticket.points)}</span>
@@ -28,11 +30,14 @@ pub view UpNext(shown: Board, may_take: Bool) {
         "When there are tasks, the next is the oldest one in the kind that's furthest below its share."
       </p>
     }
-    if may_take {
-      <button class="primary" disabled={@next is none} on.click={await take_next(@next?.number)}>
-        "Take the next task" <Icon name={icons.arrow_right}/>
-      </button>
-    }
+    <div class="row buttons">
+      if may.has(:take_task) {
+        <button class="primary" disabled={@next is none} on.click={await take_next(@next?.number)}>
+          "Take the next task" <Icon name={icons.arrow_right}/>
+        </button>
+      }
+      if may.has(:add_task) { <NewTask/> }
+    </div>
   </section>
 }
 
