@@ -53,10 +53,8 @@ pub fn Ledger.total_points(self) -> Int {
   @legal.spent_points + @service.spent_points + @upkeep.spent_points
 }
 
-// What some kinds are owed is exactly what the others are ahead by.
-pub spec fn Ledger.is_balanced(self) -> Bool {
-  @owed(:legal) + @owed(:service) + @owed(:upkeep) == 0
-}
+// This stays at 0, since what some kinds are owed is exactly what the others are ahead by.
+pub fn Ledger.total_owed(self) -> Hundredths { @owed(:legal) + @owed(:service) + @owed(:upkeep) }
 
 pub fn Ledger.charged(self, charge: Charge) -> Ledger {
   claim every kind: Kind {
@@ -66,7 +64,7 @@ pub fn Ledger.charged(self, charge: Charge) -> Ledger {
         - (if kind == charge.kind { charge.points * 100 } else { 0 })
   }
 
-  claim result.is_balanced() == @is_balanced()
+  claim result.total_owed() == @total_owed()
 
   @posted(charge.kind, charge.points, charge.shares)
 }

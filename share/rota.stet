@@ -58,5 +58,5 @@ pub proof fn no_kind_starves(rota: Rota) {
 }
 
 spec fn is_near_shares(ledger: Ledger) -> Bool {
-  ledger.is_balanced() and every kind: Kind { -21 * 100 <= ledger.owed(kind) <= 42 * 100 }
+  ledger.total_owed() == 0 and every kind: Kind { -21 * 100 <= ledger.owed(kind) <= 42 * 100 }
 }

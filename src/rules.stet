@@ -74,6 +74,11 @@ pub State is saved_state.Stored {
       and account_adds_up(before, after, :upkeep)
     kept_accounts = checks.keeps_rule("the accounts are the sum of the tasks taken", adds_up)
     proved require kept_accounts
+
+    // A new board's total is 0.
+    is_balanced = after.ledger.total_owed() == before.ledger.total_owed()
+    kept_balance = checks.keeps_rule("what's owed is what others are ahead by", is_balanced)
+    proved require kept_balance
   }
 }
 

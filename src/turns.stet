@@ -1,6 +1,7 @@
 // Taking the next task, and then finishing it or handing it back.
 import calls { Seen }
 import server/backend { Tx }
+import ../share/roles { Role }
 import ../share/work { Details }
 import ./access
 import ./cards { Summary, seen_task }
@@ -11,6 +12,21 @@ pub data Taken { number: Int, details: Details }
 
 // The caller doesn't name a task, so two who ask together each get one, and neither is refused.
 export mutation take_next(edit db: State, edit tx: Tx) -> Taken {
+  // A developer is never turned away while there's work, and is told the task that's now theirs.
+  claim succeeds
+    == (tx.role >= Role.developer.rank
+      and any waiting: Int { (old db).tasks.row(waiting)?.stage is some(:waiting) })
+  claim if succeeds {
+    db.tasks.row(result.number)?.turn()?.developer_id == tx.user_id
+  }
+
+  // No task is passed over unless the owner said so.
+  claim if succeeds {
+    (old db).tasks.row(result.number) is some(chosen)
+      and chosen.stage is :waiting
+      and (chosen.urgency is not none or not passes_over(old db, result.number, chosen))
+  }
+
   access.permit(tx, :take_task)
   number = db.next_ticket()?.number
     else fail calls.invalid("Nothing is waiting. Someone may have just taken the last task.")
@@ -27,6 +43,18 @@ export mutation take_next(edit db: State, edit tx: Tx) -> Taken {
   db.ledger = db.ledger.charged(charge)
   db.save_task(tx, number, task, :taken(charge, owed, task.urgency is not none))
   Taken { number, details: task.details }
+}
+
+// This reads the saved fields, so it doesn't share the mistakes of the code that makes tickets.
+spec fn passes_over(db: State, number: Int, chosen: Task) -> Bool {
+  kind = chosen.details.kind
+  any other_number: Int {
+    db.tasks.row(other_number) is some(other)
+      and other.stage is :waiting
+      and (other.urgency is not none
+        or (other.details.kind == kind and other_number < number)
+        or db.ledger.owed(other.details.kind) > db.ledger.owed(kind))
+  }
 }
 
 export mutation finish(edit db: State, edit tx: Tx, seen: Seen<Summary>) {
