@@ -33,6 +33,15 @@ test "only the owner can tell what a member's email address is" with scenarios {
   })
 }
 
+test "a visitor can't tell what's on the board" with scenarios {
+  set_time_limit(5m)
+  two_worlds.run(play, worlds => {
+    ann = invited("ann")
+    adding = Server.backlog.add(Details { title: "Fraud checks", kind: :legal, points: 8 })
+    _ = worlds.secretly(owner: ann, outsiders: [anonymous()], () => ann.post_call(adding))
+  })
+}
+
 const reads = """
   /_calls/board/show /_calls/mix/report /_calls/register/search
   /_calls/activity/latest /_calls/activity/of_task

@@ -5,7 +5,7 @@ import ./account { signed_in }
 import ./backlog { add_tasks }
 import ./board { add_five_tasks, card, seen }
 import ./main { play }
-import ./people { invited }
+import ./people { id_of, invited }
 
 with scenarios
 
@@ -127,5 +127,18 @@ test "a screen that's behind can't refund a task twice, or take it from its new 
       and e.message == "That can't be done, since #4 is now waiting."
     expect take_tasks(bo, 1) == [4]
     expect owner.send(handing_back) fails e and e.code == "changed_elsewhere"
+  })
+}
+
+test "someone who has left can't see or take work, and the owner frees their task" {
+  play(() => {
+    (ann, bo, owner) = (invited("ann"), invited("bo"), signed_in("owner"))
+    add_five_tasks(ann)
+    expect take_tasks(ann, 1) == [4]
+    owner.send(Server.people.set_disabled(id_of(owner, "ann"), true))
+    expect ann.send(Server.board.show()) fails e and e.kind is :signed_out
+    expect take_tasks(ann, 1) fails e and e.kind is :signed_out
+    owner.send(Server.turns.hand_back(seen(owner, 4)))
+    expect take_tasks(bo, 1) == [4]
   })
 }

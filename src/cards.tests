@@ -1,0 +1,76 @@
+// The whole team makes moves at random.
+import calls { Edit }
+import server/scenarios { TestClient }
+import ./account { signed_in }
+import ./backlog
+import ./board { add_five_tasks, card }
+import ./main { play }
+import ./mix
+import ./people { invited }
+import ./steering { share_out }
+import ./turns { take_tasks }
+
+type Actor = ann | bo | vic | owner
+type TaskNumber = Int where 1 <= it <= 5
+type LegalShare = Int where 0 <= it <= 80
+type Step = take_next(Actor) | make(Actor, Move, TaskNumber) | share(LegalShare)
+
+test "a card offers just what the server allows, and the accounts follow the tasks" (
+  steps: [Step; 40],
+) with scenarios {
+  set_time_limit(120s)
+  play(() => {
+    team = [invited("ann"), invited("bo"), invited("vic", :observer), signed_in("owner")]
+    [ann, _, _, owner] = team
+    add_five_tasks(ann)
+    for step in steps {
+      match step {
+        :share(legal) => share_out(owner, legal, 80 - legal, 20)
+        :take_next(actor) => {
+          promised = if actor is :vic { none } else { ann.send(Server.board.show()).rota.next() }
+          got = take_tasks(team[Int(actor)], 1).first() catch e {
+            expect e.kind is :forbidden | :invalid
+            none
+          }
+
+          expect got == promised?.number
+        }
+        :make(actor, move, number) => {
+          shown = card(team[Int(actor)], number)
+          expect is_accepted(team[Int(actor)], move, shown.summary) == shown.moves.has(move)
+        }
+      }
+    }
+
+    taken = [1, 2, 3, 4, 5].map(number => card(ann, number)).filter(it => it.taken is not none)
+    report = ann.send(Server.mix.report())
+    expect report.rota.ledger.total_points() == taken.sum(it => it.summary.details.points)
+    expect report.balances.last() == report.rota.ledger
+  })
+}
+
+fn is_accepted(person: TestClient, move: Move, summary: Summary) -> Bool {
+  send_move(person, move, summary) catch e {
+    expect e.kind is :forbidden | :invalid
+    return false
+  }
+
+  true
+}
+
+fn send_move(person: TestClient, move: Move, summary: Summary) {
+  seen = Seen.of(summary)
+  match move {
+    :finish => person.send(Server.turns.finish(seen))
+    :reopen => person.send(Server.turns.reopen(seen))
+    :hand_back => person.send(Server.turns.hand_back(seen))
+    :push_ahead => person.send(Server.steering.push_ahead(seen, "Now"))
+    :put_back => person.send(Server.steering.put_back(seen))
+    :withdraw => person.send(Server.backlog.withdraw(seen))
+    :restore => person.send(Server.backlog.restore(seen))
+    :revise => {
+      change = Edit.of(summary.details, Details { ..summary.details, points: 13 })
+      _ = person.send(Server.backlog.revise(summary.number, change))
+    }
+  }
+}
