@@ -9,7 +9,7 @@
 ## Rules that always hold
 
 ### Who may see and do what
-- A visitor sees nothing but the sign-in form. People join only by the product owner's invitation.
+- A visitor sees nothing but the forms for signing in. People join only by the product owner's invitation.
 - An observer sees the board, the mix, every task and the log, and changes none of them.
 - A developer also adds tasks, comments on them, takes the next one, and finishes or hands back their own. They can edit or withdraw a task that they added, while it's waiting and hasn't been pushed ahead.
 - A product owner can do all that to anyone's task. Only they set the shares, push a task ahead, move one to another kind, restore a withdrawn one, invite, name and disable people, and see email addresses.
@@ -27,12 +27,18 @@
 - The shares are whole percentages that add up to 100.
 - Each kind is charged exactly the points of its tasks that have been taken, urgent or not.
 - What some kinds are owed is exactly what the others are ahead by.
-- A task's kind and size can't change once it has been taken.
+- A task can't be edited once it has been taken, unless it's handed back.
 - Every change to a task or to the shares is logged under the name of whoever made it. The log is never rewritten, and no task is ever deleted.
 
 ## Other rules
 - A task is charged when it's taken, and not when it's finished.
 - A task that's handed back is refunded, and returns to the place in the queue that it had.
+- A finished task can be reopened by its developer or the owner, and isn't charged again.
+- A withdrawn task is no longer urgent. If it's restored, or moved to another kind, it queues by when it was first added.
+- A developer may have several tasks in hand.
+- A title has up to 120 characters, its notes 2,000, a comment 1,000, and the reason for a push, which is required, 200.
+- The board numbers the next 20 turns. The charts cover the last 40 turns and 12 weeks, and the balances cover all time.
+- The log shows people's names and tasks' titles as they are now.
 - A task's size is 1, 2, 3, 5, 8, 13 or 21 points.
 - Until the owner sets them, the shares are 30% legal changes, 40% service improvements and 30% upkeep.
 - The button takes whichever task is next when the server gets the request, which may not be the one that was on the screen. The page says which it was.
