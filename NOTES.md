@@ -4,6 +4,7 @@
 - **Does a change of shares apply to the past?** We assume not. Each task counts under the shares that held when it was taken, so new shares neither wipe out a debt nor invent one.
 - **Is a debt ever written off?** We assume not. A kind that has nothing waiting for months goes on earning its share, and gets many turns in a row when its work arrives.
 - **What should a kind with a share of 0% get?** We follow the brief's rule to the letter. Such a kind earns nothing, but still gets a turn if every other kind with work waiting is further ahead of its share.
+- **How far should developers be trusted?** They can hand back their latest task and leave it for someone else, and can reword or resize a waiting task of their own, which keeps its place. We log both, and don't forbid them.
 - **Who wins a tie?** The brief doesn't say. We choose the kind with the larger share, and then the older task.
 
 ## Rules that always hold

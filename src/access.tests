@@ -8,8 +8,8 @@ import ./backlog { add_tasks }
 import ./board { seen }
 import ./main { play }
 import ./people { id_of, invited }
-import ./turns { take_tasks }
 import ./steering
+import ./turns { take_tasks }
 
 // This finds each export by itself, and fails if a role can use one that it shouldn't. The team
 // shares one board, so nothing is kept apart between two users of one role.
@@ -59,8 +59,6 @@ fn set_up_users(name: Str) -> Customer {
   expect signed_out.post("/_calls/sign_out", "").status() == 204
   (observer, leaver) = (invited("observer-{name}", :observer), invited("left-{name}", :owner))
   leaving = Server.people.set_disabled(id_of(owner, "left-{name}"), true)
-
-  // Each turn that it tries uses one up.
   fill_board(user, owner)
   Customer {
     people: [user],
@@ -71,7 +69,7 @@ fn set_up_users(name: Str) -> Customer {
   }
 }
 
-// Makes each move once, and leaves tasks in every state, with plenty for the turns that are tried.
+// Makes each move once, and leaves plenty of tasks for the turns that are tried.
 fn fill_board(developer: TestClient, owner: TestClient) {
   for _ in 0..30 { add_tasks(developer, [("Patch", :upkeep, 1)]) }
   [done, reopened, waiting, urgent] = take_tasks(developer, 4) else never

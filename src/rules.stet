@@ -99,7 +99,8 @@ fn is_taken_in_turn(before: State, after: State, tx: Tx) -> Bool {
       or (before.next_ticket()?.number == number
         and new_task?.details == old_task?.details
         and turn.developer_id == tx.user_id
-        and turn.shares == before.shares)
+        and turn.shares == before.shares
+        and turn.entry_number == before.next_entry_number())
   })
 }
 

@@ -97,6 +97,7 @@ test "a task is only taken in its turn" {
   expect broken_by_saving(user_id, 1, taken_by(user_id)) is none
   expect broken_by_saving(user_id, 2, taken_by(user_id)) == rule
   expect broken_by_saving(user_id, 1, taken_by("bo")) == rule
+  expect broken_by_saving(user_id, 1, taken_by(user_id, entry_number: 0)) == rule
   expect broken_by_saving("ann", 6, taken_by("ann")) == rule
   expect broken_by_saving("cy", 1, taken_by("cy", Shares { legal: 0, service: 0, upkeep: 100 }))
     == rule

@@ -31,6 +31,16 @@ test "each turn goes to the oldest task of the kind that's most short, across a 
   })
 }
 
+test "two people who ask together get the next two tasks, and each is charged once" {
+  play(() => {
+    pair = [invited("ann"), signed_in("owner")]
+    add_five_tasks(pair[0])
+    got = simulate(only: [], () => tasks.map_index(2, i => take_tasks(pair[i], 1)[0]))
+    expect got.sorted() == [1, 4]
+    expect pair[0].send(Server.board.show()).rota.ledger.total_points() == 10
+  })
+}
+
 test "five developers ask together for three tasks, and each task goes to just one" {
   play(() => {
     team = ["ann", "bo", "cy", "di", "ed"].map(name => invited(name))
