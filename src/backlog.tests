@@ -5,8 +5,8 @@ import ./account { signed_in }
 import ./board { add_five_tasks, card, seen }
 import ./main { play }
 import ./people { invited }
-import ./turns { take_tasks }
 import ./steering
+import ./turns { take_tasks }
 
 with scenarios
 
@@ -103,6 +103,8 @@ test "only the owner moves a task to another kind, where it queues by its age" w
     tab.click(role(:radio, "Service"))
     tab.click("Save")
     expect tab.texts(css(".queue.service .task-title")) == ["Patch", "Search", "Letters"]
+    tab.visit("/tasks/1")
+    expect tab.is_visible("It moved from Upkeep to Service.")
   })
 }
 

@@ -133,3 +133,17 @@ test "the chart compares points taken with the shares, and names who is owed" wi
     }
   })
 }
+
+test "a card says when it was added and taken, and the queues that are owed stand out"
+    with test_tabs {
+  play(() => {
+    ann = invited("ann")
+    add_five_tasks(ann)
+    wait(72h)
+    _ = take_tasks(ann, 1)
+    wait(49h)
+    tab = ann.open_tab("/")
+    expect tab.texts(css(".in-progress small")) == ["#4 · added 5 days ago", "Taken 2 days ago"]
+    expect tab.texts(css(".standing.owed")) == List.filled(2, "Owed 2.4 points")
+  })
+}

@@ -93,3 +93,17 @@ test "turns that are too old to chart still count in the balances" {
     expect shown.balances[40] == shown.rota.ledger
   })
 }
+
+test "the scales stretch to fit a kind that's far ahead" with test_tabs {
+  play(() => {
+    ann = invited("ann")
+    add_tasks(ann, [("Rates", :legal, 21)])
+    _ = take_tasks(ann, 1)
+
+    // Legal is 14.7 points ahead, and service is owed 8.4.
+    tab = ann.open_tab("/mix")
+    expect tab.texts(css(".scale span")) == ["Owed 15", "On share", "15 ahead"]
+    expect tab.attribute(css(".owed-row.legal .bar"), "style") == "width: 100%;"
+    expect tab.attribute(css(".owed-row.service .bar"), "style") == "width: 57%;"
+  })
+}

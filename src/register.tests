@@ -1,5 +1,6 @@
 import test_tabs { css, role }
 import server/scenarios { wait }
+import ../share/work { Details }
 import ./backlog
 import ./board { add_five_tasks, seen }
 import ./main { play }
@@ -34,5 +35,21 @@ test "the table has every task, to search, filter, sort and page through" with t
 
     second = ann.send(Server.register.search(Query { sort: "title", page: 2, page_size: 2 }))
     expect second.rows.map(row => row.number) == [1, 3] and second.total == 5
+  })
+}
+
+test "a search finds a task by its notes or its number" {
+  play(() => {
+    ann = invited("ann")
+    add_five_tasks(ann)
+    _ = ann.send(Server.backlog.add(Details {
+      title: "Fax",
+      kind: :upkeep,
+      points: 1,
+      notes: "The modem",
+    }))
+
+    found = ann.send(Server.register.search(Query { search: each("fax modem", "#6") }))
+    expect found.rows.map(row => row.title) == ["Fax"]
   })
 }

@@ -1,6 +1,7 @@
 import test_tabs { BrowserTab, css, role }
 import server/scenarios { Reply, TestClient, becomes_true }
 import ./account { signed_in }
+import ./backlog
 import ./board { add_five_tasks, card, seen }
 import ./main { play }
 import ./people { invited }
@@ -45,7 +46,7 @@ test "urgent tasks go in the order that they were pushed, unless one is put back
   })
 }
 
-test "only the owner can push a task ahead or put it back, even its author can't" {
+test "only the owner can push a task ahead or put it back, and not its author" {
   play(() => {
     (ann, owner) = (invited("ann"), signed_in("owner"))
     add_five_tasks(ann)
@@ -71,6 +72,28 @@ test "the owner is told if a task was taken while their push was on its way" wit
     tab.click("Push it ahead")
     expect take_tasks(ann, 1) == [4]
     expect becomes_true(10s, () => tab.has_text(css("body"), "#4 is now in progress"))
+  })
+}
+
+test "the board and the table mark urgent work, until it's withdrawn" with test_tabs {
+  play(() => {
+    owner = signed_in("owner")
+    add_five_tasks(owner)
+    for number in [3, 2, 1] {
+      owner.send(Server.steering.push_ahead(seen(owner, number), "Now"))
+    }
+
+    owner.send(Server.backlog.withdraw(seen(owner, 3)))
+    owner.send(Server.backlog.restore(seen(owner, 3)))
+
+    tab = owner.open_tab("/")
+    expect tab.texts(css(".queue.upkeep .task-title")) == ["Backups", "Patch"]
+    expect tab.is_visible(
+      "The product owner has pushed this ahead. Upkeep will be charged for it as usual."
+    )
+    tab.click("Tasks")
+    expect tab.texts(css("tbody :is(.row-link, .danger)"))
+      == ["Letters", "Search", "Rates", "Backups", "Urgent", "Patch", "Urgent"]
   })
 }
 
