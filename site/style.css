@@ -30,6 +30,7 @@ html { background: var(--sidebar) }
 dialog { overflow-wrap: anywhere; text-align: start; white-space: normal }
 
 .kind-badge { background: var(--kind-soft); color: var(--kind-text) }
+tr > :first-child .kind-badge { margin-inline: 0 }
 .task-actions { --gap: 0.25rem; flex: none }
 .reading { width: 100%; max-width: 48rem; margin-inline: auto }
 .eyebrow { color: var(--muted-foreground); font-size: 0.75rem; font-weight: 600; letter-spacing: 0.06em; text-transform: uppercase }

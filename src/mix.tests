@@ -17,6 +17,7 @@ test "a new board's mix is empty, and owes nothing" with test_tabs {
     expect tab.is_visible("Every kind is on its share")
     expect tab.is_visible("The team has taken 0 points of work so far.")
     expect tab.texts(css(".owed-row .amount")) == List.filled(3, "On its share")
+    expect tab.is_visible("Nothing has been taken in the last 12 weeks.")
     expect not tab.is_visible("Change shares")
   })
 }

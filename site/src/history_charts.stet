@@ -46,6 +46,10 @@ fn line_through(balances: [Ledger], kind: Kind) -> Text {
 pub view WeeklyColumns(weeks: List<Week>) {
   live tallest = weeks.map(week => week.points.sum()).max() else 0
 
+  if @tallest == 0 {
+    <p class="empty">"Nothing has been taken in the last {weeks.size} weeks."</p>
+    return
+  }
   <ol class="weeks">
     for week in weeks key week.monday.day_number() {
       day = locale.date(week.monday, :month_and_day)
