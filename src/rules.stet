@@ -66,6 +66,16 @@ pub State is saved_state.Stored {
 
     kept_log = tx.keeps_rule("the log is never rewritten or forged", only_adds_own)
     proved require kept_log
+
+    is_appended = log.all_changes(before.log, (number, _, entry) => {
+      before.log.size() < number <= log.size() and entry?.at == tx.now
+    })
+
+    kept_sequence = tx.keeps_rule("a new entry goes last, with its true time", is_appended)
+    proved require kept_sequence
+
+    kept_pushes = tx.keeps_rule("a push goes behind every earlier one", pushes_last(before, after))
+    proved require kept_pushes
   }
 
   fn invariants(before: State, after: State, edit checks: saved_state.Checks) {
@@ -79,6 +89,10 @@ pub State is saved_state.Stored {
     is_balanced = after.ledger.total_owed() == before.ledger.total_owed()
     kept_balance = checks.keeps_rule("what's owed is what others are ahead by", is_balanced)
     proved require kept_balance
+
+    kept_places =
+      checks.keeps_rule("an urgent task's place is its push", places_follow_log(before, after))
+    proved require kept_places
   }
 }
 
@@ -128,6 +142,24 @@ fn keeps_places(before: State, after: State) -> Bool {
     task.urgency == was.urgency
       and task.details.kind == was.details.kind
       and (was.stage is not :withdrawn or task.stage is :withdrawn)
+  })
+}
+
+// Urgent tasks go in the order of their places, and every earlier push's is already in the log.
+fn pushes_last(before: State, after: State) -> Bool {
+  after.tasks.all_changes(before.tasks, (_, old_task, new_task) => {
+    urgency = new_task?.urgency else return true
+    old_task?.urgency == urgency or urgency.entry_number > before.log.size()
+  })
+}
+
+// A task's place is the number of the entry that logged its push, so no two tasks share one.
+fn places_follow_log(before: State, after: State) -> Bool {
+  after.tasks.all_changes(before.tasks, (number, old_task, new_task) => {
+    urgency = new_task?.urgency else return true
+    if old_task?.urgency == urgency { return true }
+    entry = after.log.get(urgency.entry_number) else return false
+    entry.task_number == number and entry.event == Event.pushed_ahead(urgency.reason)
   })
 }
 

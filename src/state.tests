@@ -37,7 +37,10 @@ fn sample() -> State {
 
 // Returns the name of the first rule that this edit of the sample breaks.
 fn broken_by(user_id: Str, make_edit: fn(edit State, Tx)) -> Text? {
-  before = sample()
+  broken_from(sample(), user_id, make_edit)
+}
+
+fn broken_from(before: State, user_id: Str, make_edit: fn(edit State, Tx)) -> Text? {
   var after = copy before, tx = saved_state.fake_tx(user_id, Moment.epoch(), role_of(user_id).rank)
   make_edit(edit after, tx)
   saved_state.run_rules(before, after, edit tx)
@@ -50,7 +53,7 @@ fn broken_by_saving(user_id: Str, number: Int, task: Task) -> Text? {
     if db.tasks.get(number)?.charge() is some(charge) { db.ledger = db.ledger.refunded(charge) }
     if task.charge() is some(charge) { db.ledger = db.ledger.charged(charge) }
     db.tasks.put(number, task)
-    db.record(tx, number, :added(patch))
+    db.record(tx, number, if task.urgency is none { :added(patch) } else { :pushed_ahead("Now") })
   })
 }
 
@@ -89,6 +92,60 @@ test "the log is never rewritten or forged" {
   expect broken_by("pat", (db, _) => db.log.remove(1)) == rule
   expect broken_by("pat", (db, _) => db.log.put(1, entry)) == rule
   expect broken_by("bo", (db, _) => db.log.put(2, entry)) == rule
+}
+
+test "a new entry goes last, with its true time" {
+  rule = "a new entry goes last, with its true time"
+  entry = Entry { at: Moment.epoch(), actor_id: "pat", task_number: 1, event: :commented("Hello") }
+  expect broken_by("pat", (db, _) => db.log.put(2, entry)) is none
+  number = each(0, 3)
+  expect broken_by("pat", (db, _) => db.log.put(number, entry)) == rule
+  expect broken_by("pat", (db, tx) => db.log.put(2, Entry { ..entry, at: tx.now + 1s })) == rule
+}
+
+fn urgent_at(place: Int) -> Task {
+  Task { ..task_by("ann"), urgency: Urgency { reason: "Now", entry_number: place } }
+}
+
+test "a push goes behind every earlier one" {
+  // Pat pushed task 1 in entry 2 and task 2 in entry 3, and may have put task 1 back since.
+  var before = sample()
+  pat = saved_state.fake_tx("pat", Moment.epoch())
+  for number in 1..=2 {
+    before.save_task(pat, number, urgent_at(number + 1), :pushed_ahead("Now"))
+  }
+
+  if each(true, false) { before.save_task(pat, 1, task_by("ann"), :put_back) }
+
+  last = before.log.size() + 1
+  for (number, place) in [(1, 0), (1, 3), (2, 2), (1, last - 1), (1, last)] {
+    broken = broken_from(before, "pat", (db, tx) => {
+      db.save_task(tx, number, urgent_at(place), :pushed_ahead("Now"))
+    })
+
+    expect if place == last {
+      broken is none
+    } else {
+      broken == "a push goes behind every earlier one"
+    }
+  }
+}
+
+test "an urgent task's place is its push" {
+  expect broken_by("pat", (db, tx) => db.save_task(tx, 1, urgent_at(2), :pushed_ahead("Now")))
+    is none
+  rule = "an urgent task's place is its push"
+  event = each(Event.put_back, Event.pushed_ahead("Another reason"))
+  expect broken_by("pat", (db, tx) => db.save_task(tx, 1, urgent_at(2), event)) == rule
+
+  // A later push would get ahead of a place that the log hasn't reached.
+  expect broken_by_saving("pat", 1, urgent_at(3)) == rule
+
+  // This place is a push of another task.
+  expect broken_by("pat", (db, tx) => {
+    db.save_task(tx, 1, urgent_at(3), :pushed_ahead("Now"))
+    db.record(tx, 2, :pushed_ahead("Now"))
+  }) == rule
 }
 
 test "a task is only taken in its turn" {

@@ -27,6 +27,9 @@ export mutation take_next(edit db: State, edit tx: Tx) -> Taken {
       and (chosen.urgency is not none or not passes_over(old db, result.number, chosen))
   }
 
+  // Nor does a later push get ahead of an earlier one.
+  claim if succeeds { not passes_earlier_push(old db, result.number) }
+
   access.permit(tx, :take_task)
   number = db.next_ticket()?.number
     else fail calls.invalid("Nothing is waiting. Someone may have just taken the last task.")
@@ -54,6 +57,16 @@ spec fn passes_over(db: State, number: Int, chosen: Task) -> Bool {
       and (other.urgency is not none
         or (other.details.kind == kind and other_number < number)
         or db.ledger.owed(other.details.kind) > db.ledger.owed(kind))
+  }
+}
+
+spec fn passes_earlier_push(db: State, number: Int) -> Bool {
+  any other_number: Int {
+    db.tasks.row(other_number) is some(other)
+      and other.stage is :waiting
+      and other.urgency is some(earlier)
+      and db.tasks.row(number)?.urgency is some(later)
+      and earlier.entry_number < later.entry_number
   }
 }
 
