@@ -79,16 +79,16 @@ pub State is saved_state.Stored {
   }
 
   fn invariants(before: State, after: State, edit checks: saved_state.Checks) {
+    // A new board's total is 0. This comes first, since whatever breaks it also breaks the next.
+    is_balanced = after.ledger.total_owed() == before.ledger.total_owed()
+    kept_balance = checks.keeps_rule("what's owed is what others are ahead by", is_balanced)
+    proved require kept_balance
+
     adds_up = account_adds_up(before, after, :legal)
       and account_adds_up(before, after, :service)
       and account_adds_up(before, after, :upkeep)
     kept_accounts = checks.keeps_rule("the accounts are the sum of the tasks taken", adds_up)
     proved require kept_accounts
-
-    // A new board's total is 0.
-    is_balanced = after.ledger.total_owed() == before.ledger.total_owed()
-    kept_balance = checks.keeps_rule("what's owed is what others are ahead by", is_balanced)
-    proved require kept_balance
 
     kept_places =
       checks.keeps_rule("an urgent task's place is its push", places_follow_log(before, after))

@@ -171,11 +171,38 @@ test "a task that's taken keeps its developer and its charge" {
   expect broken_by_saving("pat", 3, Task { ..taken_by("bo"), details }) == rule
 }
 
-test "the accounts are the sum of the tasks taken" {
-  rule = "the accounts are the sum of the tasks taken"
+test "what's owed is what others are ahead by" {
+  rule = "what's owed is what others are ahead by"
   expect broken_by("pat", (db, _) => { db.ledger.upkeep.spent_points = 0 }) == rule
   expect broken_by("pat", (db, _) => { db.ledger.service.earned += 1 }) == rule
   expect broken_by("pat", (db, _) => { db.ledger.legal.earned = 0 }) == rule
+}
+
+// The books still balance after each of these.
+test "the accounts are the sum of the tasks taken" {
+  rule = "the accounts are the sum of the tasks taken"
+  expect broken_by("pat", (db, _) => pad(edit db.ledger.legal)) == rule
+  expect broken_by("pat", (db, _) => pad(edit db.ledger.service)) == rule
+  expect broken_by("pat", (db, _) => pad(edit db.ledger.upkeep)) == rule
+  expect broken_by("pat", (db, _) => {
+    db.ledger.legal.earned += 1
+    db.ledger.service.earned -= 1
+  }) == rule
+
+  expect broken_by("pat", (db, _) => {
+    db.ledger.legal.spent_points += 1
+    db.ledger.upkeep.spent_points -= 1
+  }) == rule
+
+  // A task is taken with no charge, and another is handed back with no refund.
+  expect broken_by("cy", (db, tx) => db.save_task(tx, 1, taken_by("cy"), :added(patch))) == rule
+  expect broken_by("bo", (db, tx) => db.save_task(tx, 4, task_by("ann"), :added(patch))) == rule
+}
+
+// Adds a point to both sides of an account.
+fn pad(edit account: ledger.Account) {
+  account.earned += 100
+  account.spent_points += 1
 }
 
 test "a developer moves only their own task, and hands back only their latest" {
