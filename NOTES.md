@@ -22,7 +22,7 @@
 - Two developers never get the same task, even if they ask together.
 - Only the owner can override the order.
 - A new task joins the back of its queue.
-- A developer can't take several tasks and give back the ones that they don't fancy. Once they've taken a later task, only the owner can hand back an earlier one.
+- A developer can't take several tasks and give back the ones that they don't fancy. While they hold or have finished a task that they took later, only the owner can hand back an earlier one. So a developer who took #1, #2 and #3 can hand back #3 and then #2, but can't hand back #2 and keep #3.
 
 ### The accounts
 - The shares are whole percentages that add up to 100.

@@ -126,6 +126,21 @@ test "a developer can't skip a task by taking two and handing back the first" {
   })
 }
 
+test "a developer can hand back several tasks, latest first, which passes over none" {
+  play(() => {
+    ann = invited("ann")
+    add_five_tasks(ann)
+    expect take_tasks(ann, 3) == [4, 1, 3]
+    ann.send(Server.turns.hand_back(seen(ann, 3)))
+    expect ann.send(Server.turns.hand_back(seen(ann, 4))) fails e and e.kind is :forbidden
+    ann.send(Server.turns.hand_back(seen(ann, 1)))
+    expect take_tasks(invited("bo"), 4) == [1, 3, 2, 5]
+
+    // Someone else's later turns don't count against her.
+    ann.send(Server.turns.hand_back(seen(ann, 4)))
+  })
+}
+
 test "a screen that's behind can't refund a task twice, or take it from its new developer" {
   play(() => {
     (ann, bo, owner) = (invited("ann"), invited("bo"), signed_in("owner"))
