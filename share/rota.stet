@@ -14,6 +14,10 @@ pub fn Rota.next(self) -> Ticket? {
     @waiting.has(chosen) and every other in @waiting { may_precede(chosen, other, @ledger) }
   }
 
+  claim if result is some(chosen) {
+    every other in @waiting { not loses_tie(chosen, other, self) }
+  }
+
   @waiting.min_by(ticket => match ticket.urgent_place {
     some(place) => (0, place, 0, 0)
     none => (1, -@ledger.owed(ticket.kind), -@shares.percent(ticket.kind), ticket.number)
@@ -29,6 +33,15 @@ pub spec fn may_precede(first: Ticket, other: Ticket, ledger: Ledger) -> Bool {
     (none, none) if first.kind == other.kind => first.number <= other.number
     (none, none) => ledger.owed(first.kind) >= ledger.owed(other.kind)
   }
+}
+
+// The brief doesn't say who wins a tie. NOTES.md gives it to the larger share, and then to the
+// older task.
+spec fn loses_tie(first: Ticket, other: Ticket, rota: Rota) -> Bool {
+  (share, other_share) = (rota.shares.percent(first.kind), rota.shares.percent(other.kind))
+  first.urgent_place is none
+    and rota.ledger.owed(first.kind) == rota.ledger.owed(other.kind)
+    and (share < other_share or (share == other_share and first.number > other.number))
 }
 
 // The next `count` tasks, in the order that they'd be taken if nothing else changed.

@@ -49,20 +49,45 @@ test "over a long run, each kind gets just its share" {
   expect Kind.all.map(kind => turns.count(turn => turn.kind == kind)) == [50, 30, 20]
 }
 
-// The model follows the brief word for word, with no ledger.
-test "the order matches a plain model" (tasks: List<(Kind, Points)>) {
-  var left = rota_of(tasks).waiting, taken = List<Ticket>()
-  while not left.is_empty() {
-    total = taken.sum(ticket => ticket.points)
-    var best: (Int, Int)? = none
-    for (kind, percent) in [(Kind.legal, 50), (Kind.service, 30), (Kind.upkeep, 20)] {
-      oldest = left.find_where(ticket => ticket.kind == kind) else continue
-      short = total * percent - 100 * taken.filter(it => it.kind == kind).sum(it => it.points)
-      if best is none or short > (best?.0 else never) { best = (short, oldest) }
-    }
+// Each pair of kinds is equal in one of these, and some give a kind nothing.
+const splits: List<[ledger.Percent; 3]> = [
+  [50, 30, 20],
+  [40, 40, 20],
+  [30, 40, 30],
+  [20, 40, 40],
+  [0, 50, 50],
+  [0, 0, 100],
+]
 
-    taken.push(left.remove(best?.1 else never))
+// The model follows the brief and NOTES.md word for word, with no ledger. src/model.tests has one
+// of the whole server, in which the shares change and tasks are handed back.
+test "the order matches a plain model" (tasks: List<(Kind, Points)>, pushes: List<u8>) {
+  percents = splits[each(0..splits.size)]
+  [legal, service, upkeep] = percents
+  var rota = Rota { ..rota_of(tasks), shares: Shares { legal, service, upkeep } }
+  var taken = List<Ticket>()
+  for place, at in each([], pushes) {
+    if rota.waiting.get(at) is none or rota.waiting[at].urgent_place is not none { continue }
+    rota.waiting[at].urgent_place = place
+    taken.push(rota.waiting[at])
   }
 
-  expect rota_of(tasks).forecast(tasks.size + 1) == taken
+  var left = rota.waiting.filter(ticket => not taken.has(ticket))
+  while not left.is_empty() {
+    total = taken.sum(ticket => ticket.points)
+    short = Kind.all.map(kind => {
+      total * percents[Int(kind)] - 100 * taken.filter(it => it.kind == kind).sum(it => it.points)
+    })
+
+    // A younger task only goes first if its kind is shorter, or as short with a larger share.
+    var best = 0
+    for at, ticket in left {
+      (kind, leader) = (Int(ticket.kind), Int(left[best].kind))
+      if (short[kind], percents[kind]) > (short[leader], percents[leader]) { best = at }
+    }
+
+    taken.push(left.remove(best))
+  }
+
+  expect rota.forecast(tasks.size + 1) == taken
 }
