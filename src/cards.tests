@@ -49,7 +49,7 @@ test "a card offers just what the server allows, and the accounts follow the tas
   })
 }
 
-fn is_accepted(person: TestClient, move: Move, summary: Summary) -> Bool {
+pub fn is_accepted(person: TestClient, move: Move, summary: Summary) -> Bool {
   send_move(person, move, summary) catch e {
     expect e.kind is :forbidden | :invalid
     return false

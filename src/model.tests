@@ -1,0 +1,205 @@
+// Runs the server beside a plain model of the team's board, and compares them after every step. The
+// model is written from SPEC.md and NOTES.md. It has no ledger or log, and calls none of the
+// server's code, so keep it that way.
+import calls { Edit }
+import server/scenarios { TestClient, kill, start }
+import ../share/work { Details, Kind, Points, Status }
+import ./access { Move }
+import ./account { signed_in }
+import ./activity
+import ./backlog { add_tasks }
+import ./board { card }
+import ./cards { is_accepted }
+import ./main { play }
+import ./mix
+import ./people { invited }
+import ./steering { share_out }
+import ./turns { take_tasks }
+
+type Actor = ann | bo | owner
+
+data ModelTask { number: Int, kind: Kind, points: Int, author: Actor, status: Status = :waiting }
+data ModelTurn { number: Int, developer: Actor, percents: [Int; 3] }
+
+// Each list is in the order that things happened. A turn that's handed back is crossed out.
+data Model {
+  tasks: List<ModelTask> = [],
+  pushes: List<Int> = [],
+  turns: List<ModelTurn> = [],
+  percents: [Int; 3] = [30, 40, 30],
+}
+
+// In hundredths of a point.
+fn Model.short_by(self, kind: Kind) -> Int {
+  @turns.sum(turn => {
+    task = @tasks[turn.number - 1]
+    task.points * (turn.percents[Int(kind)] - (if task.kind == kind { 100 } else { 0 }))
+  })
+}
+
+fn Model.next(self) -> Int? {
+  urgent = @pushes.first_where(number => @tasks[number - 1].status is :waiting)
+  if urgent is some(number) { return number }
+  var rivals = Kind.all.filter_map(kind => {
+    @tasks.first_where(task => task.kind == kind and task.status is :waiting)
+  })
+
+  most_short = rivals.map(task => @short_by(task.kind)).max()
+  rivals.retain(task => @short_by(task.kind) == most_short)
+  largest_share = rivals.map(task => @percents[Int(task.kind)]).max()
+  rivals.retain(task => @percents[Int(task.kind)] == largest_share)
+  rivals.map(task => task.number).min()
+}
+
+fn Model.take_next(edit self, developer: Actor) -> Int? {
+  number = try @next()
+  @tasks[number - 1].status = :in_progress
+  @turns.push(ModelTurn { number, developer, percents: @percents })
+  number
+}
+
+fn Model.coming_turns(self) -> List<Int> {
+  var future = copy self, numbers = List<Int>()
+  while future.take_next(:ann) is some(number) { numbers.push(number) }
+  numbers
+}
+
+fn Model.allows(self, actor: Actor, move: Move, number: Int) -> Bool {
+  (task, is_owner, is_pushed) = (@tasks[number - 1], actor is :owner, @pushes.has(number))
+  theirs = @turns.filter(turn => turn.developer == actor).map(turn => turn.number)
+  match move {
+    :finish => task.status is :in_progress and (is_owner or theirs.has(number))
+    :reopen => task.status is :done and (is_owner or theirs.has(number))
+    :hand_back => task.status is :in_progress and (is_owner or theirs.last() == number)
+    :push_ahead => task.status is :waiting and is_owner and not is_pushed
+    :put_back => task.status is :waiting and is_owner and is_pushed
+    :revise | :withdraw =>
+      task.status is :waiting and (is_owner or (task.author == actor and not is_pushed))
+    :restore => task.status is :withdrawn and is_owner
+  }
+}
+
+fn Model.make(edit self, move: Move, number: Int) {
+  edit task = @tasks[number - 1]
+  match move {
+    :finish => task.status = :done
+    :reopen => task.status = :in_progress
+    :hand_back => {
+      task.status = :waiting
+      @turns.retain(turn => turn.number != number)
+    }
+    :push_ahead => @pushes.push(number)
+    :put_back => @pushes.retain(other => other != number)
+    :revise => task.points = 13  // as `is_accepted` asks
+    :withdraw => {
+      task.status = :withdrawn
+      @pushes.retain(other => other != number)
+    }
+    :restore => task.status = :waiting
+  }
+}
+
+// ## Running both
+
+// Small sizes and equal shares make ties common.
+type SmallSize = Points where it <= 2
+
+table Split    | percents: [Int; 3] {
+  first        | [30, 40, 30]
+  all_differ   | [50, 30, 20]
+  low_upkeep   | [40, 40, 20]
+  no_legal     | [0, 50, 50]
+  upkeep_alone | [0, 0, 100]
+}
+
+// A `pick` chooses among the tasks that the step could apply to, so that few steps are wasted.
+type Step =
+  | add(Actor, Kind, SmallSize)
+  | make(Actor, Move, pick: u8)
+  | push_ahead(pick: u8)
+  | hand_back(Actor, pick: u8)
+  | change_kind(Kind, pick: u8)
+  | share(Split)
+
+// Someone may take the next task after the step.
+data Round { step: Step, taker: Actor? }
+
+test "the server agrees with a plain model, whatever the team does" (
+  backlog: [(Actor, Kind, SmallSize); 9],
+  rounds: [Round; 24],
+) with scenarios {
+  set_time_limit(120s)
+  play(() => {
+    team = [invited("ann"), invited("bo"), signed_in("owner")]
+    var model = Model {}
+    for (author, kind, points) in backlog {
+      take_step(team, edit model, :add(author, kind, points))
+    }
+
+    for at, round in rounds {
+      take_step(team, edit model, round.step)
+      if at == rounds.size / 2 {
+        kill()
+        start([])
+      }
+
+      compare(team[0], model)
+      if round.taker is some(taker) and model.take_next(taker) is some(number) {
+        expect take_tasks(team[Int(taker)], 1) == [number]
+      }
+    }
+
+    compare(team[0], model)
+  })
+}
+
+fn take_step(team: [TestClient], edit model: Model, step: Step) {
+  owner = team[Int(Actor.owner)]
+  match step {
+    :add(author, kind, points) => {
+      add_tasks(team[Int(author)], [("Task", kind, points)])
+      model.tasks.push(ModelTask { number: model.tasks.size + 1, kind, points, author })
+    }
+    :make(actor, move, pick) => try_move(team, edit model, actor, move, pick)
+    :push_ahead(pick) => try_move(team, edit model, :owner, :push_ahead, pick)
+    :hand_back(actor, pick) => try_move(team, edit model, actor, :hand_back, pick)
+    :change_kind(kind, pick) => {
+      number = pick_task(model, :revise, pick) else return
+      was = card(owner, number).summary.details
+      _ = owner.send(Server.backlog.revise(number, Edit.of(was, Details { ..was, kind })))
+      model.tasks[number - 1].kind = kind
+    }
+    :share(split) => {
+      [legal, service, upkeep] = split.percents
+      share_out(owner, legal, service, upkeep)
+      model.percents = split.percents
+    }
+  }
+}
+
+fn pick_task(model: Model, move: Move, pick: u8) -> Int? {
+  choices = model.tasks.filter(task => model.allows(:owner, move, task.number))
+  if choices.is_empty() { none } else { choices[Int(pick) % choices.size].number }
+}
+
+fn try_move(team: [TestClient], edit model: Model, actor: Actor, move: Move, pick: u8) {
+  number = pick_task(model, move, pick) else 1
+  shown = card(team[Int(actor)], number)
+  allowed = Move.all.filter(it => model.allows(actor, it, number))
+  expect shown.moves == allowed
+  expect is_accepted(team[Int(actor)], move, shown.summary) == allowed.has(move)
+  if allowed.has(move) { model.make(move, number) }
+  expect card(team[0], number).summary.status == model.tasks[number - 1].status
+}
+
+fn compare(viewer: TestClient, model: Model) {
+  report = viewer.send(Server.mix.report())
+  expect report.rota.forecast(99).map(ticket => ticket.number) == model.coming_turns()
+  for kind in Kind.all {
+    taken = model.turns.map(turn => model.tasks[turn.number - 1]).filter(task => task.kind == kind)
+    urgent = taken.filter(task => model.pushes.has(task.number))
+    expect report.rota.ledger.owed(kind) == model.short_by(kind)
+    expect report.rota.ledger.account(kind).spent_points == taken.sum(task => task.points)
+    expect report.urgent_points[Int(kind)] == urgent.sum(task => task.points)
+  }
+}
