@@ -5,6 +5,7 @@ import ../share/work { Comment, Details, Kind }
 import ./access
 import ./account
 import ./cards { Card }
+import ./promises { is_developer, logged }
 import ./state { Entry, Event, State }
 
 // It reads as "`actor` `verb` the task`particle`", as in "Ann handed the task back".
@@ -41,6 +42,10 @@ export query of_task(user: User, db: State, number: Int) -> TaskStory {
 }
 
 export mutation comment(user: User, edit db: State, edit tx: Tx, number: Int, text: Comment) {
+  claim succeeds == (is_developer(tx) and (old db).tasks.row(number) is not none)
+  claim if succeeds { logged(old db, db, number, :commented(text)) }
+  claim identical(db.tasks, (old db).tasks)
+
   access.permit(tx, :comment)
   _ = access.one_task(db, user, number)
   db.record(tx, number, :commented(text))

@@ -6,7 +6,6 @@ import server/scenarios { TestClient, kill, start }
 import ../share/work { Details, Kind, Points, Status }
 import ./access { Move }
 import ./account { signed_in }
-import ./activity
 import ./backlog { add_tasks }
 import ./board { card }
 import ./cards { is_accepted }

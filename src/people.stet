@@ -75,6 +75,12 @@ export mutation withdraw(staff: Staff, edit db: State, edit tx: Tx, id: Text) {
 
 // People can't rename themselves, since they could then pass as someone else in the log.
 export mutation rename(_: Staff, edit db: State, id: Text, change: Edit<UserName>) -> UserName {
+  spec sent = change.stand_in()
+  claim succeeds == ((old db).names.row(id) == sent.was)
+  claim if succeeds {
+    db.names.row(id) == sent.now and db.names.differs_only_at((old db).names, id)
+  }
+
   name = change.over(db.names.get(id) else fail calls.not_found("They're no longer on the team."))
   db.names.put(id, name)
   name

@@ -1,10 +1,12 @@
 // Taking the next task, and then finishing it or handing it back.
 import calls { Seen }
 import server/backend { Tx }
+import ../share/ledger { Charge }
 import ../share/roles { Role }
 import ../share/work { Details }
 import ./access
 import ./cards { Summary, seen_task }
+import ./promises { is_valid, saved }
 import ./saved_task { Task, Turn }
 import ./state { State }
 
@@ -29,6 +31,25 @@ export mutation take_next(edit db: State, edit tx: Tx) -> Taken {
 
   // Nor does a later push get ahead of an earlier one.
   claim if succeeds { not passes_earlier_push(old db, result.number) }
+
+  // The log has the true charge, and the standing that earned the turn.
+  claim if succeeds {
+    (old db).tasks.row(result.number) is some(was)
+      and result.details == was.details
+      and db.tasks.row(result.number)?.stage is some(:in_progress(turn))
+      and turn.at == tx.now
+      and saved(
+        old db,
+        db,
+        result.number,
+        Task { ..was, stage: :in_progress(turn) },
+        :taken(
+          Charge { kind: was.details.kind, points: was.details.points, shares: db.shares },
+          (old db).ledger.owed(was.details.kind),
+          was.urgency is not none,
+        ),
+      )
+  }
 
   access.permit(tx, :take_task)
   number = db.next_ticket()?.number
@@ -71,12 +92,26 @@ spec fn passes_earlier_push(db: State, number: Int) -> Bool {
 }
 
 export mutation finish(edit db: State, edit tx: Tx, seen: Seen<Summary>) {
+  claim succeeds == is_valid(:finish, old db, tx, seen.value)
+  claim if succeeds {
+    (old db).tasks.row(seen.value.number) is some(was)
+      and was.stage is :in_progress(held)
+      and saved(old db, db, seen.value.number, Task { ..was, stage: :done(held) }, :finished)
+  }
+
   (number, task) = seen_task(db, tx, seen, :finish)
   turn = task.turn() else panic("it's in progress")
   db.save_task(tx, number, Task { ..task, stage: :done(turn) }, :finished)
 }
 
 export mutation reopen(edit db: State, edit tx: Tx, seen: Seen<Summary>) {
+  claim succeeds == is_valid(:reopen, old db, tx, seen.value)
+  claim if succeeds {
+    (old db).tasks.row(seen.value.number) is some(was)
+      and was.stage is :done(held)
+      and saved(old db, db, seen.value.number, Task { ..was, stage: :in_progress(held) }, :reopened)
+  }
+
   (number, task) = seen_task(db, tx, seen, :reopen)
   turn = task.turn() else panic("it's done")
   db.save_task(tx, number, Task { ..task, stage: :in_progress(turn) }, :reopened)
@@ -84,6 +119,19 @@ export mutation reopen(edit db: State, edit tx: Tx, seen: Seen<Summary>) {
 
 // The task keeps its number and any urgency, and so its place in the queue.
 export mutation hand_back(edit db: State, edit tx: Tx, seen: Seen<Summary>) {
+  claim succeeds == is_valid(:hand_back, old db, tx, seen.value)
+  claim if succeeds {
+    (old db).tasks.row(seen.value.number) is some(was)
+      and was.charge() is some(refund)
+      and saved(
+        old db,
+        db,
+        seen.value.number,
+        Task { ..was, stage: :waiting },
+        :handed_back(refund),
+      )
+  }
+
   (number, task) = seen_task(db, tx, seen, :hand_back)
   charge = task.charge() else panic("it's in progress")
   db.ledger = db.ledger.refunded(charge)

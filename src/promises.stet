@@ -1,0 +1,66 @@
+// The terms in which each mutation claims that it accepts just the valid requests, and does what
+// they ask. rules.stet can't say that, since a server that refused everything would keep its rules.
+//
+// These follow NOTES.md and read the saved fields. Don't have them call access.stet or cards.stet,
+// or a mistake there would change the claims too.
+import server/backend { Tx }
+import ../share/roles { Role }
+import ./access { Move }
+import ./cards { Summary }
+import ./saved_task { Task, Turn }
+import ./state { Entry, Event, State }
+
+pub spec fn is_developer(tx: Tx) -> Bool { tx.role >= Role.developer.rank }
+pub spec fn is_owner(tx: Tx) -> Bool { tx.role >= Role.owner.rank }
+
+// The caller may make this move, and saw the task as it is now.
+pub spec fn is_valid(move: Move, db: State, tx: Tx, seen: Summary) -> Bool {
+  may_make(move, db, tx, seen.number)
+    and db.tasks.row(seen.number) is some(task)
+    and seen.details == task.details
+    and seen.status == task.status()
+    and seen.turn == task.turn()?.entry_number
+    and seen.is_urgent == (task.urgency is not none)
+}
+
+pub spec fn may_make(move: Move, db: State, tx: Tx, number: Int) -> Bool {
+  task = db.tasks.row(number) else return false
+  if not is_developer(tx) { return false }
+
+  match (move, task.stage) {
+    (:finish, :in_progress(turn)) | (:reopen, :done(turn)) =>
+      is_owner(tx) or turn.developer_id == tx.user_id
+    (:hand_back, :in_progress(turn)) =>
+      is_owner(tx) or (turn.developer_id == tx.user_id and is_latest(db, turn))
+    (:revise | :withdraw, :waiting) =>
+      is_owner(tx) or (task.author_id == tx.user_id and task.urgency is none)
+    (:push_ahead, :waiting) => is_owner(tx) and task.urgency is none
+    (:put_back, :waiting) => is_owner(tx) and task.urgency is not none
+    (:restore, :withdrawn) => is_owner(tx)
+    else => false
+  }
+}
+
+spec fn is_latest(db: State, turn: Turn) -> Bool {
+  every number: Int {
+    if db.tasks.row(number)?.turn() is some(other) and other.developer_id == turn.developer_id {
+      other.entry_number <= turn.entry_number
+    }
+  }
+}
+
+// This task was saved, no other changed, the shares stayed, and the log gained just this event.
+pub spec fn saved(before: State, after: State, number: Int, task: Task, event: Event) -> Bool {
+  after.tasks.row(number) == task
+    and after.tasks.differs_only_at(before.tasks, number)
+    and after.shares == before.shares
+    and logged(before, after, number, event)
+}
+
+pub spec fn logged(before: State, after: State, task_number: Int?, event: Event) -> Bool {
+  last = before.log.size() + 1
+  after.log.differs_only_at(before.log, last)
+    and after.log.row(last) is some(entry)
+    and entry.task_number == task_number
+    and entry.event == event
+}
