@@ -1,13 +1,15 @@
 import calls { Edit }
 import server/access_test { Customer }
-import server/scenarios { TestClient, anonymous }
+import server/scenarios { Reply, TestClient, anonymous, as_user, checkpoint }
 import server/two_worlds
 import ../share/work { Details }
-import ./account { signed_in }
+import ./account { mailed_code, signed_in }
 import ./backlog { add_tasks }
-import ./board { seen }
+import ./board { card, seen }
+import ./cards { send_move }
 import ./main { play }
 import ./people { id_of, invited }
+import ./reset
 import ./steering
 import ./turns { take_tasks }
 
@@ -15,7 +17,10 @@ import ./turns { take_tasks }
 // shares one board, so nothing is kept apart between two users of one role.
 test "each role is refused what it may not use" with scenarios {
   set_time_limit(5m)
-  access_test.run(play, set_up_users, [:shared("/*")])
+
+  // A leaver's ids aren't tried on a `:shared` route, so these two only share their replies.
+  by_number = "/_calls/activity/of_task /_calls/activity/comment"
+  access_test.run(play, set_up_users, [:shared("/* except {by_number}"), :shared_reply(by_number)])
 }
 
 // The test above lets a `:shared` route send anything. This one plays a scene twice, changing only
@@ -30,7 +35,74 @@ test "only the owner can tell what a member's email address is" with scenarios {
       () => owner.post_call(Server.people.invite("Ann", "ann@example.com", :developer)),
       () => owner.post_call(Server.people.invite("Ann", "amy@example.com", :developer)),
     )
+
+    reach_each_stage(owner, owner)
+    for outsider in [bo, anonymous()] { probe(outsider, owner) }
   })
+}
+
+// Here Ann has joined, so she's named on tasks and in the log. Stet would sign in with her own
+// password, which is meant to work, so only `probe` tries that route.
+test "a member's work doesn't give away their email address" with scenarios {
+  set_time_limit(5m)
+  two_worlds.run(
+    play,
+    worlds => {
+      (owner, bo, vic) = (signed_in("owner"), invited("bo"), invited("vic", :observer))
+      outsiders = [anonymous(), vic, copy bo]
+      ann = as_user("Ann").with_login(
+        worlds.secretly_either(
+          owner: owner,
+          outsiders: outsiders,
+          () => join_as_ann(owner, "ann"),
+          () => join_as_ann(owner, "amy"),
+        )
+      )
+
+      reach_each_stage(ann, owner)
+      for outsider in outsiders { probe(outsider, owner) }
+    },
+    except: ["POST /_calls/account/sign_in"],
+  )
+}
+
+fn join_as_ann(owner: TestClient, mailbox: Str) -> Reply {
+  since = checkpoint()
+  owner.send(Server.people.invite("Ann", "{mailbox}@example.com", :developer))
+  anonymous().send(Server.reset.set_password(mailed_code(mailbox, since), "a-password"))
+  anonymous().post_call(Server.account.sign_in("{mailbox}@example.com", "a-password"))
+}
+
+const rates = Details { title: "Rates", kind: :legal, points: 2 }
+
+// Tasks 1 to 5 end up done, in progress, urgent, withdrawn and waiting.
+fn reach_each_stage(developer: TestClient, owner: TestClient) {
+  for _ in 0..5 { _ = developer.send(Server.backlog.add(rates)) }
+  expect take_tasks(developer, 2) == [1, 2]
+  developer.send(Server.turns.finish(seen(owner, 1)))
+  owner.send(Server.steering.push_ahead(seen(owner, 3), "Now"))
+  developer.send(Server.backlog.withdraw(seen(owner, 4)))
+}
+
+table task_for(move: Move) -> Int {
+  :reopen                             => 1
+  :finish or :hand_back               => 2
+  :put_back                           => 3
+  :restore                            => 4
+  :push_ahead or :revise or :withdraw => 5
+}
+
+// Stet can't make up arguments that agree with a saved task or the shares, so the scenes send
+// these. They also ask about one of the two addresses.
+fn probe(outsider: TestClient, owner: TestClient) {
+  _ = outsider.post_call(Server.reset.send_link("ann@example.com"))
+  _ = outsider.post_call(Server.account.sign_in("ann@example.com", "a-wrong-one"))
+  shares = owner.send(Server.board.show()).rota.shares
+  _ = outsider.post_call(Server.steering.set_shares(Edit.of(shares, shares)))
+  for move in Move.all {
+    expect send_move(outsider, move, card(owner, task_for(move)).summary) fails e
+      and e.kind is :forbidden | :signed_out
+  }
 }
 
 test "a visitor can't tell what's on the board" with scenarios {
@@ -53,18 +125,28 @@ const not_for_observers = """
   /_calls/live {reads}
   """
 
+const not_for_visitors = """
+  /_calls/* except /_calls/account/sign_in /_calls/reset/* /_calls/session /_calls/sign_out
+  """
+
 // This is called for each of two users, on one server.
 fn set_up_users(name: Str) -> Customer {
   (user, signed_out, owner) = (invited(name), invited("old-{name}"), signed_in("owner"))
   expect signed_out.post("/_calls/sign_out", "").status() == 204
   (observer, leaver) = (invited("observer-{name}", :observer), invited("left-{name}", :owner))
   leaving = Server.people.set_disabled(id_of(owner, "left-{name}"), true)
+  disabled = invited("gone-{name}", :owner)
+  owner.send(Server.people.set_disabled(id_of(owner, "gone-{name}"), true))
   fill_board(user, owner)
   Customer {
     people: [user],
     staff: [copy owner],
     staff_only: ["/_calls/people/*", "/_calls/steering/*", "/_calls/backlog/restore"],
-    refused: [(signed_out, "/_calls/account/me {reads}"), (observer, not_for_observers)],
+    refused: [
+      (signed_out, "/_calls/account/me {reads}"),
+      (observer, not_for_observers),
+      (disabled, not_for_visitors),
+    ],
     leavers: [(leaver, owner.new_call(leaving))],
   }
 }
@@ -81,7 +163,6 @@ fn fill_board(developer: TestClient, owner: TestClient) {
   }
 
   owner.send(Server.steering.put_back(seen(owner, waiting)))
-  rates = Details { title: "Rates", kind: :legal, points: 2 }
   own = developer.send(Server.backlog.add(rates))
   _ = developer.send(Server.backlog.revise(own, Edit.of(rates, Details {
     ..rates,

@@ -58,7 +58,7 @@ pub fn is_accepted(person: TestClient, move: Move, summary: Summary) -> Bool {
   true
 }
 
-fn send_move(person: TestClient, move: Move, summary: Summary) {
+pub fn send_move(person: TestClient, move: Move, summary: Summary) {
   seen = Seen.of(summary)
   match move {
     :finish => person.send(Server.turns.finish(seen))

@@ -1,6 +1,7 @@
 // The server's routes.
 import server/backend
 import server/http
+import server/members { Members }
 import ./account
 import ./account_mail
 import ./activity
@@ -23,16 +24,27 @@ pub fn config() -> http.Config {
 
 // A file's add_routes serves its queries and mutations.
 pub fn add(edit router: backend.Router) {
-  account.add_routes(edit router)
+  // A member's record has their email address, so only the routes for accounts may look one up.
+  claim never uses Members.get except [add_account_routes]
+  claim never uses Members.list except [add_account_routes]
+  claim never uses Members.by_name except [add_account_routes]
+  claim never uses Members.any_by_name except [add_account_routes]
+
+  add_account_routes(edit router)
   activity.add_routes(edit router)
   backlog.add_routes(edit router)
   board.add_routes(edit router)
   mix.add_routes(edit router)
-  people.add_routes(edit router)
   register.add_routes(edit router)
-  reset.add_routes(edit router)
   steering.add_routes(edit router)
   turns.add_routes(edit router)
+}
+
+// access.tests looks for an address in what these send.
+fn add_account_routes(edit router: backend.Router) {
+  account.add_routes(edit router)
+  people.add_routes(edit router)
+  reset.add_routes(edit router)
   backend.add_sign_out(edit router, database)
   router.background(() => account_mail.send_links(database))
 }
