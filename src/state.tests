@@ -61,9 +61,13 @@ test "only the owner renames people" {
   expect broken_by("pat", (db, _) => db.names.put("ann", "Ann")) is none
   expect broken_by(each("ann", "bo"), (db, _) => db.names.put("ann", "Ann"))
     == "only the owner renames people"
+  expect broken_by("bo", (db, _) => db.names.put("bo", "Bo")) is none
+  expect broken_by("ann", (db, _) => db.names.put("bo", "Bo")) == "only the owner renames people"
 }
 
 test "an observer changes nothing" {
+  expect broken_by("vic", (db, _) => db.tasks.put(6, task_by("vic")))
+    == "an observer changes nothing"
   expect broken_by_saving("vic", 6, task_by("vic")) == "an observer changes nothing"
   expect broken_by("vic", (db, tx) => db.record(tx, 1, :finished)) == "an observer changes nothing"
 }
@@ -238,9 +242,37 @@ test "a developer edits or withdraws only their own task" {
   expect broken_by_saving("bo", each(1, 4), changed) == rule
 }
 
+test "an author can't put back, edit or withdraw a task that has been pushed ahead" {
+  var before = sample()
+  before.save_task(
+    saved_state.fake_tx("pat", Moment.epoch()),
+    1,
+    urgent_at(2),
+    :pushed_ahead("Now"),
+  )
+  editing = "a developer edits or withdraws only their own task"
+  for (task, rule) in [
+    (task_by("ann"), "only the owner overrides the order"),
+    (Task { ..urgent_at(2), stage: :withdrawn }, editing),
+    (Task { ..urgent_at(2), details: Details { ..patch, points: 21 } }, editing),
+  ] {
+    expect broken_from(before, "ann", (db, tx) => db.save_task(tx, 1, task, :put_back)) == rule
+  }
+}
+
+test "an author can't edit a task that has been withdrawn" {
+  resized = Task { ..task_by("ann"), stage: :withdrawn, details: Details { ..patch, points: 21 } }
+  expect broken_by_saving("ann", 5, resized) == "a developer edits or withdraws only their own task"
+}
+
 test "only the owner sets the shares, and that's logged" {
   shares = Shares { legal: 0, service: 0, upkeep: 100 }
   expect broken_by("pat", (db, _) => { db.shares = shares }) == "every change is logged"
+  expect broken_by("pat", (db, tx) => {
+    db.record(tx, none, :shares_set(db.shares))
+    db.shares = shares
+  }) == "every change is logged"
+
   broken = ["pat", "ann"].map(user_id => broken_by(user_id, (db, tx) => {
     db.shares = shares
     db.record(tx, none, :shares_set(shares))
