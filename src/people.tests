@@ -1,5 +1,6 @@
+import tasks
 import test_tabs { css }
-import server/scenarios { TestClient, anonymous, checkpoint }
+import server/scenarios { TestClient, anonymous, checkpoint, wait }
 import ./account { mailed_code, signed_in }
 import ./main { play }
 import ./people
@@ -76,5 +77,57 @@ test "the owner can rename anyone, including themselves, and nobody else can"
     expect owner.send(Server.account.me()).name == "Pat"
     posing = Server.people.rename(id_of(owner, "ann"), Edit.of("ann", "Pat"))
     expect ann.send(posing) fails e and e.kind is :forbidden
+  })
+}
+
+test "a disabled account is marked, and works again once it's enabled" with scenarios, test_tabs {
+  play(() => {
+    (_, tab) = (invited("ann"), signed_in("owner").open_tab("/people"))
+    tab.click("Manage ann@example.com")
+    tab.click("Disable account")
+    expect tab.texts(css("td .badge")) == ["Disabled"]
+    expect anonymous().send(Server.account.sign_in("ann@example.com", "a-password")) fails _
+    wait(2s)
+    tab.click("Manage ann@example.com")
+    tab.click("Enable account")
+    expect tab.count(css("td .badge")) == 0
+    expect signed_in("ann").send(Server.account.me()).role is :developer
+
+    tab.click("Manage owner@example.com")
+    expect tab.is_visible("Rename") and not tab.is_visible("Disable account")
+  })
+}
+
+test "a withdrawn invitation lets nobody in" with scenarios, test_tabs {
+  play(() => {
+    (owner, since) = (signed_in("owner"), checkpoint())
+    owner.send(Server.people.invite("ann", "ann@example.com", :owner))
+    (code, tab) = (mailed_code("ann", since), owner.open_tab("/people"))
+    expect tab.texts(css("td .badge")) == ["Invited"]
+    tab.click("Manage ann@example.com")
+    tab.click("Withdraw invitation")
+    expect tab.texts(css("td .role")) == ["Product owner"]
+    expect anonymous().send(Server.reset.set_password(code, "a-password")) fails _
+  })
+}
+
+test "an owner can't demote themselves, even by an invitation" with scenarios {
+  play(() => {
+    owner = signed_in("owner")
+    expect owner.send(Server.people.set_role(id_of(owner, "owner"), :developer)) fails _
+    expect owner.send(Server.people.invite("Pat", "owner@example.com", :observer)) fails _
+    expect owner.send(Server.account.me()).role is :owner
+  })
+}
+
+test "two owners who demote each other together leave one" with scenarios {
+  play(() => {
+    pair = [invited("ann", :owner), signed_in("owner")]
+    rivals = [id_of(pair[0], "owner"), id_of(pair[0], "ann")]
+    _ = simulate(only: [], () => {
+      tasks.map_index(2, i => pair[i].post_call(Server.people.set_role(rivals[i], :developer)))
+    })
+
+    expect pair.count(person => person.send(Server.account.me()).role is :owner) == 1
   })
 }
