@@ -1,6 +1,7 @@
 import test_tabs { css, open_tab, role }
-import server/scenarios
+import server/scenarios { wait }
 import ./account { signed_in }
+import ./backlog { add_tasks }
 import ./board { add_five_tasks, seen }
 import ./main { play }
 import ./people { invited }
@@ -73,6 +74,47 @@ test "the log is newest first, and its second page starts where the first ends" 
     tab.click("Older")
     expect tab.texts(css(".deed")) == ["ann added Backups", "ann added Patch"]
     expect not tab.is_visible("Older")
+  })
+}
+
+test "the log's first entry can be reached when it has a page to itself" {
+  play(() => {
+    ann = invited("ann")
+    for _ in 0..10 { add_five_tasks(ann) }
+    expect ann.send(Server.activity.latest(none)).older is none
+    _ = take_tasks(ann, 1)
+    older = ann.send(Server.activity.latest(none)).older
+    expect ann.send(Server.activity.latest(older)).lines.map(line => line.number) == [1]
+  })
+}
+
+test "the log words each override, says when it was made, and links to the task" with test_tabs {
+  play(() => {
+    (ann, owner) = (invited("ann"), signed_in("owner"))
+    add_tasks(ann, [("Patch", :upkeep, 2), ("Backups", :upkeep, 1)])
+    _ = take_tasks(ann, 1)
+    wait(72h)
+    owner.send(Server.steering.push_ahead(seen(owner, 2), "Now"))
+    owner.send(Server.steering.put_back(seen(owner, 2)))
+    ann.send(Server.backlog.withdraw(seen(ann, 2)))
+    owner.send(Server.backlog.restore(seen(owner, 2)))
+    _ = take_tasks(ann, 1)
+    wait(49h)
+
+    tab = ann.open_tab("/log")
+    expect tab.texts(css(".timeline p"))[..7] == [
+      "ann took Backups",
+      "Upkeep was 1.4 points ahead, and was charged 1 point.",
+      "Product owner restored Backups",
+      "It has its old place in the queue.",
+      "ann withdrew Backups",
+      "Product owner put Backups back",
+      "It waits its turn again.",
+    ]
+    expect tab.texts(css(".timeline small"))
+      == List<Text>.filled(5, "2 days ago") + List<Text>.filled(3, "5 days ago")
+    tab.click(css(".timeline li:first-child a"))
+    expect tab.is_visible("#2 · added by ann on Mar 1, 2027")
   })
 }
 

@@ -38,6 +38,28 @@ test "the table has every task, to search, filter, sort and page through" with t
   })
 }
 
+test "each column sorts by its own values, and a task's date is when it was added" {
+  play(() => {
+    (ann, jo) = (invited("ann"), invited("jo"))
+    add_five_tasks(ann)
+    wait(24h)
+    expect take_tasks(ann, 1) == [4] and take_tasks(jo, 1) == [1]
+    jo.send(Server.turns.finish(seen(jo, 1)))
+    ann.send(Server.backlog.withdraw(seen(ann, 2)))
+    for (column, numbers) in [
+      ("kind", [3, 4, 5, 1, 2]),
+      ("points", [2, 5, 1, 3, 4]),
+      ("status", [3, 5, 4, 1, 2]),
+      ("developer", [2, 3, 5, 4, 1]),
+      ("added_at", [1, 2, 3, 4, 5]),
+    ] {
+      rows = ann.send(Server.register.search(Query { sort: column })).rows
+      expect rows.map(row => row.number) == numbers
+      expect rows.all(row => "{row.added_at}".starts_with("2027-03-01"))
+    }
+  })
+}
+
 test "a search finds a task by its notes or its number" {
   play(() => {
     ann = invited("ann")
@@ -49,7 +71,7 @@ test "a search finds a task by its notes or its number" {
       notes: "The modem",
     }))
 
-    found = ann.send(Server.register.search(Query { search: each("fax modem", "#6") }))
+    found = ann.send(Server.register.search(Query { search: each("fax modem", "#6", "a modem") }))
     expect found.rows.map(row => row.title) == ["Fax"]
   })
 }
