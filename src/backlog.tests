@@ -27,9 +27,10 @@ fn fill_in(tab: BrowserTab, title: Str, kind: Str, points: Int) {
 test "a new task joins the back of its own kind's queue" with test_tabs {
   play(() => {
     tab = invited("ann").open_tab("/")
-    for (title, kind) in [("Patch", "Upkeep"), ("New rates", "Legal"), ("Backups", "Upkeep")] {
+    for at, (title, kind) in [("Patch", "Upkeep"), ("New rates", "Legal"), ("Backups", "Upkeep")] {
       fill_in(tab, title, kind, 5)
       tab.click("Add task")
+      expect tab.is_visible("Task #{at + 1} has joined the queue.")
     }
 
     expect tab.texts(css(".queue.upkeep .task-title")) == ["Patch", "Backups"]

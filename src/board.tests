@@ -33,6 +33,7 @@ test "an empty board says so, and has nothing to take" with test_tabs {
     tab = invited("ann").open_tab("/")
     expect tab.is_visible("Nothing is waiting") and tab.is_disabled("Take the next task")
     expect tab.texts(css(".queue .standing")) == List.filled(3, "On its share")
+    expect tab.count(css(".standing.owed")) == 0
     expect tab.is_visible("Nobody has a task in hand.")
   })
 }
@@ -64,6 +65,8 @@ test "taking a task moves it, and updates each kind's standing and the order" wi
       "5 points",
       "Legal is 3 points short of its share, and this is its oldest task.",
     ]
+    expect tab.is_visible("#3 · added by ann")
+    expect tab.attribute(css(".next-title"), "href") == "/tasks/3"
   })
 }
 
@@ -86,6 +89,7 @@ test "two developers who see the same next task get different ones, and are told
     in_hand = css(".in-progress :is(.task-title, .developer)")
     expect slow.texts(in_hand) == ["Patch", "You", "Search", "ann"]
     expect fast.texts(in_hand) == ["Search", "You", "Patch", "bo"]
+    expect fast.texts(css(".mine .task-title")) == ["Search"]
   })
 }
 
@@ -128,6 +132,8 @@ test "the chart compares points taken with the shares, and names who is owed" wi
     tab.reload()
     expect tab.is_visible("Upkeep is owed 2.5 points")
     expect tab.texts(css(".mix-bar .solid span")) == ["33%", "53%", "13%"]
+    expect tab.name_of(css(".solid .service")) == "Service improvements, 53%"
+    expect tab.texts(css(".legend .upkeep")) == ["Upkeep"]
     for (kind, points) in [("legal", 5), ("service", 8), ("upkeep", 2)] {
       expect tab.attribute(css(".solid .{kind}"), "style") == "flex-grow: {points};"
     }
@@ -145,5 +151,18 @@ test "a card says when it was added and taken, and the queues that are owed stan
     tab = ann.open_tab("/")
     expect tab.texts(css(".in-progress small")) == ["#4 · added 5 days ago", "Taken 2 days ago"]
     expect tab.texts(css(".standing.owed")) == List.filled(2, "Owed 2.4 points")
+  })
+}
+
+test "the board numbers 20 turns, and lists work in hand as it was taken" with test_tabs {
+  play(() => {
+    ann = invited("ann")
+    for _ in 0..22 { add_tasks(ann, [("Patch", :upkeep, 1)]) }
+    add_tasks(ann, [("Search", :service, 1)])
+    expect take_tasks(ann, 2) == [23, 1]
+    tab = ann.open_tab("/")
+    expect tab.texts(css(".in-progress .task-title")) == ["Search", "Patch"]
+    turns = tab.texts(css(".queue .turn"))
+    expect turns.size == 20 and turns[0] == "Next" and turns[19] == "Turn 20"
   })
 }

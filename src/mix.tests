@@ -1,6 +1,6 @@
 // These read each chart back, and compare it with answers that were worked out by hand.
 import test_tabs { css }
-import server/scenarios { wait }
+import server/scenarios { move_clock, wait }
 import ./account { signed_in }
 import ./backlog { add_tasks }
 import ./board { add_five_tasks, seen }
@@ -63,6 +63,7 @@ test "the history has each turn in its order and its week, but none that was han
     wait(158h)  // It's now 23:00 on Sunday, March 7.
     expect take_tasks(ann, 1) == [1]
     wait(2h)
+    ann.send(Server.turns.finish(seen(ann, 4)))  // It stays in the week in which it was taken.
     expect take_tasks(ann, 2) == [3, 2]
     ann.send(Server.turns.hand_back(seen(ann, 2)))
 
@@ -106,5 +107,28 @@ test "the scales stretch to fit a kind that's far ahead" with test_tabs {
     expect tab.texts(css(".scale span")) == ["Owed 15", "On share", "15 ahead"]
     expect tab.attribute(css(".owed-row.legal .bar"), "style") == "width: 100%;"
     expect tab.attribute(css(".owed-row.service .bar"), "style") == "width: 57%;"
+  })
+}
+
+test "a small debt looks small" with test_tabs {
+  play(() => {
+    ann = invited("ann")
+    add_tasks(ann, [("Rates", :legal, 1)])
+    _ = take_tasks(ann, 1)
+
+    // Service is owed 0.4 points, on a scale of 5.
+    expect ann.open_tab("/mix").attribute(css(".owed-row.service .bar"), "style") == "width: 8%;"
+  })
+}
+
+test "turns are charted in the order that they were taken, even if the clock is set back" {
+  play(() => {
+    ann = invited("ann")
+    add_five_tasks(ann)
+    wait(2h)
+    expect take_tasks(ann, 1) == [4]
+    move_clock(-1h)
+    expect take_tasks(ann, 1) == [1]
+    expect ann.send(Server.mix.report()).balances.map(it => it.total_points()) == [0, 8, 10]
   })
 }

@@ -28,6 +28,9 @@ test "urgent work goes first, and is charged to its kind when it's taken" with t
     tab.click("Take the next task")
     expect tab.texts(css(".queue .standing"))
       == ["Owed 0.3 points", "Owed 0.4 points", "0.7 points ahead"]
+    expect tab.texts(css(".task .urgent")) == ["Urgent: They failed last night"]
+    tab.visit("/tasks/2")
+    expect tab.texts(css("article .urgent")) == ["Urgent: They failed last night"]
   })
 }
 
@@ -55,6 +58,7 @@ test "only the owner can push a task ahead or put it back, and not its author" {
     expect not card(ann, 2).moves.has(:push_ahead)
     expect ann.send(pushing) fails e and e.message == refusal
     owner.send(pushing)
+    expect owner.send(pushing) fails e and e.message.contains("#2 is now pushed ahead")
     expect card(ann, 2).moves.is_empty()
     expect ann.send(Server.steering.put_back(seen(ann, 2))) fails e and e.message == refusal
   })
@@ -67,6 +71,7 @@ test "the owner is told if a task was taken while their push was on its way" wit
     tab = signed_in("owner").open_tab("/")
     tab.click("More for Search")
     tab.click("Push ahead")
+    expect tab.has_text(css("dialog"), "Service will be charged its 8 points")
     tab.type("Why is it urgent?", "It's down")
     tab.set_network(:late_request(2s))
     tab.click("Push it ahead")
@@ -127,6 +132,18 @@ test "the owner previews new shares, which then decide the order" with test_tabs
     tab.click("Save shares")
     expect tab.texts(css(".mix-bar [role=img]")) == ["25%", "15%", "60%"]
     expect take_tasks(ann, 5) == [1, 3, 2, 4, 5]
+  })
+}
+
+test "the form says by how much shares are over, and previews twelve turns" with test_tabs {
+  play(() => {
+    owner = signed_in("owner")
+    for _ in 0..3 { add_five_tasks(owner) }
+    tab = owner.open_tab("/")
+    tab.click("Change shares")
+    expect tab.count(css(".preview li")) == 12
+    type_shares(tab, 25, 15, 65)
+    expect tab.is_visible("That's 105%, which is 5% too much.")
   })
 }
 

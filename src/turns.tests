@@ -82,6 +82,7 @@ test "a finished task leaves the board, and stays charged" with test_tabs {
     tab = ann.open_tab("/")
     tab.click("Take the next task")
     tab.click("Finish Search")
+    expect tab.is_visible("#4 is done.")
     expect tab.is_visible("Nobody has a task in hand.")
     expect tab.texts(css(".queue.service .standing")) == ["4.8 points ahead"]
   })
@@ -95,6 +96,9 @@ test "a task that's handed back is refunded, and is next again" with test_tabs {
     tab.click("Take the next task")
     tab.click("More for Search")
     tab.click("Hand back")
+    expect tab.is_visible(
+      "It returns to its place in the queue, and Service gets its 8 points back."
+    )
     tab.click("Hand it back")
     expect tab.texts(css(".queue .standing")) == List.filled(3, "On its share")
     expect tab.texts(css(".next-title")) == ["Search"]
