@@ -15,7 +15,7 @@ pub fn Rota.next(self) -> Ticket? {
   }
 
   claim if result is some(chosen) {
-    every other in @waiting { not loses_tie(chosen, other, self) }
+    every other in @waiting { not loses_tie(chosen, other, @ledger, @shares) }
   }
 
   @waiting.min_by(ticket => match ticket.urgent_place {
@@ -37,10 +37,10 @@ pub spec fn may_precede(first: Ticket, other: Ticket, ledger: Ledger) -> Bool {
 
 // The brief doesn't say who wins a tie. NOTES.md gives it to the larger share, and then to the
 // older task.
-spec fn loses_tie(first: Ticket, other: Ticket, rota: Rota) -> Bool {
-  (share, other_share) = (rota.shares.percent(first.kind), rota.shares.percent(other.kind))
+pub spec fn loses_tie(first: Ticket, other: Ticket, ledger: Ledger, shares: Shares) -> Bool {
+  (share, other_share) = (shares.percent(first.kind), shares.percent(other.kind))
   first.urgent_place is none
-    and rota.ledger.owed(first.kind) == rota.ledger.owed(other.kind)
+    and ledger.owed(first.kind) == ledger.owed(other.kind)
     and (share < other_share or (share == other_share and first.number > other.number))
 }
 

@@ -81,7 +81,9 @@ pub fn State.next_ticket(self) -> Ticket? {
 
   claim every number: Int {
     if @tasks.row(number) is some(other) and other.stage is :waiting {
-      result is some(chosen) and rota.may_precede(chosen, other.ticket(number), @ledger)
+      result is some(chosen)
+        and rota.may_precede(chosen, other.ticket(number), @ledger)
+        and not rota.loses_tie(chosen, other.ticket(number), @ledger, @shares)
     }
   }
 
