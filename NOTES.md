@@ -14,6 +14,7 @@
 - An observer sees the board, the mix, every task and the log, and changes none of them.
 - A developer also adds tasks, comments on them, takes the next one, and finishes or hands back their own. They can edit or withdraw a task that they added, while it's waiting and hasn't been pushed ahead.
 - A product owner can do all that to anyone's task. Only they set the shares, push a task ahead, move one to another kind, restore a withdrawn one, invite, name and disable people, and see email addresses.
+- An owner can't demote or disable themselves, so one is always left. Someone who has been disabled sees no more than a visitor.
 
 ### The order
 - The next task is the oldest waiting one in the kind that's most points short of its share. A kind with nothing waiting is skipped.
@@ -33,7 +34,8 @@
 
 ## Other rules
 - A task is charged when it's taken, and not when it's finished.
-- A task that's handed back is refunded, and returns to the place in the queue that it had.
+- A task that's handed back is refunded, and returns to the place in the queue that it had. An urgent one stays urgent.
+- A task that's put back and then pushed ahead again goes behind the other urgent work.
 - A finished task can be reopened by its developer or the owner, and isn't charged again.
 - A withdrawn task is no longer urgent. If it's restored, or moved to another kind, it queues by when it was first added.
 - A developer may have several tasks in hand.

@@ -12,22 +12,33 @@ NOTES.md has the rules, and the questions that the brief left open. To read the 
 `stet prove --thorough` proves these for every mutation, and the server also checks them at each change:
 - A task is only ever taken in its turn, by the person who asked, and never passes from one developer to another without being handed back.
 - Only an owner sets the shares, pushes a task ahead or puts it back, changes its kind or restores it. A new task goes to the back.
-- A developer edits or withdraws only their own waiting task, finishes only their own work, and hands back only their latest. An observer changes nothing on the board.
+- An urgent task's place is that of its push in the log, so a push goes behind every earlier one.
+- A developer edits or withdraws only their own waiting task, and finishes only their own work. They can't hand back a task while they hold, or have finished, one that they took later. An observer changes nothing on the board.
 - Each kind's account is the sum of the tasks that have been taken, urgent or not, and what some kinds are owed is what the others are ahead by.
-- Every change to a task or the shares adds an entry to the log, under the account that made it, and no entry is ever changed. What an entry says is only tested.
+- Every change to a task or the shares adds an entry at the end of the log, with its time and the account that made it. No entry is ever changed.
 
 It proves these for the functions that decide:
-- A developer who asks is given a task whenever one is waiting. Urgent tasks go first. Otherwise it's the oldest of its kind, and no kind with work waiting is owed more.
+- A developer who asks is given a task whenever one is waiting. Urgent tasks go first, in the order in which they were pushed. Otherwise it's the oldest of its kind, and no kind with work waiting is owed more. A tie goes to the larger share, and then to the older task.
 - While every kind has work waiting and none is urgent, taking turns never moves a kind from within 21 points ahead and 42 behind its share to outside that.
+- A request to add, change or comment on a task, or to set the shares, is accepted exactly when NOTES.md allows it and what it would change is still as the person saw it. It does what they asked, and changes no other task. The log records what was done.
+- An owner's renaming of someone is accepted if the name is still the one that they saw.
 
-The proofs take Stet's store on trust, and that the totals fit in 64 bits.
+The compiler also checks that the board's routes never look up a member's record, which is where their email address is.
+
+### Where the proofs stop
+- They take Stet's store on trust, and its word for who is calling and in what role.
+- They say nothing of a request that panics, which saves nothing. One would if a total didn't fit in 64 bits. That valid requests don't panic is only tested.
+- They're about this version's changes. Of data that another version saved, the server only checks the accounts and the urgent tasks' places, as it starts.
+- The claims and the code share the small functions that read a task's status, turn and charge, and a kind's share and balance. The models below test those.
 
 ## What's only tested
 `stet test --thorough --scripts` covers the rest:
-- Everything that the page shows, including the charts, the explanations and the numbered turns. The tests compare those with answers that were worked out by hand.
-- How a tie is broken, and that urgent tasks go in the order in which they were pushed.
-- Developers who ask together, screens that are out of date, lost replies, crashes and restarts.
-- That a visitor sees no task, and only an owner sees email addresses. The team shares everything else, so no table has private rows.
+- What the page shows, including the charts, the explanations and the log's wording. The tests compare those with answers that were worked out by hand. They don't cover every word, or how it looks.
+- The numbered turns, against two plain models that share none of the code's logic. One runs beside the whole server while the shares change and tasks are pushed ahead, handed back, withdrawn and moved. It also checks the accounts, and which moves each card offers.
+- The limits on text and sizes.
+- Signing in, invitations, roles and disabling an account, and that one owner is always left.
+- Developers who ask together, screens that are out of date, lost replies, crashes and restarts. Each simulated race tries only about ten orders.
+- That a visitor or someone who has left sees no task, and that only an owner can tell a member's email address from a reply. That doesn't cover how long a reply takes. The team shares everything else, so no table has private rows.
 - 4,000 tasks going through the built server, eight requests at a time.
 
 ## Stet's parts
