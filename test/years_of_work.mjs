@@ -1,6 +1,7 @@
 #!/usr/bin/env node
 // Runs some years' worth of the largest tasks through the built server, eight requests at a time.
-// It fails if a task is handed out twice, the mix drifts from the shares, or a screen's query fails.
+// It fails if a task is handed out twice, the mix drifts from the shares, or a screen's query
+// fails or is slow.
 import assert from "node:assert/strict";
 import { spawn } from "node:child_process";
 import { once } from "node:events";
@@ -11,20 +12,53 @@ import { setTimeout as sleep } from "node:timers/promises";
 
 const added = 4000;
 const taken = 3200;
-const owner = { email: "owner@example.com", password: "a-long-password" };
-let cookie = "";
+const password = "a-long-password";
+const slowestReplyMs = 2000;  // These queries take up to about 200 ms.
+let printed = "";
 
-async function call(name, body = {}) {
-  const reply = await fetch(`${process.env.URL}/_calls/${name}`, {
-    method: "POST",
-    headers: { "content-type": "application/json", origin: process.env.URL, cookie },
-    body: JSON.stringify(body),
-    signal: AbortSignal.timeout(30_000),
-  });
-  const text = await reply.text();
-  assert.equal(reply.status, 200, `${name}: ${text}`);
-  cookie ||= reply.headers.getSetCookie().map((line) => line.split(";")[0]).join("; ");
-  return JSON.parse(text);
+// Returns a function that calls the server, and keeps its own cookie.
+function browser() {
+  let cookie = "";
+  return async (name, body = {}) => {
+    const reply = await fetch(`${process.env.URL}/_calls/${name}`, {
+      method: "POST",
+      headers: { "content-type": "application/json", origin: process.env.URL, cookie },
+      body: JSON.stringify(body),
+      signal: AbortSignal.timeout(30_000),
+    });
+    const text = await reply.text();
+    assert.equal(reply.status, 200, `${name}: ${text}`);
+    cookie ||= reply.headers.getSetCookie().map((line) => line.split(";")[0]).join("; ");
+    return JSON.parse(text);
+  };
+}
+
+async function signedIn(role) {
+  const person = browser();
+  await person("account/sign_in", { email: `${role}@example.com`, password });
+  return person;
+}
+
+async function invited(owner, role) {
+  printed = "";
+  await owner("people/invite", { name: role, email: `${role}@example.com`, role });
+  const link = /reset#([\w.~-]+)[^\w.~-]/;
+  for (let tries = 0; tries < 300 && !link.test(printed); tries++) await sleep(100);
+  assert.match(printed, link);
+  await browser()("reset/set_password", { code: printed.match(link)[1], password });
+  return signedIn(role);
+}
+
+// It gets three tries, so that a busy moment on the machine doesn't fail the test.
+async function expectQuick(who, person, name, body) {
+  let ms;
+  for (let tries = 0; tries < 3; tries++) {
+    const start = performance.now();
+    await person(name, body);
+    ms = Math.round(performance.now() - start);
+    if (ms <= slowestReplyMs) return;
+  }
+  assert.fail(`the ${who}'s ${name} took ${ms} ms`);
 }
 
 async function waitForServer() {
@@ -44,8 +78,9 @@ async function eightAtOnce(count, work) {
 
 async function run() {
   await waitForServer();
-  await call("account/sign_in", owner);
-  await eightAtOnce(added, (i) => call("backlog/add", {
+  const owner = await signedIn("owner");
+  const developer = await invited(owner, "developer");
+  await eightAtOnce(added, (i) => developer("backlog/add", {
     details: {
       title: "t".repeat(120),
       notes: "n".repeat(2000),
@@ -55,28 +90,31 @@ async function run() {
   }));
 
   const numbers = new Set();
-  await eightAtOnce(taken, async () => {
-    const { number } = await call("turns/take_next");
-    numbers.add(number);
-    const { card } = await call("activity/of_task", { number });
-    await call("turns/finish", { seen: card.summary });
-  });
+  await eightAtOnce(taken, async () => numbers.add((await developer("turns/take_next")).number));
   assert.equal(numbers.size, taken);
+  await expectQuick("developer", developer, "board/show");
 
-  const { ledger } = (await call("mix/report")).rota;
+  const inHand = [...numbers];
+  await eightAtOnce(taken, async (i) => {
+    const { card } = await developer("activity/of_task", { number: inHand[i] });
+    await developer("turns/finish", { seen: card.summary });
+  });
+
+  const { ledger } = (await owner("mix/report")).rota;
   const total = Object.values(ledger).reduce((sum, account) => sum + account.spent_points, 0);
   for (const [kind, share] of [["legal", 0.3], ["service", 0.4], ["upkeep", 0.3]]) {
     const owed = total * share - ledger[kind].spent_points;
     assert.ok(-21 <= owed && owed <= 42, `${kind} is owed ${owed}`);
   }
 
-  assert.equal((await call("board/show")).waiting.length, added - taken);
-  assert.equal((await call("register/search", { query: { search: "owner" } })).total, taken);
+  assert.equal((await owner("board/show")).waiting.length, added - taken);
+  assert.equal((await owner("register/search", { query: { search: "developer" } })).total, taken);
 }
 
 const data = mkdtempSync(join(tmpdir(), "fair-turn-"));
-const env = { ...process.env, DATA: data, ADMIN_EMAIL: owner.email, ADMIN_PASSWORD: owner.password };
-const server = spawn(process.env.PROGRAM, { env, stdio: "ignore", timeout: 600_000 });
+const settings = { DATA: data, SMTP: "log", ADMIN_EMAIL: "owner@example.com", ADMIN_PASSWORD: password };
+const server = spawn(process.env.PROGRAM, { env: { ...process.env, ...settings }, timeout: 600_000 });
+for (const stream of [server.stdout, server.stderr]) stream.on("data", (text) => printed += text);
 const stopped = once(server, "exit");
 try {
   await run();
