@@ -61,6 +61,22 @@ async function expectQuick(who, person, name, body) {
   assert.fail(`the ${who}'s ${name} took ${ms} ms`);
 }
 
+// Every query that reads the tasks or the log.
+const reads = [
+  ["board/show"],
+  ["mix/report"],
+  ["activity/latest"],
+  ["activity/of_task", { number: 1 }],
+  ["register/search", { query: { sort: "title" } }],
+];
+
+// What a query has to do depends on who asks, and on the stage that the tasks have reached.
+async function expectQuickScreens(team) {
+  for (const [role, person] of Object.entries(team)) {
+    for (const [name, body] of reads) await expectQuick(role, person, name, body);
+  }
+}
+
 async function waitForServer() {
   for (let tries = 0; tries < 300; tries++) {
     if (await fetch(`${process.env.URL}/healthz`).then((reply) => reply.ok, () => false)) return;
@@ -80,6 +96,7 @@ async function run() {
   await waitForServer();
   const owner = await signedIn("owner");
   const developer = await invited(owner, "developer");
+  const team = { owner, developer, observer: await invited(owner, "observer") };
   await eightAtOnce(added, (i) => developer("backlog/add", {
     details: {
       title: "t".repeat(120),
@@ -88,17 +105,19 @@ async function run() {
       points: [1, 2, 3, 5, 8, 13, 21][i % 7],
     },
   }));
+  await expectQuickScreens(team);
 
   const numbers = new Set();
   await eightAtOnce(taken, async () => numbers.add((await developer("turns/take_next")).number));
   assert.equal(numbers.size, taken);
-  await expectQuick("developer", developer, "board/show");
+  await expectQuickScreens(team);
 
   const inHand = [...numbers];
   await eightAtOnce(taken, async (i) => {
     const { card } = await developer("activity/of_task", { number: inHand[i] });
     await developer("turns/finish", { seen: card.summary });
   });
+  await expectQuickScreens(team);
 
   const { ledger } = (await owner("mix/report")).rota;
   const total = Object.values(ledger).reduce((sum, account) => sum + account.spent_points, 0);
