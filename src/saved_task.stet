@@ -21,12 +21,13 @@ pub data Task {
   urgency: Urgency? = none,
 }
 
-pub data TaskIndexes { status: store.Index<Text>, developer: store.Index<Text> }
+// `turn` has each developer's tasks in the order that they took them.
+pub data TaskIndexes { status: store.Index<Text>, turn: store.Index<(Text, Int)> }
 
 pub TaskIndexes is store.Indexes<Int, Task> {
   fn add_keys(edit self, _number: Int, task: Task) {
     @status.add(task.status().name)
-    if task.turn() is some(turn) { @developer.add(turn.developer_id) }
+    if task.turn() is some(turn) { @turn.add((turn.developer_id, turn.entry_number)) }
   }
 }
 

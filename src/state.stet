@@ -98,8 +98,10 @@ pub fn State.has_later_turn(self, turn: Turn) -> Bool {
       and other.entry_number > turn.entry_number
   }
 
-  theirs = @tasks.all_with_key(it => it.developer, turn.developer_id).values()
-  theirs.any(task => task.turn() is some(other) and other.entry_number > turn.entry_number)
+  // The board asks this for each card in hand, so it must not walk all of their tasks.
+  theirs = @tasks.all_by(it => it.turn).under(turn.developer_id)
+  for _ in theirs.after((turn.developer_id, turn.entry_number)) { return true }
+  false
 }
 
 pub fn State.next_entry_number(self) -> Int { @log.size() + 1 }
