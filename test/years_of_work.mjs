@@ -12,6 +12,7 @@ import { setTimeout as sleep } from "node:timers/promises";
 
 const added = 4000;
 const taken = 3200;
+const longestNotes = Array.from({ length: 400 }, (_, i) => `é${100 + i} `).join("");
 const password = "a-long-password";
 const slowestReplyMs = 2000;  // These queries take up to about 200 ms.
 let printed = "";
@@ -100,7 +101,7 @@ async function run() {
   await eightAtOnce(added, (i) => developer("backlog/add", {
     details: {
       title: "t".repeat(120),
-      notes: "n".repeat(2000),
+      notes: longestNotes,
       kind: ["legal", "service", "upkeep"][i % 3],
       points: [1, 2, 3, 5, 8, 13, 21][i % 7],
     },
@@ -118,6 +119,9 @@ async function run() {
     await developer("turns/finish", { seen: card.summary });
   });
   await expectQuickScreens(team);
+
+  // Every task has each of these words, so the search can't give up early on any.
+  await expectQuick("observer", team.observer, "register/search", { query: { search: longestNotes } });
 
   const { ledger } = (await owner("mix/report")).rota;
   const total = Object.values(ledger).reduce((sum, account) => sum + account.spent_points, 0);
