@@ -32,11 +32,18 @@ export query search(user: User, db: State, query: Query) -> ServerPage<Row> {
     row = row_of(db, number, task)
     if not (passes(kinds, row.kind.name) and passes(statuses, row.status.name)) { continue }
     text = "#{number} {row.title} {row.developer} {task.details.notes}"
-    if words.all(word => text_search.contains(text, word)) { found.push(row) }
+    if has_all(text, words) { found.push(row) }
   }
 
   sort(edit found, query.order("-number"))
   query.page_of(found)
+}
+
+// Folding is the slow part, so it's done once however many words there are. They come folded.
+fn has_all(text: Str, words: [Text]) -> Bool {
+  if words.is_empty() { return true }
+  folded = text_search.fold(text)
+  words.all(word => folded.contains(word))
 }
 
 fn passes(ticked: [Text], value: Str) -> Bool { ticked.is_empty() or ticked.has(value) }

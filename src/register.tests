@@ -75,3 +75,9 @@ test "a search finds a task by its notes or its number" {
     expect found.rows.map(row => row.title) == ["Fax"]
   })
 }
+
+test "a search needs every word, and ignores case and accents on both sides" {
+  text: Text = each("Café menu", "CAFE MENU")
+  expect has_all(text, Query { search: each("", "menu cafe", "CAFÉ") }.search_words())
+  expect not has_all(text, Query { search: "cafe prices" }.search_words())
+}
