@@ -80,6 +80,19 @@ test "the owner is told if a task was taken while their push was on its way" wit
   })
 }
 
+test "a screen that's behind can't put back a push that it never showed" {
+  play(() => {
+    (ann, owner) = (invited("ann", :owner), signed_in("owner"))
+    add_five_tasks(ann)
+    ann.send(Server.steering.push_ahead(seen(ann, 3), "For the demo"))
+    putting_back = Server.steering.put_back(seen(ann, 3))
+    owner.send(putting_back)
+    owner.send(Server.steering.push_ahead(seen(owner, 3), "A court order"))
+    expect ann.send(putting_back) fails e and e.code == "changed_elsewhere"
+    expect card(ann, 3).urgent_reason == "A court order"
+  })
+}
+
 test "the board and the table mark urgent work, until it's withdrawn" with test_tabs {
   play(() => {
     owner = signed_in("owner")
