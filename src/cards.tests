@@ -2,7 +2,7 @@
 import calls { Edit }
 import server/scenarios { TestClient }
 import ./account { signed_in }
-import ./backlog
+import ./backlog { add_tasks }
 import ./board { add_five_tasks, card }
 import ./main { play }
 import ./mix
@@ -48,6 +48,35 @@ test "a card offers just what the server allows, and the accounts follow the tas
     expect report.balances.last() == report.rota.ledger
   })
 }
+
+// Most moves can be undone, so a task often comes back to how an old screen shows it.
+test "no decision from an old screen is accepted, whatever has happened to the task since" (
+  picks: [u8; 8],
+) with scenarios {
+  set_time_limit(120s)
+  play(() => {
+    owner = signed_in("owner")
+    add_tasks(owner, [("Patch", :upkeep, 2)])
+    var old_cards = List<Card>()
+    for pick in picks {
+      shown = card(owner, 1)
+      choices = decisions(shown)
+      if shown.summary.status is :waiting and pick % 3 == 0 {
+        _ = take_tasks(owner, 1)
+      } else {
+        send_move(owner, choices[Int(pick) % choices.size], shown.summary)
+      }
+
+      old_cards.push(shown)
+      for old_card in old_cards {
+        for move in decisions(old_card) { expect not is_accepted(owner, move, old_card.summary) }
+      }
+    }
+  })
+}
+
+// An edit goes by the details that its form began with, and not by a Summary.
+fn decisions(shown: Card) -> List<Move> { shown.moves.filter(move => move != :revise) }
 
 pub fn is_accepted(person: TestClient, move: Move, summary: Summary) -> Bool {
   send_move(person, move, summary) catch e {
