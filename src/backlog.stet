@@ -23,7 +23,8 @@ export mutation add(edit db: State, edit tx: Tx, details: Details) -> Int {
 
   access.permit(tx, :add_task)
   number = db.tasks.size() + 1
-  db.tasks.insert(number, Task { details, author_id: tx.user_id, added_at: tx.now })
+  revision = db.next_entry_number()
+  db.tasks.insert(number, Task { details, author_id: tx.user_id, added_at: tx.now, revision })
   db.record(tx, number, :added(details))
   number
 }

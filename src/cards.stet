@@ -8,8 +8,9 @@ import ./saved_task { Task }
 import ./state { State }
 
 // What a decision about a task depends on. A screen may be out of date, so the page passes this
-// back, and a mutation refuses if any of it has changed. `turn` differs each time that it's taken.
-pub data Summary { number: Int, details: Details, status: Status, turn: Int?, is_urgent: Bool }
+// back, and a mutation refuses if any of it has changed. `revision` differs after every change,
+// even one that undoes another.
+pub data Summary { number: Int, details: Details, status: Status, turn: Int?, revision: Int }
 
 pub data Stamp { name: Text, at: Moment, is_me: Bool }
 
@@ -35,7 +36,7 @@ fn summary_of(number: Int, task: Task) -> Summary {
     details: task.details,
     status: task.status(),
     turn: task.turn()?.entry_number,
-    is_urgent: task.urgency is not none,
+    revision: task.revision,
   }
 }
 

@@ -9,6 +9,7 @@ import ./mix
 import ./people { invited }
 import ./steering { share_out }
 import ./turns { take_tasks }
+import ./activity
 
 type Actor = ann | bo | vic | owner
 type TaskNumber = Int where 1 <= it <= 5
@@ -72,6 +73,17 @@ test "no decision from an old screen is accepted, whatever has happened to the t
         for move in decisions(old_card) { expect not is_accepted(owner, move, old_card.summary) }
       }
     }
+  })
+}
+
+test "a comment, or a change to another task, doesn't get a decision refused" with scenarios {
+  play(() => {
+    owner = signed_in("owner")
+    add_five_tasks(owner)
+    shown = card(owner, 1).summary
+    owner.send(Server.activity.comment(1, "Is this still needed?"))
+    expect take_tasks(owner, 1) == [4]
+    expect is_accepted(owner, :withdraw, shown)
   })
 }
 

@@ -20,7 +20,7 @@ pub spec fn is_valid(move: Move, db: State, tx: Tx, seen: Summary) -> Bool {
     and seen.details == task.details
     and seen.status == task.status()
     and seen.turn == task.turn()?.entry_number
-    and seen.is_urgent == (task.urgency is not none)
+    and seen.revision == task.revision
 }
 
 pub spec fn may_make(move: Move, db: State, tx: Tx, number: Int) -> Bool {
@@ -51,7 +51,7 @@ spec fn is_latest(db: State, turn: Turn) -> Bool {
 
 // This task was saved, no other changed, the shares stayed, and the log gained just this event.
 pub spec fn saved(before: State, after: State, number: Int, task: Task, event: Event) -> Bool {
-  after.tasks.row(number) == task
+  after.tasks.row(number) == Task { ..task, revision: before.log.size() + 1 }
     and after.tasks.differs_only_at(before.tasks, number)
     and after.shares == before.shares
     and logged(before, after, number, event)

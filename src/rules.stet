@@ -76,6 +76,14 @@ pub State is saved_state.Stored {
 
     kept_pushes = tx.keeps_rule("a push goes behind every earlier one", pushes_last(before, after))
     proved require kept_pushes
+
+    // The log only grows, so a task never returns to a revision that an old screen has.
+    is_revised = tasks.all_changes(before.tasks, (_, _, task) => {
+      task?.revision == before.next_entry_number()
+    })
+
+    kept_revisions = tx.keeps_rule("a changed task gets a new revision", is_revised)
+    proved require kept_revisions
   }
 
   fn invariants(before: State, after: State, edit checks: saved_state.Checks) {

@@ -19,6 +19,9 @@ pub data Task {
   added_at: Moment,
   stage: Stage = :waiting,
   urgency: Urgency? = none,
+
+  // The place in the log of its latest change, or 0 if it was saved before tasks had revisions.
+  revision: Int = 0,
 }
 
 // `turn` has each developer's tasks in the order that they took them.

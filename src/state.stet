@@ -112,6 +112,7 @@ pub fn State.record(edit self, tx: Tx, task_number: Int?, take event: Event) {
 
 // Saves a changed task, and logs what happened to it.
 pub fn State.save_task(edit self, tx: Tx, number: Int, take task: Task, take event: Event) {
+  task.revision = @next_entry_number()
   @tasks.put(number, task)
   @record(tx, number, event)
 }

@@ -52,8 +52,8 @@ fn broken_by_saving(user_id: Str, number: Int, task: Task) -> Text? {
   broken_by(user_id, (db, tx) => {
     if db.tasks.get(number)?.charge() is some(charge) { db.ledger = db.ledger.refunded(charge) }
     if task.charge() is some(charge) { db.ledger = db.ledger.charged(charge) }
-    db.tasks.put(number, task)
-    db.record(tx, number, if task.urgency is none { :added(patch) } else { :pushed_ahead("Now") })
+    event: Event = if task.urgency is none { :added(patch) } else { :pushed_ahead("Now") }
+    db.save_task(tx, number, task, event)
   })
 }
 
@@ -88,6 +88,16 @@ test "every change is logged" {
     db.tasks.put(1, renamed)
     db.record(tx, 2, :added(patch))
   }) == "every change is logged"
+}
+
+test "a changed task gets a new revision" {
+  revision = each(0..=3)
+  broken = broken_by("ann", (db, tx) => {
+    db.tasks.put(1, Task { ..task_by("ann"), stage: :withdrawn, revision })
+    db.record(tx, 1, :withdrawn)
+  })
+
+  expect if revision == 2 { broken is none } else { broken == "a changed task gets a new revision" }
 }
 
 test "the log is never rewritten or forged" {
