@@ -160,6 +160,15 @@ test "the form says by how much shares are over, and previews twelve turns" with
   })
 }
 
+test "a share of 150% doesn't leave some to give out" with test_tabs {
+  play(() => {
+    tab = signed_in("owner").open_tab("/")
+    tab.click("Change shares")
+    tab.type(role(:field, "Legal"), "150")
+    expect tab.texts(css(".outcome")) == ["Each share has to be a whole number from 0 to 100."]
+  })
+}
+
 test "new shares leave old debts alone, and a refund uses the shares that were charged"
     with test_tabs {
   play(() => {
