@@ -160,12 +160,22 @@ test "the form says by how much shares are over, and previews twelve turns" with
   })
 }
 
-test "a share of 150% doesn't leave some to give out" with test_tabs {
+test "the form only gives a total that's the sum of what was typed" with test_tabs {
   play(() => {
     tab = signed_in("owner").open_tab("/")
     tab.click("Change shares")
-    tab.type(role(:field, "Legal"), "150")
-    expect tab.texts(css(".outcome")) == ["Each share has to be a whole number from 0 to 100."]
+    for kind in ["Legal", "Service", "Upkeep"] {
+      type_shares(tab, 20, 20, 20)
+      for typed in ["150", "101", "-1", "33.5"] {
+        tab.type(role(:field, kind), typed)
+        expect tab.texts(css(".outcome")) == ["Each share has to be a whole number from 0 to 100."]
+      }
+
+      for (typed, total) in [("", 40), ("0", 40), ("59", 99), ("61", 101), ("100", 140)] {
+        tab.type(role(:field, kind), typed)
+        expect tab.has_text(css(".outcome"), "That's {total}%")
+      }
+    }
   })
 }
 
