@@ -18,8 +18,8 @@ pub view ChangeShares(current: Rota) {
 
 view SharesDialog(current: Rota, on.close) {
   var draft = Draft.of(current.shares)
-  live total: Int =
-    [@draft.legal.value(), @draft.service.value(), @draft.upkeep.value()].sum(it => it else 0)
+  live typed = [typed_share(@draft.legal), typed_share(@draft.service), typed_share(@draft.upkeep)]
+  live total: Int = @typed.sum(it => it else 0)
 
   <dialog.AlertDialog aria-label="The shares" on.close={on.close()}>
     <form
@@ -40,6 +40,8 @@ view SharesDialog(current: Rota, on.close) {
       <div class="outcome" role="status">
         if @draft.value() is some(shares) {
           <Preview proposed={Rota { ..copy current, shares }}/>
+        } else if @typed.any(it => it is none) {
+          <p class="alert warning">"Each share has to be a whole number from 0 to 100."</p>
         } else if @total < 100 {
           <p class="alert warning">"That's {@total}%, which leaves {100 - @total}% to give out."</p>
         } else if @total > 100 {
@@ -52,6 +54,11 @@ view SharesDialog(current: Rota, on.close) {
       </footer>
     </form>
   </dialog.AlertDialog>
+}
+
+// A blank counts as 0, so that the form can say how much is left for it.
+fn typed_share(field: Draft<Percent>) -> Percent? {
+  if field.text().is_blank() { some(0) } else { field.value() }
 }
 
 view ShareField(kind: Kind, edit percent: Draft<Percent>) {
