@@ -118,6 +118,16 @@ test "the log words each override, says when it was made, and links to the task"
   })
 }
 
+test "the log and a task's history give each line's time without a mouse" with test_tabs {
+  play(() => {
+    ann = invited("ann")
+    add_tasks(ann, [("Patch", :upkeep, 2)])
+    wait(72h)
+    tab = ann.open_tab(each("/log", "/tasks/1"))
+    expect tab.has_text(css(".timeline"), "Mar 1, 2027, 9:00")
+  })
+}
+
 test "a developer comments on anyone's task, and an observer only reads it" with test_tabs {
   play(() => {
     (ann, bo, vic) = (invited("ann"), invited("bo"), invited("vic", :observer))

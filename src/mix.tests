@@ -132,3 +132,18 @@ test "turns are charted in the order that they were taken, even if the clock is 
     expect ann.send(Server.mix.report()).balances.map(it => it.total_points()) == [0, 8, 10]
   })
 }
+
+test "the keyboard can find out each kind's points in a week" with test_tabs {
+  play(() => {
+    ann = invited("ann")
+    add_five_tasks(ann)
+    expect take_tasks(ann, 2) == [4, 1]
+    (tab, this_week) = (ann.open_tab("/mix"), css(".weeks li:last-child .column"))
+    for _ in 0..50 {
+      if not tab.is_focused(this_week) { tab.press("tab") }
+    }
+
+    wait(1s)
+    expect tab.is_visible("Mar 1: Legal 0, Service 8, Upkeep 2")
+  })
+}
