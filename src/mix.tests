@@ -147,3 +147,13 @@ test "the keyboard can find out each kind's points in a week" with test_tabs {
     expect tab.is_visible("Mar 1: Legal 0, Service 8, Upkeep 2")
   })
 }
+
+test "whatever has a tooltip can take the keyboard's focus, on every screen" with test_tabs {
+  play(() => {
+    owner = signed_in("owner")
+    add_five_tasks(owner)
+    _ = take_tasks(owner, 3)
+    tab = owner.open_tab(each("/", "/mix", "/tasks", "/tasks/1", "/log", "/people", "/account"))
+    expect tab.count(css(`[data-tip]:not(button, a[href], [tabindex="0"])`)) == 0
+  })
+}
