@@ -58,6 +58,7 @@ pub view WeeklyColumns(weeks: List<Week>) {
         <div
           class="column"
           role="img"
+          tabindex="0"
           aria-label="Week of {day}: {parts}"
           data-tip="{day}: {parts}"
         >

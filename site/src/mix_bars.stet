@@ -40,6 +40,7 @@ view MixBar(label: Str, amounts: List<Int>, is_solid: Bool = false) {
           class.thin={amount * 10 < @total}
           style.flex-grow="{amount}"
           role="img"
+          tabindex="0"
           aria-label="{kind.label}, {percent}"
           data-tip="{kind.label}, {percent}"
         >

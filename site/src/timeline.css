@@ -3,8 +3,10 @@ li { display: grid; grid-template-columns: auto minmax(0, 1fr) auto; gap: 0 0.75
 li + li { border-block-start: 1px solid var(--border) }
 p { margin: 0 }
 .detail { white-space: pre-wrap }
+.when { display: grid; text-align: end }
+.when span { font-size: 0.75rem }
 
 @media (width < 40rem) {
   li { grid-template-columns: auto minmax(0, 1fr) }
-  small { grid-column: 2 }
+  .when { display: flex; flex-wrap: wrap; grid-column: 2; gap: 0 0.5rem; align-items: baseline }
 }

@@ -1,5 +1,6 @@
 // Lines from the log.
 import avatar { Avatar }
+import locale
 import widgets/relative_time { RelativeTime }
 import ../../src/activity { Line }
 
@@ -24,7 +25,10 @@ pub view Timeline(lines: List<Line>, names_tasks: Bool) {
           </p>
           if not line.detail.is_empty() { <p class="muted detail">{line.detail}</p> }
         </div>
-        <small class="muted"><RelativeTime at={line.at} is_past={true}/></small>
+        <div class="muted when">
+          <small><RelativeTime at={line.at} is_past={true}/></small>
+          <span>{locale.date_time(line.at)}</span>
+        </div>
       </li>
     }
   </ol>
