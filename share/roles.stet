@@ -7,6 +7,9 @@ pub table Role | rank: Int | label: Str {
   owner        | 5         | "Product owner"
 }
 
+// Every claim about who may do what compares ranks, so it would mean little if two were the same.
+claim Role.observer.rank < Role.developer.rank < Role.owner.rank
+
 pub fn with_rank(rank: Int) -> Role {
   Role.all.last_where(role => role.rank <= rank) else :observer
 }

@@ -11,6 +11,7 @@ import server/password_reset
 import ../share/roles { Role }
 import ./account { UserName }
 import ./account_mail
+import ./promises { left_board_alone }
 import ./state { database, State }
 
 // If the role went to whoever joined first, a stranger could take over a new server. If no owner
@@ -61,6 +62,8 @@ data Invitation { name: UserName, email: Text, role: Role }
 
 Invitation is backend.Change {
   fn save(self, staff: Staff, edit db: State, edit tx: Tx) {
+    claim left_board_alone(old db, db)
+
     member = password_reset.invite(edit tx, @email, members.as_staff(staff), database)
     members.set_role(edit tx, member.id, @role.rank, members.as_staff(staff), database)
     db.names.put(member.id, @name)
@@ -69,6 +72,8 @@ Invitation is backend.Change {
 
 // Removes someone who hasn't accepted, which ends their link and frees their address.
 export mutation withdraw(staff: Staff, edit db: State, edit tx: Tx, id: Text) {
+  claim left_board_alone(old db, db)
+
   members.withdraw_invitation(edit tx, id, members.as_staff(staff), database)
   db.names.remove(id)
 }
@@ -76,6 +81,7 @@ export mutation withdraw(staff: Staff, edit db: State, edit tx: Tx, id: Text) {
 // People can't rename themselves, since they could then pass as someone else in the log.
 export mutation rename(_: Staff, edit db: State, id: Text, change: Edit<UserName>) -> UserName {
   spec sent = change.stand_in()
+  claim left_board_alone(old db, db)
   claim succeeds == ((old db).names.row(id) == sent.was)
   claim if succeeds {
     db.names.row(id) == sent.now and db.names.differs_only_at((old db).names, id)
@@ -86,18 +92,22 @@ export mutation rename(_: Staff, edit db: State, id: Text, change: Edit<UserName
   name
 }
 
-export mutation set_role(staff: Staff, edit _db: State, edit tx: Tx, id: Text, role: Role) {
+export mutation set_role(staff: Staff, edit db: State, edit tx: Tx, id: Text, role: Role) {
+  claim left_board_alone(old db, db)
+
   members.set_role(edit tx, id, role.rank, members.as_staff(staff), database)
 }
 
 // For someone who has left. They're signed out and can't sign in, and their rows stay.
 export mutation set_disabled(
   staff: Staff,
-  edit _db: State,
+  edit db: State,
   edit tx: Tx,
   id: Text,
   is_disabled: Bool,
 ) {
+  claim left_board_alone(old db, db)
+
   if is_disabled {
     members.disable(edit tx, id, members.as_staff(staff), database)
   } else {

@@ -64,3 +64,9 @@ pub spec fn logged(before: State, after: State, task_number: Int?, event: Event)
     and entry.task_number == task_number
     and entry.event == event
 }
+
+pub spec fn left_board_alone(before: State, after: State) -> Bool {
+  identical(after.tasks, before.tasks)
+    and identical(after.log, before.log)
+    and after.shares == before.shares
+}

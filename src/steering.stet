@@ -21,6 +21,14 @@ export mutation set_shares(edit db: State, edit tx: Tx, change: Edit<Shares>) ->
       and identical(db.tasks, (old db).tasks)
   }
 
+  claim if succeeds {
+    if result == (old db).shares {
+      identical(db.log, (old db).log)
+    } else {
+      logged(old db, db, none, :shares_set(result))
+    }
+  }
+
   access.permit(tx, :set_shares)
   shares = change.over(db.shares)
   if shares != db.shares {
