@@ -1,11 +1,16 @@
 # Notes
 
 ## Open questions
+The first three need the owner's answer before a release.
+- **Is it an override when a developer rewrites a task, or leaves one for someone else?** We allow and log both. An author can turn their old waiting task into quite different work, which keeps its place, and can undo the owner's resizing of it. A developer can hold a task while a colleague takes the one behind it, and then hand it back. The alternative is to leave edits and hand-backs to the owner.
+- **May a developer take finished work out of the accounts?** They can, and it's logged. They can reopen their latest task, even if the owner finished it, hand it back for a refund, and repeat that for each earlier one. If they wrote it they can also resize it and take it again, so 21 finished points count as 1. The alternative is that only the owner hands back a task that has ever been finished.
+- **Should disabling an owner end the invitations that they sent?** It doesn't. One who has invited another address of their own as an owner can accept after they've been disabled. Until then Team lists it as invited, and another owner can withdraw it. Ending them all would also stop real newcomers, until they were invited again.
 - **Does a change of shares apply to the past?** We assume not. Each task counts under the shares that held when it was taken, so new shares neither wipe out a debt nor invent one.
-- **Is a debt ever written off?** We assume not. A kind that has nothing waiting for months goes on earning its share, and gets many turns in a row when its work arrives.
+- **Is a debt ever written off?** We assume not. A kind that has nothing waiting for months goes on earning its share, and gets many turns in a row when its work arrives. After 500 points of service work alone, legal got over 50 turns running, though its share had been cut to 0%. The alternative is to cap a debt, or let the owner clear it.
 - **What should a kind with a share of 0% get?** We follow the brief's rule to the letter. Such a kind earns nothing, but still gets a turn if every other kind with work waiting is further ahead of its share.
-- **How far should developers be trusted?** They can hand back their latest task and leave it for someone else, and can reword or resize a waiting task of their own, which keeps its place. We log both, and don't forbid them.
 - **Who wins a tie?** The brief doesn't say. We choose the kind with the larger share, and then the older task.
+- **Must names be unique?** They needn't be, so the log can't tell two people of one name apart. Every owner that ADMIN_EMAIL adds starts as "Product owner".
+- **Should there be a limit on tasks or comments?** There's none, so a developer's script could fill the server. The board sends every open task, which is about 10 MB for 4,000 of the largest, and a task's screen sends all its comments.
 
 ## Rules that always hold
 
@@ -21,7 +26,7 @@
 - Work that the owner has pushed ahead goes before all of that, in the order in which it was pushed.
 - Nobody gets any task but the next one, and nobody takes one in another's name.
 - Two developers never get the same task, even if they ask together.
-- Only the owner can override the order.
+- Only the owner can override the order. The first open question has what a developer can still do to it.
 - A new task joins the back of its queue.
 - A developer can't take several tasks and give back the ones that they don't fancy. While they hold or have finished a task that they took later, only the owner can hand back an earlier one. So a developer who took #1, #2 and #3 can hand back #3 and then #2, but can't hand back #2 and keep #3.
 
@@ -38,6 +43,7 @@
 - A task that's put back and then pushed ahead again goes behind the other urgent work.
 - A finished task can be reopened by its developer or the owner, and isn't charged again.
 - A withdrawn task is no longer urgent. If it's restored, or moved to another kind, it queues by when it was first added.
+- A decision about a task is refused if the task has changed since the person's screen showed it, even if it has changed back. A comment isn't a change.
 - A developer may have several tasks in hand.
 - A title has up to 120 characters, its notes 2,000, a comment 1,000, and the reason for a push, which is required, 200.
 - The board numbers the next 20 turns. The charts cover the last 40 turns and 12 weeks, and the balances cover all time.

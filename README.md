@@ -16,30 +16,35 @@ NOTES.md has the rules, and the questions that the brief left open. To read the 
 - A developer edits or withdraws only their own waiting task, and finishes only their own work. They can't hand back a task while they hold, or have finished, one that they took later. An observer changes nothing on the board.
 - Each kind's account is the sum of the tasks that have been taken, urgent or not, and what some kinds are owed is what the others are ahead by.
 - Every change to a task or the shares adds an entry at the end of the log, with its time and the account that made it. No entry is ever changed.
+- Every change to a task gives it a new revision, which is how an old screen is told from a current one.
 
 It proves these for the functions that decide:
 - A developer who asks is given a task whenever one is waiting. Urgent tasks go first, in the order in which they were pushed. Otherwise it's the oldest of its kind, and no kind with work waiting is owed more. A tie goes to the larger share, and then to the older task.
 - While every kind has work waiting and none is urgent, taking turns never moves a kind from within 21 points ahead and 42 behind its share to outside that.
 - A request to add, change or comment on a task, or to set the shares, is accepted exactly when NOTES.md allows it and what it would change is still as the person saw it. It does what they asked, and changes no other task. The log records what was done.
 - An owner's renaming of someone is accepted if the name is still the one that they saw.
+- Inviting, renaming or disabling someone, or changing their role, changes no task, share or log entry.
 
 The compiler also checks that the board's routes never look up a member's record, which is where their email address is.
 
 ### Where the proofs stop
 - They take Stet's store on trust, and its word for who is calling and in what role.
+- They follow a task by its number, and not by the work that it describes. So they allow the ways round the order and the accounts that NOTES.md's first two questions describe.
+- The bound of 21 and 42 points says nothing once an empty queue, urgent work or a hand-back has taken a kind outside it.
+- The rules for every mutation make it log its changes, but don't stop it logging something that didn't happen. Each of the board's and the team's mutations has its own claim for that.
 - They say nothing of a request that panics, which saves nothing. One would if a total didn't fit in 64 bits. That valid requests don't panic is only tested.
 - They're about this version's changes. Of data that another version saved, the server only checks the accounts and the urgent tasks' places, as it starts.
 - The claims and the code share the small functions that read a task's status, turn and charge, and a kind's share and balance. The models below test those.
 
 ## What's only tested
 `stet test --thorough --scripts` covers the rest:
-- What the page shows, including the charts, the explanations and the log's wording. The tests compare those with answers that were worked out by hand. They don't cover every word, or how it looks.
+- What the page shows, including the charts, the explanations and the log's wording. The tests compare those with answers that were worked out by hand. They also check that the keyboard reaches each tooltip. They don't cover every word, or how it looks.
 - The numbered turns, against two plain models that share none of the code's logic. One runs beside the whole server while the shares change and tasks are pushed ahead, handed back, withdrawn and moved. It also checks the accounts, and which moves each card offers.
 - The limits on text and sizes.
 - Signing in, invitations, roles and disabling an account, and that one owner is always left.
 - Developers who ask together, screens that are out of date, lost replies, crashes and restarts. Each simulated race tries only about ten orders.
 - That a visitor or someone who has left sees no task, and that only an owner can tell a member's email address from a reply. That doesn't cover how long a reply takes. The team shares everything else, so no table has private rows.
-- 4,000 tasks going through the built server, eight requests at a time.
+- 4,000 tasks going through the built server, eight requests at a time, and that the board, the mix, the log and a search then each answer every role within two seconds.
 
 ## Stet's parts
 The page uses Stet's look, data tables, dialogs, menus, toasts, tooltips, avatars and icons. There's no part for charts, so those are drawn here. We left extra/sortable, since nobody puts the queues in order by hand; the range slider, since typed percentages are more exact; tabs, since each screen has an address; and shortcuts, since a stray key shouldn't take a task.
@@ -50,6 +55,6 @@ Stet's pages are experimental, and `stet doc KNOWN.pages` lists their known bugs
 For a hosting service, run `stet release --verify --target x86_64-linux-gnu` and then `stet deploy docker`, which adds a Dockerfile and out/backup. Ship everything in out/, and give it these settings. `stet doc DEPLOY BACKUPS` has the rest.
 - HOST=0.0.0.0 serves other machines, and PORT is 8080 by default. HOSTS lists the names that people call it by, separated by commas, such as notes.example.com or a router's nas.lan or nas.fritz.box. The server refuses any other, apart from an address or a local name such as localhost.
 - STET_BEHIND_PROXY=https says that a proxy in front of it handles TLS. With no proxy, as on a local network, set it to `none`. Passwords and cookies then travel unencrypted.
-- DATA is the folder that it saves in, which has to be on a disk that lasts. After the first start, set DATA_THERE=1, so that it won't start empty if that disk is missing. Back it up with `out/backup --from FOLDER --to NEW_FOLDER`, and never with cp.
+- DATA is the folder that it saves in, which has to be on a disk that lasts. After the first start, set DATA_THERE=1, so that it won't start empty if that disk is missing. Back it up with `out/backup --from FOLDER --to NEW_FOLDER`, and never with cp. Do that before each upgrade too, since an older build may refuse what a newer one has saved.
 - ADMIN_EMAIL and ADMIN_PASSWORD add the first product owner. Use an address that's yours, since its mail can reset the password. If no owner can sign in, a new address adds another.
 - SMTP is the mail relay's HOST:PORT, and SMTP_LOGIN is user:password@HOST if it needs a login. MAIL_FROM is the sender's address, and SITE_URL is where a mail's links lead.
