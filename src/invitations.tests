@@ -1,5 +1,5 @@
 // An invitation lasts only while whoever sent it is an owner who can sign in.
-import server/scenarios { TestClient, anonymous, checkpoint, wait }
+import server/scenarios { TestClient, anonymous, checkpoint, kill, start, wait }
 import ../share/roles { Role }
 import ./account { mailed_code, signed_in }
 import ./main { play }
@@ -71,4 +71,102 @@ test "demoting an owner ends the invitations that they sent last, and whoever ha
     expect signed_in("y").send(Server.account.me()).name == "y"
     expect joins_by(z)
   })
+}
+
+// ## Any history of the team
+// The model follows NOTES.md. The first owner makes every change but the invitations.
+
+type Sender = bea | cal
+type Guest = x | y | z
+
+type Step =
+  | invite(Sender, Guest, Role)
+  | invite_by_first_owner(Guest)
+  | set_role(Sender, Role)
+  | set_disabled(Sender, Bool)
+  | withdraw(Guest)
+  | accept(Guest)
+
+// `sender` is none for the first owner.
+data Link { guest: Guest, sender: Sender?, code: Text, is_open: Bool = true }
+
+data Model {
+  roles: [Role; 2] = [:owner, :owner],
+  is_disabled: [Bool; 2] = [false, false],
+  links: List<Link> = [],
+  joined: List<Guest> = [],
+}
+
+fn Model.is_owner(self, sender: Sender) -> Bool {
+  @roles[Int(sender)] is :owner and not @is_disabled[Int(sender)]
+}
+
+fn Model.end_links(edit self, ends: fn(Link) -> Bool) {
+  for edit link in @links {
+    if ends(link) { link.is_open = false }
+  }
+}
+
+test "a link works only if its sender has been an owner ever since, whatever the team does" (
+  steps: [Step; 16],
+) {
+  set_time_limit(120s)
+  play(() => {
+    owner = signed_in("owner")
+    for sender in Sender.all { _ = invited(sender.name, :owner) }
+    var model = Model {}
+    for at, step in steps {
+      take_step(owner, edit model, step)
+      for sender in Sender.all {
+        if not model.is_owner(sender) { model.end_links(link => link.sender == sender) }
+      }
+
+      if at == steps.size / 2 {
+        kill()
+        start([])
+      }
+
+      open = model.links.filter(link => link.is_open).map(link => Text(link.guest.name))
+      expect still_invited(owner) == open.sorted()
+    }
+
+    for link in model.links { expect joins_by(link.code) == link.is_open }
+    for guest in model.joined { _ = signed_in(guest.name).send(Server.account.me()) }
+  })
+}
+
+fn take_step(owner: TestClient, edit model: Model, step: Step) {
+  match step {
+    :invite(sender, guest, role) => {
+      if model.is_owner(sender) {
+        send_link(signed_in(sender.name), edit model, sender, guest, role)
+      }
+    }
+    :invite_by_first_owner(guest) => send_link(owner, edit model, none, guest, :developer)
+    :set_role(sender, role) => {
+      owner.send(Server.people.set_role(id_of(owner, sender.name), role))
+      model.roles[Int(sender)] = role
+    }
+    :set_disabled(sender, is_disabled) => {
+      owner.send(Server.people.set_disabled(id_of(owner, sender.name), is_disabled))
+      model.is_disabled[Int(sender)] = is_disabled
+    }
+    :withdraw(guest) => {
+      if not model.links.any(link => link.guest == guest and link.is_open) { return }
+      owner.send(Server.people.withdraw(id_of(owner, guest.name)))
+      model.end_links(link => link.guest == guest)
+    }
+    :accept(guest) => {
+      latest = model.links.last_where(link => link.guest == guest) else return
+      expect joins_by(latest.code) == latest.is_open
+      if latest.is_open { model.joined.push(guest) }
+      model.end_links(link => link.guest == guest)
+    }
+  }
+}
+
+fn send_link(client: TestClient, edit model: Model, sender: Sender?, guest: Guest, role: Role) {
+  if model.joined.has(guest) { return }
+  model.end_links(link => link.guest == guest)
+  model.links.push(Link { guest, sender, code: invite(client, guest.name, role) })
 }
