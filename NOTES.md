@@ -1,10 +1,9 @@
 # Notes
 
 ## Open questions
-The first three need the owner's answer before a release.
+The first two need the owner's answer before a release.
 - **Is it an override when a developer rewrites a task, or leaves one for someone else?** We allow and log both. An author can turn their old waiting task into quite different work, which keeps its place, and can undo the owner's resizing of it. A developer can hold a task while a colleague takes the one behind it, and then hand it back. The alternative is to leave edits and hand-backs to the owner.
 - **May a developer take finished work out of the accounts?** They can, and it's logged. They can reopen their latest task, even if the owner finished it, hand it back for a refund, and repeat that for each earlier one. If they wrote it they can also resize it and take it again, so 21 finished points count as 1. The alternative is that only the owner hands back a task that has ever been finished.
-- **Should disabling an owner end the invitations that they sent?** It doesn't. One who has invited another address of their own as an owner can accept after they've been disabled. Until then Team lists it as invited, and another owner can withdraw it. Ending them all would also stop real newcomers, until they were invited again.
 - **Does a change of shares apply to the past?** We assume not. Each task counts under the shares that held when it was taken, so new shares neither wipe out a debt nor invent one.
 - **Is a debt ever written off?** We assume not. A kind that has nothing waiting for months goes on earning its share, and gets many turns in a row when its work arrives. After 500 points of service work alone, legal got over 50 turns running, though its share had been cut to 0%. The alternative is to cap a debt, or let the owner clear it.
 - **What should a kind with a share of 0% get?** We follow the brief's rule to the letter. Such a kind earns nothing, but still gets a turn if every other kind with work waiting is further ahead of its share.
@@ -20,6 +19,8 @@ The first three need the owner's answer before a release.
 - A developer also adds tasks, comments on them, takes the next one, and finishes or hands back their own. They can edit or withdraw a task that they added, while it's waiting and hasn't been pushed ahead.
 - A product owner can do all that to anyone's task. Only they set the shares, push a task ahead, move one to another kind, restore a withdrawn one, invite, name and disable people, and see email addresses.
 - An owner can't demote or disable themselves, so one is always left. Someone who has been disabled sees no more than a visitor.
+- Nobody joins by an invitation whose sender has since been disabled or stopped being an owner. Each one that hasn't been accepted ends at that moment, whatever role it offered, as if it had been withdrawn. Enabling or promoting its sender brings none back.
+- An invitation belongs to whoever sent it last.
 
 ### The order
 - The next task is the oldest waiting one in the kind that's most points short of its share. A kind with nothing waiting is skipped.

@@ -4,13 +4,14 @@ A board for a product team whose legal changes, service improvements and upkeep 
 
     ADMIN_EMAIL=you@example.com ADMIN_PASSWORD=choose-a-password stet run --watch
 
-Open http://127.0.0.1:8081 and sign in with those, as the product owner. Set the shares on the board, and invite the others from Team. `stet run` prints their invitations, and needs Node 22.15 or later. Any product owner can demote or disable another.
+Open http://127.0.0.1:8081 and sign in with those, as the product owner. Set the shares on the board, and invite the others from Team. `stet run` prints their invitations, and needs Node 22.15 or later. Any product owner can demote or disable another, which ends the invitations that they sent and that haven't been accepted. People who have already accepted stay, so look through Team for anyone whom you don't know.
 
 NOTES.md has the rules, and the questions that the brief left open. To read the code, start at share/ledger.stet and share/rota.stet, which decide whose turn it is. src/rules.stet guards every change, src/access.stet says who may do what, and the screens are in site/src/.
 
 ## What's proved
 `stet prove --thorough` proves these for every mutation, and the server also checks them at each change:
 - A task is only ever taken in its turn, by the person who asked, and never passes from one developer to another without being handed back.
+- An invitation is only ever recorded under the name of the owner who is sending it.
 - Only an owner sets the shares, pushes a task ahead or puts it back, changes its kind or restores it. A new task goes to the back.
 - An urgent task's place is that of its push in the log, so a push goes behind every earlier one.
 - A developer edits or withdraws only their own waiting task, and finishes only their own work. They can't hand back a task while they hold, or have finished, one that they took later. An observer changes nothing on the board.
@@ -23,9 +24,10 @@ It proves these for the functions that decide:
 - While every kind has work waiting and none is urgent, taking turns never moves a kind from within 21 points ahead and 42 behind its share to outside that.
 - A request to add, change or comment on a task, or to set the shares, is accepted exactly when NOTES.md allows it and what it would change is still as the person saw it. It does what they asked, and changes no other task. The log records what was done.
 - An owner's renaming of someone is accepted if the name is still the one that they saw.
+- Inviting someone records who sent it. Disabling or demoting an owner removes the record of every invitation that they sent last, and of no other. That the links then stop working is only tested.
 - Inviting, renaming or disabling someone, or changing their role, changes no task, share or log entry.
 
-The compiler also checks that the board's routes never look up a member's record, which is where their email address is.
+The compiler also checks that the board's routes never look up a member's record, which is where their email address is, and that no other route invites someone, disables them or sets their role.
 
 ### Where the proofs stop
 - They take Stet's store on trust, and its word for who is calling and in what role.
@@ -41,7 +43,7 @@ The compiler also checks that the board's routes never look up a member's record
 - What the page shows, including the charts, the explanations and the log's wording. The tests compare those with answers that were worked out by hand. They also check that the keyboard reaches each tooltip. They don't cover every word, or how it looks.
 - The numbered turns, against two plain models that share none of the code's logic. One runs beside the whole server while the shares change and tasks are pushed ahead, handed back, withdrawn and moved. It also checks the accounts, and which moves each card offers.
 - The limits on text and sizes.
-- Signing in, invitations, roles and disabling an account, and that one owner is always left.
+- Signing in, invitations, roles and disabling an account, and that one owner is always left. A plain model says which links should work after any history of the team.
 - Developers who ask together, screens that are out of date, lost replies, crashes and restarts. Each simulated race tries only about ten orders.
 - That a visitor or someone who has left sees no task, and that only an owner can tell a member's email address from a reply. That doesn't cover how long a reply takes. The team shares everything else, so no table has private rows.
 - 4,000 tasks going through the built server, eight requests at a time, and that the board, the mix, the log and a search then each answer every role within two seconds.
@@ -58,3 +60,7 @@ For a hosting service, run `stet release --verify --target x86_64-linux-gnu` and
 - DATA is the folder that it saves in, which has to be on a disk that lasts. After the first start, set DATA_THERE=1, so that it won't start empty if that disk is missing. Back it up with `out/backup --from FOLDER --to NEW_FOLDER`, and never with cp. Do that before each upgrade too, since an older build may refuse what a newer one has saved.
 - ADMIN_EMAIL and ADMIN_PASSWORD add the first product owner. Use an address that's yours, since its mail can reset the password. If no owner can sign in, a new address adds another.
 - SMTP is the mail relay's HOST:PORT, and SMTP_LOGIN is user:password@HOST if it needs a login. MAIL_FROM is the sender's address, and SITE_URL is where a mail's links lead.
+
+### Data from an earlier build
+It still opens, but earlier builds didn't record everything that the rules now use:
+- An invitation that one of them sent belongs to nobody, so it doesn't end when its sender is removed. After upgrading, send each open one again or withdraw it.

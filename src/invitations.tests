@@ -1,4 +1,5 @@
 // An invitation lasts only while whoever sent it is an owner who can sign in.
+import tasks
 import server/scenarios { TestClient, anonymous, checkpoint, kill, start, wait }
 import ../share/roles { Role }
 import ./account { mailed_code, signed_in }
@@ -18,7 +19,7 @@ fn invite(owner: TestClient, name: Str, role: Role = :developer) -> Text {
 // Opens the link and chooses a password. Returns false if the link is refused.
 fn joins_by(code: Str) -> Bool {
   anonymous().send(Server.reset.set_password(code, "a-password")) catch e {
-    expect e.code == "bad_code"
+    expect e.code == "bad-link"
     return false
   }
 
@@ -70,6 +71,38 @@ test "demoting an owner ends the invitations that they sent last, and whoever ha
     expect not joins_by(x)
     expect signed_in("y").send(Server.account.me()).name == "y"
     expect joins_by(z)
+  })
+}
+
+test "an invitation that has expired, or whose account is disabled, ends with the rest" {
+  play(() => {
+    (owner, bea) = (signed_in("owner"), invited("bea", :owner))
+    _ = invite(bea, "x", :owner)
+    wait(200h)
+    y = invite(bea, "y", :owner)
+    bea.send(Server.people.set_disabled(id_of(bea, "y"), true))
+    owner.send(Server.people.set_disabled(id_of(owner, "bea"), true))
+    expect owner.send(Server.people.list()).map(it => it.name).sorted() == ["Product owner", "bea"]
+    expect not joins_by(y)
+  })
+}
+
+test "an invitation that's sent or accepted as its sender is removed is never left open" {
+  play(() => {
+    (owner, bea) = (signed_in("owner"), invited("bea", :owner))
+    (x, bea_id, is_demoted) = (invite(bea, "x", :owner), id_of(owner, "bea"), each(true, false))
+    simulate(only: [], () => {
+      went_through = tasks.map_index(3, i => match i {
+        0 => joins_by(x)
+        1 => bea.post_call(Server.people.invite("y", "y@example.com", :owner)).status() == 200
+        _ if is_demoted =>
+          owner.post_call(Server.people.set_role(bea_id, :developer)).status() == 200
+        else => owner.post_call(Server.people.set_disabled(bea_id, true)).status() == 200
+      })
+
+      expect went_through[2] and still_invited(owner).is_empty()
+      expect owner.send(Server.people.list()).any(it => it.name == "x") == went_through[0]
+    })
   })
 }
 

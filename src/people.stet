@@ -11,8 +11,8 @@ import server/password_reset
 import ../share/roles { Role }
 import ./account { UserName }
 import ./account_mail
-import ./promises { left_board_alone }
-import ./state { database, State }
+import ./promises { ended_invitations, left_board_alone }
+import ./state { database, Sender, State }
 
 // If the role went to whoever joined first, a stranger could take over a new server. If no owner
 // can sign in, a new ADMIN_EMAIL adds another, who can then disable the old ones.
@@ -63,10 +63,17 @@ data Invitation { name: UserName, email: Text, role: Role }
 Invitation is backend.Change {
   fn save(self, staff: Staff, edit db: State, edit tx: Tx) {
     claim left_board_alone(old db, db)
+    claim if succeeds {
+      any password_reset.invite(_, _, _, _) returned invitee {
+        db.invitations.row(invitee.id)?.id == tx.user_id
+          and db.invitations.differs_only_at((old db).invitations, invitee.id)
+      }
+    }
 
     member = password_reset.invite(edit tx, @email, members.as_staff(staff), database)
     members.set_role(edit tx, member.id, @role.rank, members.as_staff(staff), database)
     db.names.put(member.id, @name)
+    db.invitations.put(member.id, Sender { id: tx.user_id })
   }
 }
 
@@ -74,8 +81,29 @@ Invitation is backend.Change {
 export mutation withdraw(staff: Staff, edit db: State, edit tx: Tx, id: Text) {
   claim left_board_alone(old db, db)
 
-  members.withdraw_invitation(edit tx, id, members.as_staff(staff), database)
-  db.names.remove(id)
+  end_invitation(staff, edit db, edit tx, id)
+}
+
+fn end_invitation(staff: Staff, edit db: State, edit tx: Tx, invitee_id: Str) {
+  members.withdraw_invitation(edit tx, invitee_id, members.as_staff(staff), database)
+  db.names.remove(invitee_id)
+  db.invitations.remove(invitee_id)
+}
+
+// Otherwise an owner who has been removed could get back in, by inviting another of their
+// addresses.
+fn end_invitations_from(staff: Staff, edit db: State, edit tx: Tx, sender_id: Str) {
+  claim if succeeds { ended_invitations(old db, db, sender_id) }
+
+  invitee_ids = db.invitations.all_with_key(it => it.sender, sender_id).keys()
+  for done, invitee_id in invitee_ids {
+    invariant every id: Text {
+      db.invitations.row(id)
+        == (if invitee_ids[..done].has(id) { none } else { (old db).invitations.row(id) })
+    }
+
+    end_invitation(staff, edit db, edit tx, invitee_id)
+  }
 }
 
 // People can't rename themselves, since they could then pass as someone else in the log.
@@ -94,8 +122,16 @@ export mutation rename(_: Staff, edit db: State, id: Text, change: Edit<UserName
 
 export mutation set_role(staff: Staff, edit db: State, edit tx: Tx, id: Text, role: Role) {
   claim left_board_alone(old db, db)
+  claim if succeeds {
+    if role is :owner {
+      identical(db.invitations, (old db).invitations)
+    } else {
+      ended_invitations(old db, db, id)
+    }
+  }
 
   members.set_role(edit tx, id, role.rank, members.as_staff(staff), database)
+  if role is not :owner { end_invitations_from(staff, edit db, edit tx, id) }
 }
 
 // For someone who has left. They're signed out and can't sign in, and their rows stay.
@@ -107,9 +143,17 @@ export mutation set_disabled(
   is_disabled: Bool,
 ) {
   claim left_board_alone(old db, db)
+  claim if succeeds {
+    if is_disabled {
+      ended_invitations(old db, db, id)
+    } else {
+      identical(db.invitations, (old db).invitations)
+    }
+  }
 
   if is_disabled {
     members.disable(edit tx, id, members.as_staff(staff), database)
+    end_invitations_from(staff, edit db, edit tx, id)
   } else {
     members.enable(edit tx, id, members.as_staff(staff), database)
   }

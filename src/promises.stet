@@ -70,3 +70,11 @@ pub spec fn left_board_alone(before: State, after: State) -> Bool {
     and identical(after.log, before.log)
     and after.shares == before.shares
 }
+
+// Every invitation that this person sent last has gone, and the others are as they were.
+pub spec fn ended_invitations(before: State, after: State, sender_id: Str) -> Bool {
+  every invitee_id: Text {
+    was = before.invitations.row(invitee_id)
+    after.invitations.row(invitee_id) == (if was?.id == sender_id { none } else { was })
+  }
+}

@@ -2,6 +2,7 @@
 import server/backend
 import server/http
 import server/members { Members }
+import server/password_reset
 import ./account
 import ./account_mail
 import ./activity
@@ -29,6 +30,11 @@ pub fn add(edit router: backend.Router) {
   claim never uses Members.list except [add_account_routes]
   claim never uses Members.by_name except [add_account_routes]
   claim never uses Members.any_by_name except [add_account_routes]
+
+  // These keep track of who sent each invitation, and end those of an owner who is removed.
+  claim never uses password_reset.invite except [people.Invitation.save]
+  claim never uses members.set_role except [people.Invitation.save, people.set_role]
+  claim never uses members.disable except [people.set_disabled]
 
   add_account_routes(edit router)
   activity.add_routes(edit router)

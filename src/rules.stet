@@ -9,7 +9,7 @@ pub State is saved_state.Stored {
 
   fn rules(before: State, after: State, edit tx: Tx) {
     // A new table won't compile until it's listed here.
-    State { names, tasks, log, shares, ledger: _ } = after
+    State { names, invitations, tasks, log, shares, ledger: _ } = after
     (is_developer, is_owner) = (tx.role >= Role.developer.rank, tx.role >= Role.owner.rank)
 
     // The first owner's account is given its name as it's made.
@@ -17,6 +17,18 @@ pub State is saved_state.Stored {
       names.all_changes(before.names, (id, was, _) => id == tx.user_id and was is none)
     kept_names = tx.keeps_rule("only the owner renames people", is_owner or is_first_name)
     proved require kept_names
+
+    is_own_invitation = invitations.all_changes(before.invitations, (id, _, sender) => {
+      if sender is none {
+        is_owner or id == tx.user_id
+      } else {
+        is_owner and sender?.id == tx.user_id
+      }
+    })
+
+    kept_senders =
+      tx.keeps_rule("an invitation belongs to the owner who sent it", is_own_invitation)
+    proved require kept_senders
 
     kept_shares =
       tx.keeps_rule("only the owner sets the shares", is_owner or shares == before.shares)

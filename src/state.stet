@@ -38,10 +38,21 @@ pub EntryIndexes is store.Indexes<Int, Entry> {
   }
 }
 
+// Who sent an invitation last.
+pub data Sender { id: Text }
+pub data SenderIndexes { sender: store.Index<Text> }
+
+pub SenderIndexes is store.Indexes<Text, Sender> {
+  fn add_keys(edit self, _invitee_id: Text, sender: Sender) { @sender.add(sender.id) }
+}
+
 // Everyone who is signed in may see all of these rows.
 pub type State {
   // By user id. Show these to others, and not email addresses.
   pub names: store.Table<Text, UserName> = store.Table(),
+
+  // By the invitee's id, until they accept. One that was sent before this table existed has no row.
+  pub invitations: store.Table<Text, Sender, store.InMemory, SenderIndexes> = store.Table(),
 
   // By number. Those count from 1 in the order that tasks were added, so the lowest is the oldest.
   pub tasks: store.Table<Int, Task, store.InMemory, TaskIndexes> = store.Table(),

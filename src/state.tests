@@ -65,6 +65,18 @@ test "only the owner renames people" {
   expect broken_by("ann", (db, _) => db.names.put("bo", "Bo")) == "only the owner renames people"
 }
 
+test "an invitation belongs to the owner who sent it" {
+  rule = "an invitation belongs to the owner who sent it"
+  expect broken_by("pat", (db, _) => db.invitations.put("cy", Sender { id: "pat" })) is none
+  expect broken_by(each("pat", "ann"), (db, _) => db.invitations.put("cy", Sender { id: "ann" }))
+    == rule
+
+  var before = sample()
+  before.invitations.put("cy", Sender { id: "pat" })
+  expect broken_from(before, each("pat", "cy"), (db, _) => db.invitations.remove("cy")) is none
+  expect broken_from(before, "ann", (db, _) => db.invitations.remove("cy")) == rule
+}
+
 test "an observer changes nothing" {
   expect broken_by("vic", (db, _) => db.tasks.put(6, task_by("vic")))
     == "an observer changes nothing"
