@@ -1,5 +1,6 @@
 // An invitation lasts only while whoever sent it is an owner who can sign in.
 import tasks
+import test_tabs
 import server/scenarios { TestClient, anonymous, checkpoint, kill, start, wait }
 import ../share/roles { Role }
 import ./account { mailed_code, signed_in }
@@ -71,6 +72,33 @@ test "demoting an owner ends the invitations that they sent last, and whoever ha
     expect not joins_by(x)
     expect signed_in("y").send(Server.account.me()).name == "y"
     expect joins_by(z)
+  })
+}
+
+test "Team says that an owner's invitations will end, before it removes them" with test_tabs {
+  play(() => {
+    owner = signed_in("owner")
+    _ = invite(invited("bea", :owner), "x")
+    tab = owner.open_tab("/people")
+    (choice, question, accept) = each(
+      ("Disable account", "Disable bea's account?", "Disable it"),
+      ("Make developer", "Change bea's role to developer?", "Change it"),
+      ("Make observer", "Change bea's role to observer?", "Change it"),
+    )
+
+    for answer in ["Cancel", accept] {
+      expect tab.is_visible("x@example.com")
+      tab.click("Manage bea@example.com")
+      tab.click(choice)
+      expect tab.is_visible(question)
+      expect tab.is_visible(
+        "Any invitations that they've sent will end. People who have already accepted will stay."
+      )
+      expect still_invited(owner) == ["x"]
+      tab.click(answer)
+    }
+
+    expect not tab.is_visible("x@example.com")
   })
 }
 

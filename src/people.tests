@@ -34,6 +34,7 @@ test "the owner invites another owner, demotes them, and disables them" with sce
     expect ann.send(Server.people.list()).size == 2
     office.click("Manage ann@example.com")
     office.click("Make developer")
+    office.click("Change it")
     expect office.texts(css("td .role")) == ["Developer", "Product owner"]
     expect ann.send(Server.people.list()) fails e and e.kind is :forbidden
     office.click("Manage ann@example.com")

@@ -55,20 +55,35 @@ view RoleCell(person: Person) {
 view PersonMenu(person: Person) {
   var is_renaming = false
 
+  fn set_role(role: Role) {
+    question = "Change {person.name}'s role to {role.label.lower_ascii()}?"
+    if await confirm_if_owner(person, question, accept: "Change it") {
+      await Server.people.set_role(person.id, role)
+    }
+  }
+
+  fn disable() {
+    if await confirm_if_owner(person, "Disable {person.name}'s account?", accept: "Disable it") {
+      await Server.people.set_disabled(person.id, true)
+    }
+  }
+
   <menus.Menu aria-label="Manage {person.email}" class="ghost icon">
     view label() { <Icon name={icons.ellipsis}/> }
     <menus.MenuItem on.click={@is_renaming = true}>"Rename"</menus.MenuItem>
     if person.may_change {
       for role in Role.all if role != person.role {
-        <menus.MenuItem on.click={await Server.people.set_role(person.id, role)}>
+        <menus.MenuItem on.click={await set_role(role)}>
           "Make {role.label.lower_ascii()}"
         </menus.MenuItem>
       }
-      <menus.MenuItem
-        on.click={await Server.people.set_disabled(person.id, not person.is_disabled)}
-      >
-        if person.is_disabled { "Enable account" } else { "Disable account" }
-      </menus.MenuItem>
+      if person.is_disabled {
+        <menus.MenuItem on.click={await Server.people.set_disabled(person.id, false)}>
+          "Enable account"
+        </menus.MenuItem>
+      } else {
+        <menus.MenuItem on.click={await disable()}>"Disable account"</menus.MenuItem>
+      }
     }
     if person.is_invited {
       <menus.MenuItem on.click={await Server.people.withdraw(person.id)}>
@@ -79,6 +94,13 @@ view PersonMenu(person: Person) {
   if @is_renaming {
     <RenameDialog id={person.id} name={person.name} on.close={@is_renaming = false}/>
   }
+}
+
+// Removing an owner ends their invitations, and undoing it doesn't bring those back.
+fn confirm_if_owner(person: Person, question: Str, accept: Str) -> Bool {
+  if person.role is not :owner { return true }
+  detail = "Any invitations that they've sent will end. People who have already accepted will stay."
+  await dialog.confirm(question, detail, accept: accept, is_destructive: true)
 }
 
 view RenameDialog(id: Text, name: UserName, on.close) {
