@@ -1,6 +1,7 @@
 import tasks
 import test_tabs { css }
 import server/scenarios { TestClient, anonymous, kill, start }
+import ../share/ledger { Ledger }
 import ./account { signed_in }
 import ./backlog { add_tasks }
 import ./board { add_five_tasks, card, seen }
@@ -142,6 +143,43 @@ test "a developer can hand back several tasks, latest first, which passes over n
 
     // Someone else's later turns don't count against her.
     ann.send(Server.turns.hand_back(seen(ann, 4)))
+  })
+}
+
+// Ann takes a task of 21 points, someone finishes it, and she reopens it.
+fn reopen_large_task(ann: TestClient, finisher: TestClient) {
+  add_tasks(ann, [("Patch", :upkeep, 21)])
+  expect take_tasks(ann, 1) == [1]
+  finisher.send(Server.turns.finish(seen(ann, 1)))
+  ann.send(Server.turns.reopen(seen(ann, 1)))
+}
+
+test "a developer can finish a reopened task again, but can't hand it back" with test_tabs {
+  play(() => {
+    ann = invited("ann")
+    reopen_large_task(ann, signed_in(each("owner", "ann")))
+    expect ann.send(Server.turns.hand_back(seen(ann, 1))) fails e
+      and e.message == "This task has been finished, so only the product owner can hand it back."
+
+    tab = ann.open_tab("/")
+    expect tab.texts(css(".in-progress button")) == ["Finish"]
+    standings: List<Text> = ["Owed 6.3 points", "Owed 8.4 points", "14.7 points ahead"]
+    expect tab.texts(css(".queue .standing")) == standings
+    tab.click("Finish Patch")
+    expect tab.is_visible("#1 is done.") and tab.texts(css(".queue .standing")) == standings
+    expect ann.send(Server.board.show()).rota.ledger.upkeep.spent_points == 21
+  })
+}
+
+test "the owner can hand back finished work, and whoever takes it next starts afresh" {
+  play(() => {
+    (ann, owner) = (invited("ann"), signed_in("owner"))
+    reopen_large_task(ann, owner)
+    owner.send(Server.turns.hand_back(seen(owner, 1)))
+    expect ann.send(Server.board.show()).rota.ledger == Ledger {}
+    expect take_tasks(ann, 1) == [1]
+    ann.send(Server.turns.hand_back(seen(ann, 1)))
+    expect ann.send(Server.board.show()).rota.ledger == Ledger {}
   })
 }
 
