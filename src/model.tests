@@ -18,7 +18,7 @@ import ./turns { take_tasks }
 type Actor = ann | bo | owner
 
 data ModelTask { number: Int, kind: Kind, points: Int, author: Actor, status: Status = :waiting }
-data ModelTurn { number: Int, developer: Actor, percents: [Int; 3] }
+data ModelTurn { number: Int, developer: Actor, percents: [Int; 3], was_finished: Bool = false }
 
 // Each list is in the order that things happened. A turn that's handed back is crossed out.
 data Model {
@@ -66,10 +66,12 @@ fn Model.coming_turns(self) -> List<Int> {
 fn Model.allows(self, actor: Actor, move: Move, number: Int) -> Bool {
   (task, is_owner, is_pushed) = (@tasks[number - 1], actor is :owner, @pushes.has(number))
   theirs = @turns.filter(turn => turn.developer == actor).map(turn => turn.number)
+  was_finished = @turns.any(turn => turn.number == number and turn.was_finished)
   match move {
     :finish => task.status is :in_progress and (is_owner or theirs.has(number))
     :reopen => task.status is :done and (is_owner or theirs.has(number))
-    :hand_back => task.status is :in_progress and (is_owner or theirs.last() == number)
+    :hand_back =>
+      task.status is :in_progress and (is_owner or (theirs.last() == number and not was_finished))
     :push_ahead => task.status is :waiting and is_owner and not is_pushed
     :put_back => task.status is :waiting and is_owner and is_pushed
     :revise | :withdraw =>
@@ -81,7 +83,12 @@ fn Model.allows(self, actor: Actor, move: Move, number: Int) -> Bool {
 fn Model.make(edit self, move: Move, number: Int) {
   edit task = @tasks[number - 1]
   match move {
-    :finish => task.status = :done
+    :finish => {
+      task.status = :done
+      for edit turn in @turns {
+        if turn.number == number { turn.was_finished = true }
+      }
+    }
     :reopen => task.status = :in_progress
     :hand_back => {
       task.status = :waiting
@@ -117,6 +124,7 @@ type Step =
   | make(Actor, Move, pick: u8)
   | push_ahead(pick: u8)
   | hand_back(Actor, pick: u8)
+  | reopen_and_hand_back(Actor, pick: u8)
   | change_kind(Kind, pick: u8)
   | share(Split)
 
@@ -162,6 +170,13 @@ fn take_step(team: [TestClient], edit model: Model, step: Step) {
     :make(actor, move, pick) => try_move(team, edit model, actor, move, pick)
     :push_ahead(pick) => try_move(team, edit model, :owner, :push_ahead, pick)
     :hand_back(actor, pick) => try_move(team, edit model, actor, :hand_back, pick)
+    :reopen_and_hand_back(actor, pick) => {
+      number = pick_task(model, :finish, pick) else return
+      try_move_on(team, edit model, :owner, :finish, number)
+      for move in [Move.reopen, Move.hand_back] {
+        try_move_on(team, edit model, actor, move, number)
+      }
+    }
     :change_kind(kind, pick) => {
       number = pick_task(model, :revise, pick) else return
       was = card(owner, number).summary.details
@@ -183,6 +198,10 @@ fn pick_task(model: Model, move: Move, pick: u8) -> Int? {
 
 fn try_move(team: [TestClient], edit model: Model, actor: Actor, move: Move, pick: u8) {
   number = pick_task(model, move, pick) else 1
+  try_move_on(team, edit model, actor, move, number)
+}
+
+fn try_move_on(team: [TestClient], edit model: Model, actor: Actor, move: Move, number: Int) {
   shown = card(team[Int(actor)], number)
   allowed = Move.all.filter(it => model.allows(actor, it, number))
   expect shown.moves == allowed

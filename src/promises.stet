@@ -28,10 +28,11 @@ pub spec fn may_make(move: Move, db: State, tx: Tx, number: Int) -> Bool {
   if not is_developer(tx) { return false }
 
   match (move, task.stage) {
-    (:finish, :in_progress(turn)) | (:reopen, :done(turn)) =>
+    (:finish, :in_progress(turn) | :reopened(turn)) | (:reopen, :done(turn)) =>
       is_owner(tx) or turn.developer_id == tx.user_id
     (:hand_back, :in_progress(turn)) =>
       is_owner(tx) or (turn.developer_id == tx.user_id and is_latest(db, turn))
+    (:hand_back, :reopened(_)) => is_owner(tx)
     (:revise | :withdraw, :waiting) =>
       is_owner(tx) or (task.author_id == tx.user_id and task.urgency is none)
     (:push_ahead, :waiting) => is_owner(tx) and task.urgency is none

@@ -59,6 +59,12 @@ pub State is saved_state.Stored {
     )
     proved require kept_own_turns
 
+    kept_finished = tx.keeps_rule(
+      "only the owner takes finished work out of the accounts",
+      keeps_finished_work(before, after, is_owner),
+    )
+    proved require kept_finished
+
     kept_overrides =
       tx.keeps_rule("only the owner overrides the order", is_owner or keeps_places(before, after))
     proved require kept_overrides
@@ -150,6 +156,17 @@ fn moves_own_turns(before: State, after: State, tx: Tx) -> Bool {
     turn = old_task?.turn() else return true
     turn.developer_id == tx.user_id
       and (new_task?.turn() is not none or not before.has_later_turn(turn))
+  })
+}
+
+// Nor may an owner make a finished task look unfinished, since its developer could then hand it
+// back.
+fn keeps_finished_work(before: State, after: State, is_owner: Bool) -> Bool {
+  after.tasks.all_changes(before.tasks, (_, old_task, new_task) => {
+    (some(was), some(task)) = (old_task, new_task) else return true
+    was.stage is not (:done(_) | :reopened(_))
+      or task.stage is :done(_) | :reopened(_)
+      or (is_owner and task.turn() is none)
   })
 }
 

@@ -8,7 +8,8 @@ import ../share/work { Details, Reason, Status }
 // clock doesn't.
 pub data Turn { developer_id: Text, at: Moment, shares: Shares, entry_number: Int }
 
-pub type Stage = waiting | in_progress(Turn) | done(Turn) | withdrawn
+// A reopened task is in progress again, but its work has been finished once in this turn.
+pub type Stage = waiting | in_progress(Turn) | done(Turn) | withdrawn | reopened(Turn)
 
 // Why the owner pushed a task ahead, and that push's place in the log.
 pub data Urgency { reason: Reason, entry_number: Int }
@@ -37,7 +38,7 @@ pub TaskIndexes is store.Indexes<Int, Task> {
 pub fn Task.status(self) -> Status {
   match @stage {
     :waiting => :waiting
-    :in_progress(_) => :in_progress
+    :in_progress(_) | :reopened(_) => :in_progress
     :done(_) => :done
     :withdrawn => :withdrawn
   }
@@ -45,7 +46,7 @@ pub fn Task.status(self) -> Status {
 
 pub fn Task.turn(self) -> Turn? {
   match @stage {
-    :in_progress(turn) | :done(turn) => turn
+    :in_progress(turn) | :done(turn) | :reopened(turn) => turn
     :waiting | :withdrawn => none
   }
 }

@@ -49,12 +49,14 @@ fn broken_from(before: State, user_id: Str, make_edit: fn(edit State, Tx)) -> Te
 
 // The same for saving one task, with an entry in the log and the accounts kept right.
 fn broken_by_saving(user_id: Str, number: Int, task: Task) -> Text? {
-  broken_by(user_id, (db, tx) => {
-    if db.tasks.get(number)?.charge() is some(charge) { db.ledger = db.ledger.refunded(charge) }
-    if task.charge() is some(charge) { db.ledger = db.ledger.charged(charge) }
-    event: Event = if task.urgency is none { :added(patch) } else { :pushed_ahead("Now") }
-    db.save_task(tx, number, task, event)
-  })
+  broken_by(user_id, (db, tx) => save_with_accounts(edit db, tx, number, task))
+}
+
+fn save_with_accounts(edit db: State, tx: Tx, number: Int, task: Task) {
+  if db.tasks.get(number)?.charge() is some(charge) { db.ledger = db.ledger.refunded(charge) }
+  if task.charge() is some(charge) { db.ledger = db.ledger.charged(charge) }
+  event: Event = if task.urgency is none { :added(patch) } else { :pushed_ahead("Now") }
+  db.save_task(tx, number, task, event)
 }
 
 test "only the owner renames people" {
@@ -240,6 +242,22 @@ test "a developer moves only their own task, and hands back only their latest" {
   expect broken_by_saving("ann", 4, task_by("ann")) == rule
   expect broken_by_saving("bo", 3, task_by("ann")) == rule
   expect broken_by_saving("pat", 3, task_by("ann")) is none
+}
+
+test "only the owner takes finished work out of the accounts" {
+  rule = "only the owner takes finished work out of the accounts"
+  held = taken_by("bo", entry_number: 3)
+  turn = held.turn() else never
+  (done, reopened) = (Task { ..held, stage: :done(turn) }, Task { ..held, stage: :reopened(turn) })
+  var before = sample()
+  before.tasks.put(4, each(copy done, copy reopened))
+  for (user_id, task, is_kept) in [
+    ("bo", copy done, true), ("bo", copy reopened, true), ("pat", task_by("ann"), true),
+    ("bo", task_by("ann"), false), ("bo", copy held, false), ("pat", copy held, false),
+  ] {
+    broken = broken_from(before, user_id, (db, tx) => save_with_accounts(edit db, tx, 4, task))
+    expect if is_kept { broken is none } else { broken == rule }
+  }
 }
 
 test "only the owner overrides the order" {

@@ -95,7 +95,7 @@ export mutation finish(edit db: State, edit tx: Tx, seen: Seen<Summary>) {
   claim succeeds == is_valid(:finish, old db, tx, seen.value)
   claim if succeeds {
     (old db).tasks.row(seen.value.number) is some(was)
-      and was.stage is :in_progress(held)
+      and was.turn() is some(held)
       and saved(old db, db, seen.value.number, Task { ..was, stage: :done(held) }, :finished)
   }
 
@@ -109,12 +109,12 @@ export mutation reopen(edit db: State, edit tx: Tx, seen: Seen<Summary>) {
   claim if succeeds {
     (old db).tasks.row(seen.value.number) is some(was)
       and was.stage is :done(held)
-      and saved(old db, db, seen.value.number, Task { ..was, stage: :in_progress(held) }, :reopened)
+      and saved(old db, db, seen.value.number, Task { ..was, stage: :reopened(held) }, :reopened)
   }
 
   (number, task) = seen_task(db, tx, seen, :reopen)
   turn = task.turn() else panic("it's done")
-  db.save_task(tx, number, Task { ..task, stage: :in_progress(turn) }, :reopened)
+  db.save_task(tx, number, Task { ..task, stage: :reopened(turn) }, :reopened)
 }
 
 // The task keeps its number and any urgency, and so its place in the queue.
