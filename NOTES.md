@@ -1,9 +1,8 @@
 # Notes
 
 ## Open questions
-The first two need the owner's answer before a release.
+The first needs the owner's answer before a release.
 - **Is it an override when a developer rewrites a task, or leaves one for someone else?** We allow and log both. An author can turn their old waiting task into quite different work, which keeps its place, and can undo the owner's resizing of it. A developer can hold a task while a colleague takes the one behind it, and then hand it back. The alternative is to leave edits and hand-backs to the owner.
-- **May a developer take finished work out of the accounts?** They can, and it's logged. They can reopen their latest task, even if the owner finished it, hand it back for a refund, and repeat that for each earlier one. If they wrote it they can also resize it and take it again, so 21 finished points count as 1. The alternative is that only the owner hands back a task that has ever been finished.
 - **Does a change of shares apply to the past?** We assume not. Each task counts under the shares that held when it was taken, so new shares neither wipe out a debt nor invent one.
 - **Is a debt ever written off?** We assume not. A kind that has nothing waiting for months goes on earning its share, and gets many turns in a row when its work arrives. After 500 points of service work alone, legal got over 50 turns running, though its share had been cut to 0%. The alternative is to cap a debt, or let the owner clear it.
 - **What should a kind with a share of 0% get?** We follow the brief's rule to the letter. Such a kind earns nothing, but still gets a turn if every other kind with work waiting is further ahead of its share.
@@ -35,6 +34,7 @@ The first two need the owner's answer before a release.
 - The shares are whole percentages that add up to 100.
 - Each kind is charged exactly the points of its tasks that have been taken, urgent or not.
 - What some kinds are owed is exactly what the others are ahead by.
+- Only an owner can take finished work out of the accounts. So only they can hand back a task that has been finished since it was last taken, whoever finished it. That refunds it, and whoever takes it next starts afresh.
 - A task can't be edited once it has been taken, unless it's handed back.
 - Every change to a task or to the shares is logged under the name of whoever made it. The log is never rewritten, and no task is ever deleted.
 

@@ -159,8 +159,7 @@ fn moves_own_turns(before: State, after: State, tx: Tx) -> Bool {
   })
 }
 
-// Nor may an owner make a finished task look unfinished, since its developer could then hand it
-// back.
+// Not even an owner may make a finished task look unfinished, or its developer could hand it back.
 fn keeps_finished_work(before: State, after: State, is_owner: Bool) -> Bool {
   after.tasks.all_changes(before.tasks, (_, old_task, new_task) => {
     (some(was), some(task)) = (old_task, new_task) else return true
