@@ -2,6 +2,7 @@ import test_tabs { BrowserTab, css, role }
 import server/scenarios { TestClient, wait }
 import ../share/work { Kind, Points }
 import ./account { signed_in }
+import ./activity
 import ./board { add_five_tasks, card, seen }
 import ./main { play }
 import ./people { invited }
@@ -123,6 +124,68 @@ test "a task can't be edited if it's someone else's, has changed or has been tak
     expect owner.send(shrinking) fails e and e.message.contains("#4 is now in progress")
   })
 }
+
+// ## What a developer can't change
+
+const title_is_fixed =
+  "Newer work of its kind is waiting, so only the product owner can change the title."
+
+const size_is_fixed = "The product owner has changed the size, so only they can change it again."
+
+// Edits task 1, starting from how it is now.
+fn edit_first(editor: TestClient, change: fn(edit Details)) {
+  was = card(editor, 1).summary.details
+  var now = copy was
+  change(edit now)
+  _ = editor.send(Server.backlog.revise(1, Edit.of(was, now)))
+}
+
+test "a developer can retitle a task only while no newer one of its kind is waiting" {
+  play(() => {
+    (ann, bo, owner) = (invited("ann"), invited("bo"), signed_in("owner"))
+    add_tasks(ann, [("Patch", :upkeep, 3)])
+    add_tasks(bo, [("Rates", :legal, 3)])
+    edit_first(ann, it => { it.title = "Upgrade" })
+    add_tasks(bo, [("Backups", :upkeep, 3)])
+    is_urgent = each(false, true)
+    if is_urgent {
+      owner.send(Server.steering.push_ahead(seen(owner, 3), "Now"))
+    }
+
+    log = ann.send(Server.activity.latest(none))
+    expect edit_first(ann, it => { (it.title, it.points) = ("Rewrite", 5) }) fails e
+      and e.message == title_is_fixed
+    expect card(ann, 1).summary.details == Details { title: "Upgrade", kind: :upkeep, points: 3 }
+    expect ann.send(Server.activity.latest(none)) == log
+
+    edit_first(ann, it => { (it.notes, it.points) = ("Both servers", 5) })
+    edit_first(owner, it => { it.title = "Upgrade both" })
+    signed_in(if is_urgent { "owner" } else { "bo" }).send(Server.backlog.withdraw(seen(bo, 3)))
+    edit_first(ann, it => { it.title = "Rewrite" })
+    expect card(ann, 1).summary.details
+      == Details { title: "Rewrite", kind: :upkeep, points: 5, notes: "Both servers" }
+  })
+}
+
+test "once an owner has changed a task's size, its author can't, even after a hand-back" {
+  play(() => {
+    (ann, owner) = (invited("ann"), signed_in("owner"))
+    add_tasks(ann, [("Patch", :upkeep, 3)])
+    edit_first(owner, it => { it.notes = "By May" })
+    edit_first(ann, it => { it.points = 5 })
+    edit_first(owner, it => { it.points = 13 })
+    expect edit_first(ann, it => { it.points = 3 }) fails e and e.message == size_is_fixed
+    edit_first(ann, it => { it.notes = "By June" })
+
+    expect take_tasks(ann, 1) == [1]
+    ann.send(Server.turns.hand_back(seen(ann, 1)))
+    expect edit_first(ann, it => { it.points = 3 }) fails e and e.message == size_is_fixed
+    expect card(ann, 1).summary.details.points == 13
+    ann.send(Server.backlog.withdraw(seen(ann, 1)))
+  })
+}
+
+// ## Withdrawing
 
 test "a withdrawn task is never handed out, until the owner restores it" with test_tabs {
   play(() => {
