@@ -4,7 +4,7 @@ import server/backend { Tx }
 import ../share/work { Details }
 import ./access
 import ./cards { Summary, seen_task }
-import ./promises { is_developer, is_owner, is_valid, may_make, saved }
+import ./promises { is_developer, is_owner, is_valid, may_change, may_make, saved }
 import ./saved_task { Task }
 import ./state { State }
 
@@ -35,14 +35,14 @@ export mutation revise(edit db: State, edit tx: Tx, number: Int, change: Edit<De
     == (may_make(:revise, old db, tx, number)
       and (old db).tasks.row(number) is some(was)
       and sent.was == was.details
-      and (sent.now.kind == was.details.kind or is_owner(tx)))
+      and may_change(old db, tx, number, was, sent.now))
   claim if succeeds {
     result == sent.now
       and (old db).tasks.row(number) is some(was)
       and if result == was.details {
         identical(db, old db)
       } else {
-        saved(old db, db, number, Task { ..was, details: result }, :edited(was.details, result))
+        saved(old db, db, number, Task { ..was, details: result, was_resized_by_owner: was.was_resized_by_owner or (is_owner(tx) and result.points != was.details.points) }, :edited(was.details, result))
       }
   }
 

@@ -17,7 +17,15 @@ import ./turns { take_tasks }
 
 type Actor = ann | bo | owner
 
-data ModelTask { number: Int, kind: Kind, points: Int, author: Actor, status: Status = :waiting }
+data ModelTask {
+  number: Int,
+  kind: Kind,
+  points: Int,
+  author: Actor,
+  status: Status = :waiting,
+  has_owners_size: Bool = false,
+}
+
 data ModelTurn { number: Int, developer: Actor, percents: [Int; 3], was_finished: Bool = false }
 
 // Each list is in the order that things happened. A turn that's handed back is crossed out.
@@ -80,7 +88,23 @@ fn Model.allows(self, actor: Actor, move: Move, number: Int) -> Bool {
   }
 }
 
-fn Model.make(edit self, move: Move, number: Int) {
+fn Model.may_retitle(self, actor: Actor, number: Int) -> Bool {
+  kind = @tasks[number - 1].kind
+  actor is :owner or not @tasks[number..].any(task => task.kind == kind and task.status is :waiting)
+}
+
+fn Model.may_size(self, actor: Actor, number: Int, points: Int) -> Bool {
+  task = @tasks[number - 1]
+  actor is :owner or points == task.points or not task.has_owners_size
+}
+
+fn Model.resize(edit self, actor: Actor, number: Int, points: Int) {
+  edit task = @tasks[number - 1]
+  if actor is :owner and points != task.points { task.has_owners_size = true }
+  task.points = points
+}
+
+fn Model.make(edit self, actor: Actor, move: Move, number: Int) {
   edit task = @tasks[number - 1]
   match move {
     :finish => {
@@ -96,7 +120,7 @@ fn Model.make(edit self, move: Move, number: Int) {
     }
     :push_ahead => @pushes.push(number)
     :put_back => @pushes.retain(other => other != number)
-    :revise => task.points = 13  // as `is_accepted` asks
+    :revise => @resize(actor, number, 13)  // as `is_accepted` asks
     :withdraw => {
       task.status = :withdrawn
       @pushes.retain(other => other != number)
@@ -125,6 +149,7 @@ type Step =
   | push_ahead(pick: u8)
   | hand_back(Actor, pick: u8)
   | reopen_and_hand_back(Actor, pick: u8)
+  | edit_by_author(after_owner: Bool, retitles: Bool, SmallSize, pick: u8)
   | change_kind(Kind, pick: u8)
   | share(Split)
 
@@ -177,6 +202,12 @@ fn take_step(team: [TestClient], edit model: Model, step: Step) {
         try_move_on(team, edit model, actor, move, number)
       }
     }
+    :edit_by_author(after_owner, retitles, points, pick) => {
+      number = pick_task(model, :revise, pick) else return
+      author = model.tasks[number - 1].author
+      if after_owner { try_edit(team, edit model, :owner, number, retitles, points) }
+      try_edit(team, edit model, author, number, retitles, 1)
+    }
     :change_kind(kind, pick) => {
       number = pick_task(model, :revise, pick) else return
       was = card(owner, number).summary.details
@@ -205,9 +236,30 @@ fn try_move_on(team: [TestClient], edit model: Model, actor: Actor, move: Move, 
   shown = card(team[Int(actor)], number)
   allowed = Move.all.filter(it => model.allows(actor, it, number))
   expect shown.moves == allowed
-  expect is_accepted(team[Int(actor)], move, shown.summary) == allowed.has(move)
-  if allowed.has(move) { model.make(move, number) }
+  is_valid = allowed.has(move) and (move != :revise or model.may_size(actor, number, 13))
+  expect is_accepted(team[Int(actor)], move, shown.summary) == is_valid
+  if is_valid { model.make(actor, move, number) }
   expect card(team[0], number).summary.status == model.tasks[number - 1].status
+}
+
+fn try_edit(
+  team: [TestClient],
+  edit model: Model,
+  actor: Actor,
+  number: Int,
+  retitles: Bool,
+  points: Points,
+) {
+  editor = team[Int(actor)]
+  was = card(editor, number).summary.details
+  now = Details { ..was, title: if retitles { "{was.title}+" } else { copy was.title }, points }
+  is_valid = model.allows(actor, :revise, number)
+    and (not retitles or model.may_retitle(actor, number))
+    and model.may_size(actor, number, points)
+  status = editor.post_call(Server.backlog.revise(number, Edit.of(was, now))).status()
+  expect status == (if is_valid { 200 } else { 403 })
+  expect card(editor, number).summary.details == (if is_valid { now } else { was })
+  if is_valid { model.resize(actor, number, points) }
 }
 
 fn compare(viewer: TestClient, model: Model) {

@@ -5,6 +5,7 @@
 // or a mistake there would change the claims too.
 import server/backend { Tx }
 import ../share/roles { Role }
+import ../share/work { Details, Kind }
 import ./access { Move }
 import ./cards { Summary }
 import ./saved_task { Task, Turn }
@@ -46,6 +47,22 @@ spec fn is_latest(db: State, turn: Turn) -> Bool {
   every number: Int {
     if db.tasks.row(number)?.turn() is some(other) and other.developer_id == turn.developer_id {
       other.entry_number <= turn.entry_number
+    }
+  }
+}
+
+// The limits on which of a task's details a developer may change.
+pub spec fn may_change(db: State, tx: Tx, number: Int, was: Task, now: Details) -> Bool {
+  is_owner(tx)
+    or (now.kind == was.details.kind
+      and (now.title == was.details.title or is_last_of_kind(db, number, now.kind))
+      and (now.points == was.details.points or not was.was_resized_by_owner))
+}
+
+spec fn is_last_of_kind(db: State, number: Int, kind: Kind) -> Bool {
+  every other_number: Int {
+    if db.tasks.row(other_number) is some(other) and other.stage is :waiting and other.details.kind == kind {
+      other_number <= number
     }
   }
 }

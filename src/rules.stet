@@ -75,6 +75,18 @@ pub State is saved_state.Stored {
     )
     proved require kept_authors
 
+    kept_titles = tx.keeps_rule(
+      "a developer can't retitle a task that has newer work waiting behind it",
+      is_owner or keeps_titles(before, after),
+    )
+    proved require kept_titles
+
+    kept_sizes = tx.keeps_rule(
+      "only the owner changes an owner's size",
+      keeps_owners_sizes(before, after, is_owner),
+    )
+    proved require kept_sizes
+
     kept_logged = tx.keeps_rule("every change is logged", is_logged(before, after))
     proved require kept_logged
 
@@ -204,6 +216,27 @@ fn edits_own_tasks(before: State, after: State, tx: Tx) -> Bool {
     (some(was), some(task)) = (old_task, new_task) else return true
     if task.details == was.details and task.stage is not :withdrawn { return true }
     was.author_id == tx.user_id and was.stage is :waiting and was.urgency is none
+  })
+}
+
+fn keeps_titles(before: State, after: State) -> Bool {
+  after.tasks.all_changes(before.tasks, (number, old_task, new_task) => {
+    (some(was), some(task)) = (old_task, new_task) else return true
+    task.details.title == was.details.title
+      or not before.has_newer_waiting(was.details.kind, number)
+  })
+}
+
+// Nothing but an owner's resizing marks a task, and nothing takes the mark off.
+fn keeps_owners_sizes(before: State, after: State, is_owner: Bool) -> Bool {
+  after.tasks.all_changes(before.tasks, (_, old_task, new_task) => {
+    task = new_task else return true
+    was = old_task else return not task.was_resized_by_owner
+    if task.details.points == was.details.points {
+      task.was_resized_by_owner == was.was_resized_by_owner
+    } else {
+      task.was_resized_by_owner == is_owner and (is_owner or not was.was_resized_by_owner)
+    }
   })
 }
 

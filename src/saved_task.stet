@@ -23,15 +23,20 @@ pub data Task {
 
   // The place in the log of its latest change, or 0 if it was saved before tasks had revisions.
   revision: Int = 0,
+
+  // An owner has changed its size at some time.
+  was_resized_by_owner: Bool = false,
 }
 
-// `turn` has each developer's tasks in the order that they took them.
-pub data TaskIndexes { status: store.Index<Text>, turn: store.Index<(Text, Int)> }
+// `turn` has each developer's tasks in the order that they took them, and `queue` has each kind's
+// waiting tasks by age.
+pub data TaskIndexes { status: store.Index<Text>, turn: store.Index<(Text, Int)>, queue: store.Index<(Int, Int)> }
 
 pub TaskIndexes is store.Indexes<Int, Task> {
-  fn add_keys(edit self, _number: Int, task: Task) {
+  fn add_keys(edit self, number: Int, task: Task) {
     @status.add(task.status().name)
     if task.turn() is some(turn) { @turn.add((turn.developer_id, turn.entry_number)) }
+    if task.stage is :waiting { @queue.add((Int(task.details.kind), number)) }
   }
 }
 

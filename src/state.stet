@@ -115,6 +115,21 @@ pub fn State.has_later_turn(self, turn: Turn) -> Bool {
   false
 }
 
+// Whether a task of this kind that was added after this one is waiting, urgent or not.
+pub fn State.has_newer_waiting(self, kind: Kind, number: Int) -> Bool {
+  claim result == any newer: Int {
+    newer > number
+      and @tasks.row(newer) is some(other)
+      and other.stage is :waiting
+      and other.details.kind == kind
+  }
+
+  // The board asks this for each waiting card, so it must not walk the queue.
+  queue = @tasks.all_by(it => it.queue).under(Int(kind))
+  for _ in queue.after((Int(kind), number)) { return true }
+  false
+}
+
 pub fn State.next_entry_number(self) -> Int { @log.size() + 1 }
 
 pub fn State.record(edit self, tx: Tx, task_number: Int?, take event: Event) {

@@ -1,6 +1,7 @@
 // These tests break each rule on purpose. The mutations never do, so nothing else would notice if
 // one were weakened.
 
+import ../share/work
 import ./saved_task { Urgency }
 
 // Pat is the product owner, Vic is an observer, and everyone else is a developer.
@@ -97,10 +98,10 @@ test "a new task goes last, and none is deleted" {
 
 test "every change is logged" {
   renamed = Task { ..task_by("ann"), details: Details { ..patch, title: "Upgrade" } }
-  expect broken_by("ann", (db, _) => db.tasks.put(1, renamed)) == "every change is logged"
+  expect broken_by("ann", (db, _) => db.tasks.put(2, renamed)) == "every change is logged"
   expect broken_by("ann", (db, tx) => {
-    db.tasks.put(1, renamed)
-    db.record(tx, 2, :added(patch))
+    db.tasks.put(2, renamed)
+    db.record(tx, 1, :added(patch))
   }) == "every change is logged"
 }
 
@@ -276,10 +277,48 @@ test "a developer edits or withdraws only their own task" {
   rule = "a developer edits or withdraws only their own task"
   changed = each(
     Task { ..task_by("ann"), stage: :withdrawn },
-    Task { ..task_by("ann"), details: Details { ..patch, points: 21 } },
+    Task { ..task_by("ann"), details: Details { ..patch, notes: "By May" } },
   )
   expect broken_by_saving(each("ann", "pat"), 1, changed) is none
   expect broken_by_saving("bo", each(1, 4), changed) == rule
+  expect broken_by_saving("bo", 1, sized(21, by_owner: false)) == rule
+}
+
+test "a developer can't retitle a task that has newer work waiting behind it" {
+  rule = "a developer can't retitle a task that has newer work waiting behind it"
+  renamed = Task { ..task_by("ann"), details: Details { ..patch, title: "Upgrade" } }
+  expect broken_by_saving("ann", 1, renamed) == rule
+  expect broken_by_saving("pat", 1, renamed) is none
+
+  // The tasks after this one have been taken or withdrawn.
+  expect broken_by_saving("ann", 2, renamed) is none
+}
+
+fn sized(points: work.Points, by_owner: Bool) -> Task {
+  Task { ..task_by("ann"), details: Details { ..patch, points }, was_resized_by_owner: by_owner }
+}
+
+test "only the owner changes an owner's size" {
+  rule = "only the owner changes an owner's size"
+  expect broken_by_saving("ann", 1, sized(5, by_owner: false)) is none
+  expect broken_by_saving("pat", 1, sized(5, by_owner: true)) is none
+  expect broken_by_saving("pat", 1, sized(5, by_owner: false)) == rule
+  expect broken_by_saving("pat", 1, sized(3, by_owner: true)) == rule
+  expect broken_by_saving("ann", each(1, 6), sized(5, by_owner: true)) == rule
+
+  var before = sample()
+  before.tasks.put(1, sized(13, by_owner: true))
+  for (user_id, task, is_kept) in [
+    ("pat", sized(3, by_owner: true), true),
+    ("ann", sized(13, by_owner: true), true),
+    ("ann", sized(3, by_owner: true), false),
+    ("ann", sized(3, by_owner: false), false),
+    ("ann", sized(13, by_owner: false), false),
+    ("pat", sized(13, by_owner: false), false),
+  ] {
+    broken = broken_from(before, user_id, (db, tx) => save_with_accounts(edit db, tx, 1, task))
+    expect if is_kept { broken is none } else { broken == rule }
+  }
 }
 
 test "an author can't put back, edit or withdraw a task that has been pushed ahead" {
