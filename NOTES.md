@@ -1,8 +1,6 @@
 # Notes
 
 ## Open questions
-The first needs the owner's answer before a release.
-- **Is it an override when a developer rewrites a task, or leaves one for someone else?** We allow and log both. An author can turn their old waiting task into quite different work, which keeps its place, and can undo the owner's resizing of it. A developer can hold a task while a colleague takes the one behind it, and then hand it back. The alternative is to leave edits and hand-backs to the owner.
 - **Does a change of shares apply to the past?** We assume not. Each task counts under the shares that held when it was taken, so new shares neither wipe out a debt nor invent one.
 - **Is a debt ever written off?** We assume not. A kind that has nothing waiting for months goes on earning its share, and gets many turns in a row when its work arrives. After 500 points of service work alone, legal got over 50 turns running, though its share had been cut to 0%. The alternative is to cap a debt, or let the owner clear it.
 - **What should a kind with a share of 0% get?** We follow the brief's rule to the letter. Such a kind earns nothing, but still gets a turn if every other kind with work waiting is further ahead of its share.
@@ -15,7 +13,7 @@ The first needs the owner's answer before a release.
 ### Who may see and do what
 - A visitor sees nothing but the forms for signing in. People join only by the product owner's invitation.
 - An observer sees the board, the mix, every task and the log, and changes none of them.
-- A developer also adds tasks, comments on them, takes the next one, and finishes or hands back their own. They can edit or withdraw a task that they added, while it's waiting and hasn't been pushed ahead.
+- A developer also adds tasks, comments on them, takes the next one, and finishes or hands back their own. They can edit or withdraw a task that they added, while it's waiting and hasn't been pushed ahead. "The order" limits its title and size.
 - A product owner can do all that to anyone's task. Only they set the shares, push a task ahead, move one to another kind, restore a withdrawn one, invite, name and disable people, and see email addresses.
 - An owner can't demote or disable themselves, so one is always left. Someone who has been disabled sees no more than a visitor.
 - Nobody joins by an invitation whose sender has since been disabled or stopped being an owner. Each one that hasn't been accepted ends at that moment, whatever role it offered, as if it had been withdrawn. Enabling or promoting its sender brings none back.
@@ -26,7 +24,9 @@ The first needs the owner's answer before a release.
 - Work that the owner has pushed ahead goes before all of that, in the order in which it was pushed.
 - Nobody gets any task but the next one, and nobody takes one in another's name.
 - Two developers never get the same task, even if they ask together.
-- Only the owner can override the order. The first open question has what a developer can still do to it.
+- Only the owner can override the order.
+- A developer can't change a task's title while a newer task of its kind is waiting, urgent or not.
+- Once an owner has changed a task's size, only an owner may change it again, whatever happens to the task. The size that a task is added with isn't a change.
 - A new task joins the back of its queue.
 - A developer can't take several tasks and give back the ones that they don't fancy. While they hold or have finished a task that they took later, only the owner can hand back an earlier one. So a developer who took #1, #2 and #3 can hand back #3 and then #2, but can't hand back #2 and keep #3.
 
@@ -46,6 +46,7 @@ The first needs the owner's answer before a release.
 - A finished task can be reopened by its developer or the owner, and isn't charged again.
 - A withdrawn task is no longer urgent. If it's restored, or moved to another kind, it queues by when it was first added.
 - A decision about a task is refused if the task has changed since the person's screen showed it, even if it has changed back. A comment isn't a change.
+- An edit that changes anything that the person may not is refused whole, with the reason, and logs nothing.
 - A developer may have several tasks in hand.
 - A title has up to 120 characters, its notes 2,000, a comment 1,000, and the reason for a push, which is required, 200.
 - The board numbers the next 20 turns. The charts cover the last 40 turns and 12 weeks, and the balances cover all time.

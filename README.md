@@ -16,6 +16,7 @@ NOTES.md has the rules, and the questions that the brief left open. To read the 
 - An urgent task's place is that of its push in the log, so a push goes behind every earlier one.
 - A developer edits or withdraws only their own waiting task, and finishes only their own work. They can't hand back a task while they hold, or have finished, one that they took later. An observer changes nothing on the board.
 - Only an owner can take finished work out of the accounts, even once it has been reopened.
+- A developer can't retitle a task that has newer work of its kind waiting behind it, or change a size that an owner has changed.
 - Each kind's account is the sum of the tasks that have been taken, urgent or not, and what some kinds are owed is what the others are ahead by.
 - Every change to a task or the shares adds an entry at the end of the log, with its time and the account that made it. No entry is ever changed.
 - Every change to a task gives it a new revision, which is how an old screen is told from a current one.
@@ -32,7 +33,7 @@ The compiler also checks that the board's routes never look up a member's record
 
 ### Where the proofs stop
 - They take Stet's store on trust, and its word for who is calling and in what role.
-- They follow a task by its number, and not by the work that it describes. So they allow the ways round the order that NOTES.md's first question describes.
+- They follow a task by its number, and not by the work that it describes. An author can still rewrite a waiting task's notes, and it keeps its place. The log shows that they did.
 - The bound of 21 and 42 points says nothing once an empty queue, urgent work or a hand-back has taken a kind outside it.
 - The rules for every mutation make it log its changes, but don't stop it logging something that didn't happen. Each of the board's and the team's mutations has its own claim for that.
 - They say nothing of a request that panics, which saves nothing. One would if a total didn't fit in 64 bits. That valid requests don't panic is only tested.
@@ -66,3 +67,4 @@ For a hosting service, run `stet release --verify --target x86_64-linux-gnu` and
 It still opens, but earlier builds didn't record everything that the rules now use:
 - An invitation that one of them sent belongs to nobody, so it doesn't end when its sender is removed. After upgrading, send each open one again or withdraw it.
 - A task that was finished and then reopened under one of them counts as unfinished, so its developer can hand it back until it's finished again. One that's still done does count.
+- An owner's resizing under one of them doesn't count, so the author can change that size until an owner changes it again.

@@ -4,7 +4,7 @@ import calls
 import server/backend { Tx, User }
 import ../share/roles { Role }
 import ../share/rota { Rota }
-import ../share/work { Status }
+import ../share/work { Details, Lock, Status }
 import ./saved_task { Task }
 import ./state { Entry, State }
 
@@ -84,6 +84,32 @@ fn refusal(db: State, user_id: Str, rank: Int, task: Task, move: Move) -> Text? 
     :hand_back if task.turn() is some(turn) and db.has_later_turn(turn) =>
       "You've taken another task since, so only the product owner can hand this one back."
     :finish | :reopen | :hand_back | :revise | :withdraw => none
+  }
+}
+
+// ## Editing a task
+// These are on top of `task_to(:revise, …)`.
+
+// Returns the task with these details, if the caller may change each part that differs.
+pub fn revised(db: State, tx: Tx, number: Int, task: Task, details: Details) -> Task {
+  if details.kind != task.details.kind { permit(tx, :change_kind) }
+  is_resized = details.points != task.details.points
+  if details.title != task.details.title { permit_change(db, tx, number, task, :title) }
+  if is_resized { permit_change(db, tx, number, task, :size) }
+
+  by_owner = is_resized and tx.role >= Role.owner.rank
+  Task { ..task, details, was_resized_by_owner: task.was_resized_by_owner or by_owner }
+}
+
+fn permit_change(db: State, tx: Tx, number: Int, task: Task, lock: Lock) {
+  if is_locked(db, tx.role, number, task, lock) { fail calls.forbidden(lock.reason) }
+}
+
+fn is_locked(db: State, rank: Int, number: Int, task: Task, lock: Lock) -> Bool {
+  if rank >= Role.owner.rank { return false }
+  match lock {
+    :title => db.has_newer_waiting(task.details.kind, number)
+    :size => task.was_resized_by_owner
   }
 }
 

@@ -42,15 +42,26 @@ export mutation revise(edit db: State, edit tx: Tx, number: Int, change: Edit<De
       and if result == was.details {
         identical(db, old db)
       } else {
-        saved(old db, db, number, Task { ..was, details: result, was_resized_by_owner: was.was_resized_by_owner or (is_owner(tx) and result.points != was.details.points) }, :edited(was.details, result))
+        saved(
+          old db,
+          db,
+          number,
+          Task {
+            ..was,
+            details: result,
+            was_resized_by_owner: was.was_resized_by_owner
+              or (is_owner(tx) and result.points != was.details.points),
+          },
+          :edited(was.details, result),
+        )
       }
   }
 
   task = access.task_to(:revise, db, tx, number)
   details = change.over(task.details)
-  if details.kind != task.details.kind { access.permit(tx, :change_kind) }
   if details != task.details {
-    db.save_task(tx, number, Task { ..task, details }, :edited(task.details, details))
+    revised = access.revised(db, tx, number, task, details)
+    db.save_task(tx, number, revised, :edited(task.details, details))
   }
 
   details

@@ -74,6 +74,7 @@ test "an edited task keeps its place, and the log says what changed" with test_t
   play(() => {
     ann = invited("ann")
     add_five_tasks(ann)
+    ann.send(Server.backlog.withdraw(seen(ann, 2)))  // She can't retitle Patch while Backups waits.
     tab = ann.open_tab("/")
     tab.click("More for Patch")
     tab.click("Edit")
@@ -82,6 +83,8 @@ test "an edited task keeps its place, and the log says what changed" with test_t
     tab.click(role(:radio, "13"))
     tab.type("Notes (optional)", "Both servers")
     tab.click("Save")
+    signed_in("owner").send(Server.backlog.restore(seen(ann, 2)))
+    tab.reload()
     expect tab.texts(css(".queue.upkeep :is(.task-title, .size)"))
       == ["Upgrade", "13 points", "Backups", "1 point"]
     tab.click(role(:link, "Upgrade"))

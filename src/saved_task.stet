@@ -30,13 +30,13 @@ pub data Task {
 
 // `turn` has each developer's tasks in the order that they took them, and `queue` has each kind's
 // waiting tasks by age.
-pub data TaskIndexes { status: store.Index<Text>, turn: store.Index<(Text, Int)>, queue: store.Index<(Int, Int)> }
+pub data TaskIndexes { status: store.Index<Text>, turn: store.Index<(Text, Int)>, queue: store.Index<Int> }
 
 pub TaskIndexes is store.Indexes<Int, Task> {
-  fn add_keys(edit self, number: Int, task: Task) {
+  fn add_keys(edit self, _number: Int, task: Task) {
     @status.add(task.status().name)
     if task.turn() is some(turn) { @turn.add((turn.developer_id, turn.entry_number)) }
-    if task.stage is :waiting { @queue.add((Int(task.details.kind), number)) }
+    if task.stage is :waiting { @queue.add(Int(task.details.kind)) }
   }
 }
 

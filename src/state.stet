@@ -125,8 +125,7 @@ pub fn State.has_newer_waiting(self, kind: Kind, number: Int) -> Bool {
   }
 
   // The board asks this for each waiting card, so it must not walk the queue.
-  queue = @tasks.all_by(it => it.queue).under(Int(kind))
-  for _ in queue.after((Int(kind), number)) { return true }
+  for _ in @tasks.all_with_key(it => it.queue, Int(kind)).after(number) { return true }
   false
 }
 
