@@ -47,6 +47,7 @@
 - A withdrawn task is no longer urgent. If it's restored, or moved to another kind, it queues by when it was first added.
 - A decision about a task is refused if the task has changed since the person's screen showed it, even if it has changed back. A comment isn't a change.
 - An edit that changes anything that the person may not is refused whole, with the reason, and logs nothing.
+- The edit form says which fields the person can't change, and why. If one locks after they've changed it, their change stays in the form, and Save is refused until they put it back.
 - A developer may have several tasks in hand.
 - A title has up to 120 characters, its notes 2,000, a comment 1,000, and the reason for a push, which is required, 200.
 - The board numbers the next 20 turns. The charts cover the last 40 turns and 12 weeks, and the balances cover all time.

@@ -101,6 +101,11 @@ pub fn revised(db: State, tx: Tx, number: Int, task: Task, details: Details) -> 
   Task { ..task, details, was_resized_by_owner: task.was_resized_by_owner or by_owner }
 }
 
+// The form shows these.
+pub fn locks(db: State, user: User, number: Int, task: Task) -> List<Lock> {
+  Lock.all.filter(lock => is_locked(db, user.role, number, task, lock))
+}
+
 fn permit_change(db: State, tx: Tx, number: Int, task: Task, lock: Lock) {
   if is_locked(db, tx.role, number, task, lock) { fail calls.forbidden(lock.reason) }
 }

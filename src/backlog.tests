@@ -188,6 +188,86 @@ test "once an owner has changed a task's size, its author can't, even after a ha
   })
 }
 
+fn open_edit_form(editor: TestClient) -> BrowserTab {
+  tab = editor.open_tab("/")
+  tab.click("More for Patch")
+  tab.click("Edit")
+  tab
+}
+
+test "the form says which fields can't be changed and why, and saves the rest" with test_tabs {
+  play(() => {
+    (ann, owner) = (invited("ann"), signed_in("owner"))
+    (has_newer, is_resized, editor) = (each(false, true), each(false, true), each("ann", "owner"))
+    add_tasks(ann, [("Patch", :upkeep, 3), ("Other", if has_newer { :upkeep } else { :legal }, 3)])
+    if is_resized {
+      edit_first(owner, it => { it.points = 13 })
+    }
+
+    tab = open_edit_form(signed_in(editor))
+    (title_locked, size_locked) = (has_newer and editor == "ann", is_resized and editor == "ann")
+    expect tab.is_visible(title_is_fixed) == title_locked
+    expect tab.count(css("input[readonly]")) == (if title_locked { 1 } else { 0 })
+    expect tab.is_visible(size_is_fixed) == size_locked
+    expect tab.is_disabled(role(:radio, "5")) == size_locked
+    tab.type("Notes (optional)", "By May")
+    tab.click("Save")
+    points = if is_resized { 13 } else { 3 }
+    expect card(ann, 1).summary.details
+      == Details { title: "Patch", kind: :upkeep, points, notes: "By May" }
+  })
+}
+
+test "a title that locks after it was typed is refused, and can be put back" with test_tabs {
+  play(() => {
+    (ann, bo) = (invited("ann"), invited("bo"))
+    add_tasks(ann, [("Patch", :upkeep, 3)])
+    tab = open_edit_form(ann)
+    tab.type("Title", "Rewrite")
+    tab.type("Notes (optional)", "By May")
+    add_tasks(bo, [("Backups", :upkeep, 3)])
+    wait(each(0s, 15s))  // The page may or may not have heard.
+    tab.click("Save")
+    expect tab.texts(css("dialog [role=alert]")) == [title_is_fixed]
+    expect card(ann, 1).summary.details == Details { title: "Patch", kind: :upkeep, points: 3 }
+
+    wait(15s)
+    tab.click("Put the title back")
+    tab.click("Save")
+    expect card(ann, 1).summary.details
+      == Details { title: "Patch", kind: :upkeep, points: 3, notes: "By May" }
+  })
+}
+
+test "a size that locks after it was chosen doesn't undo the owner's" with test_tabs {
+  play(() => {
+    ann = invited("ann")
+    add_tasks(ann, [("Patch", :upkeep, 3)])
+    tab = open_edit_form(ann)
+    tab.click(role(:radio, "5"))
+    tab.type("Notes (optional)", "By May")
+    edit_first(signed_in("owner"), it => { it.points = 13 })
+    wait(each(0s, 15s))
+    tab.click("Save")
+    expect card(ann, 1).summary.details == Details { title: "Patch", kind: :upkeep, points: 13 }
+
+    // The form asks about any part that two people have changed.
+    wait(15s)
+    if each(false, true) {
+      tab.click("Use theirs")
+    } else {
+      tab.click("Keep mine")
+      tab.click("Save")
+      expect tab.texts(css("dialog [role=alert]")) == [size_is_fixed]
+      tab.click("Put the size back")
+    }
+
+    tab.click("Save")
+    expect card(ann, 1).summary.details
+      == Details { title: "Patch", kind: :upkeep, points: 13, notes: "By May" }
+  })
+}
+
 // ## Withdrawing
 
 test "a withdrawn task is never handed out, until the owner restores it" with test_tabs {

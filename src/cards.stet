@@ -1,7 +1,7 @@
 // A task as the page gets it.
 import calls { Seen }
 import server/backend { Tx, User }
-import ../share/work { Details, Status }
+import ../share/work { Details, Lock, Status }
 import ./access { Move }
 import ./account
 import ./saved_task { Task }
@@ -20,6 +20,7 @@ pub data Card {
   taken: Stamp?,
   urgent_reason: Text?,
   moves: List<Move>,
+  locks: List<Lock>,  // It's empty unless they may edit the task.
 }
 
 // Returns the task that the caller saw, and its number, if it's unchanged and they may move it.
@@ -41,12 +42,14 @@ fn summary_of(number: Int, task: Task) -> Summary {
 }
 
 pub fn card_of(db: State, user: User, number: Int, task: Task) -> Card {
+  moves = access.moves(db, user, task)
   Card {
     summary: summary_of(number, task),
     added: stamp(db, user, task.author_id, task.added_at),
     taken: task.turn().map(turn => stamp(db, user, turn.developer_id, turn.at)),
     urgent_reason: task.urgency?.reason,
-    moves: access.moves(db, user, task),
+    locks: if moves.has(:revise) { access.locks(db, user, number, task) } else { [] },
+    moves,
   }
 }
 

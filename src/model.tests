@@ -251,7 +251,13 @@ fn try_edit(
   points: Points,
 ) {
   editor = team[Int(actor)]
-  was = card(editor, number).summary.details
+  shown = card(editor, number)
+  if model.allows(actor, :revise, number) {
+    expect shown.locks.has(:title) == not model.may_retitle(actor, number)
+    expect shown.locks.has(:size) == not model.may_size(actor, number, 21)
+  }
+
+  was = shown.summary.details
   now = Details { ..was, title: if retitles { "{was.title}+" } else { copy was.title }, points }
   is_valid = model.allows(actor, :revise, number)
     and (not retitles or model.may_retitle(actor, number))

@@ -2,7 +2,7 @@
 .choices { display: flex; flex-flow: row wrap; gap: 0.375rem; padding: 0; border: 0 }
 .choices legend { margin-block-end: 0 }
 .choices :global(small) { flex-basis: 100% }
-.choices:disabled label:not(:has(:checked)) { opacity: 0.5 }
+.choices label:has(:disabled:not(:checked)) { opacity: 0.5 }
 
 .choices label {
   position: relative;
@@ -24,3 +24,5 @@
   color: var(--kind-text, var(--primary-text));
   font-weight: 600;
 }
+
+.title-field { display: grid; gap: 0.375rem }

@@ -4,7 +4,7 @@ import icons { Icon }
 import widgets/dialog
 import widgets/toasts
 import ../../share/words
-import ../../share/work { Details, Kind, Reason, sizes }
+import ../../share/work { Details, Kind, Lock, Reason, sizes }
 import ../../src/account
 import ../../src/backlog
 import ../../src/cards { Card }
@@ -55,7 +55,7 @@ pub view EditTaskDialog(card: Card, on.close) {
       }
     >
       <h2>"Edit task #{card.summary.number}"</h2>
-      <TaskFields details={edit @draft} may_choose_kind={@me?.may.has(:change_kind) == true}/>
+      <TaskFields details={edit @draft} may_choose_kind={@me?.may.has(:change_kind) == true} card={card}/>
       <footer>
         <button type="button" on.click={on.close()}>"Cancel"</button>
         <button class="primary">"Save"</button>
@@ -89,8 +89,17 @@ pub view PushDialog(details: Details, on.push: Reason, on.close) {
   </dialog.AlertDialog>
 }
 
-view TaskFields(edit details: Draft<Details>, may_choose_kind: Bool) {
-  <Field label="Title" value={edit @details.title} required autofocus autocomplete="off"/>
+// `card` is the task that's being edited, if it isn't a new one.
+view TaskFields(edit details: Draft<Details>, may_choose_kind: Bool, card: Card? = none) {
+  live is_title_locked = card?.locks.has(:title) == true
+  live is_size_locked = card?.locks.has(:size) == true
+
+  <div class="title-field">
+    <Field label="Title" value={edit @details.title} readonly={@is_title_locked} required autofocus autocomplete="off"/>
+    if @is_title_locked and card?.summary.details.title is some(saved) {
+      <LockNote lock={:title} is_changed={@details.title.value() != saved} on.undo={@details.title.set(saved)}/>
+    }
+  </div>
   <fieldset class="choices" name="kind" disabled={not may_choose_kind}>
     <legend>"Kind of work"</legend>
     for kind in Kind.all {
@@ -107,10 +116,24 @@ view TaskFields(edit details: Draft<Details>, may_choose_kind: Bool) {
     <legend>"Size in points"</legend>
     for size in sizes {
       <label>
-        <input type="radio" name="points" value={size} checked={edit @details.points} required/>
+        <input type="radio" name="points" value={size} checked={edit @details.points} disabled={@is_size_locked} required/>
         "{size}"
       </label>
     }
+    if @is_size_locked and card?.summary.details.points is some(saved) {
+      <LockNote lock={:size} is_changed={@details.points.value() != saved} on.undo={@details.points.set(saved)}/>
+    }
   </fieldset>
   <div><label>"Notes (optional)" <textarea value={edit @details.notes}></textarea></label></div>
+}
+
+// A field can lock after it has been changed. The change stays until the person undoes it, so that
+// Save never quietly saves a part of their edit.
+view LockNote(lock: Lock, is_changed: Bool, on.undo) {
+  <small class="muted lock-note" role="status">
+    {lock.reason}
+    if is_changed {
+      " " <button type="button" class="link" on.click={on.undo()}>"Put the {lock.name} back"</button>
+    }
+  </small>
 }
