@@ -1,12 +1,17 @@
 // An invitation lasts only while whoever sent it is an owner who can sign in.
+import calls { Edit }
 import tasks
 import test_tabs
 import server/scenarios { TestClient, anonymous, checkpoint, kill, start, wait }
 import ../share/roles { Role }
+import ../share/work { Details }
 import ./account { mailed_code, signed_in }
+import ./backlog { add_tasks }
+import ./board { card, seen }
 import ./main { play }
 import ./people { id_of, invited }
 import ./reset
+import ./turns { reopen_large_task }
 
 with scenarios
 
@@ -131,6 +136,25 @@ test "an invitation that's sent or accepted as its sender is removed is never le
       expect went_through[2] and still_invited(owner).is_empty()
       expect owner.send(Server.people.list()).any(it => it.name == "x") == went_through[0]
     })
+  })
+}
+
+test "who sent an invitation, what was finished and the owner's sizes outlast a restart" {
+  play(() => {
+    (owner, ann) = (signed_in("owner"), invited("ann"))
+    x = invite(invited("bea", :owner), "x")
+    reopen_large_task(ann, ann)
+    add_tasks(ann, [("Rates", :legal, 3)])
+    small = card(ann, 2).summary.details
+    large = owner.send(Server.backlog.revise(2, Edit.of(small, Details { ..small, points: 8 })))
+    kill()
+    start([])
+
+    expect ann.send(Server.turns.hand_back(seen(ann, 1))) fails e and e.kind is :forbidden
+    expect ann.send(Server.backlog.revise(2, Edit.of(large, small))) fails e
+      and e.kind is :forbidden
+    owner.send(Server.people.set_disabled(id_of(owner, "bea"), true))
+    expect not joins_by(x)
   })
 }
 

@@ -147,7 +147,7 @@ test "a developer can hand back several tasks, latest first, which passes over n
 }
 
 // Ann takes a task of 21 points, someone finishes it, and she reopens it.
-fn reopen_large_task(ann: TestClient, finisher: TestClient) {
+pub fn reopen_large_task(ann: TestClient, finisher: TestClient) {
   add_tasks(ann, [("Patch", :upkeep, 21)])
   expect take_tasks(ann, 1) == [1]
   finisher.send(Server.turns.finish(seen(ann, 1)))
