@@ -1,19 +1,14 @@
 # Notes
 
 ## Open questions
-- **Does a change of shares apply to the past?** We assume not. Each task counts under the shares that held when it was taken, so new shares neither wipe out a debt nor invent one.
-- **Is a debt ever written off?** We assume not. A kind that has nothing waiting for months goes on earning its share, and gets many turns in a row when its work arrives. After 500 points of service work alone, legal got over 50 turns running, though its share had been cut to 0%. The alternative is to cap a debt, or let the owner clear it.
-- **What should a kind with a share of 0% get?** We follow the brief's rule to the letter. Such a kind earns nothing, but still gets a turn if every other kind with work waiting is further ahead of its share.
-- **Who wins a tie?** The brief doesn't say. We choose the kind with the larger share, and then the older task.
-- **Must names be unique?** They needn't be, so the log can't tell two people of one name apart. Every owner that ADMIN_EMAIL adds starts as "Product owner".
-- **Should there be a limit on tasks or comments?** There's none, so a developer's script could fill the server. The board sends every open task, which is about 10 MB for 4,000 of the largest, and a task's screen sends all its comments.
+There are none.
 
 ## Rules that always hold
 
 ### Who may see and do what
 - A visitor sees nothing but the forms for signing in. People join only by the product owner's invitation.
 - An observer sees the board, the mix, every task and the log, and changes none of them.
-- A developer also adds tasks, comments on them, takes the next one, and finishes or hands back their own. They can edit or withdraw a task that they added, while it's waiting and hasn't been pushed ahead. "The order" limits its title and size.
+- A developer also adds tasks, comments on them, takes the next one, and finishes or hands back their own. They can edit or withdraw a task that they added, while it's waiting and hasn't been pushed ahead. The limits on changing its title and size are under "The order".
 - A product owner can do all that to anyone's task. Only they set the shares, push a task ahead, move one to another kind, restore a withdrawn one, invite, name and disable people, and see email addresses.
 - An owner can't demote or disable themselves, so one is always left. Someone who has been disabled sees no more than a visitor.
 - Nobody joins by an invitation whose sender has since been disabled or stopped being an owner. Each one that hasn't been accepted ends at that moment, whatever role it offered, as if it had been withdrawn. Enabling or promoting its sender brings none back.
@@ -21,10 +16,12 @@
 
 ### The order
 - The next task is the oldest waiting one in the kind that's most points short of its share. A kind with nothing waiting is skipped.
+- A tie goes to the kind with the larger share, and then to the older task.
+- A kind with a share of 0% follows the same rule as any other. It earns nothing, but gets a turn if every other kind with work waiting is further ahead of its share.
 - Work that the owner has pushed ahead goes before all of that, in the order in which it was pushed.
 - Nobody gets any task but the next one, and nobody takes one in another's name.
 - Two developers never get the same task, even if they ask together.
-- Only the owner can override the order.
+- Only the owner can override the order. It isn't an override to hold a task while a colleague takes the next, and then hand it back.
 - A developer can't change a task's title while a newer task of its kind is waiting, urgent or not.
 - Once an owner has changed a task's size, only an owner may change it again, whatever happens to the task. The size that a task is added with isn't a change.
 - A new task joins the back of its queue.
@@ -33,6 +30,8 @@
 ### The accounts
 - The shares are whole percentages that add up to 100.
 - Each kind is charged exactly the points of its tasks that have been taken, urgent or not.
+- New shares don't apply to the past. Each task counts under the shares that held when it was taken.
+- A debt doesn't lapse. A kind that has nothing waiting goes on earning its share, and may get many turns in a row when its work arrives.
 - What some kinds are owed is exactly what the others are ahead by.
 - Only an owner can take finished work out of the accounts. So only they can hand back a task that has been finished since it was last taken, whoever finished it. That refunds it, and whoever takes it next starts afresh.
 - A task can't be edited once it has been taken, unless it's handed back.
@@ -49,6 +48,8 @@
 - An edit that changes anything that the person may not is refused whole, with the reason, and logs nothing.
 - The edit form says which fields the person can't change, and why. If one locks after they've changed it, their change stays in the form, and Save is refused until they put it back.
 - A developer may have several tasks in hand.
+- Names needn't be unique. Every owner that ADMIN_EMAIL adds starts as "Product owner".
+- There's no limit on the number of tasks or comments.
 - A title has up to 120 characters, its notes 2,000, a comment 1,000, and the reason for a push, which is required, 200.
 - The board numbers the next 20 turns. The charts cover the last 40 turns and 12 weeks, and the balances cover all time.
 - The log shows people's names and tasks' titles as they are now.

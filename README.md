@@ -6,7 +6,7 @@ A board for a product team whose legal changes, service improvements and upkeep 
 
 Open http://127.0.0.1:8081 and sign in with those, as the product owner. Set the shares on the board, and invite the others from Team. `stet run` prints their invitations, and needs Node 22.15 or later. Any product owner can demote or disable another, which ends the invitations that they sent and that haven't been accepted. People who have already accepted stay, so look through Team for anyone whom you don't know.
 
-NOTES.md has the rules, and the questions that the brief left open. To read the code, start at share/ledger.stet and share/rota.stet, which decide whose turn it is. src/rules.stet guards every change, src/access.stet says who may do what, and the screens are in site/src/.
+NOTES.md has the rules. To read the code, start at share/ledger.stet and share/rota.stet, which decide whose turn it is. src/rules.stet guards every change, src/access.stet says who may do what, and the screens are in site/src/.
 
 ## What's proved
 `stet prove --thorough` proves these for every mutation, and the server also checks them at each change:
@@ -37,13 +37,13 @@ The compiler also checks that the board's routes never look up a member's record
 - The bound of 21 and 42 points says nothing once an empty queue, urgent work or a hand-back has taken a kind outside it.
 - The rules for every mutation make it log its changes, but don't stop it logging something that didn't happen. Each of the board's and the team's mutations has its own claim for that.
 - They say nothing of a request that panics, which saves nothing. One would if a total didn't fit in 64 bits. That valid requests don't panic is only tested.
-- They're about this version's changes. Of data that another version saved, the server only checks the accounts and the urgent tasks' places, as it starts.
+- They're about this version's changes. Of data that another version saved, the server only checks the accounts and the urgent tasks' places, as it starts. The last section says what earlier builds didn't record.
 - The claims and the code share the small functions that read a task's status, turn and charge, and a kind's share and balance. The models below test those.
 
 ## What's only tested
 `stet test --thorough --scripts` covers the rest:
 - What the page shows, including the charts, the explanations and the log's wording. The tests compare those with answers that were worked out by hand. They also check that the keyboard reaches each tooltip. They don't cover every word, or how it looks.
-- The numbered turns, against two plain models that share none of the code's logic. One runs beside the whole server while the shares change and tasks are pushed ahead, handed back, withdrawn and moved. It also checks the accounts, and which moves each card offers.
+- The numbered turns, against two plain models that share none of the code's logic. One runs beside the whole server while the shares change and tasks are pushed ahead, handed back, edited, withdrawn and moved. It also checks the accounts, which moves each card offers, and which fields it locks.
 - The limits on text and sizes.
 - Signing in, invitations, roles and disabling an account, and that one owner is always left. A plain model says which links should work after any history of the team.
 - Developers who ask together, screens that are out of date, lost replies, crashes and restarts. Each simulated race tries only about ten orders.
