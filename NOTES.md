@@ -38,7 +38,7 @@ There are none.
 - Every change to a task or to the shares is logged under the name of whoever made it. The log is never rewritten, and no task is ever deleted.
 
 ## Other rules
-- Before Team disables or demotes an owner, it says that their invitations will end, and asks. It doesn't ask about anyone else.
+- Before Team disables or demotes an owner, it says that their invitations will end, and asks. It goes by the role that it's showing, and doesn't ask about anyone else.
 - A task is charged when it's taken, and not when it's finished.
 - A task that's handed back is refunded, and returns to the place in the queue that it had. An urgent one stays urgent.
 - A task that's put back and then pushed ahead again goes behind the other urgent work.

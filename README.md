@@ -29,7 +29,7 @@ It proves these for the functions that decide:
 - Inviting someone records who sent it. Disabling or demoting an owner removes the record of every invitation that they sent last, and of no other. That the links then stop working is only tested.
 - Inviting, renaming or disabling someone, or changing their role, changes no task, share or log entry.
 
-The compiler also checks that the board's routes never look up a member's record, which is where their email address is, and that no other route invites someone, disables them or sets their role.
+The compiler also checks that the board's routes never look up a member's record, which is where their email address is. And it checks that nobody is invited, disabled or given a role except by the three mutations that keep those records.
 
 ### Where the proofs stop
 - They take Stet's store on trust, and its word for who is calling and in what role.

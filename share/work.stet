@@ -26,8 +26,8 @@ pub data Details { title: Title, kind: Kind, points: Points, notes: Notes = "" }
 
 // A part of a task's details that its author may be unable to change.
 pub table Lock | reason: Str {
-  title | "Newer work of its kind is waiting, so only the product owner can change the title."
-  size  | "The product owner has changed the size, so only they can change it again."
+  title        | "Newer work of its kind is waiting, so only the product owner can change the title."
+  size         | "The product owner has changed the size, so only they can change it again."
 }
 
 pub table Status | label: Str {

@@ -61,7 +61,9 @@ pub spec fn may_change(db: State, tx: Tx, number: Int, was: Task, now: Details) 
 
 spec fn is_last_of_kind(db: State, number: Int, kind: Kind) -> Bool {
   every other_number: Int {
-    if db.tasks.row(other_number) is some(other) and other.stage is :waiting and other.details.kind == kind {
+    if db.tasks.row(other_number) is some(other)
+        and other.stage is :waiting
+        and other.details.kind == kind {
       other_number <= number
     }
   }

@@ -30,7 +30,11 @@ pub data Task {
 
 // `turn` has each developer's tasks in the order that they took them, and `queue` has each kind's
 // waiting tasks by age.
-pub data TaskIndexes { status: store.Index<Text>, turn: store.Index<(Text, Int)>, queue: store.Index<Int> }
+pub data TaskIndexes {
+  status: store.Index<Text>,
+  turn: store.Index<(Text, Int)>,
+  queue: store.Index<Int>,
+}
 
 pub TaskIndexes is store.Indexes<Int, Task> {
   fn add_keys(edit self, _number: Int, task: Task) {

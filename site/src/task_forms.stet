@@ -55,7 +55,11 @@ pub view EditTaskDialog(card: Card, on.close) {
       }
     >
       <h2>"Edit task #{card.summary.number}"</h2>
-      <TaskFields details={edit @draft} may_choose_kind={@me?.may.has(:change_kind) == true} card={card}/>
+      <TaskFields
+        details={edit @draft}
+        may_choose_kind={@me?.may.has(:change_kind) == true}
+        card={card}
+      />
       <footer>
         <button type="button" on.click={on.close()}>"Cancel"</button>
         <button class="primary">"Save"</button>
@@ -90,14 +94,25 @@ pub view PushDialog(details: Details, on.push: Reason, on.close) {
 }
 
 // `card` is the task that's being edited, if it isn't a new one.
-view TaskFields(edit details: Draft<Details>, may_choose_kind: Bool, card: Card? = none) {
+view TaskFields(edit details: Draft<Details>, may_choose_kind: Bool, card: read Card? = none) {
   live is_title_locked = card?.locks.has(:title) == true
   live is_size_locked = card?.locks.has(:size) == true
 
   <div class="title-field">
-    <Field label="Title" value={edit @details.title} readonly={@is_title_locked} required autofocus autocomplete="off"/>
+    <Field
+      label="Title"
+      value={edit @details.title}
+      readonly={@is_title_locked}
+      required
+      autofocus
+      autocomplete="off"
+    />
     if @is_title_locked and card?.summary.details.title is some(saved) {
-      <LockNote lock={:title} is_changed={@details.title.value() != saved} on.undo={@details.title.set(saved)}/>
+      <LockNote
+        lock={:title}
+        is_changed={@details.title.value() != saved}
+        on.undo={@details.title.set(saved)}
+      />
     }
   </div>
   <fieldset class="choices" name="kind" disabled={not may_choose_kind}>
@@ -116,12 +131,23 @@ view TaskFields(edit details: Draft<Details>, may_choose_kind: Bool, card: Card?
     <legend>"Size in points"</legend>
     for size in sizes {
       <label>
-        <input type="radio" name="points" value={size} checked={edit @details.points} disabled={@is_size_locked} required/>
+        <input
+          type="radio"
+          name="points"
+          value={size}
+          checked={edit @details.points}
+          disabled={@is_size_locked}
+          required
+        />
         "{size}"
       </label>
     }
     if @is_size_locked and card?.summary.details.points is some(saved) {
-      <LockNote lock={:size} is_changed={@details.points.value() != saved} on.undo={@details.points.set(saved)}/>
+      <LockNote
+        lock={:size}
+        is_changed={@details.points.value() != saved}
+        on.undo={@details.points.set(saved)}
+      />
     }
   </fieldset>
   <div><label>"Notes (optional)" <textarea value={edit @details.notes}></textarea></label></div>
@@ -130,10 +156,11 @@ view TaskFields(edit details: Draft<Details>, may_choose_kind: Bool, card: Card?
 // A field can lock after it has been changed. The change stays until the person undoes it, so that
 // Save never quietly saves a part of their edit.
 view LockNote(lock: Lock, is_changed: Bool, on.undo) {
-  <small class="muted lock-note" role="status">
+  <small class="muted" role="status">
     {lock.reason}
     if is_changed {
-      " " <button type="button" class="link" on.click={on.undo()}>"Put the {lock.name} back"</button>
+      " "
+      <button type="button" class="link" on.click={on.undo()}>"Put the {lock.name} back"</button>
     }
   </small>
 }
