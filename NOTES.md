@@ -1,21 +1,21 @@
 # Notes
 
 ## Open questions
-There are none.
+- Should new shares refuse a close whose form was already open? For now they don't, since they change none of the period's points. The period records the shares that hold as it closes.
 
 ## Rules that always hold
 
 ### Who may see and do what
 - A visitor sees nothing but the forms for signing in. People join only by the product owner's invitation.
-- An observer sees the board, the mix, every task and the log, and changes none of them.
+- An observer sees the board, the mix of every period, every task and the log, and changes none of them.
 - A developer also adds tasks, comments on them, takes the next one, and finishes or hands back their own. They can edit or withdraw a task that they added, while it's waiting and hasn't been pushed ahead. The limits on changing its title and size are under "The order".
-- A product owner can do all that to anyone's task. Only they set the shares, push a task ahead, move one to another kind, restore a withdrawn one, invite, name and disable people, and see email addresses.
+- A product owner can do all that to anyone's task. Only they set the shares, close a period, push a task ahead, move one to another kind, restore a withdrawn one, invite, name and disable people, and see email addresses.
 - An owner can't demote or disable themselves, so one is always left. Someone who has been disabled sees no more than a visitor.
 - Nobody joins by an invitation whose sender has since been disabled or stopped being an owner. Each one that hasn't been accepted ends at that moment, whatever role it offered, as if it had been withdrawn. Enabling or promoting its sender brings none back.
 - An invitation belongs to whoever sent it last.
 
 ### The order
-- The next task is the oldest waiting one in the kind that's most points short of its share. A kind with nothing waiting is skipped.
+- The next task is the oldest waiting one in the kind that's most points short of its share, by the open period's balances. A kind with nothing waiting is skipped.
 - A tie goes to the kind with the larger share, and then to the older task.
 - A kind with a share of 0% follows the same rule as any other. It earns nothing, but gets a turn if every other kind with work waiting is further ahead of its share.
 - Work that the owner has pushed ahead goes before all of that, in the order in which it was pushed.
@@ -30,12 +30,25 @@ There are none.
 ### The accounts
 - The shares are whole percentages that add up to 100.
 - Each kind is charged exactly the points of its tasks that have been taken, urgent or not.
+- A kind's balance is what it brought forward, plus its due, less what it took, plus refunds. Due and taken count only the period's own tasks.
 - New shares don't apply to the past. Each task counts under the shares that held when it was taken.
-- A debt doesn't lapse. A kind that has nothing waiting goes on earning its share, and may get many turns in a row when its work arrives.
+- A debt doesn't lapse, and only an owner's close writes anything off. A kind that has nothing waiting goes on earning its share, and may get many turns in a row when its work arrives.
 - What some kinds are owed is exactly what the others are ahead by.
 - Only an owner can take finished work out of the accounts. So only they can hand back a task that has been finished since it was last taken, whoever finished it. That refunds it, and whoever takes it next starts afresh.
 - A task can't be edited once it has been taken, unless it's handed back.
-- Every change to a task or to the shares is logged under the name of whoever made it. The log is never rewritten, and no task is ever deleted.
+- Every change to a task or to the shares, and every close, is logged under the name of whoever made it. The log is never rewritten, and no task is ever deleted.
+
+### Periods
+- One period is always open. An owner may close it, even if it's empty, and the next begins at once. Nothing closes by itself, and a close can't be undone.
+- A task belongs to the period in which it was taken, wherever it's finished. Whatever was taken before there were periods is in the first.
+- A kind that's owed carries what the owner enters, from 0 to all that it's owed, to a hundredth of a point.
+- The kinds that are ahead carry the same total between them, in proportion to how far ahead each is. If there are two, the earlier in the order legal, service, upkeep is rounded toward 0 to a hundredth, and the other takes the remainder.
+- The rest of each balance is written off. A close never leaves a kind owed more, further ahead, or on the other side of its share.
+- Each period brings forward exactly what the one before carried.
+- A closed period's figures never change, whatever later happens to its tasks or the shares.
+- A close changes no task, queue, urgency or share, nor who may hand a task back.
+- A close is refused if the period has been closed, or its figures have changed, since the form showed them. A refused close changes nothing.
+- Handing back a task of the open period removes it from that period. Handing back one of a closed period reverses its whole charge in the open period, as a refund, under the shares at which it was taken and whatever has been written off since.
 
 ## Other rules
 - Before Team disables or demotes an owner, it says that their invitations will end, and asks. It goes by the role that it's showing, and doesn't ask about anyone else.
@@ -51,8 +64,15 @@ There are none.
 - Names needn't be unique. Every owner that ADMIN_EMAIL adds starts as "Product owner".
 - There's no limit on the number of tasks or comments.
 - A title has up to 120 characters, its notes 2,000, a comment 1,000, and the reason for a push, which is required, 200.
-- The board numbers the next 20 turns. The charts cover the last 40 turns and 12 weeks, and the balances cover all time.
-- The log shows people's names and tasks' titles as they are now.
+- A period's name has up to 60 characters that aren't all blank, and needn't be unique.
+- The first period begins with the log's first entry, so a board on which nothing has happened shows no date for it.
+- The figures that a close depends on are each kind's brought forward, due, taken, urgent and refunds. If they change and change back before the form hears of it, the close is accepted.
+- The form for a close starts with all that each kind is owed. If the figures change while it's open, it shows the new ones and stops the next press. It keeps what was typed, and an amount that wasn't typed follows its kind's balance.
+- The board and Mix show the open period. Mix also has each closed period, newest first, and all time, each at its own address.
+- All time counts each task that's now taken once, whichever period it's in, and adds what has been written off.
+- The board numbers the next 20 turns. The charts cover the last 40 turns and 12 weeks, whichever periods those are in, and a closed period has neither chart.
+- Turn by turn marks each close among its turns, and ends at the current balances. A turn that's handed back in its own period is left out. One of a closed period stays, and its refund is a step of its own.
+- The log and the closed periods show people's names as they are now, and the log does the same with tasks' titles.
 - A task's size is 1, 2, 3, 5, 8, 13 or 21 points.
 - Until the owner sets them, the shares are 30% legal changes, 40% service improvements and 30% upkeep.
 - The button takes whichever task is next when the server gets the request, which may not be the one that was on the screen. The page says which it was.
