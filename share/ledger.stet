@@ -1,5 +1,6 @@
-// The accounts. Each task that's taken is charged to its own kind, and every kind earns its share
-// of that task's points. What a kind has earned and not yet spent is what it's owed.
+// A period's accounts. Each task that's taken is charged to its own kind, and every kind earns its
+// share of that task's points. A kind is owed what it has earned and not yet spent, on top of what
+// earlier periods have left it.
 import json { Json }
 import ./work { Kind, Points }
 
@@ -22,7 +23,31 @@ pub type Hundredths = Int
 // One task's entry in the accounts, with the shares that held when it was taken.
 pub data Charge { kind: Kind, points: Points, shares: Shares }
 
-pub data Account { earned: Hundredths = 0, spent_points: Int = 0 }
+// A number for each kind.
+pub data Amounts { legal: Int = 0, service: Int = 0, upkeep: Int = 0 }
+
+pub fn Amounts.by(amount: fn(Kind) -> Int) -> Amounts {
+  Amounts { legal: amount(:legal), service: amount(:service), upkeep: amount(:upkeep) }
+}
+
+pub fn Amounts.get(self, kind: Kind) -> Int {
+  match kind {
+    :legal => @legal
+    :service => @service
+    :upkeep => @upkeep
+  }
+}
+
+pub fn Amounts.total(self) -> Int { @legal + @service + @upkeep }
+
+// `earned` and `spent_points` count only the period's own tasks. `refunds` reverses the charges of
+// earlier periods' tasks that were handed back in this one.
+pub data Account {
+  earned: Hundredths = 0,
+  spent_points: Int = 0,
+  brought_forward: Hundredths = 0,
+  refunds: Hundredths = 0,
+}
 
 pub data Ledger {
   legal: Account = Account {},
@@ -35,6 +60,17 @@ pub Shares is Json
 pub Account is Json
 pub Ledger is Json
 
+// The accounts of a period that has just begun.
+pub fn Ledger.bringing_forward(carried: Amounts) -> Ledger {
+  claim every kind: Kind { result.owed(kind) == carried.get(kind) }
+
+  Ledger {
+    legal: Account { brought_forward: carried.legal },
+    service: Account { brought_forward: carried.service },
+    upkeep: Account { brought_forward: carried.upkeep },
+  }
+}
+
 pub fn Ledger.account(self, kind: Kind) -> Account {
   match kind {
     :legal => @legal
@@ -46,7 +82,7 @@ pub fn Ledger.account(self, kind: Kind) -> Account {
 // How far a kind is short of its share. It's negative for one that's ahead.
 pub fn Ledger.owed(self, kind: Kind) -> Hundredths {
   account = @account(kind)
-  account.earned - 100 * account.spent_points
+  account.brought_forward + account.earned - 100 * account.spent_points + account.refunds
 }
 
 pub fn Ledger.total_points(self) -> Int {
@@ -69,8 +105,26 @@ pub fn Ledger.charged(self, charge: Charge) -> Ledger {
   @posted(charge.kind, charge.points, charge.shares)
 }
 
+// Removes one of this period's own tasks.
 pub fn Ledger.refunded(self, charge: Charge) -> Ledger {
   @posted(charge.kind, -charge.points, charge.shares)
+}
+
+// Reverses the whole charge for a task of a closed period.
+pub fn Ledger.refunded_after_close(self, charge: Charge) -> Ledger {
+  claim every kind: Kind {
+    result.owed(kind)
+      == @owed(kind)
+        - charge.points * charge.shares.percent(kind)
+        + (if kind == charge.kind { charge.points * 100 } else { 0 })
+  }
+
+  charged = Ledger {}.charged(charge)
+  Ledger {
+    legal: Account { ..@legal, refunds: @legal.refunds - charged.owed(:legal) },
+    service: Account { ..@service, refunds: @service.refunds - charged.owed(:service) },
+    upkeep: Account { ..@upkeep, refunds: @upkeep.refunds - charged.owed(:upkeep) },
+  }
 }
 
 // Nobody can move the accounts by taking a task and handing it back.
@@ -88,6 +142,7 @@ fn Ledger.posted(self, kind: Kind, points: Int, shares: Shares) -> Ledger {
 
 fn Account.posted(self, points: Int, share: Percent, is_own: Bool) -> Account {
   Account {
+    ..self,
     earned: @earned + points * share,
     spent_points: if is_own { @spent_points + points } else { @spent_points },
   }
