@@ -57,6 +57,7 @@ pub data Ledger {
 
 // These are saved, and the whole team may see every part of them.
 pub Shares is Json
+pub Amounts is Json
 pub Account is Json
 pub Ledger is Json
 

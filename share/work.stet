@@ -22,6 +22,9 @@ pub type Reason = Text
 pub type Comment = Text
   where not it.is_blank() and it.char_count() <= 1_000, "Write a comment of up to 1,000 characters."
 
+pub type PeriodName = Text
+  where not it.is_blank() and it.char_count() <= 60, "Enter a name of up to 60 characters."
+
 pub data Details { title: Title, kind: Kind, points: Points, notes: Notes = "" }
 
 // A part of a task's details that its author may be unable to change.

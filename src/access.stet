@@ -6,7 +6,7 @@ import ../share/roles { Role }
 import ../share/rota { Rota }
 import ../share/work { Details, Lock, Status }
 import ./saved_task { Task }
-import ./state { Entry, State }
+import ./state { Entry, Figures, State }
 
 // What someone may do whichever task it's about, and the lowest role that may.
 pub table Action | least: Role | refusal: Str {
@@ -15,6 +15,7 @@ pub table Action | least: Role | refusal: Str {
   comment        | :developer  | "An observer can't comment."
   change_kind    | :owner      | "Only the product owner can change a task's kind."
   set_shares     | :owner      | "Only the product owner can set the shares."
+  close_period   | :owner      | "Only the product owner can close a period."
   manage_people  | :owner      | "Only the product owner can manage the team."
 }
 
@@ -123,6 +124,8 @@ fn is_locked(db: State, rank: Int, number: Int, task: Task, lock: Lock) -> Bool 
 // User, which a visitor's request doesn't have.
 
 pub fn current_rota(db: State, _user: User) -> Rota { db.rota() }
+
+pub fn open_figures(db: State, _user: User) -> Figures { db.open_figures() }
 
 pub fn all_tasks(db: State, _user: User) -> List<(Int, Task)> { db.tasks.all().to_list() }
 

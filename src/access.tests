@@ -9,6 +9,7 @@ import ./board { card, seen }
 import ./cards { send_move }
 import ./main { play }
 import ./people { id_of, invited }
+import ./periods { closing }
 import ./reset
 import ./steering
 import ./turns { take_tasks }
@@ -92,13 +93,15 @@ table task_for(move: Move) -> Int {
   :push_ahead or :revise or :withdraw => 5
 }
 
-// Stet can't make up arguments that agree with a saved task or the shares, so the scenes send
-// these. They also ask about one of the two addresses.
+// Stet can't make up arguments that agree with a saved task, the shares or a period, so the scenes
+// send these. They also ask about one of the two addresses.
 fn probe(outsider: TestClient, owner: TestClient) {
   _ = outsider.post_call(Server.reset.send_link("ann@example.com"))
   _ = outsider.post_call(Server.account.sign_in("ann@example.com", "a-wrong-one"))
   shares = owner.send(Server.board.show()).rota.shares
   _ = outsider.post_call(Server.steering.set_shares(Edit.of(shares, shares)))
+  expect outsider.send(closing(owner, "Q1", [0, 0, 0])) fails refusal
+    and refusal.kind is :forbidden | :signed_out
   for move in Move.all {
     expect send_move(outsider, move, card(owner, task_for(move)).summary) fails e
       and e.kind is :forbidden | :signed_out
@@ -141,7 +144,9 @@ fn set_up_users(name: Str) -> Customer {
   Customer {
     people: [user],
     staff: [copy owner],
-    staff_only: ["/_calls/people/*", "/_calls/steering/*", "/_calls/backlog/restore"],
+    staff_only: [
+      "/_calls/people/*", "/_calls/steering/*", "/_calls/backlog/restore", "/_calls/periods/close",
+    ],
     refused: [
       (signed_out, "/_calls/account/me {reads}"),
       (observer, not_for_observers),
@@ -171,4 +176,5 @@ fn fill_board(developer: TestClient, owner: TestClient) {
 
   developer.send(Server.backlog.withdraw(seen(owner, own)))
   owner.send(Server.backlog.restore(seen(owner, own)))
+  owner.send(closing(owner, "Q1", [0, 0, 0]))
 }

@@ -84,6 +84,10 @@ fn describe(event: Event) -> (Text, Text) {
       parts = Kind.all.map(kind => "{kind.short_label} {shares.percent(kind)}%")
       ("set the shares", "{parts.join(", ")}.")
     }
+    :period_closed(name, carried, written_off) => {
+      parts = Kind.all.map(kind => settlement(kind, carried.get(kind), written_off.get(kind)))
+      ("closed the period “{name}”", parts.join(" "))
+    }
   }
 }
 
@@ -106,6 +110,11 @@ fn differences(was: Details, now: Details) -> List<Text> {
 
   if now.notes != was.notes { found.push("Its notes changed.") }
   found
+}
+
+fn settlement(kind: Kind, carried: Int, written_off: Int) -> Text {
+  "{kind.short_label} {standing(carried + written_off)}: {words.decimal(carried)} carried, "
+    + "and {words.decimal(written_off)} written off."
 }
 
 fn standing(owed: Int) -> Text {

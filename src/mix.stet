@@ -6,7 +6,7 @@ import ../share/rota { Rota }
 import ../share/work { Kind }
 import ./access
 import ./saved_task { Task }
-import ./state { State }
+import ./state { Figures, State }
 
 const weeks_shown = 12
 const turns_shown = 40
@@ -15,13 +15,20 @@ const turns_shown = 40
 pub data Week { monday: time.Date, points: List<Int> }
 
 // `balances` has the accounts before the latest turns, and then after each of them.
-pub data Report { rota: Rota, urgent_points: List<Int>, weeks: List<Week>, balances: List<Ledger> }
+pub data Report {
+  rota: Rota,
+  open: Figures,
+  urgent_points: List<Int>,
+  weeks: List<Week>,
+  balances: List<Ledger>,
+}
 
 export query report(user: User, now: Now, db: State) -> Report {
   rows = access.tasks_with(db, user, :done) + access.tasks_with(db, user, :in_progress)
   taken = rows.map(row => row.1).sorted_by(task => task.turn()?.entry_number else 0)
   Report {
     rota: access.current_rota(db, user),
+    open: access.open_figures(db, user),
     urgent_points: points_by_kind(taken, task => task.urgency is not none),
     weeks: latest_weeks(taken, now),
     balances: latest_balances(taken),

@@ -4,12 +4,13 @@
 // These follow NOTES.md and read the saved fields. Don't have them call access.stet or cards.stet,
 // or a mistake there would change the claims too.
 import server/backend { Tx }
+import ../share/ledger { Amounts }
 import ../share/roles { Role }
 import ../share/work { Details, Kind }
 import ./access { Move }
 import ./cards { Summary }
 import ./saved_task { Task, Turn }
-import ./state { Entry, Event, State }
+import ./state { Entry, Event, Figures, State }
 
 pub spec fn is_developer(tx: Tx) -> Bool { tx.role >= Role.developer.rank }
 pub spec fn is_owner(tx: Tx) -> Bool { tx.role >= Role.owner.rank }
@@ -67,6 +68,12 @@ spec fn is_last_of_kind(db: State, number: Int, kind: Kind) -> Bool {
       other_number <= number
     }
   }
+}
+
+// The owner saw the open period as it is now, and no kind is to carry more than it's owed.
+pub spec fn is_valid_close(db: State, seen: Figures, chosen: Amounts) -> Bool {
+  seen == db.open_figures()
+    and every kind: Kind { chosen.get(kind) == 0 or 0 < chosen.get(kind) <= db.ledger.owed(kind) }
 }
 
 // This task was saved, no other changed, the shares stayed, and the log gained just this event.

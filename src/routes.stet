@@ -10,6 +10,7 @@ import ./backlog
 import ./board
 import ./mix
 import ./people
+import ./periods
 import ./register
 import ./reset
 import ./state { database }
@@ -41,6 +42,7 @@ pub fn add(edit router: backend.Router) {
   backlog.add_routes(edit router)
   board.add_routes(edit router)
   mix.add_routes(edit router)
+  periods.add_routes(edit router)
   register.add_routes(edit router)
   steering.add_routes(edit router)
   turns.add_routes(edit router)

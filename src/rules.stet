@@ -9,7 +9,7 @@ pub State is saved_state.Stored {
 
   fn rules(before: State, after: State, edit tx: Tx) {
     // A new table won't compile until it's listed here.
-    State { names, invitations, tasks, log, shares, ledger: _ } = after
+    State { names, invitations, tasks, log, periods: _, shares, ledger: _ } = after
     (is_developer, is_owner) = (tx.role >= Role.developer.rank, tx.role >= Role.owner.rank)
 
     // The first owner's account is given its name as it's made.
@@ -128,6 +128,13 @@ pub State is saved_state.Stored {
     kept_accounts = checks.keeps_rule("the accounts are the sum of the tasks taken", adds_up)
     proved require kept_accounts
 
+    is_accounted_for = Kind.all.all(kind => balance_adds_up(before, after, kind))
+    kept_debts = checks.keeps_rule(
+      "a balance is what all the tasks left, less what closes wrote off",
+      is_accounted_for,
+    )
+    proved require kept_debts
+
     kept_places =
       checks.keeps_rule("an urgent task's place is its push", places_follow_log(before, after))
     proved require kept_places
@@ -152,6 +159,7 @@ fn is_taken_in_turn(before: State, after: State, tx: Tx) -> Bool {
         and new_task?.details == old_task?.details
         and turn.developer_id == tx.user_id
         and turn.shares == before.shares
+        and turn.period == before.open_period()
         and turn.entry_number == before.next_entry_number())
   })
 }
@@ -247,16 +255,37 @@ fn is_logged(before: State, after: State) -> Bool {
     and (after.shares == before.shares or entry?.event == Event.shares_set(after.shares))
 }
 
+// The open period's due and taken count just its own tasks, so a new period's start from 0.
 fn account_adds_up(before: State, after: State, kind: Kind) -> Bool {
-  (was, now) = (before.ledger.account(kind), after.ledger.account(kind))
+  period = after.open_period()
+  was = if before.open_period() == period { before.ledger.account(kind) } else { Account {} }
+  now = after.ledger.account(kind)
   spent = after.tasks.total_change(before.tasks, task => {
-    if task.turn() is not none and task.details.kind == kind { task.details.points } else { 0 }
+    if task.turn()?.period == period { points_spent(task, kind) } else { 0 }
   })
 
   earned = after.tasks.total_change(before.tasks, task => {
-    task.details.points * (task.turn()?.shares.percent(kind) else 0)
+    if task.turn()?.period == period { amount_earned(task, kind) } else { 0 }
   })
 
   spent == i128(now.spent_points) - i128(was.spent_points)
     and earned == i128(now.earned) - i128(was.earned)
+}
+
+// This counts the tasks of every period, so it's also what makes a late refund a whole one.
+fn balance_adds_up(before: State, after: State, kind: Kind) -> Bool {
+  from_tasks = after.tasks.total_change(before.tasks, task => {
+    amount_earned(task, kind) - 100 * points_spent(task, kind)
+  })
+
+  written_off = after.periods.total_change(before.periods, period => period.written_off(kind))
+  from_tasks - written_off == i128(after.ledger.owed(kind)) - i128(before.ledger.owed(kind))
+}
+
+fn points_spent(task: Task, kind: Kind) -> Int {
+  if task.turn() is not none and task.details.kind == kind { task.details.points } else { 0 }
+}
+
+fn amount_earned(task: Task, kind: Kind) -> Hundredths {
+  task.details.points * (task.turn()?.shares.percent(kind) else 0)
 }

@@ -5,8 +5,8 @@ import ../share/rota { Ticket }
 import ../share/work { Details, Reason, Status }
 
 // Who took a task and when. `entry_number` is its place in the log, which orders turns even if the
-// clock doesn't.
-pub data Turn { developer_id: Text, at: Moment, shares: Shares, entry_number: Int }
+// clock doesn't. One that was saved before there were periods is in the first.
+pub data Turn { developer_id: Text, at: Moment, shares: Shares, entry_number: Int, period: Int = 1 }
 
 // A reopened task is in progress again, but its work has been finished once in this turn.
 pub type Stage = waiting | in_progress(Turn) | done(Turn) | withdrawn | reopened(Turn)
@@ -28,12 +28,13 @@ pub data Task {
   was_resized_by_owner: Bool = false,
 }
 
-// `turn` has each developer's tasks in the order that they took them, and `queue` has each kind's
-// waiting tasks by age.
+// `turn` has each developer's tasks in the order that they took them, `queue` has each kind's
+// waiting tasks by age, and `urgent` has the urgent tasks that were taken in each period.
 pub data TaskIndexes {
   status: store.Index<Text>,
   turn: store.Index<(Text, Int)>,
   queue: store.Index<Int>,
+  urgent: store.Index<Int>,
 }
 
 pub TaskIndexes is store.Indexes<Int, Task> {
@@ -41,6 +42,7 @@ pub TaskIndexes is store.Indexes<Int, Task> {
     @status.add(task.status().name)
     if task.turn() is some(turn) { @turn.add((turn.developer_id, turn.entry_number)) }
     if task.stage is :waiting { @queue.add(Int(task.details.kind)) }
+    if task.urgency is not none and task.turn() is some(turn) { @urgent.add(turn.period) }
   }
 }
 

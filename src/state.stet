@@ -4,10 +4,11 @@ part rules
 import server/members
 import server/saved_state { Tx }
 import server/store
-import ../share/ledger { Charge, Hundredths, Ledger, Shares }
+import ../share/ledger { Account, Amounts, Charge, Hundredths, Ledger, Shares }
 import ../share/roles { Role }
 import ../share/rota { Rota, Ticket }
-import ../share/work { Comment, Details, Kind, Reason }
+import ../share/work { Comment, Details, Kind, PeriodName, Reason }
+import ./saved_period { ClosedPeriod }
 import ./saved_task { Task, TaskIndexes, Turn }
 
 // A form shows the message that follows each `where`.
@@ -28,6 +29,7 @@ pub type Event =
   | restored
   | commented(Comment)
   | shares_set(Shares)
+  | period_closed(name: PeriodName, carried: Amounts, written_off: Amounts)
 
 pub data Entry { at: Moment, actor_id: Text, task_number: Int?, event: Event }
 pub data EntryIndexes { task: store.Index<Int> }
@@ -60,8 +62,11 @@ pub type State {
   // What everyone has done, numbered from 1 in the order that they did it.
   pub log: store.Table<Int, Entry, store.InMemory, EntryIndexes> = store.Table(),
 
+  // The periods that have been closed, numbered from 1.
+  pub periods: store.Table<Int, ClosedPeriod> = store.Table(),
+
   pub shares: Shares = Shares { legal: 30, service: 40, upkeep: 30 },
-  pub ledger: Ledger = Ledger {},
+  pub ledger: Ledger = Ledger {},  // The open period's accounts.
 }
 
 pub State is store.Tables
@@ -75,6 +80,21 @@ pub const store_options: saved_state.Options = saved_state.Options {
     names: :confirmed_emails,
     top_role: Role.owner.rank,  // so that an owner who leaves can be removed by another
   },
+}
+
+pub fn State.open_period(self) -> Int { @periods.size() + 1 }
+
+// A period's number, and all that a close would freeze of it.
+pub data Figures { period: Int, ledger: Ledger, urgent_points: Amounts }
+
+pub fn State.open_figures(self) -> Figures {
+  period = @open_period()
+  urgent = @tasks.all_with_key(it => it.urgent, period).values()
+  urgent_points = Amounts.by(kind => {
+    urgent.sum(task => if task.details.kind == kind { task.details.points } else { 0 })
+  })
+
+  Figures { period, ledger: @ledger, urgent_points }
 }
 
 pub fn State.rota(self) -> Rota {

@@ -228,8 +228,15 @@ test "the accounts are the sum of the tasks taken" {
   expect broken_by("bo", (db, tx) => db.save_task(tx, 4, task_by("ann"), :added(patch))) == rule
 }
 
+test "a balance is what all the tasks left, less what closes wrote off" {
+  expect broken_by("pat", (db, _) => {
+    db.ledger.legal.refunds -= 1
+    db.ledger.upkeep.refunds += 1
+  }) == "a balance is what all the tasks left, less what closes wrote off"
+}
+
 // Adds a point to both sides of an account.
-fn pad(edit account: ledger.Account) {
+fn pad(edit account: Account) {
   account.earned += 100
   account.spent_points += 1
 }

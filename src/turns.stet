@@ -60,6 +60,7 @@ export mutation take_next(edit db: State, edit tx: Tx) -> Taken {
     at: tx.now,
     shares: db.shares,
     entry_number: db.next_entry_number(),
+    period: db.open_period(),
   })
 
   charge = task.charge() else panic("it has just been taken")
@@ -134,6 +135,11 @@ export mutation hand_back(edit db: State, edit tx: Tx, seen: Seen<Summary>) {
 
   (number, task) = seen_task(db, tx, seen, :hand_back)
   charge = task.charge() else panic("it's in progress")
-  db.ledger = db.ledger.refunded(charge)
+  db.ledger = if task.turn()?.period == db.open_period() {
+    db.ledger.refunded(charge)
+  } else {
+    db.ledger.refunded_after_close(charge)
+  }
+
   db.save_task(tx, number, Task { ..task, stage: :waiting }, :handed_back(charge))
 }

@@ -1,0 +1,74 @@
+// Closing the open period.
+import calls { Seen }
+import server/backend { Tx }
+import ../share/carry
+import ../share/ledger { Amounts, Ledger }
+import ../share/work { Kind, PeriodName }
+import ./access
+import ./promises { is_owner, is_valid_close, logged }
+import ./saved_period { ClosedPeriod }
+import ./state { Figures, State }
+
+// `chosen` has what each kind that's owed will carry, in hundredths of a point, and 0 for the rest.
+// allow(mass-assignment): the figures that the owner saw are only compared with the saved ones.
+export mutation close(
+  edit db: State,
+  edit tx: Tx,
+  seen: Seen<Figures>,
+  name: PeriodName,
+  chosen: Amounts,
+) {
+  claim succeeds == (is_owner(tx) and is_valid_close(old db, seen.value, chosen))
+
+  // It freezes the figures that the owner saw, and carries what they chose.
+  claim if succeeds {
+    db.periods.row(seen.value.period) is some(closed)
+      and closed.name == name
+      and closed.ledger == seen.value.ledger
+      and closed.urgent_points == seen.value.urgent_points
+      and carry.is_shared_out(closed.ledger, chosen, closed.carried)
+  }
+
+  claim if succeeds {
+    db.periods.row(seen.value.period) is some(closed)
+      and db.log.row((old db).log.size() + 1)?.event is some(event)
+      and logged(old db, db, none, event)
+      and event is :period_closed(logged_name, carried, written_off)
+      and logged_name == name
+      and carried == closed.carried
+      and every kind: Kind {
+        carried.get(kind) + written_off.get(kind) == closed.ledger.owed(kind)
+      }
+  }
+
+  access.permit(tx, :close_period)
+  figures = db.open_figures()
+  seen.check_unchanged(
+    figures,
+    if seen.value.period == figures.period {
+      "The figures have changed, so nothing was closed. Check them, and confirm again."
+    } else {
+      "That period has already been closed. These are the figures of the one that's open now."
+    },
+  )
+
+  for kind in Kind.all {
+    if not carry.may_choose(db.ledger, kind, chosen.get(kind)) {
+      fail calls.invalid("{kind.short_label} can only carry from 0 to all that it's owed.")
+    }
+  }
+
+  carried = carry.carried(db.ledger, chosen)
+  db.periods.insert(figures.period, ClosedPeriod {
+    name,
+    closed_at: tx.now,
+    closer_id: tx.user_id,
+    shares: db.shares,
+    ledger: db.ledger,
+    urgent_points: figures.urgent_points,
+    carried,
+  })
+
+  db.record(tx, none, :period_closed(name, carried, carry.written_off(db.ledger, carried)))
+  db.ledger = Ledger.bringing_forward(carried)
+}
