@@ -9,7 +9,7 @@ pub State is saved_state.Stored {
 
   fn rules(before: State, after: State, edit tx: Tx) {
     // A new table won't compile until it's listed here.
-    State { names, invitations, tasks, log, periods: _, shares, ledger: _ } = after
+    State { names, invitations, tasks, log, periods, shares, ledger: _ } = after
     (is_developer, is_owner) = (tx.role >= Role.developer.rank, tx.role >= Role.owner.rank)
 
     // The first owner's account is given its name as it's made.
@@ -86,6 +86,40 @@ pub State is saved_state.Stored {
       keeps_owners_sizes(before, after, is_owner),
     )
     proved require kept_sizes
+
+    kept_closed = tx.keeps_rule(
+      "a closed period never changes",
+      periods.all_old_rows(before.periods, _ => false),
+    )
+    proved require kept_closed
+
+    is_own_close = periods.all_changes(before.periods, (number, _, closed) => {
+      is_owner
+        and number == before.open_period()
+        and closed?.closer_id == tx.user_id
+        and closed?.closed_at == tx.now
+    })
+
+    kept_closers = tx.keeps_rule("only the owner closes a period, in their own name", is_own_close)
+    proved require kept_closers
+
+    kept_figures = tx.keeps_rule(
+      "a close keeps the period's figures, and changes no task or share",
+      closes_as_it_stands(before, after),
+    )
+    proved require kept_figures
+
+    kept_sides = tx.keeps_rule(
+      "a close leaves no kind further from its share, or on the other side",
+      only_writes_off(before, after),
+    )
+    proved require kept_sides
+
+    kept_carried = tx.keeps_rule(
+      "a period brings forward what the one before carried",
+      brings_forward(before, after),
+    )
+    proved require kept_carried
 
     kept_logged = tx.keeps_rule("every change is logged", is_logged(before, after))
     proved require kept_logged
@@ -248,11 +282,49 @@ fn keeps_owners_sizes(before: State, after: State, is_owner: Bool) -> Bool {
   })
 }
 
+fn closes_as_it_stands(before: State, after: State) -> Bool {
+  after.periods.all_changes(before.periods, (_, _, new_period) => {
+    closed = new_period else return false
+    closed.ledger == before.ledger
+      and closed.urgent_points == before.open_figures().urgent_points
+      and closed.shares == before.shares
+      and after.shares == before.shares
+      and after.tasks.all_changes(before.tasks, (_, _, _) => false)
+  })
+}
+
+// This goes by the balances that decide the turns, and not by what the close recorded.
+fn only_writes_off(before: State, after: State) -> Bool {
+  after.open_period() == before.open_period() or Kind.all.all(kind => {
+    (was, now) = (before.ledger.owed(kind), after.ledger.owed(kind))
+    0 <= now <= was or was <= now <= 0
+  })
+}
+
+fn brings_forward(before: State, after: State) -> Bool {
+  is_same_period = after.open_period() == before.open_period()
+  Kind.all.all(kind => {
+    brought = after.ledger.account(kind).brought_forward
+    if is_same_period {
+      brought == before.ledger.account(kind).brought_forward
+    } else {
+      after.periods.get(before.open_period())?.carried.get(kind) == brought
+    }
+  })
+}
+
 fn is_logged(before: State, after: State) -> Bool {
   number = before.next_entry_number()
   entry = if before.log.has(number) { none } else { after.log.get(number) }
   after.tasks.all_changes(before.tasks, (task_number, _, _) => entry?.task_number == task_number)
     and (after.shares == before.shares or entry?.event == Event.shares_set(after.shares))
+    and after.periods.all_changes(before.periods, (_, _, new_period) => {
+      (some(closed), some(:period_closed(name, carried, written_off))) =
+        (new_period, entry?.event) else return false
+      name == closed.name
+        and carried == closed.carried
+        and Kind.all.all(kind => written_off.get(kind) == closed.written_off(kind))
+    })
 }
 
 // The open period's due and taken count just its own tasks, so a new period's start from 0.

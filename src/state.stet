@@ -88,6 +88,8 @@ pub fn State.open_period(self) -> Int { @periods.size() + 1 }
 pub data Figures { period: Int, ledger: Ledger, urgent_points: Amounts }
 
 pub fn State.open_figures(self) -> Figures {
+  claim result.period == @periods.size() + 1 and result.ledger == @ledger
+
   period = @open_period()
   urgent = @tasks.all_with_key(it => it.urgent, period).values()
   urgent_points = Amounts.by(kind => {

@@ -185,6 +185,8 @@ test "a task is only taken in its turn" {
   expect broken_by_saving(user_id, 1, taken_by("bo")) == rule
   expect broken_by_saving(user_id, 1, taken_by(user_id, entry_number: 0)) == rule
   expect broken_by_saving("ann", 6, taken_by("ann")) == rule
+  late = Turn { ..(taken_by(user_id).turn() else never), period: each(0, 2) }
+  expect broken_by_saving(user_id, 1, Task { ..task_by("ann"), stage: :in_progress(late) }) == rule
   expect broken_by_saving("cy", 1, taken_by("cy", Shares { legal: 0, service: 0, upkeep: 100 }))
     == rule
   expect broken_by_saving("ann", 1, Task {
@@ -365,4 +367,128 @@ test "only the owner sets the shares, and that's logged" {
   }))
 
   expect broken[0] is none and broken[1] == "only the owner sets the shares"
+}
+
+// ## Periods
+// The sample's balances are +1.8, +2.4 and -4.2.
+
+fn fair_close(db: State) -> ClosedPeriod {
+  ClosedPeriod {
+    name: "Q1",
+    closed_at: Moment.epoch(),
+    closer_id: "pat",
+    shares: db.shares,
+    ledger: db.ledger,
+    urgent_points: Amounts {},
+    carried: Amounts { legal: 100, service: 0, upkeep: -100 },
+  }
+}
+
+fn save_close(edit db: State, tx: Tx, closed: ClosedPeriod) {
+  db.periods.put(db.open_period(), closed)
+  db.ledger = Ledger.bringing_forward(closed.carried)
+  written_off = Amounts.by(kind => closed.written_off(kind))
+  db.record(tx, none, :period_closed(closed.name, closed.carried, written_off))
+}
+
+fn broken_by_closing(user_id: Str, closed: ClosedPeriod) -> Text? {
+  broken_by(user_id, (db, tx) => save_close(edit db, tx, closed))
+}
+
+// The same for a fair close that also makes this edit.
+fn broken_by_closing_and(make_edit: fn(edit State, Tx)) -> Text? {
+  broken_by("pat", (db, tx) => {
+    save_close(edit db, tx, fair_close(sample()))
+    make_edit(edit db, tx)
+  })
+}
+
+fn closed_sample() -> State {
+  var db = sample()
+  save_close(edit db, saved_state.fake_tx("pat", Moment.epoch()), fair_close(sample()))
+  db
+}
+
+test "a closed period never changes" {
+  rule = "a closed period never changes"
+  renamed = ClosedPeriod { ..fair_close(sample()), name: "Spring" }
+  expect broken_from(closed_sample(), "pat", (db, _) => db.periods.put(1, renamed)) == rule
+  expect broken_from(closed_sample(), "pat", (db, _) => db.periods.remove(1)) == rule
+}
+
+test "only the owner closes a period, in their own name" {
+  (rule, fair) = ("only the owner closes a period, in their own name", fair_close(sample()))
+  expect broken_by_closing("pat", fair) is none
+  expect broken_by_closing("ann", ClosedPeriod { ..fair, closer_id: "ann" }) == rule
+  expect broken_by_closing("pat", ClosedPeriod { ..fair, closer_id: "ann" }) == rule
+  expect broken_by_closing("pat", ClosedPeriod { ..fair, closed_at: Moment.epoch() + 1s }) == rule
+  expect broken_by("pat", (db, _) => db.periods.put(2, fair)) == rule
+}
+
+test "a close keeps the period's figures, and changes no task or share" {
+  rule = "a close keeps the period's figures, and changes no task or share"
+  (fair, shares) = (fair_close(sample()), Shares { legal: 0, service: 0, upkeep: 100 })
+  for closed in [
+    ClosedPeriod { ..fair, ledger: Ledger {} },
+    ClosedPeriod { ..fair, urgent_points: Amounts { upkeep: 3 } },
+    ClosedPeriod { ..fair, shares },
+  ] {
+    expect broken_by_closing("pat", closed) == rule
+  }
+
+  expect broken_by_closing_and((db, _) => { db.shares = shares }) == rule
+  expect broken_by_closing_and((db, tx) => db.save_task(tx, 5, task_by("ann"), :restored)) == rule
+}
+
+test "a close leaves no kind further from its share, or on the other side" {
+  for (legal, service, upkeep, is_kept) in [
+    (180, 240, -420, true), (0, 0, 0, true),
+    (181, 0, -181, false), (-1, 1, 0, false), (180, 240, -421, false), (0, 0, 1, false),
+  ] {
+    closed = ClosedPeriod { ..fair_close(sample()), carried: Amounts { legal, service, upkeep } }
+    broken = broken_by_closing("pat", closed)
+    expect if is_kept {
+      broken is none
+    } else {
+      broken == "a close leaves no kind further from its share, or on the other side"
+    }
+  }
+}
+
+test "a period brings forward what the one before carried" {
+  rule = "a period brings forward what the one before carried"
+  expect broken_by_closing_and((db, _) => { db.ledger = Ledger {} }) == rule
+  expect broken_from(closed_sample(), "pat", (db, _) => { db.ledger = Ledger {} }) == rule
+}
+
+test "a close is logged with its name and its figures" {
+  fair = fair_close(sample())
+  written_off = Amounts { legal: 80, service: 240, upkeep: -320 }
+  event = each(
+    Event.finished,
+    Event.period_closed("Spring", fair.carried, written_off),
+    Event.period_closed("Q1", Amounts {}, written_off),
+    Event.period_closed("Q1", fair.carried, Amounts {}),
+  )
+  expect broken_by_closing_and((db, tx) => {
+    db.log.remove(2)
+    db.record(tx, none, event)
+  }) == "every change is logged"
+}
+
+test "a closed period's task is refunded whole, and not out of the open period's own figures" {
+  charge = taken_by("bo").charge() else never
+  accounts = closed_sample().ledger
+  for (ledger, rule) in [
+    (accounts.refunded_after_close(charge), ""),
+    (accounts.refunded(charge), "the accounts are the sum of the tasks taken"),
+    (accounts, "a balance is what all the tasks left, less what closes wrote off"),
+  ] {
+    broken = broken_from(closed_sample(), "bo", (db, tx) => {
+      db.ledger = ledger
+      db.save_task(tx, 4, task_by("ann"), :handed_back(charge))
+    })
+
+    expect (broken else "") == rule
+  }
 }
