@@ -8,6 +8,16 @@ pub fn decimal(amount: Hundredths) -> Text {
   if part % 10 == 0 { "{whole}.{part / 10}" } else { "{whole}.{part.zero_pad(2)}" }
 }
 
+// Whatever shows these should also show `signs`.
+pub fn signed(amount: Hundredths) -> Text {
+  if amount == 0 { return "0" }
+  if amount > 0 { "+{decimal(amount)}" } else { "-{decimal(amount)}" }
+}
+
+expect [0, 1, -71, 290, -1000].map(signed) == ["0", "+0.01", "-0.71", "+2.9", "-10"]
+
+pub const signs = "An amount with + is owed to its kind, and one with - is how far it's ahead."
+
 // Leaves out the sign, which the words round it should give.
 pub fn exact_points(amount: Hundredths) -> Text {
   if amount.abs() == 100 { "1 point" } else { "{decimal(amount)} points" }

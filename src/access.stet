@@ -127,6 +127,11 @@ pub fn current_rota(db: State, _user: User) -> Rota { db.rota() }
 
 pub fn open_figures(db: State, _user: User) -> Figures { db.open_figures() }
 
+// The first period begins with the log, so it has no date until something has happened.
+pub fn period_start(db: State, _user: User, period: Int) -> Moment? {
+  if period == 1 { db.log.get(1)?.at } else { db.periods.get(period - 1)?.closed_at }
+}
+
 pub fn all_tasks(db: State, _user: User) -> List<(Int, Task)> { db.tasks.all().to_list() }
 
 pub fn tasks_with(db: State, _user: User, status: Status) -> List<(Int, Task)> {

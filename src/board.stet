@@ -6,11 +6,17 @@ import ./access
 import ./cards { Card }
 import ./state { State }
 
-pub data Board { rota: Rota, waiting: List<Card>, in_progress: List<Card> }
+pub data Board {
+  rota: Rota,
+  period_began_at: Moment?,
+  waiting: List<Card>,
+  in_progress: List<Card>,
+}
 
 export query show(user: User, db: State) -> Board {
   Board {
     rota: access.current_rota(db, user),
+    period_began_at: access.period_start(db, user, db.open_period()),
     waiting: cards_with(db, user, :waiting),
     in_progress: cards_with(db, user, :in_progress)
       .sorted_by(card => (card.taken?.is_me != true, card.summary.turn else 0)),

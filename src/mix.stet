@@ -18,6 +18,7 @@ pub data Week { monday: time.Date, points: List<Int> }
 pub data Report {
   rota: Rota,
   open: Figures,
+  began_at: Moment?,
   urgent_points: List<Int>,
   weeks: List<Week>,
   balances: List<Ledger>,
@@ -29,6 +30,7 @@ export query report(user: User, now: Now, db: State) -> Report {
   Report {
     rota: access.current_rota(db, user),
     open: access.open_figures(db, user),
+    began_at: access.period_start(db, user, db.open_period()),
     urgent_points: points_by_kind(taken, task => task.urgency is not none),
     weeks: latest_weeks(taken, now),
     balances: latest_balances(taken),

@@ -1,11 +1,12 @@
 // These read each chart back, and compare it with answers that were worked out by hand.
-import test_tabs { css }
+import test_tabs { BrowserTab, css }
 import server/scenarios { move_clock, wait }
 import ./account { signed_in }
 import ./backlog { add_tasks }
 import ./board { add_five_tasks, seen }
 import ./main { play }
 import ./people { invited }
+import ./periods { closing, take_two_tasks, take_urgent_task }
 import ./steering { share_out }
 import ./turns { take_tasks }
 
@@ -15,7 +16,7 @@ test "a new board's mix is empty, and owes nothing" with test_tabs {
   play(() => {
     tab = invited("vic", :observer).open_tab("/mix")
     expect tab.is_visible("Every kind is on its share")
-    expect tab.is_visible("The team has taken 0 points of work so far.")
+    expect tab.is_visible("The team has taken 0 points of work in it so far.")
     expect tab.texts(css(".owed-row .amount")) == List.filled(3, "On its share")
     expect tab.is_visible("Nothing has been taken in the last 12 weeks.")
     expect not tab.is_visible("Change shares")
@@ -38,13 +39,13 @@ test "the accounts count what's been taken, each under the shares of its day" wi
     // That's 8 service points at 30/40/30, and 5 urgent legal points at 20/20/60.
     tab = ann.open_tab("/mix")
     expect tab.is_visible("Upkeep is owed 5.4 points")
-    expect tab.is_visible("The team has taken 13 points of work so far.")
+    expect tab.is_visible("The team has taken 13 points of work in it so far.")
     expect tab.texts(css(".mix-bar [role=img]"))
       == ["20%", "20%", "60%", "26%", "32%", "42%", "38%", "62%"]
     expect tab.texts(css("tbody :is(th, td)")) == [
-      "Legal", "20%", "3.4", "5", "5", "1.6 points ahead",
-      "Service", "20%", "4.2", "8", "0", "3.8 points ahead",
-      "Upkeep", "60%", "5.4", "0", "0", "Owed 5.4 points",
+      "Legal", "20%", "0", "3.4", "5", "5", "0", "1.6 points ahead",
+      "Service", "20%", "0", "4.2", "8", "0", "0", "3.8 points ahead",
+      "Upkeep", "60%", "0", "5.4", "0", "0", "0", "Owed 5.4 points",
     ]
     expect tab.texts(css(".owed-row.ahead span"))
       == ["Legal", "1.6 points ahead", "Service", "3.8 points ahead"]
@@ -155,5 +156,62 @@ test "whatever has a tooltip can take the keyboard's focus, on every screen" wit
     _ = take_tasks(owner, 3)
     tab = owner.open_tab(each("/", "/mix", "/tasks", "/tasks/1", "/log", "/people", "/account"))
     expect tab.count(css(`[data-tip]:not(button, a[href], [tabindex="0"])`)) == 0
+  })
+}
+
+// ## Periods
+
+// The column of the accounts that has this heading.
+fn column(tab: BrowserTab, heading: Str) -> List<Text> {
+  at = tab.texts(css("thead th")).find(heading) else panic("there's no such column")
+  tab.texts(css("tbody tr > :nth-child({at + 1})"))
+}
+
+test "the board and Mix say when the open period began, and count only its tasks" with test_tabs {
+  play(() => {
+    (dee, owner) = (invited("dee"), signed_in("owner"))
+    tab = dee.open_tab(each("/", "/mix"))
+    expect tab.is_visible("The first period is open, and nothing has happened in it yet.")
+    wait(10m)
+    take_two_tasks(dee)
+    wait(10m)
+    tab.reload()
+    expect tab.has_text(css("main"), "The open period began on Mar 1, 2027, 9:10")
+
+    owner.send(closing(owner, "Q1", [100, 0, 0]))
+    wait(10m)
+    tab.reload()
+    expect tab.has_text(css("main"), "The open period began on Mar 1, 2027, 9:20")
+    expect tab.is_visible("Legal is owed 1 point")
+    expect tab.texts(css(".mix-bar span"))
+      == ["Agreed", "30%", "40%", "30%", "Actual", "Nothing has been taken yet"]
+  })
+}
+
+test "the open period's table keeps a refund apart from its own tasks" with test_tabs {
+  play(() => {
+    (dee, owner) = (invited("dee"), signed_in("owner"))
+    take_urgent_task(dee, owner)
+    owner.send(closing(owner, "Q1", [0, 0, 630]))
+    share_out(owner, 50, 25, 25)
+    tab = dee.open_tab("/mix")
+    expect column(tab, "Of that, urgent") == ["0", "0", "0"]
+
+    dee.send(Server.turns.hand_back(seen(dee, 1)))
+    tab.reload()
+    expect tab.texts(css("tbody :is(th, td)")) == [
+      "Legal", "50%", "-6.3", "0", "0", "0", "+14.7", "Owed 8.4 points",
+      "Service", "25%", "0", "0", "0", "0", "-8.4", "8.4 points ahead",
+      "Upkeep", "25%", "+6.3", "0", "0", "0", "-6.3", "On its share",
+    ]
+
+    expect take_tasks(dee, 1) == [1]
+    tab.reload()
+    expect tab.texts(css("tbody :is(th, td)")) == [
+      "Legal", "50%", "-6.3", "10.5", "21", "21", "+14.7", "2.1 points ahead",
+      "Service", "25%", "0", "5.25", "0", "0", "-8.4", "3.15 points ahead",
+      "Upkeep", "25%", "+6.3", "5.25", "0", "0", "-6.3", "Owed 5.25 points",
+    ]
+    expect tab.texts(css(".mix-bar [role=img]")) == ["50%", "25%", "25%", "100%"]
   })
 }

@@ -1,56 +1,73 @@
 // The sums that say what each kind is owed.
 import fields
-import extra/data_table
-import ../../share/ledger { Hundredths }
+import extra/data_table { Column }
+import ../../share/ledger { Amounts, Hundredths, Ledger, Shares }
 import ../../share/words
 import ../../share/work { Kind }
-import ../../src/mix { Report }
+import ../../src/state { Figures }
 import ./task_card { KindBadge }
 
 data AccountRow {
   kind: Kind,
   share: Int,
+  brought_forward: Hundredths,
   due: Hundredths,
   taken: Int,
   urgent: Int,
+  refunds: Hundredths,
   owed: Hundredths,
 }
 
 AccountRow is fields.Fields
 
-fn row_for(report: Report, kind: Kind) -> AccountRow {
-  account = report.rota.ledger.account(kind)
+fn row_for(accounts: Ledger, urgent_points: Amounts, shares: Shares, kind: Kind) -> AccountRow {
+  account = accounts.account(kind)
   AccountRow {
     kind,
-    share: report.rota.shares.percent(kind),
+    share: shares.percent(kind),
+    brought_forward: account.brought_forward,
     due: account.earned,
     taken: account.spent_points,
-    urgent: report.urgent_points[Int(kind)],
-    owed: report.rota.ledger.owed(kind),
+    urgent: urgent_points.get(kind),
+    refunds: account.refunds,
+    owed: accounts.owed(kind),
   }
 }
 
-pub view AccountsTable(report: Report) {
-  live columns = [
+fn period_columns(share_label: Str) -> List<Column> {
+  [
     data_table.column("kind", "Kind"),
-    data_table.column("share", "Share now"),
+    data_table.column("share", share_label),
+    data_table.column("brought_forward", "Brought forward"),
     data_table.column("due", "Due"),
     data_table.column("taken", "Taken"),
     data_table.column("urgent", "Of that, urgent"),
+    data_table.column("refunds", "Refunds"),
     data_table.column("owed", "Balance"),
   ]
-  live rows = Kind.all.map(kind => row_for(report, kind))
-  live table = data_table.table(@rows, row => row.kind.name, @columns)
+}
+
+pub view OpenAccounts(figures: Figures, shares: Shares) {
+  live rows = Kind.all.map(kind => row_for(figures.ledger, figures.urgent_points, shares, kind))
+
+  <AccountsTable rows={@rows} columns={period_columns("Share now")}/>
+}
+
+view AccountsTable(rows: List<AccountRow>, columns: List<Column>) {
+  live table = data_table.table(rows, row => row.kind.name, columns)
 
   <data_table.Table table={@table} label="Accounts">
     view cell(row, field) {
       match field {
         "kind" => <KindBadge kind={row.kind}/>
         "share" => "{row.share}%"
+        "brought_forward" => "{words.signed(row.brought_forward)}"
         "due" => "{words.decimal(row.due)}"
+        "refunds" => "{words.signed(row.refunds)}"
         "owed" => <strong>{words.standing(row.owed)}</strong>
         else => "{@table.cell_text(row, field)}"
       }
     }
   </data_table.Table>
+  <small class="muted">{words.signs}</small>
 }

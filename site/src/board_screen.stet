@@ -5,7 +5,7 @@ import ../../share/work { Kind }
 import ../../src/account
 import ../../src/board { Board }
 import ./layout { Shell }
-import ./mix_bars { MixBars }
+import ./mix_bars { MixBars, open_since }
 import ./shares_form { ChangeShares }
 import ./task_card { TaskCard }
 import ./up_next { UpNext }
@@ -22,13 +22,14 @@ view BoardScreen() at "/" in Shell {
   <h1 class="sr-only">"The team's board"</h1>
   <div class="top">
     <UpNext shown={@shown} may={@me.may}/>
-    <section class="card stack" aria-label="The mix so far">
+    <section class="card stack" aria-label="The mix in this period">
       <div class="row">
-        <h2 class="eyebrow">"The mix so far"</h2>
+        <h2 class="eyebrow">"The mix in this period"</h2>
         if @me.may.has(:set_shares) { <ChangeShares current={@shown.rota}/> }
       </div>
       <p class="verdict">{explain.who_is_owed(@shown.rota.ledger)}</p>
       <MixBars accounts={@shown.rota.ledger} shares={@shown.rota.shares}/>
+      <small class="muted">{open_since(@shown.period_began_at)}</small>
     </section>
   </div>
 

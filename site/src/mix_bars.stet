@@ -1,4 +1,5 @@
 // The chart of the agreed mix against the actual one.
+import locale
 import ../../share/ledger { Ledger, Shares }
 import ../../share/words
 import ../../share/work { Kind }
@@ -55,4 +56,9 @@ pub view Legend() {
   <ul class="row legend">
     for kind in Kind.all { <li class={kind.name}>{kind.label}</li> }
   </ul>
+}
+
+pub fn open_since(began_at: Moment?) -> Text {
+  at = began_at else return "The first period is open, and nothing has happened in it yet."
+  "The open period began on {locale.date_time(at)}."
 }

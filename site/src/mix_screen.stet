@@ -3,10 +3,10 @@ import ../../share/explain
 import ../../share/words
 import ../../src/account
 import ../../src/mix
-import ./accounts_table { AccountsTable }
+import ./accounts_table { OpenAccounts }
 import ./history_charts { BalanceLines, WeeklyColumns }
 import ./layout { Shell }
-import ./mix_bars { MixBars }
+import ./mix_bars { MixBars, open_since }
 import ./owed_bars { OwedBars }
 import ./shares_form { ChangeShares }
 
@@ -19,12 +19,13 @@ view MixScreen() at "/mix" in Shell {
   <header>
     <hgroup>
       <h1>{explain.who_is_owed(@accounts)}</h1>
-      <p>"The team has taken {words.points(@accounts.total_points())} of work so far."</p>
+      <p>{open_since(@report.began_at)}</p>
+      <p>"The team has taken {words.points(@accounts.total_points())} of work in it so far."</p>
     </hgroup>
     if @me.may.has(:set_shares) { <ChangeShares current={@report.rota}/> }
   </header>
   <div class="charts">
-    <Panel title="Agreed and actual" about="Each kind's part of all the points taken.">
+    <Panel title="Agreed and actual" about="Each kind's part of the period's points.">
       <MixBars accounts={@accounts} shares={@report.rota.shares}/>
     </Panel>
     <Panel
@@ -45,9 +46,9 @@ view MixScreen() at "/mix" in Shell {
   </div>
   <Panel
     title="The accounts, in points"
-    about="A kind is due its share of every task that's taken."
+    about="A kind is due its share of each task that's taken in the period. Refunds are for earlier periods' tasks that have been handed back."
   >
-    <AccountsTable report={@report}/>
+    <OpenAccounts figures={@report.open} shares={@report.rota.shares}/>
   </Panel>
 }
 
