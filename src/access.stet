@@ -5,6 +5,7 @@ import server/backend { Tx, User }
 import ../share/roles { Role }
 import ../share/rota { Rota }
 import ../share/work { Details, Lock, Status }
+import ./saved_period { ClosedPeriod }
 import ./saved_task { Task }
 import ./state { Entry, Figures, State }
 
@@ -126,6 +127,14 @@ fn is_locked(db: State, rank: Int, number: Int, task: Task, lock: Lock) -> Bool 
 pub fn current_rota(db: State, _user: User) -> Rota { db.rota() }
 
 pub fn open_figures(db: State, _user: User) -> Figures { db.open_figures() }
+
+pub fn closed_periods(db: State, _user: User) -> List<(Int, ClosedPeriod)> {
+  db.periods.all().to_list()
+}
+
+pub fn closed_period(db: State, _user: User, number: Int) -> ClosedPeriod {
+  db.periods.get(number) else fail calls.not_found("There's no closed period {number}.")
+}
 
 // The first period begins with the log, so it has no date until something has happened.
 pub fn period_start(db: State, _user: User, period: Int) -> Moment? {

@@ -119,7 +119,7 @@ test "a visitor can't tell what's on the board" with scenarios {
 
 const reads = """
   /_calls/board/show /_calls/mix/report /_calls/register/search
-  /_calls/activity/latest /_calls/activity/of_task
+  /_calls/activity/latest /_calls/activity/of_task /_calls/periods/list /_calls/periods/show
   """
 
 // What an observer may use follows `except`, so that a route that's added later is refused too.

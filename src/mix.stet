@@ -1,10 +1,11 @@
 // The figures behind the charts.
 import time
 import server/backend { Now, User }
-import ../share/ledger { Ledger }
+import ../share/ledger { Amounts, Ledger }
 import ../share/rota { Rota }
 import ../share/work { Kind }
 import ./access
+import ./saved_period { ClosedPeriod }
 import ./saved_task { Task }
 import ./state { Figures, State }
 
@@ -14,12 +15,15 @@ const turns_shown = 40
 // A list of points has an amount for each kind, in order.
 pub data Week { monday: time.Date, points: List<Int> }
 
+// `ledger` counts each task that's now taken, whichever period it's in.
+pub data AllTime { ledger: Ledger, urgent_points: Amounts, written_off: Amounts }
+
 // `balances` has the accounts before the latest turns, and then after each of them.
 pub data Report {
   rota: Rota,
   open: Figures,
   began_at: Moment?,
-  urgent_points: List<Int>,
+  all_time: AllTime,
   weeks: List<Week>,
   balances: List<Ledger>,
 }
@@ -31,9 +35,21 @@ export query report(user: User, now: Now, db: State) -> Report {
     rota: access.current_rota(db, user),
     open: access.open_figures(db, user),
     began_at: access.period_start(db, user, db.open_period()),
-    urgent_points: points_by_kind(taken, task => task.urgency is not none),
+    all_time: all_time(taken, access.closed_periods(db, user)),
     weeks: latest_weeks(taken, now),
     balances: latest_balances(taken),
+  }
+}
+
+fn all_time(taken: [Task], closed: [(Int, ClosedPeriod)]) -> AllTime {
+  var ledger = Ledger {}
+  for charge in taken.filter_map(task => task.charge()) { ledger = ledger.charged(charge) }
+
+  urgent = points_by_kind(taken, task => task.urgency is not none)
+  AllTime {
+    ledger,
+    urgent_points: Amounts.by(kind => urgent[Int(kind)]),
+    written_off: Amounts.by(kind => closed.sum(row => row.1.written_off(kind))),
   }
 }
 

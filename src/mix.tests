@@ -1,12 +1,14 @@
 // These read each chart back, and compare it with answers that were worked out by hand.
-import test_tabs { BrowserTab, css }
-import server/scenarios { move_clock, wait }
+import calls { Edit }
+import test_tabs { BrowserTab, css, open_tab }
+import server/scenarios { kill, move_clock, start, wait }
+import ../share/work { Details }
 import ./account { signed_in }
 import ./backlog { add_tasks }
-import ./board { add_five_tasks, seen }
+import ./board { add_five_tasks, card, seen }
 import ./main { play }
 import ./people { invited }
-import ./periods { closing, take_two_tasks, take_urgent_task }
+import ./periods { closing, take_120_turns, take_two_tasks, take_urgent_task }
 import ./steering { share_out }
 import ./turns { take_tasks }
 
@@ -154,7 +156,21 @@ test "whatever has a tooltip can take the keyboard's focus, on every screen" wit
     owner = signed_in("owner")
     add_five_tasks(owner)
     _ = take_tasks(owner, 3)
-    tab = owner.open_tab(each("/", "/mix", "/tasks", "/tasks/1", "/log", "/people", "/account"))
+    owner.send(closing(owner, "Q1", [0, 0, 100]))
+    _ = take_tasks(owner, 1)
+    tab = owner.open_tab(
+      each(
+        "/",
+        "/mix",
+        "/mix/all",
+        "/mix/periods/1",
+        "/tasks",
+        "/tasks/1",
+        "/log",
+        "/people",
+        "/account",
+      )
+    )
     expect tab.count(css(`[data-tip]:not(button, a[href], [tabindex="0"])`)) == 0
   })
 }
@@ -213,5 +229,153 @@ test "the open period's table keeps a refund apart from its own tasks" with test
       "Upkeep", "25%", "+6.3", "5.25", "0", "0", "-6.3", "Owed 5.25 points",
     ]
     expect tab.texts(css(".mix-bar [role=img]")) == ["50%", "25%", "25%", "100%"]
+  })
+}
+
+test "a closed period shows its mix, and what was written off and carried" with test_tabs {
+  play(() => {
+    (dee, owner) = (invited("dee"), signed_in("owner"))
+    take_120_turns(dee)
+    wait(48h)
+    owner.send(closing(owner, "Q1", [2000, 0, 0]))
+    tab = dee.open_tab("/")
+    expect tab.is_visible("Legal is owed 20 points")
+      and tab.is_visible("Nothing has been taken yet")
+
+    tab.click("Mix")
+    tab.click("Closed periods")
+    tab.click(css("[role=menuitem]"))
+    expect tab.address() == "/mix/periods/1" and tab.texts(css("h1")) == ["Q1"]
+    expect tab.has_text(css("main"), "It began on Mar 1, 2027")
+    expect tab.has_text(css("main"), "and Product owner closed it on Mar 3, 2027")
+    expect tab.is_visible("The team took 600 points of work in it.")
+    expect tab.texts(css(".mix-bar span"))
+      == ["Agreed", "30%", "40%", "30%", "Actual", "55%", "45%"]
+    expect tab.texts(css("thead th")) == [
+      "Kind", "Share at close", "Brought forward", "Due", "Taken", "Of that, urgent", "Refunds",
+      "Balance", "Written off", "Carried",
+    ]
+    expect tab.texts(css("tbody :is(th, td)")) == [
+      "Legal", "30%", "0", "180", "0", "0", "0", "Owed 180 points", "+160", "+20",
+      "Service", "40%", "0", "240", "330", "0", "0", "90 points ahead", "-80", "-10",
+      "Upkeep", "30%", "0", "180", "270", "0", "0", "90 points ahead", "-80", "-10",
+    ]
+  })
+}
+
+test "Mix lists the closed periods newest first, and an empty one still carries" with test_tabs {
+  play(() => {
+    (dee, owner) = (invited("dee"), signed_in("owner"))
+    take_two_tasks(dee)
+    wait(24h)
+    owner.send(closing(owner, "Q1", [100, 0, 0]))
+    wait(24h)
+    owner.send(closing(owner, "Q2", [1, 0, 0]))
+    tab = dee.open_tab("/mix")
+    tab.click("Closed periods")
+    expect tab.texts(css(".period > *"))
+      == ["Q2", "Mar 2, 2027 to Mar 3, 2027", "Q1", "Mar 1, 2027 to Mar 2, 2027"]
+
+    tab.click(css("[role=menuitem]:first-of-type"))
+    expect tab.address() == "/mix/periods/2" and tab.is_visible("Nothing was taken")
+    expect column(tab, "Brought forward") == ["+1", "-0.71", "-0.29"]
+    expect column(tab, "Taken") == ["0", "0", "0"]
+    expect column(tab, "Carried") == ["+0.01", "0", "-0.01"]
+
+    tab.click("All time")
+    expect tab.address() == "/mix/all"
+    expect column(tab, "Written off") == ["+3.89", "-2.8", "-1.09"]
+    tab.click("Open period")
+    expect column(tab, "Brought forward") == ["+0.01", "0", "-0.01"]
+  })
+}
+
+test "a closed period stays as it was, while all time follows its task" with test_tabs {
+  play(() => {
+    (dee, owner) = (invited("dee"), signed_in("owner"))
+    take_urgent_task(dee, owner)
+    owner.send(closing(owner, "Q1", [0, 0, 630]))
+    tab = invited("vic", :observer).open_tab("/mix/periods/1")
+    expect tab.texts(css("tbody :is(th, td)")) == [
+      "Legal", "30%", "0", "6.3", "21", "21", "0", "14.7 points ahead", "-8.4", "-6.3",
+      "Service", "40%", "0", "8.4", "0", "0", "0", "Owed 8.4 points", "+8.4", "0",
+      "Upkeep", "30%", "0", "6.3", "0", "0", "0", "Owed 6.3 points", "0", "+6.3",
+    ]
+
+    as_closed = tab.texts(css("main"))
+    share_out(owner, 50, 25, 25)
+    for _ in 0..2 {
+      dee.send(Server.turns.hand_back(seen(dee, 1)))
+      tab.reload()
+      expect tab.texts(css("main")) == as_closed
+      expect take_tasks(dee, 1) == [1]
+    }
+
+    tab.reload()
+    expect tab.texts(css("main")) == as_closed
+    tab.click("All time")
+    expect tab.is_visible("The team has taken 21 points of work so far.")
+    expect tab.texts(css("tbody :is(th, td)")) == [
+      "Legal", "50%", "10.5", "21", "21", "-8.4", "2.1 points ahead",
+      "Service", "25%", "5.25", "0", "0", "+8.4", "3.15 points ahead",
+      "Upkeep", "25%", "5.25", "0", "0", "0", "Owed 5.25 points",
+    ]
+  })
+}
+
+test "a closed period keeps a task's old kind and size, across a restart" with test_tabs {
+  play(() => {
+    (dee, owner) = (invited("dee"), signed_in("owner"))
+    take_two_tasks(dee)
+    for name in ["Q1", "Q2"] { owner.send(closing(owner, name, [0, 0, 0])) }
+    owner.send(Server.turns.hand_back(seen(owner, 2)))
+    was = card(owner, 2).summary.details
+    _ = owner.send(Server.backlog.revise(2, Edit.of(was, Details {
+      ..was,
+      kind: :legal,
+      points: 13,
+    })))
+
+    expect take_tasks(dee, 1) == [2]
+    if each(false, true) {
+      kill()
+      start([])
+    }
+
+    tab = dee.open_tab("/mix")
+    standings: List<Text> = ["10.6 points ahead", "Owed 3.2 points", "Owed 7.4 points"]
+    expect column(tab, "Balance") == standings
+    tab.visit("/mix/periods/1")
+    expect column(tab, "Taken") == ["0", "8", "5"]
+    tab.visit("/mix/periods/2")
+    expect tab.texts(css("tbody tr > :nth-child(n + 3)")).all(it => it is "0" | "On its share")
+    tab.visit("/mix/all")
+    expect column(tab, "Taken") == ["13", "8", "0"] and column(tab, "Balance") == standings
+    expect tab.texts(css(".mix-bar .solid span")) == ["62%", "38%"]
+  })
+}
+
+test "a closed period's agreed mix goes by its own tasks, if the shares changed" with test_tabs {
+  play(() => {
+    (dee, owner) = (invited("dee"), signed_in("owner"))
+    take_two_tasks(dee)
+    share_out(owner, 50, 25, 25)
+    owner.send(closing(owner, "Q1", [0, 0, 0]))
+    share_out(owner, 0, 0, 100)
+    expect dee.open_tab("/mix/periods/1").texts(css(".mix-bar span")) == [
+      "Agreed at its close", "50%", "25%", "25%",
+      "Agreed, on average", "30%", "40%", "30%",
+      "Actual", "62%", "38%",
+    ]
+  })
+}
+
+test "a period's address shows nothing to a visitor, and explains a wrong number" with test_tabs {
+  play(() => {
+    owner = signed_in("owner")
+    owner.send(closing(owner, "Spring", [0, 0, 0]))
+    visitor = open_tab(each("/mix/periods/1", "/mix/all"))
+    expect visitor.is_visible("Sign in") and not visitor.received_text().contains("Spring")
+    expect owner.open_tab("/mix/periods/2").is_visible("There's no closed period 2.")
   })
 }

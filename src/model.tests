@@ -276,6 +276,6 @@ fn compare(viewer: TestClient, model: Model) {
     urgent = taken.filter(task => model.pushes.has(task.number))
     expect report.rota.ledger.owed(kind) == model.short_by(kind)
     expect report.rota.ledger.account(kind).spent_points == taken.sum(task => task.points)
-    expect report.urgent_points[Int(kind)] == urgent.sum(task => task.points)
+    expect report.all_time.urgent_points.get(kind) == urgent.sum(task => task.points)
   }
 }

@@ -1,10 +1,11 @@
-// Closing the open period.
+// Closing the open period, and looking back at the closed ones.
 import calls { Seen }
-import server/backend { Tx }
+import server/backend { Tx, User }
 import ../share/carry
-import ../share/ledger { Amounts, Ledger }
+import ../share/ledger { Amounts, Ledger, Shares }
 import ../share/work { Kind, PeriodName }
 import ./access
+import ./account
 import ./promises { is_owner, is_valid_close, logged }
 import ./saved_period { ClosedPeriod }
 import ./state { Figures, State }
@@ -71,4 +72,29 @@ export mutation close(
 
   db.record(tx, none, :period_closed(name, carried, carry.written_off(db.ledger, carried)))
   db.ledger = Ledger.bringing_forward(carried)
+}
+
+pub data Heading { key number: Int, name: Text, began_at: Moment, closed_at: Moment }
+
+pub data Closed { heading: Heading, closer: Text, shares: Shares, figures: Figures, carried: Amounts }
+
+// The newest is first.
+export query list(user: User, db: State) -> List<Heading> {
+  access.closed_periods(db, user).map(row => heading_of(db, user, row.0, row.1)).reversed()
+}
+
+export query show(user: User, db: State, number: Int) -> Closed {
+  period = access.closed_period(db, user, number)
+  Closed {
+    heading: heading_of(db, user, number, period),
+    closer: account.name_of(db, period.closer_id),
+    shares: period.shares,
+    figures: Figures { period: number, ledger: period.ledger, urgent_points: period.urgent_points },
+    carried: period.carried,
+  }
+}
+
+fn heading_of(db: State, user: User, number: Int, period: ClosedPeriod) -> Heading {
+  began_at = access.period_start(db, user, number) else panic("a close is in the log")
+  Heading { number, name: period.name, began_at, closed_at: period.closed_at }
 }

@@ -33,6 +33,15 @@ pub fn take_urgent_task(developer: TestClient, owner: TestClient) {
   expect take_tasks(developer, 1) == [1]
 }
 
+// There's no legal work, so the balances end at +180, -90 and -90.
+pub fn take_120_turns(developer: TestClient) {
+  for kind in [Kind.service, Kind.upkeep] {
+    for _ in 0..100 { add_tasks(developer, [("Task", kind, 5)]) }
+  }
+
+  _ = take_tasks(developer, 120)
+}
+
 fn balances(viewer: TestClient) -> List<Int> {
   accounts = viewer.send(Server.board.show()).rota.ledger
   Kind.all.map(kind => accounts.owed(kind))
@@ -46,11 +55,7 @@ test "the turns after a close go by what was carried" {
   set_time_limit(120s)
   play(() => {
     (dee, owner) = (invited("dee"), signed_in("owner"))
-    for kind in [Kind.service, Kind.upkeep] {
-      for _ in 0..100 { add_tasks(dee, [("Task", kind, 5)]) }
-    }
-
-    _ = take_tasks(dee, 120)
+    take_120_turns(dee)
     expect balances(dee) == [18000, -9000, -9000]
     carries_all = each(false, true)
     owner.send(closing(owner, "Q1", [if carries_all { 18000 } else { 2000 }, 0, 0]))

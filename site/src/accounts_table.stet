@@ -1,9 +1,12 @@
 // The sums that say what each kind is owed.
 import fields
 import extra/data_table { Column }
+import ../../share/carry
 import ../../share/ledger { Amounts, Hundredths, Ledger, Shares }
 import ../../share/words
 import ../../share/work { Kind }
+import ../../src/mix { AllTime }
+import ../../src/periods { Closed }
 import ../../src/state { Figures }
 import ./task_card { KindBadge }
 
@@ -16,6 +19,8 @@ data AccountRow {
   urgent: Int,
   refunds: Hundredths,
   owed: Hundredths,
+  written_off: Hundredths = 0,
+  carried: Hundredths = 0,
 }
 
 AccountRow is fields.Fields
@@ -53,6 +58,37 @@ pub view OpenAccounts(figures: Figures, shares: Shares) {
   <AccountsTable rows={@rows} columns={period_columns("Share now")}/>
 }
 
+pub view ClosedAccounts(period: Closed) {
+  live columns = period_columns("Share at close")
+    + [data_table.column("written_off", "Written off"), data_table.column("carried", "Carried")]
+  live rows = Kind.all.map(kind => AccountRow {
+    ..row_for(period.figures.ledger, period.figures.urgent_points, period.shares, kind),
+    written_off: carry.written_off(period.figures.ledger, period.carried).get(kind),
+    carried: period.carried.get(kind),
+  })
+
+  <AccountsTable rows={@rows} columns={@columns}/>
+}
+
+pub view AllTimeAccounts(totals: AllTime, shares: Shares) {
+  live columns = [
+    data_table.column("kind", "Kind"),
+    data_table.column("share", "Share now"),
+    data_table.column("due", "Due"),
+    data_table.column("taken", "Taken"),
+    data_table.column("urgent", "Of that, urgent"),
+    data_table.column("written_off", "Written off"),
+    data_table.column("owed", "Balance"),
+  ]
+  live rows = Kind.all.map(kind => AccountRow {
+    ..row_for(totals.ledger, totals.urgent_points, shares, kind),
+    written_off: totals.written_off.get(kind),
+    owed: totals.ledger.owed(kind) - totals.written_off.get(kind),
+  })
+
+  <AccountsTable rows={@rows} columns={@columns}/>
+}
+
 view AccountsTable(rows: List<AccountRow>, columns: List<Column>) {
   live table = data_table.table(rows, row => row.kind.name, columns)
 
@@ -65,6 +101,8 @@ view AccountsTable(rows: List<AccountRow>, columns: List<Column>) {
         "due" => "{words.decimal(row.due)}"
         "refunds" => "{words.signed(row.refunds)}"
         "owed" => <strong>{words.standing(row.owed)}</strong>
+        "written_off" => "{words.signed(row.written_off)}"
+        "carried" => "{words.signed(row.carried)}"
         else => "{@table.cell_text(row, field)}"
       }
     }

@@ -4,7 +4,8 @@ import ../../share/ledger { Ledger, Shares }
 import ../../share/words
 import ../../share/work { Kind }
 
-pub view MixBars(accounts: Ledger, shares: Shares) {
+// For a period that `is_closed`, `shares` are those at its close.
+pub view MixBars(accounts: Ledger, shares: Shares, is_closed: Bool = false) {
   live agreed: List<Int> = Kind.all.map(kind => shares.percent(kind))
   live earned: List<Int> = Kind.all.map(kind => accounts.account(kind).earned)
 
@@ -13,26 +14,27 @@ pub view MixBars(accounts: Ledger, shares: Shares) {
     if @earned == @agreed.map(percent => percent * accounts.total_points()) {
       <MixBar label="Agreed" amounts={@agreed}/>
     } else {
-      <MixBar label="Agreed now" amounts={@agreed}/>
+      <MixBar label={if is_closed { "Agreed at its close" } else { "Agreed now" }} amounts={@agreed}/>
       <MixBar label="Agreed, on average" amounts={@earned}/>
     }
     <MixBar
       label="Actual"
       amounts={Kind.all.map(kind => accounts.account(kind).spent_points)}
       is_solid={true}
+      empty={if is_closed { "Nothing was taken" } else { "Nothing has been taken yet" }}
     />
   </div>
   <Legend/>
 }
 
 // `amounts` has one for each kind, in order.
-view MixBar(label: Str, amounts: List<Int>, is_solid: Bool = false) {
+view MixBar(label: Str, amounts: List<Int>, is_solid: Bool = false, empty: Str = "") {
   live total = amounts.sum()
 
   <div class="mix-bar">
     <span class="label">{label}</span>
     <div class="track" class.solid={is_solid}>
-      if @total == 0 { <span class="unused">"Nothing has been taken yet"</span> }
+      if @total == 0 { <span class="unused">{empty}</span> }
       for kind in Kind.all if amounts[Int(kind)] > 0 {
         amount = amounts[Int(kind)]
         percent = words.percent(amount, @total)

@@ -1,0 +1,2 @@
+nav :global([aria-current]) { border-color: var(--primary); background: var(--selected); color: var(--primary-text) }
+.period { display: grid; max-width: 18rem; overflow-wrap: anywhere; white-space: normal }
