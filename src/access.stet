@@ -153,6 +153,18 @@ pub fn entries_about(db: State, _user: User, task_number: Int) -> List<(Int, Ent
   db.log.all_with_key(it => it.task, task_number).to_list()
 }
 
+// The entries that moved the balances, oldest first.
+pub fn account_entries(db: State, _user: User) -> List<Entry> {
+  var found = List<Entry>()
+  for row in db.log.all() {
+    if row.value().event is :taken(..) | :handed_back(_) | :period_closed(..) {
+      found.push(row.value())
+    }
+  }
+
+  found
+}
+
 pub fn latest_entries(db: State, _user: User, before: Int?, count: Int) -> List<(Int, Entry)> {
   db.log.all().before(before).reversed().limit(count).to_list()
 }

@@ -1,13 +1,13 @@
 // The figures behind the charts.
 import time
 import server/backend { Now, User }
-import ../share/ledger { Amounts, Ledger }
+import ../share/ledger { Amounts, Charge, Ledger }
 import ../share/rota { Rota }
 import ../share/work { Kind }
 import ./access
 import ./saved_period { ClosedPeriod }
 import ./saved_task { Task }
-import ./state { Figures, State }
+import ./state { Entry, Figures, State }
 
 const weeks_shown = 12
 const turns_shown = 40
@@ -18,26 +18,33 @@ pub data Week { monday: time.Date, points: List<Int> }
 // `ledger` counts each task that's now taken, whichever period it's in.
 pub data AllTime { ledger: Ledger, urgent_points: Amounts, written_off: Amounts }
 
-// `balances` has the accounts before the latest turns, and then after each of them.
+// Something that moved the balances. A refund is for a task of a period that had closed.
+pub type Step = turn(Charge) | refund(Charge) | close(name: Text, carried: Amounts)
+
+// `balances` has the accounts before the latest `steps`, and then after each of them.
 pub data Report {
   rota: Rota,
   open: Figures,
   began_at: Moment?,
   all_time: AllTime,
   weeks: List<Week>,
+  steps: List<Step>,
   balances: List<Ledger>,
 }
 
 export query report(user: User, now: Now, db: State) -> Report {
   rows = access.tasks_with(db, user, :done) + access.tasks_with(db, user, :in_progress)
-  taken = rows.map(row => row.1).sorted_by(task => task.turn()?.entry_number else 0)
+  taken = rows.map(row => row.1)
+  steps = steps_in(access.account_entries(db, user))
+  first = first_shown(steps)
   Report {
     rota: access.current_rota(db, user),
     open: access.open_figures(db, user),
     began_at: access.period_start(db, user, db.open_period()),
     all_time: all_time(taken, access.closed_periods(db, user)),
     weeks: latest_weeks(taken, now),
-    balances: latest_balances(taken),
+    steps: steps[first..],
+    balances: balances_through(steps)[first..],
   }
 }
 
@@ -66,13 +73,53 @@ fn latest_weeks(taken: [Task], now: Moment) -> List<Week> {
 
 fn monday_of(at: Moment) -> time.Date { time.date(at).monday() }
 
-fn latest_balances(taken: [Task]) -> List<Ledger> {
-  var balances: List<Ledger> = [Ledger {}]
-  for turn, charge in taken.filter_map(task => task.charge()) {
-    balances.push(balances[turn].charged(charge))
+// This reads the log, since a task forgets a closed period's turn once it's handed back.
+fn steps_in(entries: [Entry]) -> List<Step> {
+  var steps = List<Step?>()
+  var open_turns = Map<Int?, Int>()  // By task, the places in `steps` of the open period's turns.
+  for entry in entries {
+    match entry.event {
+      :taken(charge, _, _) => {
+        open_turns[entry.task_number] = steps.size
+        steps.push(Step.turn(charge))
+      }
+      :handed_back(charge) => match open_turns.swap_remove(entry.task_number) {
+        some(place) => steps[place] = none
+        none => steps.push(Step.refund(charge))
+      }
+      :period_closed(name, carried, _) => {
+        open_turns.clear()
+        steps.push(Step.close(name, carried))
+      }
+      else => {}
+    }
   }
 
-  balances[max(0, taken.size - turns_shown)..]
+  steps.filter_map(step => step)
+}
+
+// The chart begins just after the latest turn that's too old for it.
+fn first_shown(steps: [Step]) -> Int {
+  var turns = 0
+  for place, step in reverse steps {
+    if step is :turn(_) { turns += 1 }
+    if turns > turns_shown { return place + 1 }
+  }
+
+  0
+}
+
+fn balances_through(steps: [Step]) -> List<Ledger> {
+  var balances: List<Ledger> = [Ledger {}]
+  for place, step in steps {
+    balances.push(match step {
+      :turn(charge) => balances[place].charged(charge)
+      :refund(charge) => balances[place].refunded_after_close(charge)
+      :close(_, carried) => Ledger.bringing_forward(carried)
+    })
+  }
+
+  balances
 }
 
 fn points_by_kind(taken: [Task], counts: fn(Task) -> Bool) -> List<Int> {

@@ -379,3 +379,52 @@ test "a period's address shows nothing to a visitor, and explains a wrong number
     expect owner.open_tab("/mix/periods/2").is_visible("There's no closed period 2.")
   })
 }
+
+fn lines(tab: BrowserTab) -> List<Text> {
+  Kind.all.map(kind => tab.attribute(css("polyline.{kind.name}"), "points") else "")
+}
+
+test "turn by turn marks each close, keeps a closed period's turn, and ends at the balances"
+    with test_tabs {
+  play(() => {
+    (dee, owner) = (invited("dee"), signed_in("owner"))
+    take_urgent_task(dee, owner)
+    owner.send(closing(owner, "Q1", [0, 0, 630]))
+    tab = dee.open_tab(each("/mix", "/mix/all"))
+    expect lines(tab) == ["0,0 100,1470 200,630", "0,0 100,-840 200,0", "0,0 100,-630 200,-630"]
+    expect tab.name_of(css(".close span")) == "“Q1” closed"
+    expect tab.is_visible("1 turn ago") and tab.texts(css(".weeks .total")) == ["21"]
+
+    // The first hand-back is a refund, and the second removes the turn before it.
+    dee.send(Server.turns.hand_back(seen(dee, 1)))
+    expect take_tasks(dee, 1) == [1]
+    dee.send(Server.turns.hand_back(seen(dee, 1)))
+    owner.send(closing(owner, "Q2", [100, 0, 0]))
+    tab.reload()
+    expect lines(tab) == [
+      "0,0 100,1470 200,630 300,-840 400,-100",
+      "0,0 100,-840 200,0 300,840 400,100",
+      "0,0 100,-630 200,-630 300,0 400,0",
+    ]
+    expect tab.attribute(css(".lines svg"), "viewBox") == "0 -1500 400 3000"
+    expect tab.texts(css(".close")) == ["Q1", "Q2"]
+    expect tab.attribute(css(".close:last-child"), "style") == "width: 50%;"
+    expect tab.is_visible("Nothing has been taken in the last 12 weeks.")
+  })
+}
+
+test "closes don't count towards the 40 turns, and one that's too old isn't marked" {
+  play(() => {
+    owner = signed_in("owner")
+    for _ in 0..42 { add_tasks(owner, [("Patch", :upkeep, 1)]) }
+    for (name, turns) in [("Q1", 1), ("Q2", 1), ("Q3", 40)] {
+      _ = take_tasks(owner, turns)
+      owner.send(closing(owner, name, [30, 0, 0]))
+    }
+
+    shown = owner.send(Server.mix.report())
+    expect shown.steps.size == 42 and shown.steps.count(step => step is :turn(_)) == 40
+    expect shown.steps[0] is :close("Q2", _) and shown.steps[41] is :close("Q3", _)
+    expect shown.balances[0].owed(:legal) == 60 and shown.balances.last() == shown.rota.ledger
+  })
+}

@@ -3,12 +3,12 @@ import locale
 import ../../share/ledger { Ledger }
 import ../../share/words
 import ../../share/work { Kind }
-import ../../src/mix { Week }
+import ../../src/mix { Step, Week }
 import ./mix_bars { Legend }
 
-// The drawing's own units are hundredths of a turn across, and hundredths of a point up.
-pub view BalanceLines(balances: List<Ledger>) {
-  live turns = balances.size - 1
+// The drawing's own units are hundredths of a step across, and hundredths of a point up.
+pub view BalanceLines(steps: List<Step>, balances: List<Ledger>) {
+  live turns = steps.count(step => step is :turn(_))
   live furthest = balances.flat_map(it => Kind.all.map(kind => it.owed(kind).abs())).max() else 0
   live reach = max(1, @furthest.ceil_div(500)) * 500
 
@@ -19,7 +19,7 @@ pub view BalanceLines(balances: List<Ledger>) {
       <span>"{words.decimal(@reach)} ahead"</span>
     </div>
     <svg
-      viewBox="0 {-@reach} {max(1, @turns) * 100} {2 * @reach}"
+      viewBox="0 {-@reach} {max(1, steps.size) * 100} {2 * @reach}"
       preserveAspectRatio="none"
       role="img"
       aria-label="Each kind's balance after each turn"
@@ -29,6 +29,7 @@ pub view BalanceLines(balances: List<Ledger>) {
         <polyline class={kind.name} points={line_through(balances, kind)}/>
       }
     </svg>
+    <CloseMarks steps={steps}/>
     <div class="span">
       <span>
         if @turns > 0 { "{@turns.with_noun("turn", "turns")} ago" } else { "No turns yet" }
@@ -39,8 +40,23 @@ pub view BalanceLines(balances: List<Ledger>) {
   <Legend/>
 }
 
+// Each closed period is a band that ends at its close, and shows as much of its name as fits.
+view CloseMarks(steps: List<Step>) {
+  <div class="closes">
+    for place, step in steps key place {
+      :close(name, _) = step else continue
+      previous = steps[..place].find_last_where(it => it is :close(..)) else -1
+      <div class="close" style.width="{F64(place - previous) * 100.0 / F64(steps.size)}%">
+        <span role="img" tabindex="0" aria-label="“{name}” closed" data-tip="“{name}” closed">
+          {name}
+        </span>
+      </div>
+    }
+  </div>
+}
+
 fn line_through(balances: [Ledger], kind: Kind) -> Text {
-  List.filled_by(balances.size, turn => "{turn * 100},{-balances[turn].owed(kind)}").join(" ")
+  List.filled_by(balances.size, step => "{step * 100},{-balances[step].owed(kind)}").join(" ")
 }
 
 pub view WeeklyColumns(weeks: List<Week>) {

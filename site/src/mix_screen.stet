@@ -97,9 +97,9 @@ view Charts(report: Report, mix: Ledger, about_mix: Str) {
     </Panel>
     <Panel
       title="Turn by turn"
-      about="Each kind's balance in points. A line drops when its kind gets a turn."
+      about="Each kind's balance in points. A line drops when its kind gets a turn, and an upright line marks each close."
     >
-      <BalanceLines balances={report.balances}/>
+      <BalanceLines steps={report.steps} balances={report.balances}/>
     </Panel>
     <Panel title="Week by week" about="The points that were taken in each week.">
       <WeeklyColumns weeks={report.weeks}/>
