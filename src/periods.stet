@@ -76,7 +76,13 @@ export mutation close(
 
 pub data Heading { key number: Int, name: Text, began_at: Moment, closed_at: Moment }
 
-pub data Closed { heading: Heading, closer: Text, shares: Shares, figures: Figures, carried: Amounts }
+pub data Closed {
+  heading: Heading,
+  closer: Text,
+  shares: Shares,
+  figures: Figures,
+  carried: Amounts,
+}
 
 // The newest is first.
 export query list(user: User, db: State) -> List<Heading> {

@@ -1,7 +1,8 @@
-// The ticket's cases, as the server answers them. Each list has an amount for legal, service and
-// upkeep, and a balance is in hundredths of a point.
+// Each list has an amount for legal, service and upkeep, and a balance is in hundredths of a point.
+// mix.tests reads back what each period then shows.
 import tasks
-import server/scenarios { TestClient, kill, start }
+import test_tabs { BrowserTab, css }
+import server/scenarios { TestClient, becomes_true, kill, start, wait }
 import ./account { signed_in }
 import ./activity
 import ./backlog { add_tasks }
@@ -227,5 +228,189 @@ test "a task that's taken as a period closes is charged once, to one period or t
     }))
 
     expect done[1] and balances(dee) == (if done[0] { [-110, 49, 61] } else { [180, -160, -20] })
+  })
+}
+
+// ## The form
+
+const legal_field = "Points that Legal carries"
+
+fn open_form(owner: TestClient) -> BrowserTab {
+  tab = owner.open_tab("/mix")
+  tab.click("Close the period")
+  tab
+}
+
+// The form's balances, what would be carried, and what would be written off.
+fn outcome(tab: BrowserTab) -> List<Text> {
+  [2, 3, 4].map(column => tab.texts(css("dialog tbody tr > :nth-child({column})")).join(" "))
+}
+
+test "the form starts with all that's owed, and shows what a close will do" with test_tabs {
+  play(() => {
+    (dee, owner) = (invited("dee"), signed_in("owner"))
+    take_two_tasks(dee)
+    tab = open_form(owner)
+    expect tab.count(css("dialog input")) == 2 and tab.value(legal_field) == "3.9"
+    expect outcome(tab) == ["+3.9 -2.8 -1.1", "+3.9 -2.8 -1.1", "0 0 0"]
+    expect tab.is_visible("A close can't be undone.")
+
+    tab.type("Its name", "Q1")
+    tab.type(legal_field, "1")
+    expect outcome(tab) == ["+3.9 -2.8 -1.1", "+1 -0.71 -0.29", "+2.9 -2.09 -0.81"]
+    tab.click("Close this period")
+    expect tab.is_visible("“Q1” is closed, and the next period has begun.")
+    expect tab.is_visible("Legal is owed 1 point") and log_size(owner) == 5
+
+    // Neither a close nor Cancel leaves anything in the form.
+    for _ in 0..2 {
+      wait(2s)
+      tab.click("Close the period")
+      expect tab.value("Its name") == "" and tab.value(legal_field) == "1"
+      tab.type("Its name", "Q2")
+      tab.type(legal_field, "0.01")
+      expect outcome(tab) == ["+1 -0.71 -0.29", "+0.01 0 -0.01", "+0.99 -0.71 -0.28"]
+      tab.click("Cancel")
+    }
+
+    tab.click("Log")
+    expect tab.texts(css(".deed"))[0] == "Product owner closed the period “Q1”"
+  })
+}
+
+test "the form asks about each kind that's owed, and only for a name if none is" with test_tabs {
+  play(() => {
+    owner = signed_in("owner")
+    take_urgent_task(invited("dee"), owner)
+    tab = open_form(owner)
+    expect tab.is_visible("The team has taken 21 points in it, 21 of them urgent.")
+    expect tab.count(css("dialog input")) == 3
+    tab.type("Its name", "Q1")
+    tab.type("Points that Service carries", "0")
+    tab.click("Close this period")
+    expect balances(owner) == [-630, 0, 630]
+
+    owner.send(closing(owner, "Q2", [0, 0, 0]))
+    tab.reload()
+    tab.click("Close the period")
+    expect tab.count(css("dialog input")) == 1
+    tab.type("Its name", "Q3")
+    tab.click("Close this period")
+    expect owner.send(Server.periods.list()).map(it => it.name) == ["Q3", "Q2", "Q1"]
+  })
+}
+
+test "only an owner is offered a close" with test_tabs {
+  play(() => {
+    tab = invited("dee", each(:developer, :observer)).open_tab("/mix")
+    expect tab.is_visible("All time") and not tab.is_visible("Close the period")
+  })
+}
+
+test "the form says what's wrong with a name or an amount" with test_tabs {
+  play(() => {
+    owner = signed_in("owner")
+    take_two_tasks(invited("dee"))
+    tab = open_form(owner)
+    for name in [" ", "n".repeat(61)] {
+      tab.type("Its name", name)
+      tab.click("Close this period")
+      expect tab.is_visible("Enter a name of up to 60 characters.")
+    }
+
+    tab.type("Its name", "n".repeat(60))
+    for amount in ["3.91", "-1", "0.005", "", "all", "1e30"] {
+      wait(2s)
+      tab.type(legal_field, amount)
+      expect outcome(tab) == ["+3.9 -2.8 -1.1", "? ? ?", "? ? ?"]
+      tab.click("Close this period")
+      expect tab.texts(css(".field-error")) == ["Enter from 0 to 3.9, to a hundredth of a point."]
+    }
+
+    expect log_size(owner) == 4
+    wait(2s)
+    tab.type(legal_field, "3.9")
+    tab.click("Close this period")
+    expect log_size(owner) == 5 and balances(owner) == [390, -280, -110]
+  })
+}
+
+test "a close is refused once if the figures change, and the form keeps what was typed"
+    with test_tabs {
+  play(() => {
+    (dee, owner) = (invited("dee"), signed_in("owner"))
+    take_two_tasks(dee)
+    tab = open_form(owner)
+    tab.type("Its name", "Q1")
+    tab.type(legal_field, "1")
+    add_tasks(dee, [("Rates", :legal, 3)])
+
+    // The change comes while the close is on its way, or before the press.
+    if each(true, false) {
+      tab.set_network(:late_request(2s))
+      tab.click("Close this period")
+      expect take_tasks(dee, 1) == [3]
+      expect becomes_true(10s, () => tab.has_text(css("dialog"), "The figures have changed"))
+      tab.set_network(:ok)
+    } else {
+      expect take_tasks(dee, 1) == [3]
+      wait(each(0s, 15s))
+      tab.click("Close this period")
+    }
+
+    wait(5s)
+    expect owner.send(Server.periods.list()).is_empty() and tab.count(css(".form-error")) == 1
+    expect outcome(tab) == ["+1.8 -1.6 -0.2", "+1 -0.88 -0.12", "+0.8 -0.72 -0.08"]
+    expect tab.value("Its name") == "Q1" and tab.value(legal_field) == "1"
+
+    dee.send(Server.turns.finish(seen(dee, 3)))
+    add_tasks(dee, [("Letters", :service, 1)])
+    wait(15s)
+    tab.click("Close this period")
+    expect balances(owner) == [100, -88, -12]
+  })
+}
+
+test "an amount that wasn't typed follows its balance, and one that was waits for it"
+    with test_tabs {
+  play(() => {
+    (dee, owner) = (invited("dee"), signed_in("owner"))
+    take_urgent_task(dee, owner)
+    tab = open_form(owner)
+    (service, upkeep) = ("Points that Service carries", "Points that Upkeep carries")
+    tab.type(service, "8")
+    dee.send(Server.turns.hand_back(seen(dee, 1)))
+    expect becomes_true(15s, () => outcome(tab) == List.filled(3, "0 0 0"))
+    expect take_tasks(dee, 2) == [1, 2]
+    expect becomes_true(15s, () => outcome(tab) == ["-13.8 +6.6 +7.2", "? ? ?", "? ? ?"])
+    expect tab.value(service) == "8" and tab.value(upkeep) == "7.2"
+  })
+}
+
+test "a form that's open when another owner closes the period doesn't close the next"
+    with test_tabs {
+  play(() => {
+    (owner, bea) = (signed_in("owner"), invited("bea", :owner))
+    tab = open_form(owner)
+    tab.type("Its name", "Q1")
+    bea.send(closing(bea, "Spring", [0, 0, 0]))
+    wait(each(0s, 15s))
+    tab.click("Close this period")
+    wait(5s)
+    expect tab.has_text(css("dialog"), "A period has been closed since you opened this form")
+    expect tab.value("Its name") == "Q1"
+    expect owner.send(Server.periods.list()).map(it => it.name) == ["Spring"]
+  })
+}
+
+test "one press closes one period, whatever the network does" with test_tabs {
+  play(() => {
+    owner = signed_in("owner")
+    tab = open_form(owner)
+    tab.type("Its name", "Q1")
+    tab.set_network(each(:ok, :lost_request(1), :lost_reply(1), :repeat(5s)))
+    tab.double_click("Close this period")
+    wait(45s)
+    expect owner.send(Server.periods.list()).size == 1 and tab.count(css("dialog")) == 0
   })
 }

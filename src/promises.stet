@@ -72,8 +72,9 @@ spec fn is_last_of_kind(db: State, number: Int, kind: Kind) -> Bool {
 
 // The owner saw the open period as it is now, and no kind is to carry more than it's owed.
 pub spec fn is_valid_close(db: State, seen: Figures, chosen: Amounts) -> Bool {
-  seen == db.open_figures()
-    and every kind: Kind { chosen.get(kind) == 0 or 0 < chosen.get(kind) <= db.ledger.owed(kind) }
+  seen == db.open_figures() and every kind: Kind {
+    chosen.get(kind) == 0 or 0 < chosen.get(kind) <= db.ledger.owed(kind)
+  }
 }
 
 // This task was saved, no other changed, the shares stayed, and the log gained just this event.

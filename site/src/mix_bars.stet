@@ -14,7 +14,10 @@ pub view MixBars(accounts: Ledger, shares: Shares, is_closed: Bool = false) {
     if @earned == @agreed.map(percent => percent * accounts.total_points()) {
       <MixBar label="Agreed" amounts={@agreed}/>
     } else {
-      <MixBar label={if is_closed { "Agreed at its close" } else { "Agreed now" }} amounts={@agreed}/>
+      <MixBar
+        label={if is_closed { "Agreed at its close" } else { "Agreed now" }}
+        amounts={@agreed}
+      />
       <MixBar label="Agreed, on average" amounts={@earned}/>
     }
     <MixBar

@@ -7,6 +7,7 @@ import ../../src/account
 import ../../src/mix { Report }
 import ../../src/periods
 import ./accounts_table { AllTimeAccounts, ClosedAccounts, OpenAccounts }
+import ./close_form { ClosePeriod }
 import ./history_charts { BalanceLines, WeeklyColumns }
 import ./mix_bars { MixBars, open_since }
 import ./owed_bars { OwedBars }
@@ -31,6 +32,7 @@ view MixScreen() at "/mix" in PeriodPicker {
       <p>"The team has taken {words.points(@accounts.total_points())} of work in it so far."</p>
     </hgroup>
     if @me.may.has(:set_shares) { <ChangeShares current={@report.rota}/> }
+    if @me.may.has(:close_period) { <ClosePeriod figures={@report.open}/> }
   </header>
   <Charts report={@report} mix={@accounts} about_mix={about_period_mix}/>
   <Panel title="The accounts, in points" about={about_period_accounts}>
@@ -47,7 +49,11 @@ view AllTimeScreen() at "/mix/all" in PeriodPicker {
     <h1>"All time"</h1>
     <p>"The team has taken {words.points(@totals.ledger.total_points())} of work so far."</p>
   </hgroup>
-  <Charts report={@report} mix={@totals.ledger} about_mix="Each kind's part of all the points taken."/>
+  <Charts
+    report={@report}
+    mix={@totals.ledger}
+    about_mix="Each kind's part of all the points taken."
+  />
   <Panel
     title="The accounts, in points"
     about="A kind is due its share of every task that's taken, and a close may write off some of its balance."
@@ -74,7 +80,10 @@ view ClosedPeriodScreen(number: Int) at "/mix/periods/{number}" in PeriodPicker 
     <Panel title="Agreed and actual" about={about_period_mix}>
       <MixBars accounts={@accounts} shares={@period.shares} is_closed={true}/>
     </Panel>
-    <Panel title="Who was owed effort" about="The balances at its close, before any was written off.">
+    <Panel
+      title="Who was owed effort"
+      about="The balances at its close, before any was written off."
+    >
       <OwedBars accounts={@accounts}/>
     </Panel>
   </div>

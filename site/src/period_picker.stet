@@ -11,7 +11,9 @@ pub view PeriodPicker(children: view()) in Shell {
   live chosen = router.segments().get(1) else ""
 
   <nav class="row" aria-label="Periods">
-    <a class="button small" href="/mix" aria-current={if @chosen == "" { "page" }}>"Open period"</a>
+    <a class="button small" href="/mix" aria-current={if @chosen == "" { "page" }}>
+      "Open period"
+    </a>
     if not @closed.is_empty() {
       <menus.Menu class="small" aria-current={if @chosen == "periods" { "true" }}>
         view label() { "Closed periods" <Icon name={icons.chevron_down}/> }
