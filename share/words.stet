@@ -16,7 +16,7 @@ pub fn signed(amount: Hundredths) -> Text {
 
 expect [0, 1, -71, 290, -1000].map(signed) == ["0", "+0.01", "-0.71", "+2.9", "-10"]
 
-pub const signs = "An amount with + is owed to its kind, and one with - is how far it's ahead."
+pub const signs = "A plus means owed, and a minus means ahead."
 
 // Leaves out the sign, which the words round it should give.
 pub fn exact_points(amount: Hundredths) -> Text {

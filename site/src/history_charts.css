@@ -1,6 +1,6 @@
 .lines, .weeks { color: var(--muted-foreground); font-size: 0.75rem }
 
-.lines { display: grid; grid-template: 11rem auto / auto minmax(0, 1fr); gap: 0.375rem 0.5rem }
+.lines { display: grid; grid-template: 11rem auto / auto minmax(0, 1fr); gap: 0.375rem 0.5rem; padding-block-start: 0.5lh }
 .scale { display: flex; flex-direction: column; justify-content: space-between; margin-block: -0.5lh; text-align: end }
 .span { display: flex; grid-column: 2; justify-content: space-between }
 svg, .closes { grid-area: 1 / 2 }
@@ -8,7 +8,8 @@ svg { width: 100%; height: 100%; overflow: visible; border-block: 1px solid var(
 line { stroke: var(--input); stroke-dasharray: 3 3; vector-effect: non-scaling-stroke }
 polyline { fill: none; stroke: var(--kind); stroke-linejoin: round; stroke-width: 2; vector-effect: non-scaling-stroke }
 
-.closes { display: flex }
+/* The names go above the lines. */
+.closes { display: flex; margin-block-start: -1lh }
 .close { min-width: 0; box-shadow: inset -1px 0 var(--muted-foreground); text-align: end }
 .close span { display: block; overflow: hidden; text-overflow: ellipsis; white-space: nowrap }
 .close span::after { content: "\a0" }
