@@ -12,6 +12,8 @@ import ./cards { is_accepted }
 import ./main { play }
 import ./mix
 import ./people { invited }
+import ./periods { closing }
+import ./state { Figures }
 import ./steering { share_out }
 import ./turns { take_tasks }
 
@@ -26,7 +28,20 @@ data ModelTask {
   has_owners_size: Bool = false,
 }
 
-data ModelTurn { number: Int, developer: Actor, percents: [Int; 3], was_finished: Bool = false }
+data ModelTurn {
+  number: Int,
+  developer: Actor,
+  percents: [Int; 3],
+  period: Int,
+  was_finished: Bool = false,
+}
+
+// One kind's line in a period's table, in hundredths of a point.
+data ModelLine { brought: Int, due: Int, taken: Int, urgent: Int, refunds: Int }
+
+fn ModelLine.balance(self) -> Int { @brought + @due - @taken + @refunds }
+
+data ModelPeriod { lines: List<ModelLine>, percents: [Int; 3], carried: [Int; 3] }
 
 // Each list is in the order that things happened. A turn that's handed back is crossed out.
 data Model {
@@ -34,14 +49,50 @@ data Model {
   pushes: List<Int> = [],
   turns: List<ModelTurn> = [],
   percents: [Int; 3] = [30, 40, 30],
+  closed: List<ModelPeriod> = [],
+  refunds: [Int; 3] = [0, 0, 0],  // in the open period
 }
 
-// In hundredths of a point.
-fn Model.short_by(self, kind: Kind) -> Int {
-  @turns.sum(turn => {
-    task = @tasks[turn.number - 1]
-    task.points * (turn.percents[Int(kind)] - (if task.kind == kind { 100 } else { 0 }))
-  })
+fn Model.open_period(self) -> Int { @closed.size + 1 }
+
+// Counts just these turns.
+fn Model.line_for(self, kind: Kind, turns: [ModelTurn]) -> ModelLine {
+  own = turns.map(turn => @tasks[turn.number - 1]).filter(task => task.kind == kind)
+  ModelLine {
+    brought: 0,
+    due: turns.sum(turn => @tasks[turn.number - 1].points * turn.percents[Int(kind)]),
+    taken: own.sum(task => 100 * task.points),
+    urgent: own.filter(task => @pushes.has(task.number)).sum(task => 100 * task.points),
+    refunds: 0,
+  }
+}
+
+fn Model.open_line(self, kind: Kind) -> ModelLine {
+  ModelLine {
+    ..@line_for(kind, @turns.filter(turn => turn.period == @open_period())),
+    brought: @closed.last().map(period => period.carried[Int(kind)]) else 0,
+    refunds: @refunds[Int(kind)],
+  }
+}
+
+fn Model.short_by(self, kind: Kind) -> Int { @open_line(kind).balance() }
+
+fn Model.close(edit self, chosen: [Int; 3]) {
+  lines = Kind.all.map(kind => @open_line(kind))
+  (total, ahead) = (chosen.sum(), [0, 1, 2].filter(at => lines[at].balance() < 0))
+  var carried = chosen
+  match ahead {
+    [only] => carried[only] = -total
+    [earlier, later] => {
+      (first, second) = (lines[earlier].balance(), lines[later].balance())
+      carried[earlier] = -total * first / (first + second)
+      carried[later] = -total - carried[earlier]
+    }
+    else => {}
+  }
+
+  @closed.push(ModelPeriod { lines, percents: @percents, carried })
+  @refunds = [0, 0, 0]
 }
 
 fn Model.next(self) -> Int? {
@@ -61,7 +112,7 @@ fn Model.next(self) -> Int? {
 fn Model.take_next(edit self, developer: Actor) -> Int? {
   number = try @next()
   @tasks[number - 1].status = :in_progress
-  @turns.push(ModelTurn { number, developer, percents: @percents })
+  @turns.push(ModelTurn { number, developer, percents: @percents, period: @open_period() })
   number
 }
 
@@ -116,6 +167,8 @@ fn Model.make(edit self, actor: Actor, move: Move, number: Int) {
     :reopen => task.status = :in_progress
     :hand_back => {
       task.status = :waiting
+      late = @turns.filter(turn => turn.number == number and turn.period != @open_period())
+      for kind in Kind.all { @refunds[Int(kind)] -= @line_for(kind, late).balance() }
       @turns.retain(turn => turn.number != number)
     }
     :push_ahead => @pushes.push(number)
@@ -142,6 +195,9 @@ table Split    | percents: [Int; 3] {
   upkeep_alone | [0, 0, 100]
 }
 
+// How much of what it's owed a kind carries. Sevenths seldom divide evenly.
+type Sevenths = Int where 0 <= it <= 7
+
 // A `pick` chooses among the tasks that the step could apply to, so that few steps are wasted.
 type Step =
   | add(Actor, Kind, SmallSize)
@@ -152,6 +208,7 @@ type Step =
   | edit_by_author(after_owner: Bool, retitles: Bool, SmallSize, pick: u8)
   | change_kind(Kind, pick: u8)
   | share(Split)
+  | close(sevenths: [Sevenths; 3])
 
 // Someone may take the next task after the step.
 data Round { step: Step, taker: Actor? }
@@ -182,6 +239,39 @@ test "the server agrees with a plain model, whatever the team does" (
     }
 
     compare(team[0], model)
+  })
+}
+
+// The steps above seldom hand back a task of a closed period, so these do little else.
+data PeriodRound { turns: [Actor; 2], split: Split, sevenths: [Sevenths; 3]?, pick: u8 }
+
+test "the server agrees with the model over many periods, whatever is handed back" (
+  backlog: [(Kind, Points); 12],
+  rounds: [PeriodRound; 8],
+) with scenarios {
+  set_time_limit(120s)
+  play(() => {
+    team = [invited("ann"), invited("bo"), signed_in("owner")]
+    var model = Model {}
+    for (kind, points) in backlog {
+      add_tasks(team[0], [("Task", kind, points)])
+      model.tasks.push(ModelTask { number: model.tasks.size + 1, kind, points, author: :ann })
+    }
+
+    for round in rounds {
+      take_step(team, edit model, :push_ahead(round.pick))
+      for taker in round.turns {
+        if model.take_next(taker) is some(number) {
+          expect take_tasks(team[Int(taker)], 1) == [number]
+        }
+      }
+
+      if round.sevenths is some(sevenths) { take_step(team, edit model, :close(sevenths)) }
+      take_step(team, edit model, :share(round.split))
+      take_step(team, edit model, :hand_back(:owner, round.pick))
+      take_step(team, edit model, :change_kind(:legal, round.pick))
+      compare(team[0], model)
+    }
   })
 }
 
@@ -218,6 +308,12 @@ fn take_step(team: [TestClient], edit model: Model, step: Step) {
       [legal, service, upkeep] = split.percents
       share_out(owner, legal, service, upkeep)
       model.percents = split.percents
+    }
+    :close(sevenths) => {
+      var chosen = [0; 3]
+      for at, kind in Kind.all { chosen[at] = max(model.short_by(kind), 0) * sevenths[at] / 7 }
+      owner.send(closing(owner, "Period", chosen))
+      model.close(chosen)
     }
   }
 }
@@ -271,11 +367,38 @@ fn try_edit(
 fn compare(viewer: TestClient, model: Model) {
   report = viewer.send(Server.mix.report())
   expect report.rota.forecast(99).map(ticket => ticket.number) == model.coming_turns()
-  for kind in Kind.all {
-    taken = model.turns.map(turn => model.tasks[turn.number - 1]).filter(task => task.kind == kind)
-    urgent = taken.filter(task => model.pushes.has(task.number))
+  expect lines_of(report.open) == Kind.all.map(kind => model.open_line(kind))
+  expect report.open.ledger == report.rota.ledger and report.balances.last() == report.rota.ledger
+  expect report.steps.count(step => step is :close(..)) == model.closed.size
+
+  totals = report.all_time
+  expect lines_of(Figures { period: 0, ledger: totals.ledger, urgent_points: totals.urgent_points })
+    == Kind.all.map(kind => model.line_for(kind, model.turns))
+  for at, kind in Kind.all {
     expect report.rota.ledger.owed(kind) == model.short_by(kind)
-    expect report.rota.ledger.account(kind).spent_points == taken.sum(task => task.points)
-    expect report.all_time.urgent_points.get(kind) == urgent.sum(task => task.points)
+    expect totals.written_off.get(kind)
+      == model.closed.sum(period => period.lines[at].balance() - period.carried[at])
   }
+
+  for at, period in model.closed {
+    shown = viewer.send(Server.periods.show(at + 1))
+    expect period == ModelPeriod {
+      lines: lines_of(shown.figures),
+      percents: [shown.shares.legal, shown.shares.service, shown.shares.upkeep],
+      carried: [shown.carried.legal, shown.carried.service, shown.carried.upkeep],
+    }
+  }
+}
+
+fn lines_of(figures: Figures) -> List<ModelLine> {
+  Kind.all.map(kind => {
+    account = figures.ledger.account(kind)
+    ModelLine {
+      brought: account.brought_forward,
+      due: account.earned,
+      taken: 100 * account.spent_points,
+      urgent: 100 * figures.urgent_points.get(kind),
+      refunds: account.refunds,
+    }
+  })
 }
