@@ -3,52 +3,13 @@
 // It fails if a task is handed out twice, the mix drifts from the shares, or a screen's query
 // fails or is slow.
 import assert from "node:assert/strict";
-import { spawn } from "node:child_process";
-import { once } from "node:events";
-import { mkdtempSync, rmSync } from "node:fs";
-import { tmpdir } from "node:os";
-import { join } from "node:path";
-import { setTimeout as sleep } from "node:timers/promises";
+import { balance, invited, kinds, signedIn, withServer } from "./helpers/server.mjs";
 
 const added = 4000;
 const taken = 3200;
+const periods = 100;
 const longestNotes = Array.from({ length: 400 }, (_, i) => `é${100 + i} `).join("");
-const password = "a-long-password";
 const slowestReplyMs = 2000;  // These queries take up to about 200 ms.
-let printed = "";
-
-// Returns a function that calls the server, and keeps its own cookie.
-function browser() {
-  let cookie = "";
-  return async (name, body = {}) => {
-    const reply = await fetch(`${process.env.URL}/_calls/${name}`, {
-      method: "POST",
-      headers: { "content-type": "application/json", origin: process.env.URL, cookie },
-      body: JSON.stringify(body),
-      signal: AbortSignal.timeout(30_000),
-    });
-    const text = await reply.text();
-    assert.equal(reply.status, 200, `${name}: ${text}`);
-    cookie ||= reply.headers.getSetCookie().map((line) => line.split(";")[0]).join("; ");
-    return JSON.parse(text);
-  };
-}
-
-async function signedIn(role) {
-  const person = browser();
-  await person("account/sign_in", { email: `${role}@example.com`, password });
-  return person;
-}
-
-async function invited(owner, role) {
-  printed = "";
-  await owner("people/invite", { name: role, email: `${role}@example.com`, role });
-  const link = /reset#([\w.~-]+)[^\w.~-]/;
-  for (let tries = 0; tries < 300 && !link.test(printed); tries++) await sleep(100);
-  assert.match(printed, link);
-  await browser()("reset/set_password", { code: printed.match(link)[1], password });
-  return signedIn(role);
-}
 
 // It gets three tries, so that a busy moment on the machine doesn't fail the test.
 async function expectQuick(who, person, name, body) {
@@ -62,10 +23,12 @@ async function expectQuick(who, person, name, body) {
   assert.fail(`the ${who}'s ${name} took ${ms} ms`);
 }
 
-// Every query that reads the tasks or the log.
+// Every query that reads the tasks, the log or the periods.
 const reads = [
   ["board/show"],
   ["mix/report"],
+  ["periods/list"],
+  ["periods/show", { number: 1 }],
   ["activity/latest"],
   ["activity/of_task", { number: 1 }],
   ["register/search", { query: { sort: "title" } }],
@@ -78,14 +41,6 @@ async function expectQuickScreens(team) {
   }
 }
 
-async function waitForServer() {
-  for (let tries = 0; tries < 300; tries++) {
-    if (await fetch(`${process.env.URL}/healthz`).then((reply) => reply.ok, () => false)) return;
-    await sleep(100);
-  }
-  assert.fail("the server didn't start");
-}
-
 async function eightAtOnce(count, work) {
   let next = 0;
   await Promise.all(Array.from({ length: 8 }, async () => {
@@ -93,23 +48,33 @@ async function eightAtOnce(count, work) {
   }));
 }
 
+// Nothing is written off, so the mix should still keep to the shares.
+async function closeCarryingAll(owner) {
+  const seen = (await owner("mix/report")).open;
+  const chosen = Object.fromEntries(kinds.map((kind) => [kind, Math.max(balance(seen.ledger[kind]), 0)]));
+  await owner("periods/close", { seen, name: "é".repeat(60), chosen });
+}
+
 async function run() {
-  await waitForServer();
   const owner = await signedIn("owner");
   const developer = await invited(owner, "developer");
   const team = { owner, developer, observer: await invited(owner, "observer") };
+  await closeCarryingAll(owner);
   await eightAtOnce(added, (i) => developer("backlog/add", {
     details: {
       title: "t".repeat(120),
       notes: longestNotes,
-      kind: ["legal", "service", "upkeep"][i % 3],
+      kind: kinds[i % 3],
       points: [1, 2, 3, 5, 8, 13, 21][i % 7],
     },
   }));
   await expectQuickScreens(team);
 
   const numbers = new Set();
-  await eightAtOnce(taken, async () => numbers.add((await developer("turns/take_next")).number));
+  for (let period = 0; period < periods; period++) {
+    await eightAtOnce(taken / periods, async () => numbers.add((await developer("turns/take_next")).number));
+    await closeCarryingAll(owner);
+  }
   assert.equal(numbers.size, taken);
   await expectQuickScreens(team);
 
@@ -123,7 +88,7 @@ async function run() {
   // Every task has each of these words, so the search can't give up early on any.
   await expectQuick("observer", team.observer, "register/search", { query: { search: longestNotes } });
 
-  const { ledger } = (await owner("mix/report")).rota;
+  const { ledger } = (await owner("mix/report")).all_time;
   const total = Object.values(ledger).reduce((sum, account) => sum + account.spent_points, 0);
   for (const [kind, share] of [["legal", 0.3], ["service", 0.4], ["upkeep", 0.3]]) {
     const owed = total * share - ledger[kind].spent_points;
@@ -132,17 +97,19 @@ async function run() {
 
   assert.equal((await owner("board/show")).waiting.length, added - taken);
   assert.equal((await owner("register/search", { query: { search: "developer" } })).total, taken);
+
+  // Handing back the latest periods' tasks refunds them whole, and leaves those periods alone.
+  const lastPeriod = await owner("periods/show", { number: periods + 1 });
+  await eightAtOnce(taken / 10, async (i) => {
+    for (const move of ["turns/reopen", "turns/hand_back"]) {
+      const { card } = await owner("activity/of_task", { number: inHand[taken - 1 - i] });
+      await owner(move, { seen: card.summary });
+    }
+  });
+  await expectQuickScreens(team);
+  const { open, all_time } = await owner("mix/report");
+  for (const kind of kinds) assert.equal(balance(open.ledger[kind]), balance(all_time.ledger[kind]));
+  assert.deepEqual(await owner("periods/show", { number: periods + 1 }), lastPeriod);
 }
 
-const data = mkdtempSync(join(tmpdir(), "fair-turn-"));
-const settings = { DATA: data, SMTP: "log", ADMIN_EMAIL: "owner@example.com", ADMIN_PASSWORD: password };
-const server = spawn(process.env.PROGRAM, { env: { ...process.env, ...settings }, timeout: 600_000 });
-for (const stream of [server.stdout, server.stderr]) stream.on("data", (text) => printed += text);
-const stopped = once(server, "exit");
-try {
-  await run();
-} finally {
-  server.kill();
-  await stopped;
-  rmSync(data, { recursive: true });
-}
+await withServer(run);
