@@ -18,6 +18,10 @@ pub fn carried(accounts: Ledger, chosen: Amounts) -> Amounts {
   first_ahead = Kind.all.first_where(kind => accounts.owed(kind) < 0) else return chosen
   total_ahead = Amounts.by(kind => max(-accounts.owed(kind), 0)).total()
   first_part = chosen.total() * -accounts.owed(first_ahead) / total_ahead
+
+  // The remainder is the other kind's part rounded up, which is still no more than it's ahead by.
+  prove 0 <= chosen.total() <= total_ahead
+  prove chosen.total() - first_part <= total_ahead + accounts.owed(first_ahead)
   Amounts.by(kind => {
     if accounts.owed(kind) >= 0 { return chosen.get(kind) }
     if kind == first_ahead { -first_part } else { first_part - chosen.total() }

@@ -114,8 +114,8 @@ pub fn Ledger.refunded(self, charge: Charge) -> Ledger {
 // Reverses the whole charge for a task of a closed period.
 pub fn Ledger.refunded_after_close(self, charge: Charge) -> Ledger {
   claim every kind: Kind {
-    result.owed(kind)
-      == @owed(kind)
+    result.account(kind).refunds
+      == @account(kind).refunds
         - charge.points * charge.shares.percent(kind)
         + (if kind == charge.kind { charge.points * 100 } else { 0 })
   }

@@ -162,7 +162,9 @@ pub State is saved_state.Stored {
     kept_accounts = checks.keeps_rule("the accounts are the sum of the tasks taken", adds_up)
     proved require kept_accounts
 
-    is_accounted_for = Kind.all.all(kind => balance_adds_up(before, after, kind))
+    is_accounted_for = balance_adds_up(before, after, :legal)
+      and balance_adds_up(before, after, :service)
+      and balance_adds_up(before, after, :upkeep)
     kept_debts = checks.keeps_rule(
       "a balance is what all the tasks left, less what closes wrote off",
       is_accounted_for,
