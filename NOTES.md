@@ -67,7 +67,7 @@
 - A period's name has up to 60 characters that aren't all blank, and needn't be unique.
 - The first period begins with the log's first entry, so a board on which nothing has happened shows no date for it.
 - The figures that a close depends on are each kind's brought forward, due, taken, urgent and refunds. If they change and change back before the form hears of it, the close is accepted.
-- The form for a close starts with all that each kind is owed. If the figures change while it's open, it shows the new ones and stops the next press. It keeps what was typed, and an amount that wasn't typed follows its kind's balance.
+- The form for a close starts with all that each kind is owed. If the figures change while it's open, it shows the new ones and stops the next press. It keeps what was typed, and an amount that wasn't typed follows its kind's balance. An amount may have a decimal point or a decimal comma, but no mark for thousands.
 - The board and Mix show the open period. Mix also has each closed period, newest first, and all time, each at its own address.
 - All time counts each task that's now taken once, whichever period it's in, and adds what has been written off.
 - The board numbers the next 20 turns. The charts cover the last 40 turns and 12 weeks, whichever periods those are in, and a closed period has neither chart.

@@ -186,13 +186,15 @@ test "a close is refused if any figure has changed, even though the balances hav
   })
 }
 
-test "finishing or adding a task, or setting the shares, doesn't get a close refused" {
+test "a close is accepted after changes that leave its figures as they were" {
   play(() => {
     (dee, owner) = (invited("dee"), signed_in("owner"))
     take_two_tasks(dee)
     call = closing(owner, "Q1", [100, 0, 0])
     dee.send(Server.turns.finish(seen(dee, 1)))
     add_tasks(dee, [("Rates", :legal, 3)])
+    expect take_tasks(dee, 1) == [3]
+    dee.send(Server.turns.hand_back(seen(dee, 3)))
     share_out(owner, 50, 25, 25)
     expect owner.send(call) succeeds
   })
@@ -319,7 +321,7 @@ test "the form says what's wrong with a name or an amount" with test_tabs {
     }
 
     tab.type("Its name", "n".repeat(60))
-    for amount in ["3.91", "-1", "0.005", "", "all", "1e30"] {
+    for amount in ["3.91", "-1", "0.005", "", "all", "1e30", "1,000"] {
       wait(2s)
       tab.type(legal_field, amount)
       expect outcome(tab) == ["+3.9 -2.8 -1.1", "? ? ?", "? ? ?"]
@@ -332,6 +334,16 @@ test "the form says what's wrong with a name or an amount" with test_tabs {
     tab.type(legal_field, "3.9")
     tab.click("Close this period")
     expect log_size(owner) == 5 and balances(owner) == [390, -280, -110]
+  })
+}
+
+test "an amount may have a decimal point or a decimal comma" with test_tabs {
+  play(() => {
+    owner = signed_in("owner")
+    take_two_tasks(owner)
+    tab = open_form(owner)
+    tab.type(legal_field, each("1,95", "1.95"))
+    expect outcome(tab)[1] == "+1.95 -1.4 -0.55"
   })
 }
 

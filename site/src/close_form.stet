@@ -1,7 +1,6 @@
 // Where the owner closes the open period, and sees what would be carried and written off.
 import calls
 import fields
-import locale
 import extra/data_table
 import widgets/dialog
 import widgets/toasts
@@ -82,11 +81,17 @@ view CloseDialog(figures: Figures, on.close) {
 
 type ExactPoints = Decimal(2)
 
+// Some phones' keypads have only a comma. "1,000" may mean a thousand, so it isn't read as 1.
+fn read_amount(text: Str) -> Hundredths? {
+  is_decimal_comma = text.cut(',').1 is some(fraction) and fraction.size <= 2
+  ExactPoints.read(if is_decimal_comma { text.replace(",", ".") } else { Text(text) })?.units
+}
+
 // A kind carries all that it's owed until something else is typed. It's none if that doesn't fit.
 fn amount_for(accounts: Ledger, typed: Map<Kind, Text>, kind: Kind) -> Hundredths? {
   if accounts.owed(kind) <= 0 { return 0 }
   text = typed.get(kind) else return accounts.owed(kind)
-  amount = (try ExactPoints.read(text.trim().replace(locale.decimal_mark(), "."))).units
+  amount = try read_amount(text.trim())
   if carry.may_choose(accounts, kind, amount) { amount } else { none }
 }
 
