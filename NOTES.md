@@ -1,7 +1,7 @@
 # Notes
 
 ## Open questions
-- Should new shares refuse a close whose form was already open? For now they don't, since they change none of the period's points. The period records the shares that hold as it closes.
+- What should correcting a task of a closed period do? The ticket moves each kind's due, but a closed period's figures never change. For now it's accepted, and the whole difference goes into the open period's balances, beside the refunds, whatever has been written off since. No period's due, taken or urgent moves, though all time's do.
 
 ## Rules that always hold
 
@@ -9,7 +9,7 @@
 - A visitor sees nothing but the forms for signing in. People join only by the product owner's invitation.
 - An observer sees the board, the mix of every period, every task and the log, and changes none of them.
 - A developer also adds tasks, comments on them, takes the next one, and finishes or hands back their own. They can edit or withdraw a task that they added, while it's waiting and hasn't been pushed ahead. The limits on changing its title and size are under "The order".
-- A product owner can do all that to anyone's task. Only they set the shares, close a period, push a task ahead, move one to another kind, restore a withdrawn one, invite, name and disable people, and see email addresses.
+- A product owner can do all that to anyone's task. Only they set the shares, close a period, push a task ahead, move one to another kind, correct the size of one that has been taken, restore a withdrawn one, invite, name and disable people, and see email addresses.
 - An owner can't demote or disable themselves, so one is always left. Someone who has been disabled sees no more than a visitor.
 - Nobody joins by an invitation whose sender has since been disabled or stopped being an owner. Each one that hasn't been accepted ends at that moment, whatever role it offered, as if it had been withdrawn. Enabling or promoting its sender brings none back.
 - An invitation belongs to whoever sent it last.
@@ -23,20 +23,28 @@
 - Two developers never get the same task, even if they ask together.
 - Only the owner can override the order. It isn't an override to hold a task while a colleague takes the next, and then hand it back.
 - A developer can't change a task's title while a newer task of its kind is waiting, urgent or not.
-- Once an owner has changed a task's size, only an owner may change it again, whatever happens to the task. The size that a task is added with isn't a change.
+- Once an owner has changed a task's size, only an owner may change it again, whatever happens to the task. A correction is such a change, and the size that a task is added with isn't.
 - A new task joins the back of its queue.
 - A developer can't take several tasks and give back the ones that they don't fancy. While they hold or have finished a task that they took later, only the owner can hand back an earlier one. So a developer who took #1, #2 and #3 can hand back #3 and then #2, but can't hand back #2 and keep #3.
 
 ### The accounts
 - The shares are whole percentages that add up to 100.
 - Each kind is charged exactly the points of its tasks that have been taken, urgent or not.
-- A kind's balance is what it brought forward, plus its due, less what it took, plus refunds. Due and taken count only the period's own tasks.
+- A kind's balance is what it brought forward, plus its due, less what it took, plus refunds and corrections for earlier periods' tasks. Due and taken count only the period's own tasks.
 - New shares don't apply to the past. Each task counts under the shares that held when it was taken.
 - A debt doesn't lapse, and only an owner's close writes anything off. A kind that has nothing waiting goes on earning its share, and may get many turns in a row when its work arrives.
 - What some kinds are owed is exactly what the others are ahead by.
 - Only an owner can take finished work out of the accounts. So only they can hand back a task that has been finished since it was last taken, whoever finished it. That refunds it, and whoever takes it next starts afresh.
-- A task can't be edited once it has been taken, unless it's handed back.
 - Every change to a task or to the shares, and every close, is logged under the name of whoever made it. The log is never rewritten, and no task is ever deleted.
+
+### Corrections
+- Only an owner changes the size of a task that has been taken, and nothing else about it can be edited unless it's handed back.
+- They correct a task that's in progress or done, to another of the usual sizes, with a reason, as often as they like. It's refused if the size is the same, or if the task has changed since the form showed it. A refusal changes and logs nothing.
+- The task's kind is charged or refunded the difference, and each kind's due moves by its share of that, under the shares at which the task was taken.
+- The task keeps its developer, status, kind, title, notes and urgency, and who may hand it back is unchanged. An urgent task's points are still all urgent.
+- Correcting a size and then correcting it back leaves every balance as it was.
+- However often a task was corrected, handing it back reverses exactly what it has been charged. It then waits at the corrected size.
+- The log has who corrected it, both sizes and the reason.
 
 ### Periods
 - One period is always open. An owner may close it, even if it's empty, and the next begins at once. Nothing closes by itself, and a close can't be undone.
@@ -48,7 +56,9 @@
 - A closed period's figures never change, whatever later happens to its tasks or the shares.
 - A close changes no task, queue, urgency or share, nor who may hand a task back.
 - A close is refused if the period has been closed, or its figures have changed, since the form showed them. A refused close changes nothing.
+- New shares don't refuse a close whose form was already open. The period records the shares that hold as it closes.
 - Handing back a task of the open period removes it from that period. Handing back one of a closed period reverses its whole charge in the open period, as a refund, under the shares at which it was taken and whatever has been written off since.
+- Correcting a task of the open period changes that period's due and taken. Correcting one of a closed period posts the difference in the open period, with the refunds.
 
 ## Other rules
 - Before Team disables or demotes an owner, it says that their invitations will end, and asks. It goes by the role that it's showing, and doesn't ask about anyone else.
@@ -63,15 +73,16 @@
 - A developer may have several tasks in hand.
 - Names needn't be unique. Every owner that ADMIN_EMAIL adds starts as "Product owner".
 - There's no limit on the number of tasks or comments.
-- A title has up to 120 characters, its notes 2,000, a comment 1,000, and the reason for a push, which is required, 200.
+- A title has up to 120 characters, its notes 2,000, a comment 1,000, and the reason for a push or a correction, which is required, 200.
 - A period's name has up to 60 characters that aren't all blank, and needn't be unique.
 - The first period begins with the log's first entry, so a board on which nothing has happened shows no date for it.
-- The figures that a close depends on are each kind's brought forward, due, taken, urgent and refunds. If they change and change back before the form hears of it, the close is accepted.
+- The figures that a close depends on are each kind's brought forward, due, taken, urgent, and refunds and corrections. If they change and change back before the form hears of it, the close is accepted.
 - The form for a close starts with all that each kind is owed. If the figures change while it's open, it shows the new ones and stops the next press. It keeps what was typed, and an amount that wasn't typed follows its kind's balance. An amount may have a decimal point or a decimal comma, but no mark for thousands.
 - The board and Mix show the open period. Mix also has each closed period, newest first, and all time, each at its own address.
 - All time counts each task that's now taken once, whichever period it's in, and adds what has been written off.
 - The board numbers the next 20 turns. The charts cover the last 40 turns and 12 weeks, whichever periods those are in, and a closed period has neither chart.
-- Turn by turn marks each close among its turns, and ends at the current balances. A turn that's handed back in its own period is left out. One of a closed period stays, and its refund is a step of its own.
+- Turn by turn marks each close among its turns, and ends at the current balances. A turn that's handed back in its own period is left out. One of a closed period stays, and its refund is a step of its own. Likewise, a turn that's corrected in its own period is drawn at its new size, and a later correction is a step of its own.
+- Week by week and all time count a corrected task at its new size, and the former in the week when it was taken, even if its period has closed.
 - The log and the closed periods show people's names as they are now, and the log does the same with tasks' titles.
 - A task's size is 1, 2, 3, 5, 8, 13 or 21 points.
 - Until the owner sets them, the shares are 30% legal changes, 40% service improvements and 30% upkeep.
