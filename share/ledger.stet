@@ -40,8 +40,8 @@ pub fn Amounts.get(self, kind: Kind) -> Int {
 
 pub fn Amounts.total(self) -> Int { @legal + @service + @upkeep }
 
-// `earned` and `spent_points` count only the period's own tasks. `refunds` reverses the charges of
-// earlier periods' tasks that were handed back in this one.
+// `earned` and `spent_points` count only the period's own tasks. `refunds` is for earlier periods'
+// tasks that were handed back or corrected in this one.
 pub data Account {
   earned: Hundredths = 0,
   spent_points: Int = 0,
@@ -120,12 +120,17 @@ pub fn Ledger.refunded_after_close(self, charge: Charge) -> Ledger {
         + (if kind == charge.kind { charge.points * 100 } else { 0 })
   }
 
-  charged = Ledger {}.charged(charge)
-  Ledger {
-    legal: Account { ..@legal, refunds: @legal.refunds - charged.owed(:legal) },
-    service: Account { ..@service, refunds: @service.refunds - charged.owed(:service) },
-    upkeep: Account { ..@upkeep, refunds: @upkeep.refunds - charged.owed(:upkeep) },
-  }
+  @posted_after_close(charge.kind, -charge.points, charge.shares)
+}
+
+// Gives one of this period's own tasks a new size. `charge` has the size that it had.
+pub fn Ledger.corrected(self, charge: Charge, points: Points) -> Ledger {
+  @posted(charge.kind, points - charge.points, charge.shares)
+}
+
+// The same for a task of a closed period. It moves the balances, but not what's due or taken.
+pub fn Ledger.corrected_after_close(self, charge: Charge, points: Points) -> Ledger {
+  @posted_after_close(charge.kind, points - charge.points, charge.shares)
 }
 
 // Nobody can move the accounts by taking a task and handing it back.
@@ -133,11 +138,37 @@ pub proof fn refund_undoes_charge(ledger: Ledger, charge: Charge) {
   claim ledger.charged(charge).refunded(charge) == ledger
 }
 
+// Nor by correcting a size and then correcting it back.
+pub proof fn correcting_back_undoes_correction(ledger: Ledger, charge: Charge, points: Points) {
+  spec resized = Charge { ..charge, points }
+  claim ledger.corrected(charge, points).corrected(resized, charge.points) == ledger
+  claim ledger.corrected_after_close(charge, points).corrected_after_close(resized, charge.points)
+    == ledger
+}
+
+// A refund after a correction leaves the accounts as a refund without it would have. So it does
+// after any number of them.
+pub proof fn refund_undoes_correction(ledger: Ledger, charge: Charge, points: Points) {
+  spec resized = Charge { ..charge, points }
+  claim ledger.corrected(charge, points).refunded(resized) == ledger.refunded(charge)
+  claim ledger.corrected_after_close(charge, points).refunded_after_close(resized)
+    == ledger.refunded_after_close(charge)
+}
+
 fn Ledger.posted(self, kind: Kind, points: Int, shares: Shares) -> Ledger {
   Ledger {
     legal: @legal.posted(points, shares.legal, is_own: kind is :legal),
     service: @service.posted(points, shares.service, is_own: kind is :service),
     upkeep: @upkeep.posted(points, shares.upkeep, is_own: kind is :upkeep),
+  }
+}
+
+fn Ledger.posted_after_close(self, kind: Kind, points: Int, shares: Shares) -> Ledger {
+  change = Ledger {}.posted(kind, points, shares)
+  Ledger {
+    legal: Account { ..@legal, refunds: @legal.refunds + change.owed(:legal) },
+    service: Account { ..@service, refunds: @service.refunds + change.owed(:service) },
+    upkeep: Account { ..@upkeep, refunds: @upkeep.refunds + change.owed(:upkeep) },
   }
 }
 

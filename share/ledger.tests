@@ -1,0 +1,28 @@
+// A service task of 3 points, which leaves balances of +0.9, -1.8 and +0.9.
+const search = Charge {
+  kind: :service,
+  points: 3,
+  shares: Shares { legal: 30, service: 40, upkeep: 30 },
+}
+
+test "a correction moves what's due and taken by the difference" {
+  accounts = Ledger {}.charged(search)
+  expect accounts.corrected(search, 13) == Ledger {
+    legal: Account { earned: 390 },
+    service: Account { earned: 520, spent_points: 13 },
+    upkeep: Account { earned: 390 },
+  }
+
+  expect Kind.all.map(kind => accounts.corrected(search, 1).owed(kind)) == [30, -60, 30]
+}
+
+test "a correction after a close moves only the balances" {
+  expect Ledger {}.corrected_after_close(search, 13) == Ledger {
+    legal: Account { refunds: 300 },
+    service: Account { refunds: -600 },
+    upkeep: Account { refunds: 300 },
+  }
+
+  expect Kind.all.map(kind => Ledger {}.corrected_after_close(search, 1).owed(kind))
+    == [-60, 120, -60]
+}
