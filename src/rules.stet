@@ -48,7 +48,7 @@ pub State is saved_state.Stored {
     proved require kept_order
 
     kept_holders = tx.keeps_rule(
-      "a task that's taken keeps its developer and its charge",
+      "a task that's taken keeps its developer and its turn",
       keeps_turns(before, after),
     )
     proved require kept_holders
@@ -74,6 +74,12 @@ pub State is saved_state.Stored {
       is_owner or edits_own_tasks(before, after, tx),
     )
     proved require kept_authors
+
+    kept_taken = tx.keeps_rule(
+      "a task that's taken is only edited by an owner's correction of its size",
+      only_corrects_sizes(before, after, is_owner),
+    )
+    proved require kept_taken
 
     kept_titles = tx.keeps_rule(
       "a developer can't retitle a task that has newer work waiting behind it",
@@ -203,7 +209,7 @@ fn is_taken_in_turn(before: State, after: State, tx: Tx) -> Bool {
 fn keeps_turns(before: State, after: State) -> Bool {
   after.tasks.all_changes(before.tasks, (_, old_task, new_task) => {
     (some(old_turn), some(new_turn)) = (old_task?.turn(), new_task?.turn()) else return true
-    new_turn == old_turn and new_task?.details == old_task?.details
+    new_turn == old_turn
   })
 }
 
@@ -260,6 +266,16 @@ fn edits_own_tasks(before: State, after: State, tx: Tx) -> Bool {
     (some(was), some(task)) = (old_task, new_task) else return true
     if task.details == was.details and task.stage is not :withdrawn { return true }
     was.author_id == tx.user_id and was.stage is :waiting and was.urgency is none
+  })
+}
+
+fn only_corrects_sizes(before: State, after: State, is_owner: Bool) -> Bool {
+  after.tasks.all_changes(before.tasks, (_, old_task, new_task) => {
+    (some(was), some(task)) = (old_task, new_task) else return true
+    if was.turn() is none { return true }
+    task.details == Details { ..was.details, points: task.details.points }
+      and task.urgency == was.urgency
+      and (task.details.points == was.details.points or (is_owner and task.stage == was.stage))
   })
 }
 

@@ -195,11 +195,36 @@ test "a task is only taken in its turn" {
   }) == rule
 }
 
-test "a task that's taken keeps its developer and its charge" {
-  rule = "a task that's taken keeps its developer and its charge"
+test "a task that's taken keeps its developer and its turn" {
+  rule = "a task that's taken keeps its developer and its turn"
   expect broken_by_saving(each("cy", "pat"), 3, taken_by("cy")) == rule
-  details = each(Details { ..patch, points: 1 }, Details { ..patch, kind: :legal })
-  expect broken_by_saving("pat", 3, Task { ..taken_by("bo"), details }) == rule
+  expect broken_by_saving("pat", 3, taken_by("bo", Shares { legal: 0, service: 0, upkeep: 100 }))
+    == rule
+}
+
+// Task 3, once its size has gone from 3 to 13.
+fn corrected_task() -> Task {
+  Task { ..taken_by("bo"), details: Details { ..patch, points: 13 }, was_resized_by_owner: true }
+}
+
+test "a task that's taken is only edited by an owner's correction of its size" {
+  rule = "a task that's taken is only edited by an owner's correction of its size"
+  expect broken_by_saving("pat", 3, corrected_task()) is none
+  expect broken_by_saving("bo", 3, Task { ..corrected_task(), was_resized_by_owner: false })
+    == "a developer edits or withdraws only their own task"
+  for task in [taken_by("bo"), corrected_task()] {
+    for changed in [
+      Task { ..task, details: Details { ..task.details, kind: :legal } },
+      Task { ..task, details: Details { ..task.details, title: "Upgrade" } },
+      Task { ..task, details: Details { ..task.details, notes: "By May" } },
+      Task { ..task, urgency: Urgency { reason: "Now", entry_number: 2 } },
+    ] {
+      expect broken_by_saving("pat", 3, changed) == rule
+    }
+  }
+
+  stage = each(:waiting, saved_task.Stage.done(taken_by("bo").turn() else never))
+  expect broken_by_saving("pat", 3, Task { ..corrected_task(), stage }) == rule
 }
 
 test "what's owed is what others are ahead by" {
@@ -490,5 +515,24 @@ test "a closed period's task is refunded whole, and not out of the open period's
     })
 
     expect (broken else "") == rule
+  }
+}
+
+test "a correction is charged in full, and to due and taken only in the task's own period" {
+  (charge, is_closed) = (taken_by("bo").charge() else never, each(false, true))
+  before = if is_closed { closed_sample() } else { sample() }
+  for (ledger, is_kept) in [
+    (before.ledger.corrected(charge, 13), not is_closed),
+    (before.ledger.corrected_after_close(charge, 13), is_closed),
+    (before.ledger.corrected(charge, 8), false),
+    (before.ledger.corrected_after_close(charge, 8), false),
+    (before.ledger, false),
+  ] {
+    broken = broken_from(before, "pat", (db, tx) => {
+      db.ledger = ledger
+      db.save_task(tx, 3, corrected_task(), :added(patch))
+    })
+
+    expect (broken is none) == is_kept
   }
 }
