@@ -157,7 +157,7 @@ pub fn entries_about(db: State, _user: User, task_number: Int) -> List<(Int, Ent
 pub fn account_entries(db: State, _user: User) -> List<Entry> {
   var found = List<Entry>()
   for row in db.log.all() {
-    if row.value().event is :taken(..) | :handed_back(_) | :period_closed(..) {
+    if row.value().event is :taken(..) | :handed_back(_) | :corrected(..) | :period_closed(..) {
       found.push(row.value())
     }
   }

@@ -1,5 +1,6 @@
 // The log, put into words, and the comments that people add to it.
 import server/backend { Tx, User }
+import ../share/ledger { Charge }
 import ../share/words
 import ../share/work { Comment, Details, Kind }
 import ./access
@@ -74,6 +75,8 @@ fn describe(event: Event) -> (Text, Text) {
     :reopened => ("reopened", "")
     :handed_back(charge) =>
       ("handed", "{charge.kind.short_label} was refunded {words.points(charge.points)}.")
+    :corrected(was, points, reason) =>
+      ("corrected the size of", "{correction(was, points)} “{reason}”")
     :pushed_ahead(reason) => ("pushed", "“{reason}”")
     :put_back => ("put", "It waits its turn again.")
     :edited(was, now) => ("edited", differences(was, now).join(" "))
@@ -110,6 +113,12 @@ fn differences(was: Details, now: Details) -> List<Text> {
 
   if now.notes != was.notes { found.push("Its notes changed.") }
   found
+}
+
+fn correction(was: Charge, points: Int) -> Text {
+  difference = words.points((points - was.points).abs())
+  effect = if points > was.points { "charged {difference} more" } else { "refunded {difference}" }
+  "It went from {was.points} to {points}, so {was.kind.short_label} was {effect}."
 }
 
 fn settlement(kind: Kind, carried: Int, written_off: Int) -> Text {

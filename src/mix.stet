@@ -3,7 +3,7 @@ import time
 import server/backend { Now, User }
 import ../share/ledger { Amounts, Charge, Ledger }
 import ../share/rota { Rota }
-import ../share/work { Kind }
+import ../share/work { Kind, Points }
 import ./access
 import ./saved_period { ClosedPeriod }
 import ./saved_task { Task }
@@ -18,8 +18,12 @@ pub data Week { monday: time.Date, points: List<Int> }
 // `ledger` counts each task that's now taken, whichever period it's in.
 pub data AllTime { ledger: Ledger, urgent_points: Amounts, written_off: Amounts }
 
-// Something that moved the balances. A refund is for a task of a period that had closed.
-pub type Step = turn(Charge) | refund(Charge) | close(name: Text, carried: Amounts)
+// Something that moved the balances. A refund or a correction is for a closed period's task.
+pub type Step =
+  | turn(Charge)
+  | refund(Charge)
+  | correction(was: Charge, points: Points)
+  | close(name: Text, carried: Amounts)
 
 // `balances` has the accounts before the latest `steps`, and then after each of them.
 pub data Report {
@@ -87,6 +91,10 @@ fn steps_in(entries: [Entry]) -> List<Step> {
         some(place) => steps[place] = none
         none => steps.push(Step.refund(charge))
       }
+      :corrected(was, points, _) => match open_turns.get(entry.task_number) {
+        some(place) => steps[place] = Step.turn(Charge { ..was, points })
+        none => steps.push(Step.correction(was, points))
+      }
       :period_closed(name, carried, _) => {
         open_turns.clear()
         steps.push(Step.close(name, carried))
@@ -115,6 +123,7 @@ fn balances_through(steps: [Step]) -> List<Ledger> {
     balances.push(match step {
       :turn(charge) => balances[place].charged(charge)
       :refund(charge) => balances[place].refunded_after_close(charge)
+      :correction(was, points) => balances[place].corrected_after_close(was, points)
       :close(_, carried) => Ledger.bringing_forward(carried)
     })
   }

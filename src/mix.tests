@@ -2,6 +2,7 @@
 import calls { Edit }
 import test_tabs { BrowserTab, css, open_tab }
 import server/scenarios { kill, move_clock, start, wait }
+import ../share/ledger { Shares }
 import ../share/work { Details }
 import ./account { signed_in }
 import ./backlog { add_tasks }
@@ -9,6 +10,7 @@ import ./board { add_five_tasks, card, seen }
 import ./main { play }
 import ./people { invited }
 import ./periods { closing, take_120_turns, take_two_tasks, take_urgent_task }
+import ./state { Event }
 import ./steering { share_out }
 import ./turns { take_tasks }
 
@@ -252,8 +254,8 @@ test "a closed period shows its mix, and what was written off and carried" with 
     expect tab.texts(css(".mix-bar span"))
       == ["Agreed", "30%", "40%", "30%", "Actual", "55%", "45%"]
     expect tab.texts(css("thead th")) == [
-      "Kind", "Share at close", "Brought forward", "Due", "Taken", "Of that, urgent", "Refunds",
-      "Balance", "Written off", "Carried",
+      "Kind", "Share at close", "Brought forward", "Due", "Taken", "Of that, urgent",
+      "Refunds and corrections", "Balance", "Written off", "Carried",
     ]
     expect tab.texts(css("tbody :is(th, td)")) == [
       "Legal", "30%", "0", "180", "0", "0", "0", "Owed 180 points", "+160", "+20",
@@ -427,4 +429,35 @@ test "closes don't count towards the 40 turns, and one that's too old isn't mark
     expect shown.steps[0] is :close("Q2", _) and shown.steps[41] is :close("Q3", _)
     expect shown.balances[0].owed(:legal) == 60 and shown.balances.last() == shown.rota.ledger
   })
+}
+
+test "a correction redraws its turn, unless that's in a closed period" {
+  shares = Shares { legal: 30, service: 40, upkeep: 30 }
+  [small, medium, large] =
+    [3, 8, 13].map(points => Charge { kind: :service, points, shares }) else never
+  events: List<Event> = [
+    :taken(small, 0, false),
+    :corrected(small, 13, "More to do"),
+    :period_closed("Q1", Amounts {}, Amounts { legal: 390, service: -780, upkeep: 390 }),
+    :corrected(large, 8, "Less to do"),
+    :handed_back(medium),
+    :taken(medium, 780, false),
+    :corrected(medium, 3, "Less again"),
+  ]
+
+  steps = steps_in(events.map(event => Entry {
+    at: Moment.epoch(),
+    actor_id: "pat",
+    task_number: 1,
+    event,
+  }))
+
+  expect steps == [
+    :turn(large),
+    :close("Q1", Amounts {}),
+    :correction(large, 8),
+    :refund(medium),
+    :turn(small),
+  ]
+  expect balances_through(steps).map(it => it.owed(:service)) == [0, -780, 0, 300, 780, 600]
 }

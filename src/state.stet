@@ -7,7 +7,7 @@ import server/store
 import ../share/ledger { Account, Amounts, Charge, Hundredths, Ledger, Shares }
 import ../share/roles { Role }
 import ../share/rota { Rota, Ticket }
-import ../share/work { Comment, Details, Kind, PeriodName, Reason }
+import ../share/work { Comment, Details, Kind, PeriodName, Points, Reason }
 import ./saved_period { ClosedPeriod }
 import ./saved_task { Task, TaskIndexes, Turn }
 
@@ -30,6 +30,7 @@ pub type Event =
   | commented(Comment)
   | shares_set(Shares)
   | period_closed(name: PeriodName, carried: Amounts, written_off: Amounts)
+  | corrected(was: Charge, points: Points, reason: Reason)
 
 pub data Entry { at: Moment, actor_id: Text, task_number: Int?, event: Event }
 pub data EntryIndexes { task: store.Index<Int> }
