@@ -30,17 +30,27 @@ pub fn permit(tx: Tx, action: Action) {
 
 // ## Changing a task
 
-pub type Move = finish | reopen | hand_back | push_ahead | put_back | revise | withdraw | restore
+pub type Move =
+  | finish
+  | reopen
+  | hand_back
+  | correct
+  | push_ahead
+  | put_back
+  | revise
+  | withdraw
+  | restore
 
 // Whether a move makes sense for a task as it stands, whoever is asking.
 table applies(move: Move, status: Status, is_urgent: Bool) -> Bool {
-  :finish or :hand_back | :in_progress | _     => true
-  :revise or :withdraw  | :waiting     | _     => true
-  :restore              | :withdrawn   | _     => true
-  :reopen               | :done        | _     => true
-  :push_ahead           | :waiting     | false => true
-  :put_back             | :waiting     | true  => true
-  _                     | _            | _     => false
+  :finish or :hand_back | :in_progress          | _     => true
+  :revise or :withdraw  | :waiting              | _     => true
+  :restore              | :withdrawn            | _     => true
+  :reopen               | :done                 | _     => true
+  :correct              | :in_progress or :done | _     => true
+  :push_ahead           | :waiting              | false => true
+  :put_back             | :waiting              | true  => true
+  _                     | _                     | _     => false
 }
 
 // Returns the task if the caller may make this move. Otherwise the page shows why they may not.
@@ -75,6 +85,7 @@ fn refusal(db: State, user_id: Str, rank: Int, task: Task, move: Move) -> Text? 
 
   match move {
     :push_ahead | :put_back | :restore => "Only the product owner can override the order."
+    :correct => "Only the product owner can correct a task's size."
     :revise | :withdraw if task.author_id != user_id =>
       "Only its author or the product owner can do that."
     :revise | :withdraw if task.urgency is not none =>

@@ -87,7 +87,7 @@ fn reach_each_stage(developer: TestClient, owner: TestClient) {
 
 table task_for(move: Move) -> Int {
   :reopen                             => 1
-  :finish or :hand_back               => 2
+  :finish or :hand_back or :correct   => 2
   :put_back                           => 3
   :restore                            => 4
   :push_ahead or :revise or :withdraw => 5
@@ -146,6 +146,7 @@ fn set_up_users(name: Str) -> Customer {
     staff: [copy owner],
     staff_only: [
       "/_calls/people/*", "/_calls/steering/*", "/_calls/backlog/restore", "/_calls/periods/close",
+      "/_calls/corrections/*",
     ],
     refused: [
       (signed_out, "/_calls/account/me {reads}"),
@@ -162,6 +163,7 @@ fn fill_board(developer: TestClient, owner: TestClient) {
   [done, reopened, waiting, urgent] = take_tasks(developer, 4) else never
   for number in [done, reopened] { developer.send(Server.turns.finish(seen(owner, number))) }
   developer.send(Server.turns.reopen(seen(owner, reopened)))
+  send_move(owner, :correct, card(owner, done).summary)
   for number in [urgent, waiting] {
     developer.send(Server.turns.hand_back(seen(owner, number)))
     owner.send(Server.steering.push_ahead(seen(owner, number), "Now"))

@@ -1,6 +1,7 @@
 // The whole team makes moves at random.
 import calls { Edit }
 import server/scenarios { TestClient }
+import ../share/work { Points }
 import ./account { signed_in }
 import ./backlog { add_tasks }
 import ./board { add_five_tasks, card }
@@ -10,6 +11,7 @@ import ./people { invited }
 import ./steering { share_out }
 import ./turns { take_tasks }
 import ./activity
+import ./corrections
 
 type Actor = ann | bo | vic | owner
 type TaskNumber = Int where 1 <= it <= 5
@@ -105,6 +107,10 @@ pub fn send_move(person: TestClient, move: Move, summary: Summary) {
     :finish => person.send(Server.turns.finish(seen))
     :reopen => person.send(Server.turns.reopen(seen))
     :hand_back => person.send(Server.turns.hand_back(seen))
+    :correct => {
+      points: Points = if summary.details.points == 13 { 5 } else { 13 }
+      person.send(Server.corrections.correct_size(seen, points, "A wrong guess"))
+    }
     :push_ahead => person.send(Server.steering.push_ahead(seen, "Now"))
     :put_back => person.send(Server.steering.put_back(seen))
     :withdraw => person.send(Server.backlog.withdraw(seen))

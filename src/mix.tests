@@ -180,7 +180,7 @@ test "whatever has a tooltip can take the keyboard's focus, on every screen" wit
 // ## Periods
 
 // The column of the accounts that has this heading.
-fn column(tab: BrowserTab, heading: Str) -> List<Text> {
+pub fn column(tab: BrowserTab, heading: Str) -> List<Text> {
   at = tab.texts(css("thead th")).find(heading) else panic("there's no such column")
   tab.texts(css("tbody tr > :nth-child({at + 1})"))
 }
@@ -382,7 +382,7 @@ test "a period's address shows nothing to a visitor, and explains a wrong number
   })
 }
 
-fn lines(tab: BrowserTab) -> List<Text> {
+pub fn lines(tab: BrowserTab) -> List<Text> {
   Kind.all.map(kind => tab.attribute(css("polyline.{kind.name}"), "points") else "")
 }
 

@@ -131,6 +131,7 @@ fn Model.allows(self, actor: Actor, move: Move, number: Int) -> Bool {
     :reopen => task.status is :done and (is_owner or theirs.has(number))
     :hand_back =>
       task.status is :in_progress and (is_owner or (theirs.last() == number and not was_finished))
+    :correct => task.status is :in_progress | :done and is_owner
     :push_ahead => task.status is :waiting and is_owner and not is_pushed
     :put_back => task.status is :waiting and is_owner and is_pushed
     :revise | :withdraw =>
@@ -155,6 +156,14 @@ fn Model.resize(edit self, actor: Actor, number: Int, points: Int) {
   task.points = points
 }
 
+// The open period's due and taken are added up afresh, so only a closed period's task needs more.
+fn Model.correct(edit self, number: Int, points: Int) {
+  late = @turns.filter(turn => turn.number == number and turn.period != @open_period())
+  for kind in Kind.all { @refunds[Int(kind)] -= @line_for(kind, late).balance() }
+  @resize(:owner, number, points)
+  for kind in Kind.all { @refunds[Int(kind)] += @line_for(kind, late).balance() }
+}
+
 fn Model.make(edit self, actor: Actor, move: Move, number: Int) {
   edit task = @tasks[number - 1]
   match move {
@@ -171,6 +180,7 @@ fn Model.make(edit self, actor: Actor, move: Move, number: Int) {
       for kind in Kind.all { @refunds[Int(kind)] -= @line_for(kind, late).balance() }
       @turns.retain(turn => turn.number != number)
     }
+    :correct => @correct(number, if task.points == 13 { 5 } else { 13 })  // as `is_accepted` asks
     :push_ahead => @pushes.push(number)
     :put_back => @pushes.retain(other => other != number)
     :revise => @resize(actor, number, 13)  // as `is_accepted` asks

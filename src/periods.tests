@@ -43,12 +43,12 @@ pub fn take_120_turns(developer: TestClient) {
   _ = take_tasks(developer, 120)
 }
 
-fn balances(viewer: TestClient) -> List<Int> {
+pub fn balances(viewer: TestClient) -> List<Int> {
   accounts = viewer.send(Server.board.show()).rota.ledger
   Kind.all.map(kind => accounts.owed(kind))
 }
 
-fn log_size(viewer: TestClient) -> Int {
+pub fn log_size(viewer: TestClient) -> Int {
   viewer.send(Server.activity.latest(none)).lines.first()?.number else 0
 }
 

@@ -35,6 +35,7 @@ pub spec fn may_make(move: Move, db: State, tx: Tx, number: Int) -> Bool {
     (:hand_back, :in_progress(turn)) =>
       is_owner(tx) or (turn.developer_id == tx.user_id and is_latest(db, turn))
     (:hand_back, :reopened(_)) => is_owner(tx)
+    (:correct, :in_progress(_) | :reopened(_) | :done(_)) => is_owner(tx)
     (:revise | :withdraw, :waiting) =>
       is_owner(tx) or (task.author_id == tx.user_id and task.urgency is none)
     (:push_ahead, :waiting) => is_owner(tx) and task.urgency is none

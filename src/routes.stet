@@ -8,6 +8,7 @@ import ./account_mail
 import ./activity
 import ./backlog
 import ./board
+import ./corrections
 import ./mix
 import ./people
 import ./periods
@@ -41,6 +42,7 @@ pub fn add(edit router: backend.Router) {
   activity.add_routes(edit router)
   backlog.add_routes(edit router)
   board.add_routes(edit router)
+  corrections.add_routes(edit router)
   mix.add_routes(edit router)
   periods.add_routes(edit router)
   register.add_routes(edit router)

@@ -10,12 +10,13 @@ import ../../src/backlog
 import ../../src/cards { Card }
 import ../../src/steering
 import ../../src/turns
-import ./task_forms { EditTaskDialog, PushDialog }
+import ./task_forms { CorrectSizeDialog, EditTaskDialog, PushDialog }
 
 table label_of(move: Move) -> Str {
   :finish     => "Finish"
   :reopen     => "Reopen"
   :hand_back  => "Hand back"
+  :correct    => "Correct size"
   :push_ahead => "Push ahead"
   :put_back   => "Put back in line"
   :revise     => "Edit"
@@ -30,12 +31,14 @@ pub view TaskActions(card: Card, has_room: Bool = false) {
   live in_menu = card.moves.filter(move => not has_room and move != :finish)
   var is_pushing = false
   var is_editing = false
+  var is_correcting = false
 
   fn make(move: Move) {
     match move {
       :finish => await finish()
       :reopen => await Server.turns.reopen(@decision.seen)
       :hand_back => await hand_back()
+      :correct => @is_correcting = true
       :push_ahead => @is_pushing = true
       :put_back => await Server.steering.put_back(@decision.seen)
       :revise => @is_editing = true
@@ -88,6 +91,9 @@ pub view TaskActions(card: Card, has_room: Bool = false) {
   </div>
   if @is_editing {
     <EditTaskDialog card={card} on.close={@is_editing = false}/>
+  }
+  if @is_correcting {
+    <CorrectSizeDialog summary={card.summary} on.close={@is_correcting = false}/>
   }
   if @is_pushing {
     <PushDialog

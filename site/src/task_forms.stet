@@ -1,4 +1,5 @@
 // The dialogs in which a task is described.
+import calls
 import editing { Draft }
 import icons { Icon }
 import widgets/dialog
@@ -7,7 +8,8 @@ import ../../share/words
 import ../../share/work { Details, Kind, Lock, Reason, sizes }
 import ../../src/account
 import ../../src/backlog
-import ../../src/cards { Card }
+import ../../src/cards { Card, Summary }
+import ../../src/corrections
 import ./layout { Field }
 
 pub view NewTask() {
@@ -88,6 +90,48 @@ pub view PushDialog(details: Details, on.push: Reason, on.close) {
       <footer>
         <button type="button" on.click={on.close()}>"Cancel"</button>
         <button class="primary">"Push it ahead"</button>
+      </footer>
+    </form>
+  </dialog.AlertDialog>
+}
+
+pub view CorrectSizeDialog(summary: Summary, on.close) {
+  live decision = calls.deciding_on(summary)
+  live details = summary.details
+
+  <dialog.AlertDialog aria-label="Correcting the size" on.close={on.close()}>
+    <form
+      key={summary.number}
+      on.submit={
+        await Server.corrections.correct_size(@decision.seen, form)
+        form.reset()
+        on.close()
+      }
+    >
+      <h2>"Correct the size of “{@details.title}”"</h2>
+      <p class="muted">
+        "It's {summary.status.label.lower_ascii()}, and has {words.points(@details.points)}. "
+        "{@details.kind.short_label} will be charged or refunded the difference."
+      </p>
+      <fieldset class="choices" name="points">
+        <legend>"New size in points"</legend>
+        for size in sizes {
+          <label>
+            <input
+              type="radio"
+              name="points"
+              value={size}
+              disabled={size == @details.points}
+              required
+            />
+            "{size}"
+          </label>
+        }
+      </fieldset>
+      <Field label="Why is it changing?" name="reason" required autocomplete="off"/>
+      <footer>
+        <button type="button" on.click={on.close()}>"Cancel"</button>
+        <button class="primary">"Correct it"</button>
       </footer>
     </form>
   </dialog.AlertDialog>
