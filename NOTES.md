@@ -58,7 +58,7 @@
 - A close is refused if the period has been closed, or its figures have changed, since the form showed them. A refused close changes nothing.
 - New shares don't refuse a close whose form was already open. The period records the shares that hold as it closes.
 - Handing back a task of the open period removes it from that period. Handing back one of a closed period reverses its whole charge in the open period, as a refund, under the shares at which it was taken and whatever has been written off since.
-- Correcting a task of the open period changes that period's due and taken. Correcting one of a closed period posts the difference in the open period, with the refunds.
+- Correcting a task of the open period changes that period's due and taken. Correcting one of a closed period posts the difference in the open period, with the refunds. Mix shows the two together, as "Adjustments".
 
 ## Other rules
 - Before Team disables or demotes an owner, it says that their invitations will end, and asks. It goes by the role that it's showing, and doesn't ask about anyone else.

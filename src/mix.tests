@@ -254,8 +254,8 @@ test "a closed period shows its mix, and what was written off and carried" with 
     expect tab.texts(css(".mix-bar span"))
       == ["Agreed", "30%", "40%", "30%", "Actual", "55%", "45%"]
     expect tab.texts(css("thead th")) == [
-      "Kind", "Share at close", "Brought forward", "Due", "Taken", "Of that, urgent",
-      "Refunds and corrections", "Balance", "Written off", "Carried",
+      "Kind", "Share at close", "Brought forward", "Due", "Taken", "Of that, urgent", "Adjustments",
+      "Balance", "Written off", "Carried",
     ]
     expect tab.texts(css("tbody :is(th, td)")) == [
       "Legal", "30%", "0", "180", "0", "0", "0", "Owed 180 points", "+160", "+20",

@@ -47,7 +47,7 @@ fn period_columns(share_label: Str) -> List<Column> {
     data_table.column("due", "Due"),
     data_table.column("taken", "Taken"),
     data_table.column("urgent", "Of that, urgent"),
-    data_table.column("refunds", "Refunds and corrections"),
+    data_table.column("refunds", "Adjustments"),
     data_table.column("owed", "Balance"),
   ]
 }

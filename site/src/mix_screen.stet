@@ -17,7 +17,7 @@ import ./shares_form { ChangeShares }
 const about_period_mix = "Each kind's part of the period's points."
 
 const about_period_accounts = "A kind is due its share of each task that's taken in the period. "
-  + "Refunds and corrections are for earlier periods' tasks that were handed back or resized in it."
+  + "Adjustments are its refunds and corrections for earlier periods' tasks."
 
 view MixScreen() at "/mix" in PeriodPicker {
   live report = await Server.mix.report()
