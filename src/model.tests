@@ -7,8 +7,9 @@ import ../share/work { Details, Kind, Points, Status }
 import ./access { Move }
 import ./account { signed_in }
 import ./backlog { add_tasks }
-import ./board { card }
+import ./board { card, seen }
 import ./cards { is_accepted }
+import ./corrections
 import ./main { play }
 import ./mix
 import ./people { invited }
@@ -217,6 +218,7 @@ type Step =
   | reopen_and_hand_back(Actor, pick: u8)
   | edit_by_author(after_owner: Bool, retitles: Bool, SmallSize, pick: u8)
   | change_kind(Kind, pick: u8)
+  | correct(Points, pick: u8)
   | share(Split)
   | close(sevenths: [Sevenths; 3])
 
@@ -252,8 +254,14 @@ test "the server agrees with a plain model, whatever the team does" (
   })
 }
 
-// The steps above seldom hand back a task of a closed period, so these do little else.
-data PeriodRound { turns: [Actor; 2], split: Split, sevenths: [Sevenths; 3]?, pick: u8 }
+// The steps above seldom correct or hand back a task of a closed period, so these do little else.
+data PeriodRound {
+  turns: [Actor; 2],
+  split: Split,
+  sevenths: [Sevenths; 3]?,
+  sizes: [Points?; 2],
+  pick: u8,
+}
 
 test "the server agrees with the model over many periods, whatever is handed back" (
   backlog: [(Kind, Points); 12],
@@ -276,8 +284,15 @@ test "the server agrees with the model over many periods, whatever is handed bac
         }
       }
 
+      [early, late] = round.sizes
+      if early is some(points) { take_step(team, edit model, :correct(points, round.pick)) }
       if round.sevenths is some(sevenths) { take_step(team, edit model, :close(sevenths)) }
       take_step(team, edit model, :share(round.split))
+      if late is some(points) {
+        take_step(team, edit model, :correct(points, round.pick))
+        compare(team[0], model)
+      }
+
       take_step(team, edit model, :hand_back(:owner, round.pick))
       take_step(team, edit model, :change_kind(:legal, round.pick))
       compare(team[0], model)
@@ -313,6 +328,13 @@ fn take_step(team: [TestClient], edit model: Model, step: Step) {
       was = card(owner, number).summary.details
       _ = owner.send(Server.backlog.revise(number, Edit.of(was, Details { ..was, kind })))
       model.tasks[number - 1].kind = kind
+    }
+    :correct(points, pick) => {
+      number = pick_task(model, :correct, pick) else return
+      is_valid = points != model.tasks[number - 1].points
+      call = Server.corrections.correct_size(seen(owner, number), points, "A wrong guess")
+      expect owner.post_call(call).status() == (if is_valid { 200 } else { 400 })
+      if is_valid { model.correct(number, points) }
     }
     :share(split) => {
       [legal, service, upkeep] = split.percents
