@@ -1,14 +1,13 @@
 #!/usr/bin/env node
-// Starts the built server on data that the last build without periods saved. In it, a developer has
-// taken #1 (service, 8 points) and then #2 (upkeep, 5 points), under shares of 30, 40 and 30.
+// Starts the built server on data that earlier builds saved, under shares of 30, 40 and 30.
 import assert from "node:assert/strict";
 import { readdirSync, readFileSync, writeFileSync } from "node:fs";
 import { basename, join } from "node:path";
 import { gunzipSync } from "node:zlib";
 import { balance, kinds, signedIn, withServer } from "./helpers/server.mjs";
 
-function unpack(data) {
-  const folder = join(import.meta.dirname, "saved_before_periods");
+function unpack(sample, data) {
+  const folder = join(import.meta.dirname, sample);
   for (const name of readdirSync(folder)) {
     const bytes = gunzipSync(readFileSync(join(folder, name)));
     writeFileSync(join(data, basename(name, ".gz")), bytes, { mode: 0o600 });
@@ -17,7 +16,8 @@ function unpack(data) {
 
 const column = (figures, amount) => kinds.map((kind) => amount(figures.ledger[kind]));
 
-async function run() {
+// A developer has taken #1 (service, 8 points) and then #2 (upkeep, 5 points).
+async function closeAndRefund() {
   const [owner, developer] = [await signedIn("owner"), await signedIn("developer")];
   assert.deepEqual(await owner("periods/list"), []);
   const { open: first, began_at } = await owner("mix/report");
@@ -36,4 +36,28 @@ async function run() {
   assert.deepEqual((await owner("periods/show", { number: 1 })).figures, first);
 }
 
-await withServer(run, unpack);
+// A developer has taken #1 (service, 3 points) and #2 (upkeep, 5), in the week of January 4, 2027.
+async function correctAndRestart(restart) {
+  const owner = await signedIn("owner");
+  const { card, lines } = await owner("activity/of_task", { number: 1 });
+  await owner("corrections/correct_size", { seen: card.summary, points: 13, reason: "Rebuilt" });
+
+  async function expectCorrected() {
+    const { weeks, open, all_time, balances } = await owner("mix/report");
+    for (const { monday, points } of weeks) {
+      assert.deepEqual(points, monday === "2027-01-04" ? [0, 13, 5] : [0, 0, 0]);
+    }
+    assert.deepEqual(column(all_time, (account) => account.spent_points), [0, 13, 5]);
+    assert.deepEqual(column(all_time, balance), [540, -580, 40]);
+    assert.deepEqual(open.ledger, all_time.ledger);
+    assert.deepEqual(balances.at(-1), open.ledger);
+    assert.deepEqual((await owner("activity/of_task", { number: 1 })).lines.slice(0, -1), lines);
+  }
+
+  await expectCorrected();
+  await restart();
+  await expectCorrected();
+}
+
+await withServer(closeAndRefund, (data) => unpack("saved_before_periods", data));
+await withServer(correctAndRestart, (data) => unpack("saved_before_corrections", data));

@@ -55,6 +55,14 @@ async function closeCarryingAll(owner) {
   await owner("periods/close", { seen, name: "é".repeat(60), chosen });
 }
 
+// Returns the size that it had.
+async function correctSize(owner, number, newSize) {
+  const seen = (await owner("activity/of_task", { number })).card.summary;
+  const points = newSize(seen.details.points);
+  await owner("corrections/correct_size", { seen, points, reason: "é".repeat(200) });
+  return seen.details.points;
+}
+
 async function run() {
   const owner = await signedIn("owner");
   const developer = await invited(owner, "developer");
@@ -83,6 +91,14 @@ async function run() {
     const { card } = await developer("activity/of_task", { number: inHand[i] });
     await developer("turns/finish", { seen: card.summary });
   });
+
+  // Every fourth task is corrected and then corrected back, so the mix should be as it was.
+  const uncorrected = (await owner("mix/report")).open;
+  await eightAtOnce(taken / 4, async (i) => {
+    const was = await correctSize(owner, inHand[4 * i], (points) => points === 21 ? 1 : 21);
+    await correctSize(owner, inHand[4 * i], () => was);
+  });
+  assert.deepEqual((await owner("mix/report")).open, uncorrected);
   await expectQuickScreens(team);
 
   // Every task has each of these words, so the search can't give up early on any.

@@ -51,20 +51,33 @@ async function waitForServer() {
   assert.fail("the server didn't start");
 }
 
-// `prepare` may put files in the data folder before the server starts.
-export async function withServer(run, prepare = () => {}) {
-  const data = mkdtempSync(join(tmpdir(), "fair-turn-"));
-  prepare(data);
+// Returns a function that stops it.
+function startServer(data) {
   const settings = { DATA: data, SMTP: "log", ADMIN_EMAIL: "owner@example.com", ADMIN_PASSWORD: password };
   const server = spawn(process.env.PROGRAM, { env: { ...process.env, ...settings }, timeout: 600_000 });
   for (const stream of [server.stdout, server.stderr]) stream.on("data", (text) => printed += text);
   const stopped = once(server, "exit");
-  try {
-    await waitForServer();
-    await run();
-  } finally {
+  return async () => {
     server.kill();
     await stopped;
+  };
+}
+
+// `prepare` may put files in the data folder before the server starts. `run` is given a function
+// that restarts it.
+export async function withServer(run, prepare = () => {}) {
+  const data = mkdtempSync(join(tmpdir(), "fair-turn-"));
+  prepare(data);
+  let stop = startServer(data);
+  try {
+    await waitForServer();
+    await run(async () => {
+      await stop();
+      stop = startServer(data);
+      await waitForServer();
+    });
+  } finally {
+    await stop();
     rmSync(data, { recursive: true });
   }
 }
