@@ -42,7 +42,7 @@
 - They correct a task that's in progress or done, to another of the usual sizes, with a reason, as often as they like. It's refused if the size is the same, or if the task has changed since the form showed it. A refusal changes and logs nothing.
 - The task's kind is charged or refunded the difference, and each kind's due moves by its share of that, under the shares at which the task was taken.
 - The task keeps its developer, status, kind, title, notes and urgency, and who may hand it back is unchanged. An urgent task's points are still all urgent.
-- Correcting a size and then correcting it back leaves every balance as it was.
+- Correcting a size and then correcting it back leaves every balance as it was. If a close comes between the two, what it wrote off stays written off.
 - However often a task was corrected, handing it back reverses exactly what it has been charged. It then waits at the corrected size.
 - The log has who corrected it, both sizes and the reason.
 
@@ -70,6 +70,7 @@
 - A decision about a task is refused if the task has changed since the person's screen showed it, even if it has changed back. A comment isn't a change.
 - An edit that changes anything that the person may not is refused whole, with the reason, and logs nothing.
 - The edit form says which fields the person can't change, and why. If one locks after they've changed it, their change stays in the form, and Save is refused until they put it back.
+- The form for a correction shows the task's size and status. If the task changes while it's open, it shows that, stops the next press and keeps what was typed. On the board it closes if the card leaves In progress, and a done task is corrected from its own screen.
 - A developer may have several tasks in hand.
 - Names needn't be unique. Every owner that ADMIN_EMAIL adds starts as "Product owner".
 - There's no limit on the number of tasks or comments.

@@ -1,6 +1,6 @@
 # A Fair Turn for Upkeep
 
-A board for a product team whose legal changes, service improvements and upkeep compete for the same developers. The product owner gives each kind a share. Developers add sized tasks and press one button, which hands them the oldest task of the kind that's most points short of its share, and says why. The owner can push urgent work ahead, and its kind pays for that. From Mix, they can also close a period, such as a quarter, and choose how much of each debt is carried into the next. Charts show the agreed and the actual mix for each period and for all time, and a log shows who did what.
+A board for a product team whose legal changes, service improvements and upkeep compete for the same developers. The product owner gives each kind a share. Developers add sized tasks and press one button, which hands them the oldest task of the kind that's most points short of its share, and says why. The owner can push urgent work ahead, and its kind pays for that. If a task that has been taken turns out larger or smaller, they can correct its size. From Mix, they can also close a period, such as a quarter, and choose how much of each debt is carried into the next. Charts show the agreed and the actual mix for each period and for all time, and a log shows who did what.
 
     ADMIN_EMAIL=you@example.com ADMIN_PASSWORD=choose-a-password stet run --watch
 
@@ -17,8 +17,9 @@ NOTES.md has the rules. To read the code, start at share/ledger.stet and share/r
 - A developer edits or withdraws only their own waiting task, and finishes only their own work. They can't hand back a task while they hold, or have finished, one that they took later. An observer changes nothing on the board.
 - Only an owner can take finished work out of the accounts, even once it has been reopened.
 - A developer can't retitle a task that has newer work of its kind waiting behind it, or change a size that an owner has changed.
+- While a task is taken, only an owner changes its size, which then counts as an owner's. Nobody changes its title, kind, notes or urgency, and a new size leaves its developer and status as they were.
 - A task belongs to the period in which it was taken. The open period's due and taken are the sums of its own tasks, urgent or not.
-- A kind's balance is what the taken tasks of every period have left it, less what closes have written off. So a hand-back reverses a task's whole charge, and nothing but a close writes anything off. What some kinds are owed is what the others are ahead by.
+- A kind's balance is what the taken tasks of every period have left it at their present sizes, less what closes have written off. So a hand-back reverses a task's whole charge, however often it was corrected, and nothing but a close writes anything off. What some kinds are owed is what the others are ahead by.
 - Only an owner closes a period. The close records their account, the time, the shares and the period's accounts as they stood, and changes no task or share. A closed period's record never changes.
 - A close never leaves a kind owed more, further ahead or on the other side of its share, and each period brings forward exactly what the one before carried.
 - Every change to a task or the shares, and every close, adds an entry at the end of the log, with its time and the account that made it. A close's entry has its name, and what each kind carried and had written off. No entry is ever changed.
@@ -28,6 +29,7 @@ It proves these for the functions that decide:
 - A developer who asks is given a task whenever one is waiting. Urgent tasks go first, in the order in which they were pushed. Otherwise it's the oldest of its kind, and no kind with work waiting is owed more. A tie goes to the larger share, and then to the older task.
 - While every kind has work waiting and none is urgent, taking turns never moves a kind from within 21 points ahead and 42 behind its share to outside that.
 - A request to add, change or comment on a task, or to set the shares, is accepted exactly when NOTES.md allows it and what it would change is still as the person saw it. It does what they asked, and changes no other task. The log records what was done.
+- A correction is accepted exactly when an owner gives another size to a task that's in progress or done, and is still as they saw it. It moves each balance by the difference, under the shares at which the task was taken and whichever period it's in, so correcting it back moves each by the opposite. The log records both sizes and the reason.
 - A close is accepted exactly when an owner asks, the open period and its figures are those that they saw, and each kind is to carry from 0 to what it's owed. Those that are owed carry what was asked, and those that are ahead share that total as NOTES.md says, rounding included. Carrying everything writes nothing off. Adding up the period's urgent points is only tested.
 - An owner's renaming of someone is accepted if the name is still the one that they saw.
 - Inviting someone records who sent it. Disabling or demoting an owner removes the record of every invitation that they sent last, and of no other. That the links then stop working is only tested.
@@ -38,7 +40,7 @@ The compiler also checks that the board's routes never look up a member's record
 ### Where the proofs stop
 - They take Stet's store on trust, and its word for who is calling and in what role.
 - They follow a task by its number, and not by the work that it describes. An author can still rewrite a waiting task's notes, and it keeps its place. The log shows that they did.
-- The bound of 21 and 42 points says nothing once an empty queue, urgent work or a hand-back has taken a kind outside it.
+- The bound of 21 and 42 points says nothing once an empty queue, urgent work, a correction or a hand-back has taken a kind outside it.
 - The rules for every mutation make it log its changes, but don't stop it logging something that didn't happen. Each of the board's and the team's mutations has its own claim for that.
 - They say nothing of a request that panics, which saves nothing. One would if a total didn't fit in 64 bits. That valid requests don't panic is only tested.
 - They're about this version's changes. Of data that another version saved, the server only checks the accounts and the urgent tasks' places, as it starts. The last section says what earlier builds didn't record.
@@ -47,14 +49,14 @@ The compiler also checks that the board's routes never look up a member's record
 ## What's only tested
 `stet test --thorough --scripts` covers the rest:
 - What the page shows, including the charts, the explanations and the log's wording. The tests compare those with answers that were worked out by hand. They also check that the keyboard reaches each tooltip. They don't cover every word, or how it looks.
-- The form for a close, and the figures that Mix gets for each period, for all time and for Turn by turn.
-- The numbered turns, against two plain models that share none of the code's logic. One runs beside the whole server while the shares change, periods are closed, and tasks are pushed ahead, handed back, edited, withdrawn and moved. It also checks the accounts of every period and of all time, which moves each card offers, and which fields it locks.
+- The forms for a close and a correction, and the figures that Mix gets for each period, for all time, for Turn by turn and for Week by week.
+- The numbered turns, against two plain models that share none of the code's logic. One runs beside the whole server while the shares change, periods are closed, and tasks are pushed ahead, handed back, edited, corrected, withdrawn and moved. It also checks the accounts of every period and of all time, which moves each card offers, and which fields it locks.
 - The limits on text and sizes.
 - Signing in, invitations, roles and disabling an account, and that one owner is always left. A plain model says which links should work after any history of the team.
-- Developers who ask together, owners who close together, screens that are out of date, lost replies, crashes and restarts. Each simulated race tries only about ten orders.
+- Developers who ask together, owners who close or correct together, screens that are out of date, lost replies, crashes and restarts. Each simulated race tries only about ten orders.
 - That a visitor or someone who has left sees no task, and that only an owner can tell a member's email address from a reply. That doesn't cover how long a reply takes. The team shares everything else, so no table has private rows.
-- That the built server opens a board which was saved before there were periods, and can close it and refund its tasks.
-- 4,000 tasks and 100 periods going through the built server, eight requests at a time, and that the board, the mix, the periods, the log and a search then each answer every role within two seconds.
+- That the built server opens a board which was saved before there were periods, and can close it and refund its tasks. Also that it opens one from before there were corrections, and keeps a correction across a restart.
+- 4,000 tasks, 1,600 corrections and 100 periods going through the built server, eight requests at a time, and that the board, the mix, the periods, the log and a search then each answer every role within two seconds.
 
 ## Stet's parts
 The page uses Stet's look, data tables, dialogs, menus, toasts, tooltips, avatars and icons. There's no part for charts, so those are drawn here. We left extra/sortable, since nobody puts the queues in order by hand; the range slider, since typed percentages are more exact; tabs, since each screen and each period has an address; and shortcuts, since a stray key shouldn't take a task.
@@ -71,7 +73,7 @@ For a hosting service, run `stet release --verify --target x86_64-linux-gnu` and
 
 ### Data from an earlier build
 It still opens, but earlier builds didn't record everything that the rules now use:
-- They had no periods, so all that they saved is in the first, which begins with the log's first entry. They can't open what this build has saved.
+- All that was saved before there were periods is in the first, which begins with the log's first entry. No earlier build can be relied on to open what this one has saved.
 - An invitation that one of them sent belongs to nobody, so it doesn't end when its sender is removed. After upgrading, send each open one again or withdraw it.
 - A task that was finished and then reopened under one of them counts as unfinished, so its developer can hand it back until it's finished again. One that's still done does count.
 - An owner's resizing under one of them doesn't count, so the author can change that size until an owner changes it again.
