@@ -9,39 +9,43 @@ Open http://127.0.0.1:8081 and sign in with those, as the product owner. Set the
 NOTES.md has the rules. To read the code, start at share/ledger.stet and share/rota.stet, which decide whose turn it is, and share/carry.stet, which decides what a close carries. src/rules.stet guards every change, src/access.stet says who may do what, and the screens are in site/src/.
 
 ## What's proved
-`stet prove --thorough` proves these for every mutation, and the server also checks them at each change:
+`stet prove --thorough` proves these for every request that changes anything, and the server also checks them at each change:
 - A task is only ever taken in its turn, by the person who asked, and never passes from one developer to another without being handed back.
 - An invitation is only ever recorded under the name of the owner who is sending it.
 - Only an owner sets the shares, pushes a task ahead or puts it back, changes its kind or restores it. A new task goes to the back.
-- An urgent task's place is that of its push in the log, so a push goes behind every earlier one.
+- A task that's pushed ahead goes behind those that were pushed earlier.
 - A developer edits or withdraws only their own waiting task, and finishes only their own work. They can't hand back a task while they hold, or have finished, one that they took later. An observer changes nothing on the board.
 - Only an owner can take finished work out of the accounts, even once it has been reopened.
 - A developer can't retitle a task that has newer work of its kind waiting behind it, or change a size that an owner has changed.
-- While a task is taken, only an owner changes its size, which then counts as an owner's. Nobody changes its title, kind, notes or urgency, and a new size leaves its developer and status as they were.
+- While a task is in progress or done, only an owner changes its size, and that leaves its developer and status as they were. Nobody changes its title, kind, notes or urgency.
 - A task belongs to the period in which it was taken. The open period's due and taken are the sums of its own tasks, urgent or not.
-- A kind's balance is what the taken tasks of every period have left it at their present sizes, less what closes have written off. So a hand-back reverses a task's whole charge, however often it was corrected, and nothing but a close writes anything off. What some kinds are owed is what the others are ahead by.
+- A kind's balance is its share of all the tasks that are in progress or done, less the points of its own, less what closes have written off. Each task counts at its present size, under the shares at which it was taken. So a hand-back reverses its whole charge, however often it was corrected.
+- What some kinds are owed is what the others are ahead by.
 - Only an owner closes a period. The close records their account, the time, the shares and the period's accounts as they stood, and changes no task or share. A closed period's record never changes.
 - A close never leaves a kind owed more, further ahead or on the other side of its share, and each period brings forward exactly what the one before carried.
 - Every change to a task or the shares, and every close, adds an entry at the end of the log, with its time and the account that made it. A close's entry has its name, and what each kind carried and had written off. No entry is ever changed.
-- Every change to a task gives it a new revision, which is how an old screen is told from a current one.
+- Every change to a task gives it a new revision number, by which the server can tell that a screen is out of date.
 
-It proves these for the functions that decide:
+It proves these about particular requests. They're for requests that keep to the limits on text and sizes, which are only tested:
 - A developer who asks is given a task whenever one is waiting. Urgent tasks go first, in the order in which they were pushed. Otherwise it's the oldest of its kind, and no kind with work waiting is owed more. A tie goes to the larger share, and then to the older task.
-- While every kind has work waiting and none is urgent, taking turns never moves a kind from within 21 points ahead and 42 behind its share to outside that.
+- If no kind is more than 21 points ahead or owed more than 42, that's still so after the next turn, as long as every kind has work waiting and none is urgent.
 - A request to add, change or comment on a task, or to set the shares, is accepted exactly when NOTES.md allows it and what it would change is still as the person saw it. It does what they asked, and changes no other task. The log records what was done.
-- A correction is accepted exactly when an owner gives another size to a task that's in progress or done, and is still as they saw it. It moves each balance by the difference, under the shares at which the task was taken and whichever period it's in, so correcting it back moves each by the opposite. The log records both sizes and the reason.
+- A correction is accepted exactly when an owner gives another size to a task that's in progress or done, and is still as they saw it. Its kind is charged or refunded the difference, and each kind gains or loses its share of that, under the shares at which the task was taken. That's so even if its period has closed. Correcting it back moves each balance by the opposite amount. The log records both sizes and the reason.
 - A close is accepted exactly when an owner asks, the open period and its figures are those that they saw, and each kind is to carry from 0 to what it's owed. Those that are owed carry what was asked, and those that are ahead share that total as NOTES.md says, rounding included. Carrying everything writes nothing off. Adding up the period's urgent points is only tested.
 - An owner's renaming of someone is accepted if the name is still the one that they saw.
 - Inviting someone records who sent it. Disabling or demoting an owner removes the record of every invitation that they sent last, and of no other. That the links then stop working is only tested.
 - Inviting, renaming or disabling someone, or changing their role, changes no task, share or log entry.
 
-The compiler also checks that the board's routes never look up a member's record, which is where their email address is. And it checks that nobody is invited, disabled or given a role except by the three mutations that keep those records.
+The compiler also checks that the board's routes never look up a member's record, which is where their email address is. And it checks that the only requests that invite someone, disable them or change their role are the three that keep track of invitations. That doesn't cover ADMIN_EMAIL, which adds an owner as the server starts.
 
 ### Where the proofs stop
 - They take Stet's store on trust, and its word for who is calling and in what role.
+- They take the page's word for what a person saw. That it sends what was on their screen is only tested.
+- The log records an account, but shows its present name. An owner can rename anyone, including themselves, and that isn't logged.
 - They follow a task by its number, and not by the work that it describes. An author can still rewrite a waiting task's notes, and it keeps its place. The log shows that they did.
-- The bound of 21 and 42 points says nothing once an empty queue, urgent work, a correction or a hand-back has taken a kind outside it.
-- The rules for every mutation make it log its changes, but don't stop it logging something that didn't happen. Each of the board's and the team's mutations has its own claim for that.
+- An empty queue, urgent work, a correction or a hand-back can take a kind past 21 points ahead or 42 owed. Until it's back, those limits aren't promised for any kind, and an ordinary turn can take another past them.
+- A correction or a hand-back ignores what has been written off. So if a close comes between a correction and its undoing, a kind can end up owed, or ahead, for work that nobody did.
+- The first list makes every request log its changes, but doesn't stop it logging something that didn't happen. Each of the board's and the team's requests has its own proof for that.
 - They say nothing of a request that panics, which saves nothing. One would if a total didn't fit in 64 bits. That valid requests don't panic is only tested.
 - They're about this version's changes. Of data that another version saved, the server only checks the accounts and the urgent tasks' places, as it starts. The last section says what earlier builds didn't record.
 - The claims and the code share the small functions that read a task's status, turn and charge, and a kind's share, balance and write-off. The models below test those.
