@@ -1,7 +1,7 @@
 // An invitation lasts only while whoever sent it is an owner who can sign in.
 import calls { Edit }
 import tasks
-import test_tabs
+import test_tabs { css }
 import server/scenarios { TestClient, anonymous, checkpoint, kill, start, wait }
 import ../share/roles { Role }
 import ../share/work { Details }
@@ -31,6 +31,8 @@ fn joins_by(code: Str) -> Bool {
 
   true
 }
+
+fn role_of(name: Str) -> Role { signed_in(name).send(Server.account.me()).role }
 
 fn still_invited(owner: TestClient) -> List<Text> {
   owner.send(Server.people.list()).filter(it => it.is_invited).map(it => it.name).sorted()
@@ -77,6 +79,27 @@ test "demoting an owner ends the invitations that they sent last, and whoever ha
     expect not joins_by(x)
     expect signed_in("y").send(Server.account.me()).name == "y"
     expect joins_by(z)
+  })
+}
+
+test "an invitee's role can't be changed until they've accepted" with test_tabs {
+  play(() => {
+    (owner, bea) = (signed_in("owner"), invited("bea", :owner))
+    x = invite(owner, "x", :observer)
+    for person in [copy bea, copy owner] {
+      expect person.send(Server.people.set_role(id_of(owner, "x"), :owner)) fails e
+        and e.message
+          == "They haven't accepted yet. To change their role, send the invitation again."
+    }
+
+    tab = bea.open_tab("/people")
+    tab.click("Manage x@example.com")
+    expect tab.texts(css("[role=menuitem]")) == ["Rename", "Disable account", "Withdraw invitation"]
+
+    owner.send(Server.people.set_disabled(id_of(owner, "bea"), true))
+    expect joins_by(x) and role_of("x") is :observer
+    owner.send(Server.people.set_role(id_of(owner, "x"), :developer))
+    expect role_of("x") is :developer
   })
 }
 
