@@ -182,7 +182,7 @@ test "who sent an invitation, what was finished and the owner's sizes outlast a 
 }
 
 // ## Any history of the team
-// The model follows NOTES.md. The first owner makes every change but the invitations.
+// The model follows NOTES.md. The first owner makes the changes that name no sender.
 
 type Sender = bea | cal
 type Guest = x | y | z
@@ -192,11 +192,12 @@ type Step =
   | invite_by_first_owner(Guest)
   | set_role(Sender, Role)
   | set_disabled(Sender, Bool)
+  | set_guests_roles(Sender, Role)
   | withdraw(Guest)
   | accept(Guest)
 
 // `sender` is none for the first owner.
-data Link { guest: Guest, sender: Sender?, code: Text, is_open: Bool = true }
+data Link { guest: Guest, sender: Sender?, role: Role, code: Text, is_open: Bool = true }
 
 data Model {
   roles: [Role; 2] = [:owner, :owner],
@@ -209,13 +210,17 @@ fn Model.is_owner(self, sender: Sender) -> Bool {
   @roles[Int(sender)] is :owner and not @is_disabled[Int(sender)]
 }
 
+fn Model.is_invited(self, guest: Guest) -> Bool {
+  @links.any(link => link.guest == guest and link.is_open)
+}
+
 fn Model.end_links(edit self, ends: fn(Link) -> Bool) {
   for edit link in @links {
     if ends(link) { link.is_open = false }
   }
 }
 
-test "a link works only if its sender has been an owner ever since, whatever the team does" (
+test "a link works only if its sender has been an owner ever since, and gives the role they chose" (
   steps: [Step; 16],
 ) {
   set_time_limit(120s)
@@ -238,7 +243,7 @@ test "a link works only if its sender has been an owner ever since, whatever the
       expect still_invited(owner) == open.sorted()
     }
 
-    for link in model.links { expect joins_by(link.code) == link.is_open }
+    for link in model.links { try_link(link) }
     for guest in model.joined { _ = signed_in(guest.name).send(Server.account.me()) }
   })
 }
@@ -259,22 +264,36 @@ fn take_step(owner: TestClient, edit model: Model, step: Step) {
       owner.send(Server.people.set_disabled(id_of(owner, sender.name), is_disabled))
       model.is_disabled[Int(sender)] = is_disabled
     }
+    :set_guests_roles(sender, role) => {
+      if not model.is_owner(sender) { return }
+      for guest in Guest.all {
+        if not model.joined.has(guest) and not model.is_invited(guest) { continue }
+        call = Server.people.set_role(id_of(owner, guest.name), role)
+        expect signed_in(sender.name).post_call(call).status()
+          == (if model.joined.has(guest) { 200 } else { 400 })
+      }
+    }
     :withdraw(guest) => {
-      if not model.links.any(link => link.guest == guest and link.is_open) { return }
+      if not model.is_invited(guest) { return }
       owner.send(Server.people.withdraw(id_of(owner, guest.name)))
       model.end_links(link => link.guest == guest)
     }
     :accept(guest) => {
       latest = model.links.last_where(link => link.guest == guest) else return
-      expect joins_by(latest.code) == latest.is_open
+      try_link(latest)
       if latest.is_open { model.joined.push(guest) }
       model.end_links(link => link.guest == guest)
     }
   }
 }
 
+fn try_link(link: Link) {
+  expect joins_by(link.code) == link.is_open
+  if link.is_open { expect role_of(link.guest.name) == link.role }
+}
+
 fn send_link(client: TestClient, edit model: Model, sender: Sender?, guest: Guest, role: Role) {
   if model.joined.has(guest) { return }
   model.end_links(link => link.guest == guest)
-  model.links.push(Link { guest, sender, code: invite(client, guest.name, role) })
+  model.links.push(Link { guest, sender, role, code: invite(client, guest.name, role) })
 }

@@ -67,6 +67,7 @@ Invitation is backend.Change {
       any password_reset.invite(_, _, _, _) returned invitee {
         db.invitations.row(invitee.id)?.id == tx.user_id
           and db.invitations.differs_only_at((old db).invitations, invitee.id)
+          and tx.members.new_roles().last() == members.NewRole { id: invitee.id, role: @role.rank }
       }
     }
 
@@ -121,6 +122,8 @@ export mutation rename(_: Staff, edit db: State, id: Text, change: Edit<UserName
 }
 
 export mutation set_role(staff: Staff, edit db: State, edit tx: Tx, id: Text, role: Role) {
+  // Only an invitation gives a role to someone who hasn't accepted.
+  claim if succeeds { (old tx).members.get(id)?.invited == false }
   claim left_board_alone(old db, db)
   claim if succeeds {
     if role is :owner {
