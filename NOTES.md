@@ -12,7 +12,7 @@
 - A product owner can do all that to anyone's task. Only they set the shares, close a period, push a task ahead, move one to another kind, correct the size of one that has been taken, restore a withdrawn one, invite, name and disable people, and see email addresses.
 - An owner can't demote or disable themselves, so one is always left. Someone who has been disabled sees no more than a visitor.
 - Nobody joins by an invitation whose sender has since been disabled or stopped being an owner. Each one that hasn't been accepted ends at that moment, whatever role it offered, as if it had been withdrawn. Enabling or promoting its sender brings none back.
-- An invitation belongs to whoever sent it last.
+- An invitation belongs to whoever sent it last, and its invitee joins in the role that they gave. Nobody changes the role of someone who hasn't accepted, except by sending the invitation again.
 
 ### The order
 - The next task is the oldest waiting one in the kind that's most points short of its share, by the open period's balances. A kind with nothing waiting is skipped.

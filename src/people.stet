@@ -133,6 +133,12 @@ export mutation set_role(staff: Staff, edit db: State, edit tx: Tx, id: Text, ro
     }
   }
 
+  if member_of(tx, id).invited {
+    fail calls.invalid(
+      "They haven't accepted yet. To change their role, send the invitation again."
+    )
+  }
+
   members.set_role(edit tx, id, role.rank, members.as_staff(staff), database)
   if role is not :owner { end_invitations_from(staff, edit db, edit tx, id) }
 }
@@ -160,4 +166,8 @@ export mutation set_disabled(
   } else {
     members.enable(edit tx, id, members.as_staff(staff), database)
   }
+}
+
+fn member_of(tx: Tx, id: Str) -> members.Member {
+  tx.members.get(id) else fail calls.not_found("They're no longer on the team.")
 }

@@ -72,7 +72,7 @@ view PersonMenu(person: Person) {
     view label() { <Icon name={icons.ellipsis}/> }
     <menus.MenuItem on.click={@is_renaming = true}>"Rename"</menus.MenuItem>
     if person.may_change {
-      for role in Role.all if role != person.role {
+      for role in Role.all if role != person.role and not person.is_invited {
         <menus.MenuItem on.click={await set_role(role)}>
           "Make {role.label.lower_ascii()}"
         </menus.MenuItem>
