@@ -16,14 +16,14 @@ import ./turns { reopen_large_task }
 with scenarios
 
 // Returns the code in their link.
-fn invite(owner: TestClient, name: Str, role: Role = :developer) -> Text {
+pub fn invite(owner: TestClient, name: Str, role: Role = :developer) -> Text {
   since = checkpoint()
   owner.send(Server.people.invite(name, "{name}@example.com", role))
   mailed_code(name, since)
 }
 
 // Opens the link and chooses a password. Returns false if the link is refused.
-fn joins_by(code: Str) -> Bool {
+pub fn joins_by(code: Str) -> Bool {
   anonymous().send(Server.reset.set_password(code, "a-password")) catch e {
     expect e.code == "bad-link"
     return false
