@@ -91,6 +91,7 @@ fn describe(event: Event) -> (Text, Text) {
       parts = Kind.all.map(kind => settlement(kind, carried.get(kind), written_off.get(kind)))
       ("closed the period “{name}”", parts.join(" "))
     }
+    :team_changed(..) => ("changed the team", "")
   }
 }
 

@@ -6,6 +6,7 @@ import server/scenarios { TestClient, anonymous, checkpoint, kill, start, wait }
 import ../share/roles { Role }
 import ../share/work { Details }
 import ./account { mailed_code, signed_in }
+import ./activity
 import ./backlog { add_tasks }
 import ./board { card, seen }
 import ./main { play }
@@ -193,6 +194,7 @@ type Step =
   | set_role(Sender, Role)
   | set_disabled(Sender, Bool)
   | set_guests_roles(Sender, Role)
+  | rename(Sender, by: Sender, adds_letter: Bool)
   | withdraw(Guest)
   | accept(Guest)
 
@@ -203,7 +205,24 @@ data Model {
   roles: [Role; 2] = [:owner, :owner],
   is_disabled: [Bool; 2] = [false, false],
   links: List<Link> = [],
-  joined: List<Guest> = [],
+  joined: Map<Guest, Role> = Map(),
+  names: [Text; 2] = ["bea", "cal"],
+
+  // Who did each thing, and the log's words for it.
+  log: List<(Sender?, Text)> = [
+    (none, "invited “bea” as a product owner"),
+    (none, "invited “cal” as a product owner"),
+  ],
+}
+
+fn Model.name_of(self, sender: Sender?) -> Text {
+  if sender is some(owner) { copy @names[Int(owner)] } else { "Product owner" }
+}
+
+fn Model.log_role(edit self, actor: Sender?, name: Str, was: Role, now: Role) {
+  if was == now { return }
+  (from, to) = (was.label.lower_ascii(), now.label.lower_ascii())
+  @log.push((actor, "changed the role of “{name}” It went from {from} to {to}."))
 }
 
 fn Model.is_owner(self, sender: Sender) -> Bool {
@@ -220,7 +239,7 @@ fn Model.end_links(edit self, ends: fn(Link) -> Bool) {
   }
 }
 
-test "a link works only if its sender has been an owner ever since, and gives the role they chose" (
+test "links, the roles that they give and the log agree with a model, whatever the team does" (
   steps: [Step; 16],
 ) {
   set_time_limit(120s)
@@ -241,10 +260,13 @@ test "a link works only if its sender has been an owner ever since, and gives th
 
       open = model.links.filter(link => link.is_open).map(link => Text(link.guest.name))
       expect still_invited(owner) == open.sorted()
+      lines = owner.send(Server.activity.latest(none)).lines.reversed()
+      expect lines.map(line => Text("{line.actor} {line.verb} {line.detail}".trim()))
+        == model.log.map(((actor, deed)) => "{model.name_of(actor)} {deed}")
     }
 
     for link in model.links { try_link(link) }
-    for guest in model.joined { _ = signed_in(guest.name).send(Server.account.me()) }
+    for guest, role in model.joined { expect role_of(guest.name) == role }
   })
 }
 
@@ -258,10 +280,16 @@ fn take_step(owner: TestClient, edit model: Model, step: Step) {
     :invite_by_first_owner(guest) => send_link(owner, edit model, none, guest, :developer)
     :set_role(sender, role) => {
       owner.send(Server.people.set_role(id_of(owner, sender.name), role))
+      model.log_role(none, model.name_of(sender), model.roles[Int(sender)], role)
       model.roles[Int(sender)] = role
     }
     :set_disabled(sender, is_disabled) => {
       owner.send(Server.people.set_disabled(id_of(owner, sender.name), is_disabled))
+      if is_disabled != model.is_disabled[Int(sender)] {
+        verb = if is_disabled { "disabled" } else { "enabled" }
+        model.log.push((none, "{verb} “{model.name_of(sender)}”"))
+      }
+
       model.is_disabled[Int(sender)] = is_disabled
     }
     :set_guests_roles(sender, role) => {
@@ -271,17 +299,34 @@ fn take_step(owner: TestClient, edit model: Model, step: Step) {
         call = Server.people.set_role(id_of(owner, guest.name), role)
         expect signed_in(sender.name).post_call(call).status()
           == (if model.joined.has(guest) { 200 } else { 400 })
+        was = model.joined.get(guest) else continue
+        model.log_role(sender, guest.name, was, role)
+        model.joined[guest] = role
       }
+    }
+    :rename(subject, actor, adds_letter) => {
+      if not model.is_owner(actor) { return }
+      was = model.name_of(subject)
+      now = if adds_letter { "{was}s" } else { copy was }
+      renaming = Server.people.rename(id_of(owner, subject.name), Edit.of(was, now))
+      _ = signed_in(actor.name).send(renaming)
+      whom = if subject == actor { "themselves" } else { "“{was}”" }
+      if adds_letter {
+        model.log.push((actor, "renamed {whom} Their name went from “{was}” to “{now}”."))
+      }
+
+      model.names[Int(subject)] = now
     }
     :withdraw(guest) => {
       if not model.is_invited(guest) { return }
       owner.send(Server.people.withdraw(id_of(owner, guest.name)))
+      model.log.push((none, "withdrew the invitation to “{guest.name}”"))
       model.end_links(link => link.guest == guest)
     }
     :accept(guest) => {
       latest = model.links.last_where(link => link.guest == guest) else return
       try_link(latest)
-      if latest.is_open { model.joined.push(guest) }
+      if latest.is_open { model.joined[guest] = latest.role }
       model.end_links(link => link.guest == guest)
     }
   }
@@ -294,6 +339,19 @@ fn try_link(link: Link) {
 
 fn send_link(client: TestClient, edit model: Model, sender: Sender?, guest: Guest, role: Role) {
   if model.joined.has(guest) { return }
+  model.log.push(
+    (
+      sender,
+      match model.links.last_where(link => link.guest == guest and link.is_open) {
+        some(earlier) =>
+          "invited “{guest.name}” again, as {a(role)} They had been invited as {a(earlier.role)}."
+        none => "invited “{guest.name}” as {a(role)}"
+      },
+    )
+  )
+
   model.end_links(link => link.guest == guest)
   model.links.push(Link { guest, sender, role, code: invite(client, guest.name, role) })
 }
+
+fn a(role: Role) -> Str { ["an observer", "a developer", "a product owner"][Int(role)] }

@@ -11,8 +11,8 @@ import server/password_reset
 import ../share/roles { Role }
 import ./account { UserName }
 import ./account_mail
-import ./promises { ended_invitations, left_board_alone }
-import ./state { database, Sender, State }
+import ./promises { ended_invitations, left_board_alone, logged, logged_change }
+import ./state { database, Sender, State, TeamChange }
 
 // If the role went to whoever joined first, a stranger could take over a new server. If no owner
 // can sign in, a new ADMIN_EMAIL adds another, who can then disable the old ones.
@@ -71,6 +71,20 @@ Invitation is backend.Change {
       }
     }
 
+    claim if succeeds {
+      any password_reset.invite(_, _, _, _) returned invitee {
+        logged(
+          old db,
+          db,
+          none,
+          :team_changed(invitee.id, @name, match (old db).names.row(invitee.id) {
+            some(was_name) => :invited_again(@role, roles.with_rank(invitee.role), was_name)
+            none => :invited(@role)
+          }),
+        )
+      }
+    }
+
     member = password_reset.invite(edit tx, @email, members.as_staff(staff), database)
     members.set_role(edit tx, member.id, @role.rank, members.as_staff(staff), database)
     db.names.put(member.id, @name)
@@ -81,6 +95,9 @@ Invitation is backend.Change {
 // Removes someone who hasn't accepted, which ends their link and frees their address.
 export mutation withdraw(staff: Staff, edit db: State, edit tx: Tx, id: Text) {
   claim left_board_alone(old db, db)
+  claim if succeeds {
+    logged_change(old db, db, id, TeamChange.invitation_withdrawn)
+  }
 
   end_invitation(staff, edit db, edit tx, id)
 }
@@ -116,6 +133,10 @@ export mutation rename(_: Staff, edit db: State, id: Text, change: Edit<UserName
     db.names.row(id) == sent.now and db.names.differs_only_at((old db).names, id)
   }
 
+  claim if succeeds {
+    logged_change(old db, db, id, if sent.now == sent.was { none } else { :renamed(sent.now) })
+  }
+
   name = change.over(db.names.get(id) else fail calls.not_found("They're no longer on the team."))
   db.names.put(id, name)
   name
@@ -131,6 +152,16 @@ export mutation set_role(staff: Staff, edit db: State, edit tx: Tx, id: Text, ro
     } else {
       ended_invitations(old db, db, id)
     }
+  }
+
+  claim if succeeds {
+    (old tx).members.get(id) is some(was)
+      and logged_change(
+        old db,
+        db,
+        id,
+        if was.role == role.rank { none } else { :role_changed(roles.with_rank(was.role), role) },
+      )
   }
 
   if member_of(tx, id).invited {
@@ -158,6 +189,15 @@ export mutation set_disabled(
     } else {
       identical(db.invitations, (old db).invitations)
     }
+  }
+
+  claim if succeeds {
+    (old tx).members.get(id) is some(was)
+      and logged_change(old db, db, id, match (was.disabled, is_disabled) {
+        (false, true) => :disabled
+        (true, false) => :enabled
+        else => none
+      })
   }
 
   if is_disabled {

@@ -10,7 +10,7 @@ import ../share/work { Details, Kind }
 import ./access { Move }
 import ./cards { Summary }
 import ./saved_task { Task, Turn }
-import ./state { Entry, Event, Figures, State }
+import ./state { Entry, Event, Figures, State, TeamChange }
 
 pub spec fn is_developer(tx: Tx) -> Bool { tx.role >= Role.developer.rank }
 pub spec fn is_owner(tx: Tx) -> Bool { tx.role >= Role.owner.rank }
@@ -96,14 +96,21 @@ pub spec fn logged(before: State, after: State, task_number: Int?, event: Event)
 
 pub spec fn left_board_alone(before: State, after: State) -> Bool {
   identical(after.tasks, before.tasks)
-    and identical(after.log, before.log)
     and after.shares == before.shares
+    and after.ledger == before.ledger
 }
 
-// Every invitation that this person sent last has gone, and the others are as they were.
+// The log gained just this change to this person, under their old name, or nothing if it's none.
+pub spec fn logged_change(before: State, after: State, id: Text, change: TeamChange?) -> Bool {
+  made = change else return identical(after.log, before.log)
+  logged(before, after, none, :team_changed(id, before.names.row(id) else "", made))
+}
+
+// Every open invitation that this person sent last has gone, and the others are as they were.
 pub spec fn ended_invitations(before: State, after: State, sender_id: Str) -> Bool {
   every invitee_id: Text {
     was = before.invitations.row(invitee_id)
-    after.invitations.row(invitee_id) == (if was?.id == sender_id { none } else { was })
+    after.invitations.row(invitee_id)
+      == (if was?.id == sender_id and was?.is_accepted == false { none } else { was })
   }
 }

@@ -33,10 +33,18 @@ pub fn add(edit router: backend.Router) {
   claim never uses Members.by_name except [add_account_routes]
   claim never uses Members.any_by_name except [add_account_routes]
 
-  // These keep track of who sent each invitation, and end those of an owner who is removed.
+  // These log what they do, keep track of who sent each invitation, and end those of an owner who
+  // is removed.
   claim never uses password_reset.invite except [people.Invitation.save]
   claim never uses members.set_role except [people.Invitation.save, people.set_role]
   claim never uses members.disable except [people.set_disabled]
+  claim never uses members.enable except [people.set_disabled]
+  claim never uses members.withdraw_invitation except [
+    people.withdraw,
+    people.set_role,
+    people.set_disabled,
+  ]
+  claim never uses members.remove_account
 
   add_account_routes(edit router)
   activity.add_routes(edit router)

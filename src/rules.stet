@@ -9,7 +9,7 @@ pub State is saved_state.Stored {
 
   fn rules(before: State, after: State, edit tx: Tx) {
     // A new table won't compile until it's listed here.
-    State { names, invitations, tasks, log, periods, shares, ledger: _ } = after
+    State { names, invitations: _, tasks, log, periods, shares, ledger: _ } = after
     (is_developer, is_owner) = (tx.role >= Role.developer.rank, tx.role >= Role.owner.rank)
 
     // The first owner's account is given its name as it's made.
@@ -18,16 +18,10 @@ pub State is saved_state.Stored {
     kept_names = tx.keeps_rule("only the owner renames people", is_owner or is_first_name)
     proved require kept_names
 
-    is_own_invitation = invitations.all_changes(before.invitations, (id, _, sender) => {
-      if sender is none {
-        is_owner or id == tx.user_id
-      } else {
-        is_owner and sender?.id == tx.user_id
-      }
-    })
-
-    kept_senders =
-      tx.keeps_rule("an invitation belongs to the owner who sent it", is_own_invitation)
+    kept_senders = tx.keeps_rule(
+      "an invitation belongs to the owner who sent it",
+      keeps_senders(before, after, tx, is_owner),
+    )
     proved require kept_senders
 
     kept_shares =
@@ -130,6 +124,10 @@ pub State is saved_state.Stored {
     kept_logged = tx.keeps_rule("every change is logged", is_logged(before, after))
     proved require kept_logged
 
+    kept_team_logged =
+      tx.keeps_rule("every invitation and renaming is logged", logs_team(before, after, tx))
+    proved require kept_team_logged
+
     only_adds_own = log.all_changes(before.log, (_, old_entry, entry) => {
       old_entry is none and entry?.actor_id == tx.user_id
     })
@@ -181,6 +179,18 @@ pub State is saved_state.Stored {
       checks.keeps_rule("an urgent task's place is its push", places_follow_log(before, after))
     proved require kept_places
   }
+}
+
+// Only its invitee accepts an invitation, and that leaves its sender on record.
+fn keeps_senders(before: State, after: State, tx: Tx, is_owner: Bool) -> Bool {
+  after.invitations.all_changes(before.invitations, (invitee_id, was, new_sender) => {
+    sender = new_sender else return is_owner
+    if sender.is_accepted {
+      invitee_id == tx.user_id and was?.id == sender.id
+    } else {
+      is_owner and sender.id == tx.user_id
+    }
+  })
 }
 
 fn keeps_ages(before: State, after: State, tx: Tx) -> Bool {
@@ -331,9 +341,13 @@ fn brings_forward(before: State, after: State) -> Bool {
   })
 }
 
-fn is_logged(before: State, after: State) -> Bool {
+fn new_entry(before: State, after: State) -> Entry? {
   number = before.next_entry_number()
-  entry = if before.log.has(number) { none } else { after.log.get(number) }
+  if before.log.has(number) { none } else { after.log.get(number) }
+}
+
+fn is_logged(before: State, after: State) -> Bool {
+  entry = new_entry(before, after)
   after.tasks.all_changes(before.tasks, (task_number, _, _) => entry?.task_number == task_number)
     and (after.shares == before.shares or entry?.event == Event.shares_set(after.shares))
     and after.periods.all_changes(before.periods, (_, _, new_period) => {
@@ -343,6 +357,27 @@ fn is_logged(before: State, after: State) -> Bool {
         and carried == closed.carried
         and Kind.all.all(kind => written_off.get(kind) == closed.written_off(kind))
     })
+}
+
+// A rule can't compare members' records, so people.stet has the claims about roles and disabling.
+fn logs_team(before: State, after: State, tx: Tx) -> Bool {
+  event = new_entry(before, after)?.event
+  after.invitations.all_changes(before.invitations, (id, _, sender) => {
+    sender?.is_accepted != false or is_invitation_of(id, event, after)
+  })
+    and after.names.all_changes(before.names, (id, old_name, new_name) => {
+      name = new_name else return true
+      is_invitation_of(id, event, after) or match old_name {
+        some(was) => was == name or event == Event.team_changed(id, was, :renamed(name))
+        none => id == tx.user_id
+      }
+    })
+}
+
+fn is_invitation_of(id: Str, event: Event?, after: State) -> Bool {
+  event is some(:team_changed(subject_id, name, :invited(_) | :invited_again(..)))
+    and subject_id == id
+    and after.names.get(id) == name
 }
 
 // The open period's due and taken count just its own tasks, so a new period's start from 0.

@@ -15,7 +15,18 @@ import ./saved_task { Task, TaskIndexes, Turn }
 pub type UserName = Text
   where not it.is_blank() and it.char_count() <= 100, "Enter a name of up to 100 characters."
 
-// `owed` is what the task's kind was owed just before it was taken.
+// What an owner did to someone's account.
+pub type TeamChange =
+  | invited(Role)
+  | invited_again(role: Role, was_role: Role, was_name: Text)
+  | invitation_withdrawn
+  | role_changed(was: Role, now: Role)
+  | disabled
+  | enabled
+  | renamed(now: UserName)
+
+// `owed` is what the task's kind was owed just before it was taken. A change to the team has the
+// name that its subject had then, which for a renaming is the old one.
 pub type Event =
   | added(Details)
   | taken(charge: Charge, owed: Hundredths, was_urgent: Bool)
@@ -31,6 +42,7 @@ pub type Event =
   | shares_set(Shares)
   | period_closed(name: PeriodName, carried: Amounts, written_off: Amounts)
   | corrected(was: Charge, points: Points, reason: Reason)
+  | team_changed(subject_id: Text, name: Text, change: TeamChange)
 
 pub data Entry { at: Moment, actor_id: Text, task_number: Int?, event: Event }
 pub data EntryIndexes { task: store.Index<Int> }
@@ -41,12 +53,14 @@ pub EntryIndexes is store.Indexes<Int, Entry> {
   }
 }
 
-// Who sent an invitation last.
-pub data Sender { id: Text }
+// Who sent an invitation last. The index has just those that haven't been accepted.
+pub data Sender { id: Text, is_accepted: Bool = false }
 pub data SenderIndexes { sender: store.Index<Text> }
 
 pub SenderIndexes is store.Indexes<Text, Sender> {
-  fn add_keys(edit self, _invitee_id: Text, sender: Sender) { @sender.add(sender.id) }
+  fn add_keys(edit self, _invitee_id: Text, sender: Sender) {
+    if not sender.is_accepted { @sender.add(sender.id) }
+  }
 }
 
 // Everyone who is signed in may see all of these rows.
@@ -54,7 +68,7 @@ pub type State {
   // By user id. Show these to others, and not email addresses.
   pub names: store.Table<Text, UserName> = store.Table(),
 
-  // By the invitee's id, until they accept. One that was sent before this table existed has no row.
+  // By the invitee's id. README.md says which of an earlier build's invitations have no row.
   pub invitations: store.Table<Text, Sender, store.InMemory, SenderIndexes> = store.Table(),
 
   // By number. Those count from 1 in the order that tasks were added, so the lowest is the oldest.
