@@ -13,6 +13,9 @@
 - An owner can't demote or disable themselves, so one is always left. Someone who has been disabled sees no more than a visitor.
 - Nobody joins by an invitation whose sender has since been disabled or stopped being an owner. Each one that hasn't been accepted ends at that moment, whatever role it offered, as if it had been withdrawn. Enabling or promoting its sender brings none back.
 - An invitation belongs to whoever sent it last, and its invitee joins in the role that they gave. Nobody changes the role of someone who hasn't accepted, except by sending the invitation again.
+- Every invitation, withdrawal of one, change of role, disabling, enabling and renaming is logged under the name of the owner who made it. The line says to whom, gives the old and new roles or names, and says so if they renamed themselves.
+- Such a line keeps the name that its subject had then, has no email address, and can be read by everyone who is signed in. A request that's refused or changes nothing logs nothing.
+- Team shows who last invited each person, also after they've accepted.
 
 ### The order
 - The next task is the oldest waiting one in the kind that's most points short of its share, by the open period's balances. A kind with nothing waiting is skipped.
@@ -62,6 +65,7 @@
 
 ## Other rules
 - Before Team disables or demotes an owner, it says that their invitations will end, and asks. It goes by the role that it's showing, and doesn't ask about anyone else.
+- An acceptance isn't logged, and nor is an invitation that ends with its sender's removal. One that's sent again is, with the role that it had, and the name if that differs.
 - A task is charged when it's taken, and not when it's finished.
 - A task that's handed back is refunded, and returns to the place in the queue that it had. An urgent one stays urgent.
 - A task that's put back and then pushed ahead again goes behind the other urgent work.
@@ -76,7 +80,7 @@
 - There's no limit on the number of tasks or comments.
 - A title has up to 120 characters, its notes 2,000, a comment 1,000, and the reason for a push or a correction, which is required, 200.
 - A period's name has up to 60 characters that aren't all blank, and needn't be unique.
-- The first period begins with the log's first entry, so a board on which nothing has happened shows no date for it.
+- The first period begins with the log's first entry, which may be a change to the team. So a board on which nothing has happened shows no date for it.
 - The figures that a close depends on are each kind's brought forward, due, taken, urgent, and refunds and corrections. If they change and change back before the form hears of it, the close is accepted.
 - The form for a close starts with all that each kind is owed. If the figures change while it's open, it shows the new ones and stops the next press. It keeps what was typed, and an amount that wasn't typed follows its kind's balance. An amount may have a decimal point or a decimal comma, but no mark for thousands.
 - The board and Mix show the open period. Mix also has each closed period, newest first, and all time, each at its own address.
@@ -84,7 +88,7 @@
 - The board numbers the next 20 turns. The charts cover the last 40 turns and 12 weeks, whichever periods those are in, and a closed period has neither chart.
 - Turn by turn marks each close among its turns, and ends at the current balances. A turn that's handed back in its own period is left out. One of a closed period stays, and its refund is a step of its own. Likewise, a turn that's corrected in its own period is drawn at its new size, and a later correction is a step of its own.
 - Week by week and all time count a corrected task at its new size, and the former in the week when it was taken, even if its period has closed.
-- The log and the closed periods show people's names as they are now, and the log does the same with tasks' titles.
+- The log, the closed periods and Team name whoever did something as they're called now, and the log does the same with tasks' titles.
 - A task's size is 1, 2, 3, 5, 8, 13 or 21 points.
 - Until the owner sets them, the shares are 30% legal changes, 40% service improvements and 30% upkeep.
 - The button takes whichever task is next when the server gets the request, which may not be the one that was on the screen. The page says which it was.

@@ -1,13 +1,14 @@
 // The log, put into words, and the comments that people add to it.
 import server/backend { Tx, User }
 import ../share/ledger { Charge }
+import ../share/roles { Role }
 import ../share/words
 import ../share/work { Comment, Details, Kind }
 import ./access
 import ./account
 import ./cards { Card }
 import ./promises { is_developer, logged }
-import ./state { Entry, Event, State }
+import ./state { Entry, Event, State, TeamChange }
 
 // It reads as "`actor` `verb` the task`particle`", as in "Ann handed the task back".
 pub data Line {
@@ -53,7 +54,7 @@ export mutation comment(user: User, edit db: State, edit tx: Tx, number: Int, te
 }
 
 fn line_of(db: State, user: User, number: Int, entry: Entry) -> Line {
-  (verb, detail) = describe(entry.event)
+  (verb, detail) = describe(entry)
   task = entry.task_number.map(it => TaskLink {
     number: it,
     title: access.one_task(db, user, it).details.title,
@@ -63,8 +64,8 @@ fn line_of(db: State, user: User, number: Int, entry: Entry) -> Line {
   Line { number, at: entry.at, actor, verb, task, particle: particle(entry.event), detail }
 }
 
-fn describe(event: Event) -> (Text, Text) {
-  match event {
+fn describe(entry: Entry) -> (Text, Text) {
+  match entry.event {
     :added(details) => ("added", "{details.kind.short_label}, {words.points(details.points)}.")
     :taken(charge, owed, was_urgent) => {
       charged =
@@ -91,8 +92,39 @@ fn describe(event: Event) -> (Text, Text) {
       parts = Kind.all.map(kind => settlement(kind, carried.get(kind), written_off.get(kind)))
       ("closed the period “{name}”", parts.join(" "))
     }
-    :team_changed(..) => ("changed the team", "")
+    :team_changed(subject_id, name, change) =>
+      describe_team_change(change, name, is_own: subject_id == entry.actor_id)
   }
+}
+
+fn describe_team_change(change: TeamChange, name: Str, is_own: Bool) -> (Text, Text) {
+  match change {
+    :invited(role) => ("invited “{name}” as {with_article(role)}", "")
+    :invited_again(role, was_role, was_name) => {
+      renaming = if was_name == name { "" } else { ", under the name “{was_name}”" }
+      (
+        "invited “{name}” again, as {with_article(role)}",
+        "They had been invited as {with_article(was_role)}{renaming}.",
+      )
+    }
+    :invitation_withdrawn => ("withdrew the invitation to “{name}”", "")
+    :role_changed(was, now) => (
+      "changed the role of “{name}”",
+      "It went from {was.label.lower_ascii()} to {now.label.lower_ascii()}.",
+    )
+    :disabled => ("disabled “{name}”", "")
+    :enabled => ("enabled “{name}”", "")
+    :renamed(now) => (
+      if is_own { "renamed themselves" } else { "renamed “{name}”" },
+      "Their name went from “{name}” to “{now}”.",
+    )
+  }
+}
+
+table with_article(role: Role) -> Str {
+  :observer  => "an observer"
+  :developer => "a developer"
+  :owner     => "a product owner"
 }
 
 table particle(event: Event) -> Str {

@@ -56,9 +56,9 @@ test "a task's address shows nothing to a visitor, and explains a wrong number" 
 
 test "the log is newest first, and its second page starts where the first ends" with test_tabs {
   play(() => {
-    ann = invited("ann")
-    tab = ann.open_tab("/log")
+    tab = signed_in("owner").open_tab("/log")
     expect tab.is_visible("Nothing has happened yet.")
+    ann = invited("ann")
     for _ in 0..10 { add_five_tasks(ann) }
     _ = take_tasks(ann, 1)
     share_out(signed_in("owner"), 20, 45, 35)
@@ -72,19 +72,20 @@ test "the log is newest first, and its second page starts where the first ends" 
       "Service was on its share, and was charged 8 points.",
     ]
     tab.click("Older")
-    expect tab.texts(css(".deed")) == ["ann added Backups", "ann added Patch"]
+    expect tab.texts(css(".deed"))
+      == ["ann added Backups", "ann added Patch", "Product owner invited “ann” as a developer"]
     expect not tab.is_visible("Older")
   })
 }
 
 test "the log's first entry can be reached when it has a page to itself" {
   play(() => {
-    ann = invited("ann")
-    for _ in 0..10 { add_five_tasks(ann) }
-    expect ann.send(Server.activity.latest(none)).older is none
-    _ = take_tasks(ann, 1)
-    older = ann.send(Server.activity.latest(none)).older
-    expect ann.send(Server.activity.latest(older)).lines.map(line => line.number) == [1]
+    owner = signed_in("owner")
+    for _ in 0..10 { add_five_tasks(owner) }
+    expect owner.send(Server.activity.latest(none)).older is none
+    _ = take_tasks(owner, 1)
+    older = owner.send(Server.activity.latest(none)).older
+    expect owner.send(Server.activity.latest(older)).lines.map(line => line.number) == [1]
   })
 }
 
@@ -112,7 +113,7 @@ test "the log words each override, says when it was made, and links to the task"
       "It waits its turn again.",
     ]
     expect tab.texts(css(".timeline small"))
-      == List<Text>.filled(5, "2 days ago") + List<Text>.filled(3, "5 days ago")
+      == List<Text>.filled(5, "2 days ago") + List<Text>.filled(4, "5 days ago")
     tab.click(css(".timeline li:first-child a"))
     expect tab.is_visible("#2 · added by ann on Mar 1, 2027")
   })

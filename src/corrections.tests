@@ -16,7 +16,7 @@ import ./turns { take_tasks }
 
 with scenarios
 
-// Dee takes #1 and #2, which leaves #3 next. The log then has six entries.
+// Dee takes #1 and #2, which leaves #3 next. The log then has seven entries.
 fn set_up() -> (TestClient, TestClient) {
   (dee, owner) = (invited("dee"), signed_in("owner"))
   add_tasks(dee, [
@@ -84,7 +84,7 @@ test "an owner corrects a size from its card, and every screen follows" with tes
       == ["Service, 3 points.", "Service was on its share, and was charged 3 points.", correction]
     tab.click("Log")
     expect tab.texts(css(".deed"))[0] == "Product owner corrected the size of Search"
-    expect tab.texts(css(".detail"))[0] == correction and log_size(dee) == 7
+    expect tab.texts(css(".detail"))[0] == correction and log_size(dee) == 8
     expect take_tasks(dee, 1) == [4]
   })
 }
@@ -254,14 +254,14 @@ test "a correction is refused, and logs nothing, unless an owner gives a new siz
 
     for points in [3, 4, 0, -3, 34] { expect post_correction(owner, 1, points, "More") == 400 }
     for reason in ["", "  ", "é".repeat(201)] { expect post_correction(owner, 1, 8, reason) == 400 }
-    expect post_correction(owner, 3, 8, "More") == 400 and log_size(owner) == 6
+    expect post_correction(owner, 3, 8, "More") == 400 and log_size(owner) == 8
     dee.send(Server.backlog.withdraw(seen(dee, 3)))
-    expect post_correction(owner, 3, 8, "More") == 400 and log_size(owner) == 7
+    expect post_correction(owner, 3, 8, "More") == 400 and log_size(owner) == 9
     expect balances(dee) == [240, 20, -260]
     expect [1, 3].map(number => card(dee, number).summary.details.points) == [3, 5]
 
     expect post_correction(owner, 1, 8, "é".repeat(200)) == 200
-    expect balances(dee) == [390, -280, -110] and log_size(owner) == 8
+    expect balances(dee) == [390, -280, -110] and log_size(owner) == 10
   })
 }
 
@@ -304,10 +304,10 @@ test "the form asks for another size and a reason" with test_tabs {
       expect tab.is_visible("Say why, in up to 200 characters.")
     }
 
-    expect log_size(owner) == 6
+    expect log_size(owner) == 7
     choose(tab, 8, "r".repeat(200))
     tab.click("Correct it")
-    expect log_size(owner) == 7
+    expect log_size(owner) == 8
   })
 }
 
@@ -335,7 +335,7 @@ test "a form that hasn't shown another owner's correction is refused, and keeps 
     expect becomes_true(15s, () => second.has_text(css("dialog"), "and has 8 points"))
     expect second.count(css(".form-error")) == 1
     expect card(dee, 1).summary.details.points == 8
-    expect balances(dee) == [390, -280, -110] and log_size(dee) == 7
+    expect balances(dee) == [390, -280, -110] and log_size(dee) == 9
 
     wait(5s)
     second.click("Correct it")
@@ -356,7 +356,7 @@ test "two owners who choose the same size correct it once" with test_tabs {
       wait(5s)
     }
 
-    expect tab.count(css("dialog :is(.form-error, .field-error)")) == 1 and log_size(dee) == 7
+    expect tab.count(css("dialog :is(.form-error, .field-error)")) == 1 and log_size(dee) == 9
   })
 }
 
@@ -380,7 +380,7 @@ test "one press makes one correction, whatever the network does" with test_tabs 
     tab.set_network(each(:ok, :lost_request(1), :lost_reply(1), :repeat(5s)))
     tab.double_click("Correct it")
     wait(45s)
-    expect log_size(dee) == 7 and tab.count(css("dialog")) == 0
+    expect log_size(dee) == 8 and tab.count(css("dialog")) == 0
   })
 }
 
@@ -403,7 +403,7 @@ test "of two corrections and a hand-back that are sent together, just one is acc
       true
     }))
 
-    expect accepted.count(it => it) == 1 and log_size(dee) == 7
+    expect accepted.count(it => it) == 1 and log_size(dee) == 9
     expect balances(dee)
       == [[330, 140, -470], [120, -140, 20], [90, -180, 90]][accepted.find(true) else never]
   })

@@ -267,6 +267,10 @@ test "links, the roles that they give and the log agree with a model, whatever t
 
     for link in model.links { try_link(link) }
     for guest, role in model.joined { expect role_of(guest.name) == role }
+    for person in owner.send(Server.people.list()) {
+      link = model.links.last_where(it => it.guest.name == person.name) else continue
+      expect person.invited_by == model.name_of(link.sender)
+    }
   })
 }
 

@@ -187,12 +187,13 @@ pub fn column(tab: BrowserTab, heading: Str) -> List<Text> {
 
 test "the board and Mix say when the open period began, and count only its tasks" with test_tabs {
   play(() => {
-    (dee, owner) = (invited("dee"), signed_in("owner"))
-    tab = dee.open_tab(each("/", "/mix"))
+    owner = signed_in("owner")
+    tab = owner.open_tab(each("/", "/mix"))
     expect tab.is_visible("The first period is open, and nothing has happened in it yet.")
     wait(10m)
-    take_two_tasks(dee)
+    dee = invited("dee")
     wait(10m)
+    take_two_tasks(dee)
     tab.reload()
     expect tab.has_text(css("main"), "The open period began on Mar 1, 2027, 9:10")
 

@@ -14,6 +14,8 @@ import ./account_mail
 import ./promises { ended_invitations, left_board_alone, logged, logged_change }
 import ./state { database, Sender, State, TeamChange }
 
+const gone = "They're no longer on the team."
+
 // If the role went to whoever joined first, a stranger could take over a new server. If no owner
 // can sign in, a new ADMIN_EMAIL adds another, who can then disable the old ones.
 pub fn add_first_owner() {
@@ -26,11 +28,13 @@ pub fn add_first_owner() {
   )
 }
 
+// `invited_by` is empty if nobody invited them, or that wasn't recorded.
 pub data Person {
   key id: Text,
   name: Text,
   email: Text,
   role: Role,
+  invited_by: Text,
   is_invited: Bool,
   is_disabled: Bool,
   may_change: Bool,
@@ -44,10 +48,15 @@ export query list(staff: Staff) -> List<Person> {
     name: account.name_of(database.state(), member.id),
     email: member.name,
     role: roles.with_rank(member.role),
+    invited_by: inviter_of(database.state(), member.id),
     is_invited: member.invited,
     is_disabled: member.disabled,
     may_change: member.id != staff.id,
   })
+}
+
+fn inviter_of(db: State, id: Str) -> Text {
+  db.invitations.get(id).map(sender => account.name_of(db, sender.id)) else ""
 }
 
 // Adds a member, and mails them a link. Until they've used it, inviting them again sends a new one.
@@ -87,8 +96,14 @@ Invitation is backend.Change {
 
     member = password_reset.invite(edit tx, @email, members.as_staff(staff), database)
     members.set_role(edit tx, member.id, @role.rank, members.as_staff(staff), database)
+    change: TeamChange = match db.names.get(member.id) {
+      some(was_name) => :invited_again(@role, roles.with_rank(member.role), was_name)
+      none => :invited(@role)
+    }
+
     db.names.put(member.id, @name)
     db.invitations.put(member.id, Sender { id: tx.user_id })
+    db.record(tx, none, :team_changed(member.id, @name, change))
   }
 }
 
@@ -99,6 +114,7 @@ export mutation withdraw(staff: Staff, edit db: State, edit tx: Tx, id: Text) {
     logged_change(old db, db, id, TeamChange.invitation_withdrawn)
   }
 
+  db.record_team_change(tx, id, :invitation_withdrawn)
   end_invitation(staff, edit db, edit tx, id)
 }
 
@@ -124,8 +140,14 @@ fn end_invitations_from(staff: Staff, edit db: State, edit tx: Tx, sender_id: St
   }
 }
 
-// People can't rename themselves, since they could then pass as someone else in the log.
-export mutation rename(_: Staff, edit db: State, id: Text, change: Edit<UserName>) -> UserName {
+// Only an owner renames people, and that's logged, since a new name can pass as someone else's.
+export mutation rename(
+  _: Staff,
+  edit db: State,
+  edit tx: Tx,
+  id: Text,
+  change: Edit<UserName>,
+) -> UserName {
   spec sent = change.stand_in()
   claim left_board_alone(old db, db)
   claim succeeds == ((old db).names.row(id) == sent.was)
@@ -137,7 +159,9 @@ export mutation rename(_: Staff, edit db: State, id: Text, change: Edit<UserName
     logged_change(old db, db, id, if sent.now == sent.was { none } else { :renamed(sent.now) })
   }
 
-  name = change.over(db.names.get(id) else fail calls.not_found("They're no longer on the team."))
+  was = db.names.get(id) else fail calls.not_found(gone)
+  name = change.over(was)
+  if name != was { db.record_team_change(tx, id, :renamed(name)) }
   db.names.put(id, name)
   name
 }
@@ -164,13 +188,18 @@ export mutation set_role(staff: Staff, edit db: State, edit tx: Tx, id: Text, ro
       )
   }
 
-  if member_of(tx, id).invited {
+  member = tx.members.get(id) else fail calls.not_found(gone)
+  if member.invited {
     fail calls.invalid(
       "They haven't accepted yet. To change their role, send the invitation again."
     )
   }
 
   members.set_role(edit tx, id, role.rank, members.as_staff(staff), database)
+  if role.rank != member.role {
+    db.record_team_change(tx, id, :role_changed(roles.with_rank(member.role), role))
+  }
+
   if role is not :owner { end_invitations_from(staff, edit db, edit tx, id) }
 }
 
@@ -200,14 +229,15 @@ export mutation set_disabled(
       })
   }
 
+  member = tx.members.get(id) else fail calls.not_found(gone)
+  if is_disabled != member.disabled {
+    db.record_team_change(tx, id, if is_disabled { :disabled } else { :enabled })
+  }
+
   if is_disabled {
     members.disable(edit tx, id, members.as_staff(staff), database)
     end_invitations_from(staff, edit db, edit tx, id)
   } else {
     members.enable(edit tx, id, members.as_staff(staff), database)
   }
-}
-
-fn member_of(tx: Tx, id: Str) -> members.Member {
-  tx.members.get(id) else fail calls.not_found("They're no longer on the team.")
 }

@@ -80,7 +80,7 @@ test "a close is logged once, with what each kind carried and had written off" {
     owner.send(closing(owner, "Q1", [100, 0, 0]))
     expect balances(dee) == [100, -71, -29]
     line = copy dee.send(Server.activity.latest(none)).lines[0]
-    expect (line.number, line.actor, line.verb) == (5, "Product owner", "closed the period “Q1”")
+    expect (line.number, line.actor, line.verb) == (6, "Product owner", "closed the period “Q1”")
     expect line.detail
       == "Legal was owed 3.9 points: 1 carried, and 2.9 written off. "
         + "Service was 2.8 points ahead: 0.71 carried, and 2.09 written off. "
@@ -146,9 +146,9 @@ test "a close is refused, and logs nothing, unless an owner gives a fit name and
       expect post_close(owner, "Q1", chosen) == 400
     }
 
-    expect log_size(owner) == 4 and owner.send(Server.mix.report()).open.period == 1
+    expect log_size(owner) == 6 and owner.send(Server.mix.report()).open.period == 1
     expect post_close(owner, "é".repeat(60), `"legal":390`) == 200
-    expect log_size(owner) == 5 and balances(owner) == [390, -280, -110]
+    expect log_size(owner) == 7 and balances(owner) == [390, -280, -110]
   })
 }
 
@@ -215,7 +215,7 @@ test "two owners close an empty period together, and only one of them does" {
     call = closing(owners[0], "Q1", [0, 0, 0])
     closed = simulate(only: [], () => tasks.map_index(2, i => is_closed_by(owners[i], call)))
     expect closed.sorted() == [false, true]
-    expect owners[0].send(Server.mix.report()).open.period == 2 and log_size(owners[0]) == 1
+    expect owners[0].send(Server.mix.report()).open.period == 2 and log_size(owners[0]) == 2
   })
 }
 
@@ -262,7 +262,7 @@ test "the form starts with all that's owed, and shows what a close will do" with
     expect outcome(tab) == ["+3.9 -2.8 -1.1", "+1 -0.71 -0.29", "+2.9 -2.09 -0.81"]
     tab.click("Close this period")
     expect tab.is_visible("“Q1” is closed, and the next period has begun.")
-    expect tab.is_visible("Legal is owed 1 point") and log_size(owner) == 5
+    expect tab.is_visible("Legal is owed 1 point") and log_size(owner) == 6
 
     // Neither a close nor Cancel leaves anything in the form.
     for _ in 0..2 {
@@ -329,11 +329,11 @@ test "the form says what's wrong with a name or an amount" with test_tabs {
       expect tab.texts(css(".field-error")) == ["Enter from 0 to 3.9, to a hundredth of a point."]
     }
 
-    expect log_size(owner) == 4
+    expect log_size(owner) == 5
     wait(2s)
     tab.type(legal_field, "3.9")
     tab.click("Close this period")
-    expect log_size(owner) == 5 and balances(owner) == [390, -280, -110]
+    expect log_size(owner) == 6 and balances(owner) == [390, -280, -110]
   })
 }
 

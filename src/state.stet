@@ -172,6 +172,11 @@ pub fn State.record(edit self, tx: Tx, task_number: Int?, take event: Event) {
   @log.insert(@next_entry_number(), Entry { at: tx.now, actor_id: tx.user_id, task_number, event })
 }
 
+// Call this before changing or removing their name, since the entry keeps the one that they have.
+pub fn State.record_team_change(edit self, tx: Tx, subject_id: Text, take change: TeamChange) {
+  @record(tx, none, :team_changed(subject_id, @names.get(subject_id) else "", change))
+}
+
 // Saves a changed task, and logs what happened to it.
 pub fn State.save_task(edit self, tx: Tx, number: Int, take task: Task, take event: Event) {
   task.revision = @next_entry_number()

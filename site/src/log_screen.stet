@@ -10,7 +10,7 @@ view LogScreen(before: Int? = none) at "/log" in Shell {
   <div class="stack reading">
     <hgroup>
       <h1>"Log"</h1>
-      <p>"Every turn and every override, newest first. Nothing is ever removed."</p>
+      <p>"Every turn, override and change to the team, newest first. Nothing is ever removed."</p>
     </hgroup>
     if @page.lines.is_empty() {
       <p class="empty">"Nothing has happened yet."</p>

@@ -16,6 +16,7 @@ view PeopleScreen() at "/people" in Shell {
     data_table.column("name", "Name"),
     data_table.column("email", "Email"),
     data_table.column("role", "Role"),
+    data_table.column("invited_by", "Invited by"),
     data_table.actions_column("Actions"),
   ]
   live table = data_table.table(@everyone, person => person.id, @columns, default_sort: "name")
