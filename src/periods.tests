@@ -129,6 +129,49 @@ test "a close doesn't change who may hand a task back" {
   })
 }
 
+const closed_refusal = "This task's period has closed, so only the product owner can hand it back."
+
+// The balances end at +6.3, -12.6 and +6.3.
+fn take_large_task(developer: TestClient) {
+  add_tasks(developer, [("Search", :service, 21)])
+  expect take_tasks(developer, 1) == [1]
+}
+
+test "a developer can finish and reopen a closed period's task, but can't hand it back"
+    with test_tabs {
+  play(() => {
+    (dee, owner) = (invited("dee"), signed_in("owner"))
+    take_large_task(dee)
+    (before_close, carried) = (seen(dee, 1), each(0, 630))
+    owner.send(closing(owner, "Q1", [carried, 0, carried]))
+    for shown in [before_close, seen(dee, 1)] {
+      expect dee.send(Server.turns.hand_back(shown)) fails e and e.message == closed_refusal
+    }
+
+    tab = dee.open_tab("/")
+    expect tab.texts(css(".in-progress button")) == ["Finish"] and log_size(dee) == 4
+    dee.send(Server.turns.finish(before_close))
+    dee.send(Server.turns.reopen(seen(dee, 1)))
+    expect balances(dee) == [carried, -2 * carried, carried]
+  })
+}
+
+test "a developer who is asking to hand a task back as its period closes is told why they can't"
+    with test_tabs {
+  play(() => {
+    (dee, owner) = (invited("dee"), signed_in("owner"))
+    take_large_task(dee)
+    tab = dee.open_tab("/")
+    tab.click("More for Search")
+    tab.click("Hand back")
+    owner.send(closing(owner, "Q1", [0, 0, 0]))
+    wait(each(0s, 15s))
+    tab.click("Hand it back")
+    expect tab.screen().contains(closed_refusal)
+    expect balances(dee) == [0, 0, 0] and log_size(dee) == 4
+  })
+}
+
 // Sends a close of the open period, with none of the page's checks.
 fn post_close(person: TestClient, name: Str, chosen: Str) -> Int {
   figures = person.post_call(Server.mix.report()).json_at("open")
