@@ -127,11 +127,12 @@ fn Model.allows(self, actor: Actor, move: Move, number: Int) -> Bool {
   (task, is_owner, is_pushed) = (@tasks[number - 1], actor is :owner, @pushes.has(number))
   theirs = @turns.filter(turn => turn.developer == actor).map(turn => turn.number)
   was_finished = @turns.any(turn => turn.number == number and turn.was_finished)
+  is_closed = @turns.any(turn => turn.number == number and turn.period != @open_period())
   match move {
     :finish => task.status is :in_progress and (is_owner or theirs.has(number))
     :reopen => task.status is :done and (is_owner or theirs.has(number))
-    :hand_back =>
-      task.status is :in_progress and (is_owner or (theirs.last() == number and not was_finished))
+    :hand_back => task.status is :in_progress
+      and (is_owner or (theirs.last() == number and not was_finished and not is_closed))
     :correct => task.status is :in_progress | :done and is_owner
     :push_ahead => task.status is :waiting and is_owner and not is_pushed
     :put_back => task.status is :waiting and is_owner and is_pushed
@@ -293,7 +294,7 @@ test "the server agrees with the model over many periods, whatever is handed bac
         compare(team[0], model)
       }
 
-      take_step(team, edit model, :hand_back(:owner, round.pick))
+      for actor in Actor.all { take_step(team, edit model, :hand_back(actor, round.pick)) }
       take_step(team, edit model, :change_kind(:legal, round.pick))
       compare(team[0], model)
     }

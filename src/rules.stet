@@ -59,6 +59,12 @@ pub State is saved_state.Stored {
     )
     proved require kept_finished
 
+    kept_adjustments = tx.keeps_rule(
+      "only the owner makes an adjustment, or hands back a closed period's task",
+      is_owner or makes_no_adjustment(before, after),
+    )
+    proved require kept_adjustments
+
     kept_overrides =
       tx.keeps_rule("only the owner overrides the order", is_owner or keeps_places(before, after))
     proved require kept_overrides
@@ -239,6 +245,14 @@ fn keeps_finished_work(before: State, after: State, is_owner: Bool) -> Bool {
       or task.stage is :done(_) | :reopened(_)
       or (is_owner and task.turn() is none)
   })
+}
+
+fn makes_no_adjustment(before: State, after: State) -> Bool {
+  Kind.all.all(kind => after.ledger.account(kind).refunds == before.ledger.account(kind).refunds)
+    and after.tasks.all_changes(before.tasks, (_, old_task, new_task) => {
+      turn = old_task?.turn() else return true
+      turn.period == before.open_period() or new_task?.turn() is not none
+    })
 }
 
 // A task would change its place by being pushed ahead or put back, by moving to another kind's

@@ -544,6 +544,16 @@ test "a close is logged with its name and its figures" {
   }) == "every change is logged"
 }
 
+test "only the owner makes an adjustment, or hands back a closed period's task" {
+  rule = "only the owner makes an adjustment, or hands back a closed period's task"
+  charge = taken_by("bo").charge() else never
+  (adjusts, hands_back) = each((true, true), (true, false), (false, true))
+  expect broken_from(closed_sample(), "bo", (db, tx) => {
+    if adjusts { db.ledger = db.ledger.refunded_after_close(charge) }
+    if hands_back { db.save_task(tx, 4, task_by("ann"), :handed_back(charge)) }
+  }) == rule
+}
+
 test "a closed period's task is refunded whole, and not out of the open period's own figures" {
   charge = taken_by("bo").charge() else never
   accounts = closed_sample().ledger
@@ -552,7 +562,7 @@ test "a closed period's task is refunded whole, and not out of the open period's
     (accounts.refunded(charge), "the accounts are the sum of the tasks taken"),
     (accounts, "a balance is what all the tasks left, less what closes wrote off"),
   ] {
-    broken = broken_from(closed_sample(), "bo", (db, tx) => {
+    broken = broken_from(closed_sample(), "pat", (db, tx) => {
       db.ledger = ledger
       db.save_task(tx, 4, task_by("ann"), :handed_back(charge))
     })
