@@ -8,7 +8,7 @@
 ### Who may see and do what
 - A visitor sees nothing but the forms for signing in. People join only by the product owner's invitation.
 - An observer sees the board, the mix of every period, every task and the log, and changes none of them.
-- A developer also adds tasks, comments on them, takes the next one, and finishes or hands back their own. They can edit or withdraw a task that they added, while it's waiting and hasn't been pushed ahead. The limits on changing its title and size are under "The order".
+- A developer also adds tasks, comments on them, takes the next one, and finishes their own, or hands it back while its period is open. They can edit or withdraw a task that they added, while it's waiting and hasn't been pushed ahead. The limits on changing its title and size are under "The order".
 - A product owner can do all that to anyone's task. Only they set the shares, close a period, push a task ahead, move one to another kind, correct the size of one that has been taken, restore a withdrawn one, invite, name and disable people, and see email addresses.
 - An owner can't demote or disable themselves, so one is always left. Someone who has been disabled sees no more than a visitor.
 - Nobody joins by an invitation whose sender has since been disabled or stopped being an owner. Each one that hasn't been accepted ends at that moment, whatever role it offered, as if it had been withdrawn. Enabling or promoting its sender brings none back.
@@ -57,7 +57,9 @@
 - The rest of each balance is written off. A close never leaves a kind owed more, further ahead, or on the other side of its share.
 - Each period brings forward exactly what the one before carried.
 - A closed period's figures never change, whatever later happens to its tasks or the shares.
-- A close changes no task, queue, urgency or share, nor who may hand a task back.
+- A close changes no task, queue, urgency or share.
+- Only an owner hands back a task of a closed period, whatever was carried. Its developer isn't offered that, and is told why if they ask. They can still finish and reopen it.
+- Only an owner's request puts an adjustment into the open period.
 - A close is refused if the period has been closed, or its figures have changed, since the form showed them. A refused close changes nothing.
 - New shares don't refuse a close whose form was already open. The period records the shares that hold as it closes.
 - Handing back a task of the open period removes it from that period. Handing back one of a closed period reverses its whole charge in the open period, as a refund, under the shares at which it was taken and whatever has been written off since.

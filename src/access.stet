@@ -92,6 +92,8 @@ fn refusal(db: State, user_id: Str, rank: Int, task: Task, move: Move) -> Text? 
       "The product owner has pushed this ahead, so only they can change it."
     :finish | :reopen | :hand_back if task.turn()?.developer_id != user_id =>
       "Only its developer or the product owner can do that."
+    :hand_back if db.is_in_closed_period(task) =>
+      "This task's period has closed, so only the product owner can hand it back."
     :hand_back if task.stage is :reopened(_) =>
       "This task has been finished, so only the product owner can hand it back."
     :hand_back if task.turn() is some(turn) and db.has_later_turn(turn) =>

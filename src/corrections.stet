@@ -46,10 +46,10 @@ export mutation correct_size(
   }
 
   charge = task.charge() else panic("it has been taken")
-  db.ledger = if task.turn()?.period == db.open_period() {
-    db.ledger.corrected(charge, points)
-  } else {
+  db.ledger = if db.is_in_closed_period(task) {
     db.ledger.corrected_after_close(charge, points)
+  } else {
+    db.ledger.corrected(charge, points)
   }
 
   resized = Task { ..task, details: Details { ..task.details, points }, was_resized_by_owner: true }

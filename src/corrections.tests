@@ -220,7 +220,7 @@ test "a closed period's task is corrected in the open period, and then refunded 
     correct(owner, 1, 21)
     expect balances(dee) == [-630, 0, 630]
     correct(owner, 1, 2)
-    dee.send(Server.turns.hand_back(seen(dee, 1)))
+    owner.send(Server.turns.hand_back(seen(owner, 1)))
     expect balances(dee) == [840, -840, 0] and dee.send(Server.periods.show(1)) == as_closed
   })
 }

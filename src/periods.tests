@@ -95,15 +95,15 @@ test "a closed period's task is refunded whole, under the shares at which it was
   play(() => {
     (dee, owner) = (invited("dee"), signed_in("owner"))
     take_urgent_task(dee, owner)
-    (before, cards) = (dee.send(Server.board.show()), [1, 2, 3].map(it => card(dee, it)))
+    (before, cards) = (dee.send(Server.board.show()), [1, 2, 3].map(it => card(dee, it).summary))
     expect balances(dee) == [-1470, 840, 630] and before.rota.next()?.number == 2
     owner.send(closing(owner, "Q1", [0, 0, 630]))
     expect balances(dee) == [-630, 0, 630]
     expect dee.send(Server.board.show()).rota.next()?.number == 3
-    expect [1, 2, 3].map(it => card(dee, it)) == cards
+    expect [1, 2, 3].map(it => card(dee, it).summary) == cards
 
     share_out(owner, 50, 25, 25)
-    dee.send(Server.turns.hand_back(seen(dee, 1)))
+    owner.send(Server.turns.hand_back(seen(owner, 1)))
     refunded = dee.send(Server.mix.report()).open
     expect balances(dee) == [840, -840, 0] and refunded.ledger.total_points() == 0
     expect take_tasks(dee, 1) == [1]
@@ -113,7 +113,7 @@ test "a closed period's task is refunded whole, under the shares at which it was
   })
 }
 
-test "a close doesn't change who may hand a task back" {
+test "an owner hands back a task from two periods ago, which its developer can't" {
   play(() => {
     (dee, owner) = (invited("dee"), signed_in("owner"))
     take_two_tasks(dee)

@@ -32,8 +32,10 @@ pub spec fn may_make(move: Move, db: State, tx: Tx, number: Int) -> Bool {
   match (move, task.stage) {
     (:finish, :in_progress(turn) | :reopened(turn)) | (:reopen, :done(turn)) =>
       is_owner(tx) or turn.developer_id == tx.user_id
-    (:hand_back, :in_progress(turn)) =>
-      is_owner(tx) or (turn.developer_id == tx.user_id and is_latest(db, turn) and turn.period == db.periods.size() + 1)
+    (:hand_back, :in_progress(turn)) => is_owner(tx)
+      or (turn.developer_id == tx.user_id
+        and is_latest(db, turn)
+        and turn.period == db.periods.size() + 1)
     (:hand_back, :reopened(_)) => is_owner(tx)
     (:correct, :in_progress(_) | :reopened(_) | :done(_)) => is_owner(tx)
     (:revise | :withdraw, :waiting) =>

@@ -99,6 +99,10 @@ pub const store_options: saved_state.Options = saved_state.Options {
 
 pub fn State.open_period(self) -> Int { @periods.size() + 1 }
 
+pub fn State.is_in_closed_period(self, task: Task) -> Bool {
+  task.turn() is some(turn) and turn.period != @open_period()
+}
+
 // A period's number, and all that a close would freeze of it.
 pub data Figures { period: Int, ledger: Ledger, urgent_points: Amounts }
 

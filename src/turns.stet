@@ -135,10 +135,10 @@ export mutation hand_back(edit db: State, edit tx: Tx, seen: Seen<Summary>) {
 
   (number, task) = seen_task(db, tx, seen, :hand_back)
   charge = task.charge() else panic("it's in progress")
-  db.ledger = if task.turn()?.period == db.open_period() {
-    db.ledger.refunded(charge)
-  } else {
+  db.ledger = if db.is_in_closed_period(task) {
     db.ledger.refunded_after_close(charge)
+  } else {
+    db.ledger.refunded(charge)
   }
 
   db.save_task(tx, number, Task { ..task, stage: :waiting }, :handed_back(charge))
