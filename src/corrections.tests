@@ -39,7 +39,7 @@ fn log_details(viewer: TestClient, number: Int) -> List<Text> {
 }
 
 // Fills in the form, which has to be open.
-fn choose(tab: BrowserTab, points: Int, reason: Str) {
+pub fn choose(tab: BrowserTab, points: Int, reason: Str) {
   tab.click(role(:radio, "{points}"))
   tab.type("Why is it changing?", reason)
 }

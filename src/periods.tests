@@ -132,7 +132,7 @@ test "an owner hands back a task from two periods ago, which its developer can't
 const closed_refusal = "This task's period has closed, so only the product owner can hand it back."
 
 // The balances end at +6.3, -12.6 and +6.3.
-fn take_large_task(developer: TestClient) {
+pub fn take_large_task(developer: TestClient) {
   add_tasks(developer, [("Search", :service, 21)])
   expect take_tasks(developer, 1) == [1]
 }
