@@ -2,6 +2,8 @@
 // an amount for legal, service and upkeep, and a balance is in hundredths of a point.
 import test_tabs { BrowserTab, css }
 import server/scenarios { becomes_true, wait }
+import ../share/words
+import ../share/work { Kind, Points }
 import ./account { signed_in }
 import ./backlog { add_tasks }
 import ./corrections { choose }
@@ -102,5 +104,52 @@ test "an owner who confirms as the period closes is stopped, and then warned" {
     tab.click(accept)
     expect balances(dee)
       == (if move == "Hand back" { [-630, 1260, -630] } else { [-600, 1200, -600] })
+  })
+}
+
+// ## Any history
+
+type LegalShare = Int where 0 <= it <= 80
+type Thirds = Int where 0 <= it <= 3
+type TaskNumber = Int where 1 <= it <= 4
+
+// A task is taken under new shares, and then a close may carry some thirds of each debt.
+data Round { legal: LegalShare, kind: Kind, points: Points, carries: Thirds? }
+
+test "an owner is told of the close just when there was one, and of the balances that then result" (
+  rounds: [Round; 4],
+  number: TaskNumber,
+  new_size: Points,
+) {
+  set_time_limit(120s)
+  play(() => {
+    owner = signed_in("owner")
+    for at, round in rounds {
+      share_out(owner, round.legal, 80 - round.legal, 20)
+      add_tasks(owner, [("Search", round.kind, round.points)])
+      _ = take_tasks(owner, 1)
+      thirds = round.carries else continue
+      [legal, service, upkeep] = balances(owner).map(it => max(it, 0) * thirds / 3) else never
+      owner.send(closing(owner, "Q{at}", [legal, service, upkeep]))
+    }
+
+    closed_at = rounds[number - 1..].find_where(round => round.carries is not none)
+    tab = owner.open_tab("/tasks/{number}")
+    for (move, accept) in [("Correct size", "Correct it"), ("Hand back", "Hand it back")] {
+      if move == "Correct size" and new_size == rounds[number - 1].points { continue }
+      tab.click("{move} Search")
+      if move == "Correct size" { choose(tab, new_size, "A wrong guess") }
+      (told, promised, lines) = (warning(tab), preview(tab), log_size(owner))
+      tab.click(accept)
+      expect log_size(owner) == lines + 1
+      if closed_at is some(later) {
+        expect told == naming("Q{number - 1 + later}")
+        expect promised == balances(owner).map(words.signed)
+      } else {
+        expect told.is_empty() and promised.is_empty()
+      }
+
+      wait(2s)
+    }
   })
 }
