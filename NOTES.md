@@ -1,7 +1,7 @@
 # Notes
 
 ## Open questions
-- What should correcting a task of a closed period do? The ticket moves each kind's due, but a closed period's figures never change. For now it's accepted, and the whole difference goes into the open period's balances, beside the refunds, whatever has been written off since. No period's due, taken or urgent moves, though all time's do.
+There are none.
 
 ## Rules that always hold
 
@@ -63,7 +63,8 @@
 - A close is refused if the period has been closed, or its figures have changed, since the form showed them. A refused close changes nothing.
 - New shares don't refuse a close whose form was already open. The period records the shares that hold as it closes.
 - Handing back a task of the open period removes it from that period. Handing back one of a closed period reverses its whole charge in the open period, as a refund, under the shares at which it was taken and whatever has been written off since.
-- Correcting a task of the open period changes that period's due and taken. Correcting one of a closed period posts the difference in the open period, with the refunds. Mix shows the two together, as "Adjustments".
+- Correcting a task of the open period changes that period's due and taken. Correcting one of a closed period posts the whole difference in the open period, with the refunds, whatever has been written off since. No period's due, taken or urgent moves, though all time's do. Mix shows the two together, as "Adjustments".
+- Before an owner confirms a correction or a hand-back of a closed period's task, the dialog names that period, says that what was written off stays written off, and shows the three balances that would result.
 
 ## Other rules
 - Before Team disables or demotes an owner, it says that their invitations will end, and asks. It goes by the role that it's showing, and doesn't ask about anyone else.
@@ -77,6 +78,7 @@
 - An edit that changes anything that the person may not is refused whole, with the reason, and logs nothing.
 - The edit form says which fields the person can't change, and why. If one locks after they've changed it, their change stays in the form, and Save is refused until they put it back.
 - The form for a correction shows the task's size and status. If the task changes while it's open, it shows that, stops the next press and keeps what was typed. On the board it closes if the card leaves In progress, and a done task is corrected from its own screen.
+- The dialogs for a correction and a hand-back keep their balances current, and a change in those doesn't stop a press. A press is refused if the task's period has closed and the dialog hadn't yet said so. On the board, the question for a hand-back closes if the card leaves In progress.
 - A developer may have several tasks in hand.
 - Names needn't be unique. Every owner that ADMIN_EMAIL adds starts as "Product owner".
 - There's no limit on the number of tasks or comments.

@@ -2,6 +2,7 @@
 // test the user themselves.
 import calls
 import server/backend { Tx, User }
+import ../share/ledger { Ledger }
 import ../share/roles { Role }
 import ../share/rota { Rota }
 import ../share/work { Details, Lock, Status }
@@ -138,6 +139,8 @@ fn is_locked(db: State, rank: Int, number: Int, task: Task, lock: Lock) -> Bool 
 // User, which a visitor's request doesn't have.
 
 pub fn current_rota(db: State, _user: User) -> Rota { db.rota() }
+
+pub fn open_accounts(db: State, _user: User) -> Ledger { db.ledger }
 
 pub fn open_figures(db: State, _user: User) -> Figures { db.open_figures() }
 

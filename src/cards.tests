@@ -106,10 +106,10 @@ pub fn send_move(person: TestClient, move: Move, summary: Summary) {
   match move {
     :finish => person.send(Server.turns.finish(seen))
     :reopen => person.send(Server.turns.reopen(seen))
-    :hand_back => person.send(Server.turns.hand_back(seen))
+    :hand_back => person.send(Server.turns.hand_back(seen, was_warned: true))
     :correct => {
       points: Points = if summary.details.points == 13 { 5 } else { 13 }
-      person.send(Server.corrections.correct_size(seen, points, "A wrong guess"))
+      person.send(Server.corrections.correct_size(seen, points, "A wrong guess", was_warned: true))
     }
     :push_ahead => person.send(Server.steering.push_ahead(seen, "Now"))
     :put_back => person.send(Server.steering.put_back(seen))

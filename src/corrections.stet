@@ -2,21 +2,25 @@
 import calls { Seen }
 import server/backend { Tx }
 import ../share/work { Details, Kind, Points, Reason }
-import ./cards { Summary, seen_task }
-import ./promises { is_valid, saved }
+import ./cards { Summary, check_warned, seen_task }
+import ./promises { is_no_surprise, is_valid, saved }
 import ./saved_task { Task }
 import ./state { State }
 
 // The task's kind is charged or refunded the difference, under the shares at which it was taken.
+// `was_warned` says that the form named the task's closed period.
 export mutation correct_size(
   edit db: State,
   edit tx: Tx,
   seen: Seen<Summary>,
   points: Points,
   reason: Reason,
+  was_warned: Bool = false,
 ) {
   claim succeeds
-    == (is_valid(:correct, old db, tx, seen.value) and points != seen.value.details.points)
+    == (is_valid(:correct, old db, tx, seen.value)
+      and is_no_surprise(old db, seen.value.number, was_warned)
+      and points != seen.value.details.points)
   claim if succeeds {
     (old db).tasks.row(seen.value.number) is some(was)
       and was.charge() is some(charged)
@@ -41,6 +45,7 @@ export mutation correct_size(
   }
 
   (number, task) = seen_task(db, tx, seen, :correct)
+  check_warned(db, task, was_warned)
   if points == task.details.points {
     fail calls.invalid("That's the size that it has. Choose another.", field: "points")
   }

@@ -31,7 +31,9 @@ fn set_up() -> (TestClient, TestClient) {
 fn next_task(viewer: TestClient) -> Int? { viewer.send(Server.board.show()).rota.next()?.number }
 
 fn correct(owner: TestClient, number: Int, points: Points) {
-  owner.send(Server.corrections.correct_size(seen(owner, number), points, "A wrong guess"))
+  owner.send(
+    Server.corrections.correct_size(seen(owner, number), points, "A wrong guess", was_warned: true)
+  )
 }
 
 fn log_details(viewer: TestClient, number: Int) -> List<Text> {
@@ -220,7 +222,7 @@ test "a closed period's task is corrected in the open period, and then refunded 
     correct(owner, 1, 21)
     expect balances(dee) == [-630, 0, 630]
     correct(owner, 1, 2)
-    owner.send(Server.turns.hand_back(seen(owner, 1)))
+    owner.send(Server.turns.hand_back(seen(owner, 1), was_warned: true))
     expect balances(dee) == [840, -840, 0] and dee.send(Server.periods.show(1)) == as_closed
   })
 }

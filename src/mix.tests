@@ -216,7 +216,7 @@ test "the open period's table keeps a refund apart from its own tasks" with test
     tab = dee.open_tab("/mix")
     expect column(tab, "Of that, urgent") == ["0", "0", "0"]
 
-    owner.send(Server.turns.hand_back(seen(owner, 1)))
+    owner.send(Server.turns.hand_back(seen(owner, 1), was_warned: true))
     tab.reload()
     expect tab.texts(css("tbody :is(th, td)")) == [
       "Legal", "50%", "-6.3", "0", "0", "0", "+14.7", "Owed 8.4 points",
@@ -308,7 +308,7 @@ test "a closed period stays as it was, while all time follows its task" with tes
     as_closed = tab.texts(css("main"))
     share_out(owner, 50, 25, 25)
     for _ in 0..2 {
-      owner.send(Server.turns.hand_back(seen(owner, 1)))
+      owner.send(Server.turns.hand_back(seen(owner, 1), was_warned: true))
       tab.reload()
       expect tab.texts(css("main")) == as_closed
       expect take_tasks(dee, 1) == [1]
@@ -331,7 +331,7 @@ test "a closed period keeps a task's old kind and size, across a restart" with t
     (dee, owner) = (invited("dee"), signed_in("owner"))
     take_two_tasks(dee)
     for name in ["Q1", "Q2"] { owner.send(closing(owner, name, [0, 0, 0])) }
-    owner.send(Server.turns.hand_back(seen(owner, 2)))
+    owner.send(Server.turns.hand_back(seen(owner, 2), was_warned: true))
     was = card(owner, 2).summary.details
     _ = owner.send(Server.backlog.revise(2, Edit.of(was, Details {
       ..was,
@@ -399,7 +399,7 @@ test "turn by turn marks each close, keeps a closed period's turn, and ends at t
     expect tab.is_visible("1 turn ago") and tab.texts(css(".weeks .total")) == ["21"]
 
     // The first hand-back is a refund, and the second removes the turn before it.
-    owner.send(Server.turns.hand_back(seen(owner, 1)))
+    owner.send(Server.turns.hand_back(seen(owner, 1), was_warned: true))
     expect take_tasks(dee, 1) == [1]
     dee.send(Server.turns.hand_back(seen(dee, 1)))
     owner.send(closing(owner, "Q2", [100, 0, 0]))

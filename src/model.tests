@@ -333,7 +333,13 @@ fn take_step(team: [TestClient], edit model: Model, step: Step) {
     :correct(points, pick) => {
       number = pick_task(model, :correct, pick) else return
       is_valid = points != model.tasks[number - 1].points
-      call = Server.corrections.correct_size(seen(owner, number), points, "A wrong guess")
+      was_warned = card(owner, number).closed_turn is not none
+      call = Server.corrections.correct_size(
+        seen(owner, number),
+        points,
+        "A wrong guess",
+        was_warned: was_warned,
+      )
       expect owner.post_call(call).status() == (if is_valid { 200 } else { 400 })
       if is_valid { model.correct(number, points) }
     }

@@ -103,7 +103,7 @@ test "a closed period's task is refunded whole, under the shares at which it was
     expect [1, 2, 3].map(it => card(dee, it).summary) == cards
 
     share_out(owner, 50, 25, 25)
-    owner.send(Server.turns.hand_back(seen(owner, 1)))
+    owner.send(Server.turns.hand_back(seen(owner, 1), was_warned: true))
     refunded = dee.send(Server.mix.report()).open
     expect balances(dee) == [840, -840, 0] and refunded.ledger.total_points() == 0
     expect take_tasks(dee, 1) == [1]
@@ -122,7 +122,7 @@ test "an owner hands back a task from two periods ago, which its developer can't
     expect dee.send(Server.turns.hand_back(seen(dee, 1))) fails e and e.kind is :forbidden
     dee.send(Server.turns.reopen(seen(dee, 2)))
     expect dee.send(Server.turns.hand_back(seen(dee, 2))) fails e and e.kind is :forbidden
-    owner.send(Server.turns.hand_back(seen(owner, 2)))
+    owner.send(Server.turns.hand_back(seen(owner, 2), was_warned: true))
     kill()
     start([])
     expect balances(dee) == [-150, -200, 350]

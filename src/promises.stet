@@ -55,6 +55,11 @@ spec fn is_latest(db: State, turn: Turn) -> Bool {
   }
 }
 
+// If this task's period has closed, the caller was told so before they confirmed.
+pub spec fn is_no_surprise(db: State, number: Int, was_warned: Bool) -> Bool {
+  was_warned or db.tasks.row(number)?.turn()?.period == db.periods.size() + 1
+}
+
 // The limits on which of a task's details a developer may change.
 pub spec fn may_change(db: State, tx: Tx, number: Int, was: Task, now: Details) -> Bool {
   is_owner(tx)

@@ -5,8 +5,8 @@ import ../share/ledger { Charge }
 import ../share/roles { Role }
 import ../share/work { Details }
 import ./access
-import ./cards { Summary, seen_task }
-import ./promises { is_valid, saved }
+import ./cards { Summary, check_warned, seen_task }
+import ./promises { is_no_surprise, is_valid, saved }
 import ./saved_task { Task, Turn }
 import ./state { State }
 
@@ -118,9 +118,17 @@ export mutation reopen(edit db: State, edit tx: Tx, seen: Seen<Summary>) {
   db.save_task(tx, number, Task { ..task, stage: :reopened(turn) }, :reopened)
 }
 
-// The task keeps its number and any urgency, and so its place in the queue.
-export mutation hand_back(edit db: State, edit tx: Tx, seen: Seen<Summary>) {
-  claim succeeds == is_valid(:hand_back, old db, tx, seen.value)
+// The task keeps its number and any urgency, and so its place in the queue. `was_warned` says
+// that the question named the task's closed period.
+export mutation hand_back(
+  edit db: State,
+  edit tx: Tx,
+  seen: Seen<Summary>,
+  was_warned: Bool = false,
+) {
+  claim succeeds
+    == (is_valid(:hand_back, old db, tx, seen.value)
+      and is_no_surprise(old db, seen.value.number, was_warned))
   claim if succeeds {
     (old db).tasks.row(seen.value.number) is some(was)
       and was.charge() is some(refund)
@@ -134,6 +142,7 @@ export mutation hand_back(edit db: State, edit tx: Tx, seen: Seen<Summary>) {
   }
 
   (number, task) = seen_task(db, tx, seen, :hand_back)
+  check_warned(db, task, was_warned)
   charge = task.charge() else panic("it's in progress")
   db.ledger = if db.is_in_closed_period(task) {
     db.ledger.refunded_after_close(charge)

@@ -28,7 +28,7 @@ async function closeAndRefund() {
 
   await owner("periods/close", { seen: first, name: "Q1", chosen: { legal: 100 } });
   const { card } = await developer("activity/of_task", { number: 2 });
-  await owner("turns/hand_back", { seen: card.summary });
+  await owner("turns/hand_back", { seen: card.summary, was_warned: true });
   const { open: second, balances } = await owner("mix/report");
   assert.deepEqual(column(second, (account) => account.refunds), [-150, -200, 350]);
   assert.deepEqual(column(second, balance), [-50, -271, 321]);

@@ -59,7 +59,7 @@ async function closeCarryingAll(owner) {
 async function correctSize(owner, number, newSize) {
   const seen = (await owner("activity/of_task", { number })).card.summary;
   const points = newSize(seen.details.points);
-  await owner("corrections/correct_size", { seen, points, reason: "é".repeat(200) });
+  await owner("corrections/correct_size", { seen, points, reason: "é".repeat(200), was_warned: true });
   return seen.details.points;
 }
 
@@ -117,9 +117,9 @@ async function run() {
   // Handing back the latest periods' tasks refunds them whole, and leaves those periods alone.
   const lastPeriod = await owner("periods/show", { number: periods + 1 });
   await eightAtOnce(taken / 10, async (i) => {
-    for (const move of ["turns/reopen", "turns/hand_back"]) {
+    for (const [move, more] of [["turns/reopen", {}], ["turns/hand_back", { was_warned: true }]]) {
       const { card } = await owner("activity/of_task", { number: inHand[taken - 1 - i] });
-      await owner(move, { seen: card.summary });
+      await owner(move, { seen: card.summary, ...more });
     }
   });
   await expectQuickScreens(team);

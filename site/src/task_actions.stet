@@ -4,13 +4,12 @@ import icons { Icon }
 import widgets/dialog
 import widgets/menus
 import widgets/toasts
-import ../../share/words
 import ../../src/access { Move }
 import ../../src/backlog
 import ../../src/cards { Card }
 import ../../src/steering
 import ../../src/turns
-import ./task_forms { CorrectSizeDialog, EditTaskDialog, PushDialog }
+import ./task_forms { CorrectSizeDialog, EditTaskDialog, HandBackDialog, PushDialog }
 
 table label_of(move: Move) -> Str {
   :finish     => "Finish"
@@ -32,12 +31,13 @@ pub view TaskActions(card: Card, has_room: Bool = false) {
   var is_pushing = false
   var is_editing = false
   var is_correcting = false
+  var is_handing_back = false
 
   fn make(move: Move) {
     match move {
       :finish => await finish()
       :reopen => await Server.turns.reopen(@decision.seen)
-      :hand_back => await hand_back()
+      :hand_back => @is_handing_back = true
       :correct => @is_correcting = true
       :push_ahead => @is_pushing = true
       :put_back => await Server.steering.put_back(@decision.seen)
@@ -54,11 +54,7 @@ pub view TaskActions(card: Card, has_room: Bool = false) {
   }
 
   fn hand_back() {
-    refund = "{@details.kind.short_label} gets its {words.points(@details.points)} back"
-    detail = "It returns to its place in the queue, and {refund}."
-    if await dialog.confirm("Hand back “{@details.title}”?", detail, accept: "Hand it back") {
-      await Server.turns.hand_back(@decision.seen)
-    }
+    await Server.turns.hand_back(@decision.seen, was_warned: card.closed_turn is not none)
   }
 
   fn withdraw() {
@@ -93,7 +89,10 @@ pub view TaskActions(card: Card, has_room: Bool = false) {
     <EditTaskDialog card={card} on.close={@is_editing = false}/>
   }
   if @is_correcting {
-    <CorrectSizeDialog summary={card.summary} on.close={@is_correcting = false}/>
+    <CorrectSizeDialog card={card} on.close={@is_correcting = false}/>
+  }
+  if @is_handing_back {
+    <HandBackDialog card={card} on.confirm={await hand_back()} on.close={@is_handing_back = false}/>
   }
   if @is_pushing {
     <PushDialog

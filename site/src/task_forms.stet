@@ -1,15 +1,16 @@
-// The dialogs in which a task is described.
+// The dialogs in which a task is described, or a move on it is confirmed.
 import calls
 import editing { Draft }
 import icons { Icon }
 import widgets/dialog
 import widgets/toasts
 import ../../share/words
-import ../../share/work { Details, Kind, Lock, Reason, sizes }
+import ../../share/work { Details, Kind, Lock, Points, Reason, sizes }
 import ../../src/account
 import ../../src/backlog
-import ../../src/cards { Card, Summary }
+import ../../src/cards { Card }
 import ../../src/corrections
+import ./close_warning { CloseWarning }
 import ./layout { Field }
 
 pub view NewTask() {
@@ -95,22 +96,55 @@ pub view PushDialog(details: Details, on.push: Reason, on.close) {
   </dialog.AlertDialog>
 }
 
-pub view CorrectSizeDialog(summary: Summary, on.close) {
-  live decision = calls.deciding_on(summary)
-  live details = summary.details
+// This isn't a `dialog.confirm`, since the balances that it shows may change while it's open.
+pub view HandBackDialog(card: Card, on.confirm, on.close) {
+  live details = card.summary.details
+
+  <dialog.AlertDialog aria-label="Handing the task back" on.close={on.close()}>
+    <form
+      on.submit={
+        await on.confirm()
+        on.close()
+      }
+    >
+      <h2>"Hand back “{@details.title}”?"</h2>
+      <p class="muted">
+        "It returns to its place in the queue, and {@details.kind.short_label} gets its "
+        "{words.points(@details.points)} back."
+      </p>
+      if card.closed_turn is some(turn) {
+        <CloseWarning turn={turn} outcome={turn.accounts.refunded_after_close(turn.charge)}/>
+      }
+      <footer>
+        <button type="button" on.click={on.close()}>"Cancel"</button>
+        <button class="primary">"Hand it back"</button>
+      </footer>
+    </form>
+  </dialog.AlertDialog>
+}
+
+pub view CorrectSizeDialog(card: Card, on.close) {
+  live decision = calls.deciding_on(card.summary)
+  live details = card.summary.details
+  var chosen: Points? = none
+
+  fn correct(points: Points, reason: Reason) {
+    was_warned = card.closed_turn is not none
+    await Server.corrections.correct_size(@decision.seen, points, reason, was_warned: was_warned)
+  }
 
   <dialog.AlertDialog aria-label="Correcting the size" on.close={on.close()}>
     <form
-      key={summary.number}
+      key={card.summary.number}
       on.submit={
-        await Server.corrections.correct_size(@decision.seen, form)
+        await correct(form)
         form.reset()
         on.close()
       }
     >
       <h2>"Correct the size of “{@details.title}”"</h2>
       <p class="muted">
-        "It's {summary.status.label.lower_ascii()}, and has {words.points(@details.points)}. "
+        "It's {card.summary.status.label.lower_ascii()}, and has {words.points(@details.points)}. "
         "{@details.kind.short_label} will be charged or refunded the difference."
       </p>
       <fieldset class="choices" name="points">
@@ -121,6 +155,8 @@ pub view CorrectSizeDialog(summary: Summary, on.close) {
               type="radio"
               name="points"
               value={size}
+              checked={@chosen == size}
+              on.change={@chosen = size}
               disabled={size == @details.points}
               required
             />
@@ -128,6 +164,10 @@ pub view CorrectSizeDialog(summary: Summary, on.close) {
           </label>
         }
       </fieldset>
+      if card.closed_turn is some(turn) {
+        outcome = @chosen.map(points => turn.accounts.corrected_after_close(turn.charge, points))
+        <CloseWarning turn={turn} outcome={outcome}/>
+      }
       <Field label="Why is it changing?" name="reason" required autocomplete="off"/>
       <footer>
         <button type="button" on.click={on.close()}>"Cancel"</button>
