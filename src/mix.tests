@@ -1,9 +1,9 @@
 // These read each chart back, and compare it with answers that were worked out by hand.
 import calls { Edit }
 import test_tabs { BrowserTab, css, open_tab }
-import server/scenarios { kill, move_clock, start, wait }
+import server/scenarios { TestClient, kill, move_clock, start, wait }
 import ../share/ledger { Shares }
-import ../share/work { Details }
+import ../share/work { Details, Points }
 import ./account { signed_in }
 import ./backlog { add_tasks }
 import ./board { add_five_tasks, card, seen }
@@ -174,6 +174,58 @@ test "whatever has a tooltip can take the keyboard's focus, on every screen" wit
       )
     )
     expect tab.count(css(`[data-tip]:not(button, a[href], [tabindex="0"])`)) == 0
+  })
+}
+
+// ## Bars and lines
+
+fn take_all(owner: TestClient, tasks: [(Kind, Points)]) {
+  for (kind, points) in tasks { add_tasks(owner, [("Task", kind, points)]) }
+  _ = take_tasks(owner, tasks.size)
+}
+
+test "the actual bar adds up to 100%, wherever it's shown" with test_tabs {
+  cases: List<(List<(Kind, Points)>, List<Text>)> = [
+    (
+      [(:legal, 13), (:legal, 5), (:service, 8), (:service, 3), (:upkeep, 8)],
+      ["49%", "30%", "21%"],
+    ),
+    (
+      [(:legal, 5), (:service, 13), (:service, 5), (:upkeep, 13), (:upkeep, 1)],
+      ["13%", "49%", "38%"],
+    ),
+    ([(:legal, 1), (:service, 1), (:upkeep, 1)], ["34%", "33%", "33%"]),
+    ([(:service, 3), (:upkeep, 21)], ["13%", "87%"]),
+  ]
+
+  (tasks, percents) = each(cases)
+  play(() => {
+    owner = signed_in("owner")
+    take_all(owner, tasks)
+    for address in ["/", "/mix", "/mix/all", "/mix/periods/1"] {
+      if address == "/mix/periods/1" { owner.send(closing(owner, "Q1", [0, 0, 0])) }
+      tab = owner.open_tab(address)
+      expect tab.texts(css(".solid span")) == percents
+      for at, kind in Kind.all[3 - percents.size..] {
+        part = css(".solid .{kind.name}")
+        expect tab.attribute(part, "data-tip") == "{kind.label}, {percents[at]}"
+        expect tab.name_of(part) == "{kind.label}, {percents[at]}"
+      }
+    }
+  })
+}
+
+test "the agreed average adds up to 100%" with test_tabs {
+  play(() => {
+    owner = signed_in("owner")
+    take_all(owner, [(:legal, 1)])
+    share_out(owner, 35, 35, 30)
+    take_all(owner, [(:legal, 1)])
+    expect owner.open_tab(each("/", "/mix", "/mix/all")).texts(css(".mix-bar span")) == [
+      "Agreed now", "35%", "35%", "30%",
+      "Agreed, on average", "33%", "37%", "30%",
+      "Actual", "100%",
+    ]
   })
 }
 
