@@ -25,15 +25,6 @@ pub fn exact_points(amount: Hundredths) -> Text {
 
 pub fn points(count: Int) -> Text { count.with_noun("point", "points") }
 
-// Rounds to the nearest whole percent.
-pub fn percent(part: Int, whole: Int) -> Text {
-  require whole > 0
-
-  "{(200 * part + whole) / (2 * whole)}%"
-}
-
-expect [0, 1, 2, 3].map(part => percent(part, 3)) == ["0%", "33%", "67%", "100%"]
-
 pub fn standing(owed: Hundredths) -> Text {
   if owed == 0 { return "On its share" }
   if owed > 0 { "Owed {exact_points(owed)}" } else { "{exact_points(owed)} ahead" }

@@ -1,17 +1,17 @@
 // The chart of the agreed mix against the actual one.
 import locale
-import ../../share/ledger { Ledger, Shares }
-import ../../share/words
+import ../../share/ledger { Amounts, Ledger, Shares }
+import ../../share/percentages
 import ../../share/work { Kind }
 
 // For a period that `is_closed`, `shares` are those at its close.
 pub view MixBars(accounts: Ledger, shares: Shares, is_closed: Bool = false) {
-  live agreed: List<Int> = Kind.all.map(kind => shares.percent(kind))
-  live earned: List<Int> = Kind.all.map(kind => accounts.account(kind).earned)
+  live agreed = Amounts.by(kind => shares.percent(kind))
+  live earned = Amounts.by(kind => accounts.account(kind).earned)
 
   <div class="bars">
     // Once the shares have changed, a kind is owed by their average, and not by today's.
-    if @earned == @agreed.map(percent => percent * accounts.total_points()) {
+    if @earned == Amounts.by(kind => shares.percent(kind) * accounts.total_points()) {
       <MixBar label="Agreed" amounts={@agreed}/>
     } else {
       <MixBar
@@ -22,7 +22,7 @@ pub view MixBars(accounts: Ledger, shares: Shares, is_closed: Bool = false) {
     }
     <MixBar
       label="Actual"
-      amounts={Kind.all.map(kind => accounts.account(kind).spent_points)}
+      amounts={Amounts.by(kind => accounts.account(kind).spent_points)}
       is_solid={true}
       empty={if is_closed { "Nothing was taken" } else { "Nothing has been taken yet" }}
     />
@@ -30,17 +30,16 @@ pub view MixBars(accounts: Ledger, shares: Shares, is_closed: Bool = false) {
   <Legend/>
 }
 
-// `amounts` has one for each kind, in order.
-view MixBar(label: Str, amounts: List<Int>, is_solid: Bool = false, empty: Str = "") {
-  live total = amounts.sum()
+view MixBar(label: Str, amounts: Amounts, is_solid: Bool = false, empty: Str = "") {
+  live total = amounts.total()
 
   <div class="mix-bar">
     <span class="label">{label}</span>
     <div class="track" class.solid={is_solid}>
       if @total == 0 { <span class="unused">{empty}</span> }
-      for kind in Kind.all if amounts[Int(kind)] > 0 {
-        amount = amounts[Int(kind)]
-        percent = words.percent(amount, @total)
+      for kind in Kind.all if amounts.get(kind) > 0 {
+        amount = amounts.get(kind)
+        percent = "{percentages.of(amounts).get(kind)}%"
         <span
           class={kind.name}
           class.thin={amount * 10 < @total}
