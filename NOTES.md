@@ -38,6 +38,7 @@ There are none.
 - A debt doesn't lapse, and only an owner's close writes anything off. A kind that has nothing waiting goes on earning its share, and may get many turns in a row when its work arrives.
 - What some kinds are owed is exactly what the others are ahead by.
 - Only an owner can take finished work out of the accounts. So only they can hand back a task that has been finished since it was last taken, whoever finished it. That refunds it, and whoever takes it next starts afresh.
+- Every bar of percentages that isn't empty adds up to 100. Each part is rounded down, and what's left goes, one each, to the parts that lost most. A tie goes in the order legal, service, upkeep.
 - Every change to a task or to the shares, and every close, is logged under the name of whoever made it. The log is never rewritten, and no task is ever deleted.
 
 ### Corrections

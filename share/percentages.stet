@@ -26,7 +26,12 @@ pub fn of(amounts: Amounts) -> Amounts {
     }
   }
 
-  Amounts.by(kind => (200 * amounts.get(kind) + amounts.total()) / (2 * amounts.total()))
+  rounded = Amounts.by(kind => 100 * amounts.get(kind) / amounts.total())
+  lost = Amounts.by(kind => 100 * amounts.get(kind) % amounts.total())
+  Amounts.by(kind => {
+    ahead = Kind.all.count(other => (lost.get(other), -Int(other)) > (lost.get(kind), -Int(kind)))
+    rounded.get(kind) + (if ahead < 100 - rounded.total() { 1 } else { 0 })
+  })
 }
 
 // How far a kind's percentage is above its exact part, multiplied by the total.

@@ -131,7 +131,7 @@ test "the chart compares points taken with the shares, and names who is owed" wi
     _ = take_tasks(ann, 3)
     tab.reload()
     expect tab.is_visible("Upkeep is owed 2.5 points")
-    expect tab.texts(css(".mix-bar .solid span")) == ["33%", "53%", "13%"]
+    expect tab.texts(css(".mix-bar .solid span")) == ["34%", "53%", "13%"]
     expect tab.name_of(css(".solid .service")) == "Service improvements, 53%"
     expect tab.texts(css(".legend .upkeep")) == ["Upkeep"]
     for (kind, points) in [("legal", 5), ("service", 8), ("upkeep", 2)] {
