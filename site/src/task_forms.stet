@@ -128,16 +128,12 @@ pub view CorrectSizeDialog(card: Card, on.close) {
   live details = card.summary.details
   var chosen: Points? = none
 
-  fn correct(points: Points, reason: Reason) {
-    was_warned = card.closed_turn is not none
-    await Server.corrections.correct_size(@decision.seen, points, reason, was_warned: was_warned)
-  }
-
   <dialog.AlertDialog aria-label="Correcting the size" on.close={on.close()}>
     <form
       key={card.summary.number}
       on.submit={
-        await correct(form)
+        was_warned = card.closed_turn is not none
+        await Server.corrections.correct_size(@decision.seen, form, was_warned: was_warned)
         form.reset()
         on.close()
       }
@@ -155,7 +151,6 @@ pub view CorrectSizeDialog(card: Card, on.close) {
               type="radio"
               name="points"
               value={size}
-              checked={@chosen == size}
               on.change={@chosen = size}
               disabled={size == @details.points}
               required
