@@ -229,6 +229,23 @@ test "the agreed average adds up to 100%" with test_tabs {
   })
 }
 
+test "each line of Turn by turn shows on both sides of any that's drawn over it" with test_tabs {
+  play(() => {
+    owner = signed_in("owner")
+    take_all(owner, [(:service, 3), (:service, 5), (:service, 8)])
+    tab = owner.open_tab("/mix")
+    same: Text = "0,0 100,-90 200,-240 300,-480"
+    expect lines(tab) == [copy same, "0,0 100,180 200,480 300,960", same]
+
+    // Any two may coincide, and a later one is drawn on top.
+    widths = [1, 2, 3].map(place => {
+      tab.attribute(css("polyline:nth-of-type({place})"), "stroke-width")?.to_float() else 0.0
+    })
+
+    expect widths[0] >= widths[1] + 2.5 and widths[1] >= widths[2] + 2.5 and widths[2] >= 2.0
+  })
+}
+
 // ## Periods
 
 // The column of the accounts that has this heading.
