@@ -92,6 +92,7 @@ There are none.
 - All time counts each task that's now taken once, whichever period it's in, and adds what has been written off.
 - The board numbers the next 20 turns. The charts cover the last 40 turns and 12 weeks, whichever periods those are in, and a closed period has neither chart.
 - Turn by turn marks each close among its turns, and ends at the current balances. A turn that's handed back in its own period is left out. One of a closed period stays, and its refund is a step of its own. Likewise, a turn that's corrected in its own period is drawn at its new size, and a later correction is a step of its own.
+- Turn by turn draws Legal's line widest and Upkeep's narrowest, so that each shows where they coincide.
 - Week by week and all time count a corrected task at its new size, and the former in the week when it was taken, even if its period has closed.
 - The log, the closed periods and Team name whoever did something as they're called now, and the log does the same with tasks' titles.
 - A task's size is 1, 2, 3, 5, 8, 13 or 21 points.

@@ -6,7 +6,7 @@
 svg, .closes { grid-area: 1 / 2 }
 svg { width: 100%; height: 100%; overflow: visible; border-block: 1px solid var(--border) }
 line { stroke: var(--input); stroke-dasharray: 3 3; vector-effect: non-scaling-stroke }
-polyline { fill: none; stroke: var(--kind); stroke-linejoin: round; stroke-width: 2; vector-effect: non-scaling-stroke }
+polyline { fill: none; stroke: var(--kind); stroke-linejoin: round; vector-effect: non-scaling-stroke }
 
 /* The names go above the lines. */
 .closes { display: flex; margin-block-start: -1lh }

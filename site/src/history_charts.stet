@@ -26,7 +26,7 @@ pub view BalanceLines(steps: List<Step>, balances: List<Ledger>) {
     >
       <line x1="0" x2="100%" y1="0" y2="0"/>
       for kind in Kind.all {
-        <polyline class={kind.name} points={line_through(balances, kind)}/>
+        <polyline class={kind.name} stroke-width={line_width(kind)} points={line_through(balances, kind)}/>
       }
     </svg>
     <CloseMarks steps={steps}/>
@@ -53,6 +53,14 @@ view CloseMarks(steps: List<Step>) {
       </div>
     }
   </div>
+}
+
+// Kinds often have the same balances, so each line is narrower than those that it's drawn over.
+// Dashes could still cover each other, and an offset wouldn't part two steep lines.
+table line_width(kind: Kind) -> Str {
+  :legal   => "7"
+  :service => "4.5"
+  :upkeep  => "2"
 }
 
 fn line_through(balances: [Ledger], kind: Kind) -> Text {
