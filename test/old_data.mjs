@@ -4,7 +4,7 @@ import assert from "node:assert/strict";
 import { readdirSync, readFileSync, writeFileSync } from "node:fs";
 import { basename, join } from "node:path";
 import { gunzipSync } from "node:zlib";
-import { balance, kinds, signedIn, withServer } from "./helpers/server.mjs";
+import { balance, browser, kinds, password, signedIn, withServer } from "./helpers/server.mjs";
 
 function unpack(sample, data) {
   const folder = join(import.meta.dirname, sample);
@@ -59,5 +59,35 @@ async function correctAndRestart(restart) {
   await expectCorrected();
 }
 
+// Bea has joined as an owner, and has invited X. A developer holds #1 (service, 21 points), and the
+// first owner has closed Q1, carrying nothing.
+async function removeAnOwner() {
+  const [owner, developer] = [await signedIn("owner"), await signedIn("developer")];
+  const deeds = async () => (await developer("activity/latest")).lines.map((line) => `${line.actor} ${line.verb}`);
+  const saved = ["Product owner closed the period “Q1”", "developer took", "developer added"];
+  assert.deepEqual(await deeds(), saved);
+  assert.deepEqual(await owner("periods/list"), [
+    { number: 1, name: "Q1", began_at: "2027-01-08T17:42:30.635Z", closed_at: "2027-01-08T17:42:30.651Z" },
+  ]);
+
+  const team = await owner("people/list");
+  assert.deepEqual(
+    team.map((person) => [person.name, person.invited_by]),
+    [["Product owner", ""], ["developer", ""], ["bea", ""], ["x", "bea"]],
+  );
+
+  const { card } = await developer("activity/of_task", { number: 1 });
+  assert.deepEqual(card.moves, ["finish"]);
+  await assert.rejects(developer("turns/hand_back", { seen: card.summary }), /period has closed/);
+
+  // A link only lasts a week, so it's the list that shows that this ends the invitation.
+  await owner("people/set_disabled", { id: team[2].id, is_disabled: true });
+  assert.deepEqual(await deeds(), ["Product owner disabled “bea”", ...saved]);
+  assert.deepEqual((await owner("people/list")).map((person) => person.name), ["Product owner", "developer", "bea"]);
+  const code = "d39ed8c2ca869d7cd937394b40b5be7n";
+  await assert.rejects(browser()("reset/set_password", { code, password }), /bad-link/);
+}
+
 await withServer(closeAndRefund, (data) => unpack("saved_before_periods", data));
 await withServer(correctAndRestart, (data) => unpack("saved_before_corrections", data));
+await withServer(removeAnOwner, (data) => unpack("saved_before_team_log", data));

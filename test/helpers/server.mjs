@@ -7,11 +7,11 @@ import { tmpdir } from "node:os";
 import { join } from "node:path";
 import { setTimeout as sleep } from "node:timers/promises";
 
-const password = "a-long-password";
+export const password = "a-long-password";
 let printed = "";
 
 // Returns a function that calls the server, and keeps its own cookie.
-function browser() {
+export function browser() {
   let cookie = "";
   return async (name, body = {}) => {
     const reply = await fetch(`${process.env.URL}/_calls/${name}`, {
