@@ -276,6 +276,24 @@ test "a task that's taken as a period closes is charged once, to one period or t
   })
 }
 
+test "a developer's hand-back as the period closes never becomes an adjustment" {
+  play(() => {
+    (dee, owner) = (invited("dee"), signed_in("owner"))
+    take_large_task(dee)
+    (close_call, hand_back) =
+      (closing(owner, "Q1", [0, 0, 0]), Server.turns.hand_back(seen(dee, 1)))
+    done = simulate(only: [], () => tasks.map_index(2, i => {
+      if i == 0 {
+        is_closed_by(owner, close_call)
+      } else {
+        dee.post_call(hand_back).status() == 200
+      }
+    }))
+
+    expect done[0] != done[1] and balances(dee) == [0, 0, 0]
+  })
+}
+
 // ## The form
 
 const legal_field = "Points that Legal carries"

@@ -1,5 +1,6 @@
 // What the log and Team say about changes to the team.
 import calls { Edit }
+import tasks
 import test_tabs { BrowserTab, css }
 import server/scenarios { kill, start }
 import ./account { signed_in }
@@ -135,5 +136,14 @@ test "a request that's refused or changes nothing logs nothing" {
     expect log_size(owner) == 2
     for _ in 0..2 { owner.send(Server.people.set_disabled(dee_id, true)) }
     expect log_size(owner) == 3
+  })
+}
+
+test "two owners who disable someone together log it once" {
+  play(() => {
+    (owners, _) = ([signed_in("owner"), invited("bea", :owner)], invited("dee"))
+    call = Server.people.set_disabled(id_of(owners[0], "dee"), true)
+    statuses = simulate(only: [], () => tasks.map_index(2, i => owners[i].post_call(call).status()))
+    expect statuses == [200, 200] and log_size(owners[0]) == 3
   })
 }
