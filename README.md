@@ -4,7 +4,7 @@ A board for a product team whose legal changes, service improvements and upkeep 
 
     ADMIN_EMAIL=you@example.com ADMIN_PASSWORD=choose-a-password stet run --watch
 
-Open http://127.0.0.1:8081 and sign in with those, as the product owner. Set the shares on the board, and invite the others from Team. `stet run` prints their invitations, and needs Node 22.15 or later. Any product owner can demote or disable another, which ends the invitations that they sent and that haven't been accepted. People who have already accepted stay, since nobody can tell an owner's second account from a colleague. If such an account is an owner, it can enable the one that you removed, and disable you. So when you remove an owner, check on Team whom they invited, and in the log whom they promoted.
+Open http://127.0.0.1:8081 and sign in with those, as the product owner. The shares start at 30% legal changes, 40% service improvements and 30% upkeep. Change them on the board, and invite the others from Team. `stet run` prints their invitations, and needs Node 22.15 or later. Any product owner can demote or disable another, which ends the invitations that they sent and that haven't been accepted. People who have already accepted stay, since nobody can tell an owner's second account from a colleague. If such an account is an owner, it can enable the one that you removed, and disable you. So when you remove an owner, check on Team whom they invited, and in the log whom they promoted.
 
 NOTES.md has the rules. To read the code, start at share/ledger.stet and share/rota.stet, which decide whose turn it is, and share/carry.stet, which decides what a close carries. src/rules.stet guards every change, src/access.stet says who may do what, and the screens are in site/src/.
 
@@ -46,7 +46,7 @@ The compiler also checks that the board's routes never look up a member's record
 ### Where the proofs stop
 - They take Stet's store on trust, and its word for who is calling and in what role.
 - They take the page's word for what a person saw. That it sends what was on their screen, including whether it warned of a close, is only tested.
-- The log records an account, but shows its present name. So does Team, for an inviter. Names needn't be unique, so where two people share one, only the lines about renamings can help to tell them apart.
+- The log records an account, but shows its present name. So do Team and the closed periods. Names needn't be unique, so where two people share one, only the lines about renamings can help to tell them apart.
 - They follow a task by its number, and not by the work that it describes. An author can still rewrite a waiting task's notes, and it keeps its place. The log shows that they did.
 - An empty queue, urgent work, a correction or a hand-back can take a kind past 21 points ahead or 42 owed. Until it's back, those limits aren't promised for any kind, and an ordinary turn can take another past them.
 - A correction or a hand-back ignores what has been written off. So if a close comes between a correction and its undoing, a kind can end up owed, or ahead, for work that nobody did. The owner is shown those balances first.
@@ -78,7 +78,7 @@ For a hosting service, run `stet release --verify --target x86_64-linux-gnu` and
 - STET_BEHIND_PROXY=https says that a proxy in front of it handles TLS. With no proxy, as on a local network, set it to `none`. Passwords and cookies then travel unencrypted.
 - DATA is the folder that it saves in, which has to be on a disk that lasts. After the first start, set DATA_THERE=1, so that it won't start empty if that disk is missing. Back it up with `out/backup --from FOLDER --to NEW_FOLDER`, and never with cp. Do that before each upgrade too, since an older build may refuse what a newer one has saved.
 - ADMIN_EMAIL and ADMIN_PASSWORD add the first product owner. Use an address that's yours, since its mail can reset the password. If no owner can sign in, a new address adds another.
-- SMTP is the mail relay's HOST:PORT, and SMTP_LOGIN is user:password@HOST if it needs a login. MAIL_FROM is the sender's address, and SITE_URL is where a mail's links lead.
+- SMTP is the mail relay's HOST:PORT, and SMTP_LOGIN is user:password@HOST if it needs a login. MAIL_FROM is the sender's address, and SITE_URL is where a mail's links lead. An invitation that bounces still shows as "Invited".
 
 ### Data from an earlier build
 It still opens, but earlier builds didn't record everything that the rules now use:
