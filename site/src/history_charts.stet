@@ -26,7 +26,11 @@ pub view BalanceLines(steps: List<Step>, balances: List<Ledger>) {
     >
       <line x1="0" x2="100%" y1="0" y2="0"/>
       for kind in Kind.all {
-        <polyline class={kind.name} stroke-width={line_width(kind)} points={line_through(balances, kind)}/>
+        <polyline
+          class={kind.name}
+          stroke-width={line_width(kind)}
+          points={line_through(balances, kind)}
+        />
       }
     </svg>
     <CloseMarks steps={steps}/>
