@@ -3,16 +3,17 @@ import server/access_test { Customer }
 import server/scenarios { Reply, TestClient, anonymous, as_user, checkpoint }
 import server/two_worlds
 import ../share/work { Details }
-import ./account { mailed_code, signed_in }
-import ./backlog { add_tasks }
-import ./board { card, seen }
-import ./cards { send_move }
+import ./account
+import ./backlog
+import ./board
+import ./helpers {
+  add_tasks, card, closing, id_of, invited, mailed_code, seen, send_move, signed_in, take_tasks,
+}
 import ./main { play }
-import ./people { id_of, invited }
-import ./periods { closing }
+import ./people
 import ./reset
 import ./steering
-import ./turns { take_tasks }
+import ./turns
 
 // This finds each export by itself, and fails if a role can use one that it shouldn't. The team
 // shares one board, so nothing is kept apart between two users of one role.

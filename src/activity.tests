@@ -1,12 +1,10 @@
 import test_tabs { css, open_tab, role }
 import server/scenarios { wait }
-import ./account { signed_in }
-import ./backlog { add_tasks }
-import ./board { add_five_tasks, seen }
+import ./backlog
+import ./helpers { add_five_tasks, add_tasks, invited, seen, share_out, signed_in, take_tasks }
 import ./main { play }
-import ./people { invited }
-import ./turns { take_tasks }
-import ./steering { share_out }
+import ./turns
+import ./steering
 
 with scenarios
 

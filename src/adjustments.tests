@@ -4,14 +4,12 @@ import test_tabs { BrowserTab, css }
 import server/scenarios { becomes_true, wait }
 import ../share/words
 import ../share/work { Kind, Points }
-import ./account { signed_in }
-import ./backlog { add_tasks }
-import ./corrections { choose }
+import ./helpers {
+  add_tasks, balances, closing, fill_in_correction, invited, log_size, share_out, signed_in,
+  take_large_task, take_tasks,
+}
 import ./main { play }
-import ./people { invited }
-import ./periods { balances, closing, log_size, take_large_task }
-import ./steering { share_out }
-import ./turns { take_tasks }
+import ./periods
 
 with scenarios, test_tabs
 
@@ -61,7 +59,7 @@ test "the form for a closed period's task keeps the balances that would result c
     expect take_tasks(dee, 2) == [1, 2]
     tab = owner.open_tab("/")
     ask_to(tab, "Correct size")
-    choose(tab, 21, "More")
+    fill_in_correction(tab, 21, "More")
     expect warning(tab).is_empty() and preview(tab).is_empty()
     tab.click("Correct it")
 
@@ -70,13 +68,13 @@ test "the form for a closed period's task keeps the balances that would result c
     tab.reload()
     ask_to(tab, "Correct size")
     expect warning(tab) == naming("Q1") and preview(tab) == ["?", "?", "?"]
-    choose(tab, 3, "Less")
+    fill_in_correction(tab, 3, "Less")
     expect preview(tab) == ["-5.4", "+10.8", "-5.4"]
 
     add_tasks(dee, [("Rates", :legal, 2)])
     expect take_tasks(dee, 1) == [3]
     expect becomes_true(15s, () => preview(tab) == ["-6.4", "+11.3", "-4.9"])
-    choose(tab, 13, "Less")
+    fill_in_correction(tab, 13, "Less")
     expect preview(tab) == ["-3.4", "+5.3", "-1.9"]
     tab.click("Correct it")
     expect balances(dee) == [-340, 530, -190]
@@ -91,7 +89,7 @@ test "an owner who confirms as the period closes is stopped, and then warned" {
     tab = invited("bea", :owner).open_tab("/")
     (move, accept) = each(("Hand back", "Hand it back"), ("Correct size", "Correct it"))
     ask_to(tab, move)
-    if move == "Correct size" { choose(tab, 1, "Less") }
+    if move == "Correct size" { fill_in_correction(tab, 1, "Less") }
     tab.set_network(:late_request(2s))
     tab.click(accept)
     owner.send(closing(owner, "Q1", [0, 0, 0]))
@@ -138,7 +136,7 @@ test "an owner is told of the close just when there was one, and of the balances
     for (move, accept) in [("Correct size", "Correct it"), ("Hand back", "Hand it back")] {
       if move == "Correct size" and new_size == rounds[number - 1].points { continue }
       tab.click("{move} Search")
-      if move == "Correct size" { choose(tab, new_size, "A wrong guess") }
+      if move == "Correct size" { fill_in_correction(tab, new_size, "A wrong guess") }
       (told, promised, lines) = (warning(tab), preview(tab), log_size(owner))
       tab.click(accept)
       expect log_size(owner) == lines + 1

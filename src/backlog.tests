@@ -1,22 +1,13 @@
 import test_tabs { BrowserTab, css, role }
 import server/scenarios { TestClient, wait }
 import ../share/work { Kind, Points }
-import ./account { signed_in }
 import ./activity
-import ./board { add_five_tasks, card, seen }
+import ./helpers { add_five_tasks, add_tasks, card, invited, seen, signed_in, take_tasks }
 import ./main { play }
-import ./people { invited }
 import ./steering
-import ./turns { take_tasks }
+import ./turns
 
 with scenarios
-
-// Adds each title, kind and size in order, so on a new board they're numbered from 1.
-pub fn add_tasks(author: TestClient, tasks: [(Str, Kind, Points)]) {
-  for (title, kind, points) in tasks {
-    _ = author.send(Server.backlog.add(Details { title, kind, points }))
-  }
-}
 
 fn fill_in(tab: BrowserTab, title: Str, kind: Str, points: Int) {
   tab.click("New task")

@@ -1,32 +1,10 @@
 // These read the board back, and compare it with answers that were worked out by hand.
-import calls { Seen }
 import test_tabs { css }
 import server/scenarios { TestClient, becomes_true, wait }
-import ./backlog { add_tasks }
-import ./cards { Summary }
+import ./helpers { add_five_tasks, add_tasks, invited, take_tasks }
 import ./main { play }
-import ./people { invited }
-import ./turns { take_tasks }
-import ./activity
 
 with scenarios
-
-// Under the first shares, these are taken in the order Search, Patch, Rates, Backups, Letters.
-pub fn add_five_tasks(author: TestClient) {
-  add_tasks(author, [
-    ("Patch", :upkeep, 2), ("Backups", :upkeep, 1), ("Rates", :legal, 5),
-    ("Search", :service, 8), ("Letters", :service, 1),
-  ])
-}
-
-pub fn card(viewer: TestClient, number: Int) -> Card {
-  viewer.send(Server.activity.of_task(number)).card
-}
-
-// A task as it is now, to pass to a mutation.
-pub fn seen(viewer: TestClient, number: Int) -> Seen<Summary> {
-  Seen.of(card(viewer, number).summary)
-}
 
 test "an empty board says so, and has nothing to take" with test_tabs {
   play(() => {

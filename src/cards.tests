@@ -1,17 +1,14 @@
 // The whole team makes moves at random.
 import calls { Edit }
 import server/scenarios { TestClient }
-import ../share/work { Points }
-import ./account { signed_in }
-import ./backlog { add_tasks }
-import ./board { add_five_tasks, card }
+import ./board
+import ./helpers {
+  add_five_tasks, add_tasks, card, invited, is_accepted, send_move, share_out, signed_in,
+  take_tasks,
+}
 import ./main { play }
 import ./mix
-import ./people { invited }
-import ./steering { share_out }
-import ./turns { take_tasks }
 import ./activity
-import ./corrections
 
 type Actor = ann | bo | vic | owner
 type TaskNumber = Int where 1 <= it <= 5
@@ -91,33 +88,3 @@ test "a comment, or a change to another task, doesn't get a decision refused" wi
 
 // An edit goes by the details that its form began with, and not by a Summary.
 fn decisions(shown: Card) -> List<Move> { shown.moves.filter(move => move != :revise) }
-
-pub fn is_accepted(person: TestClient, move: Move, summary: Summary) -> Bool {
-  send_move(person, move, summary) catch e {
-    expect e.kind is :forbidden | :invalid
-    return false
-  }
-
-  true
-}
-
-pub fn send_move(person: TestClient, move: Move, summary: Summary) {
-  seen = Seen.of(summary)
-  match move {
-    :finish => person.send(Server.turns.finish(seen))
-    :reopen => person.send(Server.turns.reopen(seen))
-    :hand_back => person.send(Server.turns.hand_back(seen, was_warned: true))
-    :correct => {
-      points: Points = if summary.details.points == 13 { 5 } else { 13 }
-      person.send(Server.corrections.correct_size(seen, points, "A wrong guess", was_warned: true))
-    }
-    :push_ahead => person.send(Server.steering.push_ahead(seen, "Now"))
-    :put_back => person.send(Server.steering.put_back(seen))
-    :withdraw => person.send(Server.backlog.withdraw(seen))
-    :restore => person.send(Server.backlog.restore(seen))
-    :revise => {
-      change = Edit.of(summary.details, Details { ..summary.details, points: 13 })
-      _ = person.send(Server.backlog.revise(summary.number, change))
-    }
-  }
-}

@@ -3,16 +3,17 @@ import calls { Edit }
 import tasks
 import test_tabs { BrowserTab, css, role }
 import server/scenarios { TestClient, becomes_true, kill, start, wait }
-import ./account { signed_in }
 import ./activity
-import ./backlog { add_tasks }
-import ./board { card, seen }
+import ./backlog
+import ./board
+import ./helpers {
+  add_tasks, balances, card, chart_lines, closing, column, fill_in_correction, invited, log_size,
+  seen, share_out, signed_in, take_tasks, take_urgent_task,
+}
 import ./main { play }
-import ./mix { column, lines }
-import ./people { invited }
-import ./periods { balances, closing, log_size, take_urgent_task }
-import ./steering { share_out }
-import ./turns { take_tasks }
+import ./periods
+import ./steering
+import ./turns
 
 with scenarios
 
@@ -40,15 +41,9 @@ fn log_details(viewer: TestClient, number: Int) -> List<Text> {
   viewer.send(Server.activity.of_task(number)).lines.map(line => line.detail)
 }
 
-// Fills in the form, which has to be open.
-pub fn choose(tab: BrowserTab, points: Int, reason: Str) {
-  tab.click(role(:radio, "{points}"))
-  tab.type("Why is it changing?", reason)
-}
-
 // Where each line of Turn by turn ends. The drawing's heights go downward.
 fn line_ends(tab: BrowserTab) -> List<Int> {
-  lines(tab).map(line => -(line.cut_last(',').1?.to_int() else never))
+  chart_lines(tab).map(line => -(line.cut_last(',').1?.to_int() else never))
 }
 
 test "an owner corrects a size from its card, and every screen follows" with test_tabs {
@@ -60,7 +55,7 @@ test "an owner corrects a size from its card, and every screen follows" with tes
     expect tab.is_visible(
       "It's in progress, and has 3 points. Service will be charged or refunded the difference."
     )
-    choose(tab, 13, "The search index had to be rebuilt")
+    fill_in_correction(tab, 13, "The search index had to be rebuilt")
     tab.click("Correct it")
     expect tab.count(css("dialog")) == 0
     expect tab.texts(css(".in-progress :is(.task-title, .size, .developer)"))
@@ -97,7 +92,7 @@ test "a finished task is corrected from its own screen, and then corrected back"
     dee.send(Server.turns.finish(seen(dee, 2)))
     tab = owner.open_tab("/tasks/2")
     tab.click("Correct size Patch")
-    choose(tab, 1, "It was one line")
+    fill_in_correction(tab, 1, "It was one line")
     tab.click("Correct it")
     expect tab.texts(css("article .badge")) == ["Upkeep", "1 point", "Done"]
     expect tab.is_visible("Taken by dee")
@@ -106,7 +101,7 @@ test "a finished task is corrected from its own screen, and then corrected back"
     wait(2s)
     tab.click("Correct size Patch")
     expect tab.value("Why is it changing?") == ""
-    choose(tab, 5, "It wasn't")
+    fill_in_correction(tab, 5, "It wasn't")
     tab.click("Correct it")
     expect balances(dee) == [240, 20, -260] and next_task(dee) == 3
     expect log_details(dee, 2)[3..] == [
@@ -206,7 +201,7 @@ test "a closed period's task is corrected in the open period, and then refunded 
       "Service", "25%", "0", "0", "0", "0", "-3.2", "3.2 points ahead",
       "Upkeep", "25%", "+6.3", "0", "0", "0", "-2.4", "Owed 3.9 points",
     ]
-    expect lines(tab) == [
+    expect chart_lines(tab) == [
       "0,0 100,1470 200,630 300,70",
       "0,0 100,-840 200,0 300,320",
       "0,0 100,-630 200,-630 300,-390",
@@ -301,13 +296,13 @@ test "the form asks for another size and a reason" with test_tabs {
     tab.type("Why is it changing?", "More")
     tab.click("Correct it")
     for reason in [" ", "r".repeat(201)] {
-      choose(tab, 8, reason)
+      fill_in_correction(tab, 8, reason)
       tab.click("Correct it")
       expect tab.is_visible("Say why, in up to 200 characters.")
     }
 
     expect log_size(owner) == 7
-    choose(tab, 8, "r".repeat(200))
+    fill_in_correction(tab, 8, "r".repeat(200))
     tab.click("Correct it")
     expect log_size(owner) == 8
   })
@@ -318,8 +313,8 @@ test "a form that hasn't shown another owner's correction is refused, and keeps 
   play(() => {
     (dee, owner) = set_up()
     (first, second) = (open_form(owner), open_form(invited("bea", :owner)))
-    choose(first, 8, "More")
-    choose(second, 13, "Much more")
+    fill_in_correction(first, 8, "More")
+    fill_in_correction(second, 13, "Much more")
 
     // The first comes while the second is on its way, or before the press.
     if each(true, false) {
@@ -350,7 +345,7 @@ test "two owners who choose the same size correct it once" with test_tabs {
   play(() => {
     (dee, owner) = set_up()
     tab = open_form(invited("bea", :owner))
-    choose(tab, 8, "More")
+    fill_in_correction(tab, 8, "More")
     correct(owner, 1, 8)
     wait(15s)
     for _ in 0..2 {
@@ -366,7 +361,7 @@ test "an owner's own correction doesn't stop their next decision" with test_tabs
   play(() => {
     (dee, owner) = set_up()
     tab = open_form(owner)
-    choose(tab, 8, "More")
+    fill_in_correction(tab, 8, "More")
     tab.click("Correct it")
     wait(5s)
     tab.click("Finish Search")
@@ -378,7 +373,7 @@ test "one press makes one correction, whatever the network does" with test_tabs 
   play(() => {
     (dee, owner) = set_up()
     tab = open_form(owner)
-    choose(tab, 8, "More")
+    fill_in_correction(tab, 8, "More")
     tab.set_network(each(:ok, :lost_request(1), :lost_reply(1), :repeat(5s)))
     tab.double_click("Correct it")
     wait(45s)

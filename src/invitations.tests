@@ -5,33 +5,18 @@ import test_tabs { css }
 import server/scenarios { TestClient, anonymous, checkpoint, kill, start, wait }
 import ../share/roles { Role }
 import ../share/work { Details }
-import ./account { mailed_code, signed_in }
+import ./account
 import ./activity
-import ./backlog { add_tasks }
-import ./board { card, seen }
+import ./backlog
+import ./helpers {
+  add_tasks, card, id_of, invite, invited, joins_by, reopen_large_task, seen, signed_in,
+}
 import ./main { play }
-import ./people { id_of, invited }
+import ./people
 import ./reset
-import ./turns { reopen_large_task }
+import ./turns
 
 with scenarios
-
-// Returns the code in their link.
-pub fn invite(owner: TestClient, name: Str, role: Role = :developer) -> Text {
-  since = checkpoint()
-  owner.send(Server.people.invite(name, "{name}@example.com", role))
-  mailed_code(name, since)
-}
-
-// Opens the link and chooses a password. Returns false if the link is refused.
-pub fn joins_by(code: Str) -> Bool {
-  anonymous().send(Server.reset.set_password(code, "a-password")) catch e {
-    expect e.code == "bad-link"
-    return false
-  }
-
-  true
-}
 
 fn role_of(name: Str) -> Role { signed_in(name).send(Server.account.me()).role }
 

@@ -4,15 +4,15 @@ import test_tabs { BrowserTab, css, open_tab }
 import server/scenarios { TestClient, kill, move_clock, start, wait }
 import ../share/ledger { Shares }
 import ../share/work { Details, Points }
-import ./account { signed_in }
-import ./backlog { add_tasks }
-import ./board { add_five_tasks, card, seen }
+import ./backlog
+import ./helpers {
+  add_five_tasks, add_tasks, card, chart_lines, closing, column, invited, seen, share_out,
+  signed_in, take_120_turns, take_tasks, take_two_tasks, take_urgent_task,
+}
 import ./main { play }
-import ./people { invited }
-import ./periods { closing, take_120_turns, take_two_tasks, take_urgent_task }
 import ./state { Event }
-import ./steering { share_out }
-import ./turns { take_tasks }
+import ./steering
+import ./turns
 
 with scenarios
 
@@ -235,7 +235,7 @@ test "each line of Turn by turn shows on both sides of any that's drawn over it"
     take_all(owner, [(:service, 3), (:service, 5), (:service, 8)])
     tab = owner.open_tab("/mix")
     same: Text = "0,0 100,-90 200,-240 300,-480"
-    expect lines(tab) == [copy same, "0,0 100,180 200,480 300,960", same]
+    expect chart_lines(tab) == [copy same, "0,0 100,180 200,480 300,960", same]
 
     // Any two may coincide, and a later one is drawn on top.
     widths = [1, 2, 3].map(place => {
@@ -247,12 +247,6 @@ test "each line of Turn by turn shows on both sides of any that's drawn over it"
 }
 
 // ## Periods
-
-// The column of the accounts that has this heading.
-pub fn column(tab: BrowserTab, heading: Str) -> List<Text> {
-  at = tab.texts(css("thead th")).find(heading) else panic("there's no such column")
-  tab.texts(css("tbody tr > :nth-child({at + 1})"))
-}
 
 test "the board and Mix say when the open period began, and count only its tasks" with test_tabs {
   play(() => {
@@ -452,10 +446,6 @@ test "a period's address shows nothing to a visitor, and explains a wrong number
   })
 }
 
-pub fn lines(tab: BrowserTab) -> List<Text> {
-  Kind.all.map(kind => tab.attribute(css("polyline.{kind.name}"), "points") else "")
-}
-
 test "turn by turn marks each close, keeps a closed period's turn, and ends at the balances"
     with test_tabs {
   play(() => {
@@ -463,7 +453,8 @@ test "turn by turn marks each close, keeps a closed period's turn, and ends at t
     take_urgent_task(dee, owner)
     owner.send(closing(owner, "Q1", [0, 0, 630]))
     tab = dee.open_tab(each("/mix", "/mix/all"))
-    expect lines(tab) == ["0,0 100,1470 200,630", "0,0 100,-840 200,0", "0,0 100,-630 200,-630"]
+    expect chart_lines(tab)
+      == ["0,0 100,1470 200,630", "0,0 100,-840 200,0", "0,0 100,-630 200,-630"]
     expect tab.name_of(css(".close span")) == "“Q1” closed"
     expect tab.is_visible("1 turn ago") and tab.texts(css(".weeks .total")) == ["21"]
 
@@ -473,7 +464,7 @@ test "turn by turn marks each close, keeps a closed period's turn, and ends at t
     dee.send(Server.turns.hand_back(seen(dee, 1)))
     owner.send(closing(owner, "Q2", [100, 0, 0]))
     tab.reload()
-    expect lines(tab) == [
+    expect chart_lines(tab) == [
       "0,0 100,1470 200,630 300,-840 400,-100",
       "0,0 100,-840 200,0 300,840 400,100",
       "0,0 100,-630 200,-630 300,0 400,0",

@@ -5,18 +5,15 @@ import calls { Edit }
 import server/scenarios { TestClient, kill, start }
 import ../share/work { Details, Kind, Points, Status }
 import ./access { Move }
-import ./account { signed_in }
-import ./backlog { add_tasks }
-import ./board { card, seen }
-import ./cards { is_accepted }
+import ./backlog
 import ./corrections
+import ./helpers {
+  add_tasks, card, closing, invited, is_accepted, seen, share_out, signed_in, take_tasks,
+}
 import ./main { play }
 import ./mix
-import ./people { invited }
-import ./periods { closing }
+import ./periods
 import ./state { Figures }
-import ./steering { share_out }
-import ./turns { take_tasks }
 
 type Actor = ann | bo | owner
 

@@ -1,23 +1,11 @@
 import tasks
 import test_tabs { css }
 import server/scenarios { TestClient, anonymous, checkpoint, wait }
-import ./account { mailed_code, signed_in }
+import ./account
+import ./helpers { id_of, invited, mailed_code, signed_in }
 import ./main { play }
 import ./people
 import ./reset
-
-// Has the owner invite someone, who then chooses a password and signs in.
-pub fn invited(name: Str, role: Role = :developer) -> TestClient {
-  since = checkpoint()
-  signed_in("owner").send(Server.people.invite(name, "{name}@example.com", role))
-  anonymous().send(Server.reset.set_password(mailed_code(name, since), "a-password"))
-  signed_in(name)
-}
-
-pub fn id_of(owner: TestClient, name: Str) -> Text {
-  everyone = owner.send(Server.people.list())
-  copy (everyone.first_where(it => it.email == "{name}@example.com") else panic("not listed")).id
-}
 
 test "the owner invites another owner, demotes them, and disables them" with scenarios, test_tabs {
   play(() => {

@@ -3,54 +3,18 @@
 import tasks
 import test_tabs { BrowserTab, css }
 import server/scenarios { TestClient, becomes_true, kill, start, wait }
-import ./account { signed_in }
 import ./activity
-import ./backlog { add_tasks }
-import ./board { card, seen }
+import ./board
+import ./helpers {
+  add_tasks, balances, card, closing, invited, log_size, seen, share_out, signed_in, take_120_turns,
+  take_large_task, take_tasks, take_two_tasks, take_urgent_task,
+}
 import ./main { play }
 import ./mix
-import ./people { invited }
-import ./steering { share_out }
-import ./turns { take_tasks }
+import ./steering
+import ./turns
 
 with scenarios
-
-// A call that closes the open period, as it is now.
-pub fn closing(viewer: TestClient, name: PeriodName, chosen: [Int; 3]) -> calls.ExportCall<()> {
-  figures = viewer.send(Server.mix.report()).open
-  Server.periods.close(Seen.of(figures), name, Amounts.by(kind => chosen[Int(kind)]))
-}
-
-// The balances end at +3.9, -2.8 and -1.1.
-pub fn take_two_tasks(developer: TestClient) {
-  add_tasks(developer, [("Search", :service, 8), ("Patch", :upkeep, 5)])
-  expect take_tasks(developer, 2) == [1, 2]
-}
-
-// The balances end at -14.7, +8.4 and +6.3.
-pub fn take_urgent_task(developer: TestClient, owner: TestClient) {
-  add_tasks(developer, [("Rates", :legal, 21), ("Search", :service, 3), ("Patch", :upkeep, 3)])
-  owner.send(Server.steering.push_ahead(seen(owner, 1), "A court order"))
-  expect take_tasks(developer, 1) == [1]
-}
-
-// There's no legal work, so the balances end at +180, -90 and -90.
-pub fn take_120_turns(developer: TestClient) {
-  for kind in [Kind.service, Kind.upkeep] {
-    for _ in 0..100 { add_tasks(developer, [("Task", kind, 5)]) }
-  }
-
-  _ = take_tasks(developer, 120)
-}
-
-pub fn balances(viewer: TestClient) -> List<Int> {
-  accounts = viewer.send(Server.board.show()).rota.ledger
-  Kind.all.map(kind => accounts.owed(kind))
-}
-
-pub fn log_size(viewer: TestClient) -> Int {
-  viewer.send(Server.activity.latest(none)).lines.first()?.number else 0
-}
 
 test "the turns after a close go by what was carried" {
   set_time_limit(120s)
@@ -130,12 +94,6 @@ test "an owner hands back a task from two periods ago, which its developer can't
 }
 
 const closed_refusal = "This task's period has closed, so only the product owner can hand it back."
-
-// The balances end at +6.3, -12.6 and +6.3.
-pub fn take_large_task(developer: TestClient) {
-  add_tasks(developer, [("Search", :service, 21)])
-  expect take_tasks(developer, 1) == [1]
-}
 
 test "a developer can finish and reopen a closed period's task, but can't hand it back"
     with test_tabs {

@@ -2,10 +2,9 @@ import test_tabs { css, role }
 import server/scenarios { wait }
 import ../share/work { Details }
 import ./backlog
-import ./board { add_five_tasks, seen }
+import ./helpers { add_five_tasks, invited, seen, take_tasks }
 import ./main { play }
-import ./people { invited }
-import ./turns { take_tasks }
+import ./turns
 
 with scenarios
 

@@ -1,11 +1,10 @@
 import test_tabs { BrowserTab, css, role }
 import server/scenarios { Reply, TestClient, becomes_true }
-import ./account { signed_in }
 import ./backlog
-import ./board { add_five_tasks, card, seen }
+import ./board
+import ./helpers { add_five_tasks, card, invited, seen, share_out, signed_in, take_tasks }
 import ./main { play }
-import ./people { invited }
-import ./turns { take_tasks }
+import ./turns
 
 with scenarios
 
@@ -116,11 +115,6 @@ test "the board and the table mark urgent work, until it's withdrawn" with test_
 }
 
 // ## The shares
-
-pub fn share_out(owner: TestClient, legal: Int, service: Int, upkeep: Int) {
-  current = owner.send(Server.board.show()).rota.shares
-  _ = owner.send(Server.steering.set_shares(Edit.of(current, Shares { legal, service, upkeep })))
-}
 
 fn type_shares(tab: BrowserTab, legal: Int, service: Int, upkeep: Int) {
   tab.type(role(:field, "Legal"), "{legal}")

@@ -3,15 +3,12 @@ import calls { Edit }
 import tasks
 import test_tabs { BrowserTab, css }
 import server/scenarios { kill, start }
-import ./account { signed_in }
 import ./activity
-import ./backlog { add_tasks }
-import ./invitations { invite, joins_by }
+import ./helpers {
+  add_tasks, balances, column, id_of, invite, invited, joins_by, log_size, signed_in, take_tasks,
+}
 import ./main { play }
-import ./mix { column }
-import ./people { id_of, invited }
-import ./periods { balances, log_size }
-import ./turns { take_tasks }
+import ./people
 
 with scenarios
 

@@ -2,18 +2,14 @@ import tasks
 import test_tabs { css }
 import server/scenarios { TestClient, anonymous, kill, start }
 import ../share/ledger { Ledger }
-import ./account { signed_in }
-import ./backlog { add_tasks }
-import ./board { add_five_tasks, card, seen }
+import ./board
+import ./helpers {
+  add_five_tasks, add_tasks, card, id_of, invited, reopen_large_task, seen, signed_in, take_tasks,
+}
 import ./main { play }
-import ./people { id_of, invited }
+import ./people
 
 with scenarios
-
-// Takes the next `count` tasks, and returns their numbers.
-pub fn take_tasks(developer: TestClient, count: Int) -> List<Int> {
-  List.filled_by(count, _ => developer.send(Server.turns.take_next()).number)
-}
 
 test "each turn goes to the oldest task of the kind that's most short, across a restart" {
   play(() => {
@@ -144,14 +140,6 @@ test "a developer can hand back several tasks, latest first, which passes over n
     // Someone else's later turns don't count against her.
     ann.send(Server.turns.hand_back(seen(ann, 4)))
   })
-}
-
-// Ann takes a task of 21 points, someone finishes it, and she reopens it.
-pub fn reopen_large_task(ann: TestClient, finisher: TestClient) {
-  add_tasks(ann, [("Patch", :upkeep, 21)])
-  expect take_tasks(ann, 1) == [1]
-  finisher.send(Server.turns.finish(seen(ann, 1)))
-  ann.send(Server.turns.reopen(seen(ann, 1)))
 }
 
 test "a developer can finish a reopened task again, but can't hand it back" with test_tabs {
