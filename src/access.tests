@@ -7,7 +7,8 @@ import ./account
 import ./backlog
 import ./board
 import ./helpers {
-  add_tasks, card, closing, id_of, invited, mailed_code, seen, send_move, signed_in, take_tasks,
+  add_tasks, card, closing, id_of, invite, invited, joins_by, post_sign_in, seen, send_move,
+  signed_in, take_tasks,
 }
 import ./main { play }
 import ./people
@@ -69,10 +70,8 @@ test "a member's work doesn't give away their email address" with scenarios {
 }
 
 fn join_as_ann(owner: TestClient, mailbox: Str) -> Reply {
-  since = checkpoint()
-  owner.send(Server.people.invite("Ann", "{mailbox}@example.com", :developer))
-  anonymous().send(Server.reset.set_password(mailed_code(mailbox, since), "a-password"))
-  anonymous().post_call(Server.account.sign_in("{mailbox}@example.com", "a-password"))
+  expect joins_by(invite(owner, "Ann", mailbox: mailbox))
+  post_sign_in(mailbox)
 }
 
 const rates = Details { title: "Rates", kind: :legal, points: 2 }

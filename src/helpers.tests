@@ -3,7 +3,7 @@
 import calls { Edit, Seen }
 import test_tabs { BrowserTab, css, role }
 import server/scenarios {
-  Checkpoint, TestClient, anonymous, as_user, becomes_true, checkpoint, last_as_reply,
+  Checkpoint, Reply, TestClient, anonymous, as_user, becomes_true, checkpoint, last_as_reply,
 }
 import ../share/ledger { Amounts, Shares }
 import ../share/roles { Role }
@@ -25,24 +25,23 @@ import ./turns
 // ## People
 
 // The settings in `play` add a product owner, who is `signed_in("owner")`.
-pub fn signed_in(name: Str) -> TestClient {
-  signing_in = Server.account.sign_in("{name}@example.com", "a-password")
-  as_user(name).with_login(anonymous().post_call(signing_in))
+pub fn signed_in(name: Str) -> TestClient { as_user(name).with_login(post_sign_in(name)) }
+
+pub fn post_sign_in(name: Str) -> Reply {
+  anonymous().post_call(Server.account.sign_in("{name}@example.com", "a-password"))
 }
 
 // Has the owner invite someone, who then chooses a password and signs in.
 pub fn invited(name: Str, role: Role = :developer) -> TestClient {
-  since = checkpoint()
-  signed_in("owner").send(Server.people.invite(name, "{name}@example.com", role))
-  anonymous().send(Server.reset.set_password(mailed_code(name, since), "a-password"))
+  expect joins_by(invite(signed_in("owner"), name, role))
   signed_in(name)
 }
 
-// Returns the code in their link.
-pub fn invite(owner: TestClient, name: Str, role: Role = :developer) -> Text {
-  since = checkpoint()
-  owner.send(Server.people.invite(name, "{name}@example.com", role))
-  mailed_code(name, since)
+// Returns the code in their link. Their address has their name, unless it's given a `mailbox`.
+pub fn invite(owner: TestClient, name: Str, role: Role = :developer, mailbox: Str? = none) -> Text {
+  (since, recipient) = (checkpoint(), mailbox else name)
+  owner.send(Server.people.invite(name, "{recipient}@example.com", role))
+  mailed_code(recipient, since)
 }
 
 // Opens the link and chooses a password. Returns false if the link is refused.

@@ -2,10 +2,9 @@ import tasks
 import test_tabs { css }
 import server/scenarios { TestClient, anonymous, checkpoint, wait }
 import ./account
-import ./helpers { id_of, invited, mailed_code, signed_in }
+import ./helpers { id_of, invite, invited, joins_by, mailed_code, signed_in }
 import ./main { play }
 import ./people
-import ./reset
 
 test "the owner invites another owner, demotes them, and disables them" with scenarios, test_tabs {
   play(() => {
@@ -16,7 +15,7 @@ test "the owner invites another owner, demotes them, and disables them" with sce
     office.type("Their email", "ann@example.com")
     office.type("Their role", "Product owner")
     office.click("Send invitation")
-    anonymous().send(Server.reset.set_password(mailed_code("ann", since), "a-password"))
+    expect joins_by(mailed_code("ann", since))
 
     ann = signed_in("ann")
     expect ann.send(Server.people.list()).size == 2
@@ -89,14 +88,13 @@ test "a disabled account is marked, and works again once it's enabled" with scen
 
 test "a withdrawn invitation lets nobody in" with scenarios, test_tabs {
   play(() => {
-    (owner, since) = (signed_in("owner"), checkpoint())
-    owner.send(Server.people.invite("ann", "ann@example.com", :owner))
-    (code, tab) = (mailed_code("ann", since), owner.open_tab("/people"))
+    owner = signed_in("owner")
+    (code, tab) = (invite(owner, "ann", :owner), owner.open_tab("/people"))
     expect tab.texts(css("td .badge")) == ["Invited"]
     tab.click("Manage ann@example.com")
     tab.click("Withdraw invitation")
     expect tab.texts(css("td .role")) == ["Product owner"]
-    expect anonymous().send(Server.reset.set_password(code, "a-password")) fails _
+    expect not joins_by(code)
   })
 }
 
