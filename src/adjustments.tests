@@ -5,8 +5,8 @@ import server/scenarios { becomes_true, wait }
 import ../share/words
 import ../share/work { Kind, Points }
 import ./helpers {
-  add_tasks, balances, closing, fill_in_correction, invited, log_size, share_out, signed_in,
-  take_large_task, take_tasks,
+  add_tasks, balances, closing, fill_in_correction, invited, lines_since, mark_log, share_out,
+  signed_in, take_large_task, take_tasks,
 }
 import ./main { play }
 import ./periods
@@ -33,11 +33,12 @@ test "before a hand-back, an owner is told of the close and the balances that wo
     (dee, owner) = (invited("dee"), signed_in("owner"))
     take_large_task(dee)
     owner.send(closing(owner, "Q1", [0, 0, 0]))
+    log = mark_log(dee)
     tab = owner.open_tab("/")
     for answer in ["Cancel", "Hand it back"] {
       ask_to(tab, "Hand back")
       expect warning(tab) == naming("Q1") and preview(tab) == ["-6.3", "+12.6", "-6.3"]
-      expect balances(dee) == [0, 0, 0] and log_size(dee) == 4
+      expect balances(dee) == [0, 0, 0] and lines_since(log) == 0
       tab.click(answer)
     }
 
@@ -87,6 +88,7 @@ test "an owner who confirms as the period closes is stopped, and then warned" {
     (dee, owner) = (invited("dee"), signed_in("owner"))
     take_large_task(dee)
     tab = invited("bea", :owner).open_tab("/")
+    log = mark_log(dee)
     (move, accept) = each(("Hand back", "Hand it back"), ("Correct size", "Correct it"))
     ask_to(tab, move)
     if move == "Correct size" { fill_in_correction(tab, 1, "Less") }
@@ -95,7 +97,7 @@ test "an owner who confirms as the period closes is stopped, and then warned" {
     owner.send(closing(owner, "Q1", [0, 0, 0]))
     wait(5s)
     tab.set_network(:ok)
-    expect balances(dee) == [0, 0, 0] and log_size(dee) == 5
+    expect balances(dee) == [0, 0, 0] and lines_since(log) == 1  // That's the close.
     expect tab.has_text(css("dialog .form-error"), "This task's period has just closed")
 
     expect becomes_true(15s, () => warning(tab) == naming("Q1"))
@@ -137,9 +139,9 @@ test "an owner is told of the close just when there was one, and of the balances
       if move == "Correct size" and new_size == rounds[number - 1].points { continue }
       tab.click("{move} Search")
       if move == "Correct size" { fill_in_correction(tab, new_size, "A wrong guess") }
-      (told, promised, lines) = (warning(tab), preview(tab), log_size(owner))
+      (told, promised, log) = (warning(tab), preview(tab), mark_log(owner))
       tab.click(accept)
-      expect log_size(owner) == lines + 1
+      expect lines_since(log) == 1
       if closed_at is some(later) {
         expect told == naming("Q{number - 1 + later}")
         expect promised == balances(owner).map(words.signed)

@@ -7,8 +7,8 @@ import ./activity
 import ./backlog
 import ./board
 import ./helpers {
-  add_tasks, balances, card, chart_lines, closing, column, fill_in_correction, invited, log_size,
-  seen, share_out, signed_in, take_tasks, take_urgent_task,
+  add_tasks, balances, card, chart_lines, closing, column, fill_in_correction, invited, lines_since,
+  mark_log, seen, share_out, signed_in, take_tasks, take_urgent_task,
 }
 import ./main { play }
 import ./periods
@@ -17,7 +17,7 @@ import ./turns
 
 with scenarios
 
-// Dee takes #1 and #2, which leaves #3 next. The log then has seven entries.
+// Dee takes #1 and #2, which leaves #3 next.
 fn set_up() -> (TestClient, TestClient) {
   (dee, owner) = (invited("dee"), signed_in("owner"))
   add_tasks(dee, [
@@ -49,6 +49,7 @@ fn line_ends(tab: BrowserTab) -> List<Int> {
 test "an owner corrects a size from its card, and every screen follows" with test_tabs {
   play(() => {
     (dee, owner) = set_up()
+    log = mark_log(dee)
     tab = owner.open_tab("/")
     tab.click("More for Search")
     tab.click("Correct size")
@@ -81,7 +82,7 @@ test "an owner corrects a size from its card, and every screen follows" with tes
       == ["Service, 3 points.", "Service was on its share, and was charged 3 points.", correction]
     tab.click("Log")
     expect tab.texts(css(".deed"))[0] == "Product owner corrected the size of Search"
-    expect tab.texts(css(".detail"))[0] == correction and log_size(dee) == 8
+    expect tab.texts(css(".detail"))[0] == correction and lines_since(log) == 1
     expect take_tasks(dee, 1) == [4]
   })
 }
@@ -245,20 +246,20 @@ fn post_correction(person: TestClient, number: Int, points: Int, reason: Str) ->
 test "a correction is refused, and logs nothing, unless an owner gives a new size and a reason" {
   play(() => {
     (dee, owner) = set_up()
-    for person in [copy dee, invited("vic", :observer)] {
-      expect post_correction(person, 1, 8, "More") == 403
-    }
+    vic = invited("vic", :observer)
+    log = mark_log(owner)
+    for person in [copy dee, vic] { expect post_correction(person, 1, 8, "More") == 403 }
 
     for points in [3, 4, 0, -3, 34] { expect post_correction(owner, 1, points, "More") == 400 }
     for reason in ["", "  ", "é".repeat(201)] { expect post_correction(owner, 1, 8, reason) == 400 }
-    expect post_correction(owner, 3, 8, "More") == 400 and log_size(owner) == 8
+    expect post_correction(owner, 3, 8, "More") == 400 and lines_since(log) == 0
     dee.send(Server.backlog.withdraw(seen(dee, 3)))
-    expect post_correction(owner, 3, 8, "More") == 400 and log_size(owner) == 9
+    expect post_correction(owner, 3, 8, "More") == 400 and lines_since(log) == 1
     expect balances(dee) == [240, 20, -260]
     expect [1, 3].map(number => card(dee, number).summary.details.points) == [3, 5]
 
     expect post_correction(owner, 1, 8, "é".repeat(200)) == 200
-    expect balances(dee) == [390, -280, -110] and log_size(owner) == 10
+    expect balances(dee) == [390, -280, -110] and lines_since(log) == 2
   })
 }
 
@@ -290,6 +291,7 @@ fn open_form(owner: TestClient) -> BrowserTab {
 test "the form asks for another size and a reason" with test_tabs {
   play(() => {
     (_, owner) = set_up()
+    log = mark_log(owner)
     tab = open_form(owner)
     expect tab.texts(css("dialog .choices label")) == ["1", "2", "3", "5", "8", "13", "21"]
     expect tab.texts(css("dialog label:has(:disabled)")) == ["3"]
@@ -301,10 +303,10 @@ test "the form asks for another size and a reason" with test_tabs {
       expect tab.is_visible("Say why, in up to 200 characters.")
     }
 
-    expect log_size(owner) == 7
+    expect lines_since(log) == 0
     fill_in_correction(tab, 8, "r".repeat(200))
     tab.click("Correct it")
-    expect log_size(owner) == 8
+    expect lines_since(log) == 1
   })
 }
 
@@ -313,6 +315,7 @@ test "a form that hasn't shown another owner's correction is refused, and keeps 
   play(() => {
     (dee, owner) = set_up()
     (first, second) = (open_form(owner), open_form(invited("bea", :owner)))
+    log = mark_log(dee)
     fill_in_correction(first, 8, "More")
     fill_in_correction(second, 13, "Much more")
 
@@ -332,7 +335,7 @@ test "a form that hasn't shown another owner's correction is refused, and keeps 
     expect becomes_true(15s, () => second.has_text(css("dialog"), "and has 8 points"))
     expect second.count(css(".form-error")) == 1
     expect card(dee, 1).summary.details.points == 8
-    expect balances(dee) == [390, -280, -110] and log_size(dee) == 9
+    expect balances(dee) == [390, -280, -110] and lines_since(log) == 1
 
     wait(5s)
     second.click("Correct it")
@@ -345,6 +348,7 @@ test "two owners who choose the same size correct it once" with test_tabs {
   play(() => {
     (dee, owner) = set_up()
     tab = open_form(invited("bea", :owner))
+    log = mark_log(dee)
     fill_in_correction(tab, 8, "More")
     correct(owner, 1, 8)
     wait(15s)
@@ -353,7 +357,7 @@ test "two owners who choose the same size correct it once" with test_tabs {
       wait(5s)
     }
 
-    expect tab.count(css("dialog :is(.form-error, .field-error)")) == 1 and log_size(dee) == 9
+    expect tab.count(css("dialog :is(.form-error, .field-error)")) == 1 and lines_since(log) == 1
   })
 }
 
@@ -372,12 +376,13 @@ test "an owner's own correction doesn't stop their next decision" with test_tabs
 test "one press makes one correction, whatever the network does" with test_tabs {
   play(() => {
     (dee, owner) = set_up()
+    log = mark_log(dee)
     tab = open_form(owner)
     fill_in_correction(tab, 8, "More")
     tab.set_network(each(:ok, :lost_request(1), :lost_reply(1), :repeat(5s)))
     tab.double_click("Correct it")
     wait(45s)
-    expect log_size(dee) == 8 and tab.count(css("dialog")) == 0
+    expect lines_since(log) == 1 and tab.count(css("dialog")) == 0
   })
 }
 
@@ -385,6 +390,7 @@ test "of two corrections and a hand-back that are sent together, just one is acc
   play(() => {
     (dee, owner) = set_up()
     (people, shown) = ([copy owner, invited("bea", :owner), copy dee], seen(dee, 2))
+    log = mark_log(dee)
     requests = [
       Server.corrections.correct_size(shown, 8, "More"),
       Server.corrections.correct_size(shown, 1, "Less"),
@@ -400,7 +406,7 @@ test "of two corrections and a hand-back that are sent together, just one is acc
       true
     }))
 
-    expect accepted.count(it => it) == 1 and log_size(dee) == 9
+    expect accepted.count(it => it) == 1 and lines_since(log) == 1
     expect balances(dee)
       == [[330, 140, -470], [120, -140, 20], [90, -180, 90]][accepted.find(true) else never]
   })

@@ -139,9 +139,16 @@ pub fn balances(viewer: TestClient) -> List<Int> {
   Kind.all.map(kind => accounts.owed(kind))
 }
 
-pub fn log_size(viewer: TestClient) -> Int {
-  viewer.send(Server.activity.latest(none)).lines.first()?.number else 0
+// Where the log had got to. A test marks that once its scene is set, and so doesn't depend on how
+// many lines that took.
+pub data LogMark { viewer: TestClient, last_line: Int }
+
+pub fn mark_log(viewer: TestClient) -> LogMark {
+  lines = viewer.send(Server.activity.latest(none)).lines
+  LogMark { viewer, last_line: lines.first()?.number else 0 }
 }
+
+pub fn lines_since(mark: LogMark) -> Int { mark_log(mark.viewer).last_line - mark.last_line }
 
 // ## Ways to fill a new board
 

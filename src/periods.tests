@@ -6,8 +6,8 @@ import server/scenarios { TestClient, becomes_true, kill, start, wait }
 import ./activity
 import ./board
 import ./helpers {
-  add_tasks, balances, card, closing, invited, log_size, seen, share_out, signed_in, take_120_turns,
-  take_large_task, take_tasks, take_two_tasks, take_urgent_task,
+  add_tasks, balances, card, closing, invited, lines_since, mark_log, seen, share_out, signed_in,
+  take_120_turns, take_large_task, take_tasks, take_two_tasks, take_urgent_task,
 }
 import ./main { play }
 import ./mix
@@ -41,10 +41,12 @@ test "a close is logged once, with what each kind carried and had written off" {
   play(() => {
     (dee, owner) = (invited("dee"), signed_in("owner"))
     take_two_tasks(dee)
+    log = mark_log(dee)
     owner.send(closing(owner, "Q1", [100, 0, 0]))
     expect balances(dee) == [100, -71, -29]
     line = copy dee.send(Server.activity.latest(none)).lines[0]
-    expect (line.number, line.actor, line.verb) == (6, "Product owner", "closed the period “Q1”")
+    expect lines_since(log) == 1
+    expect (line.actor, line.verb) == ("Product owner", "closed the period “Q1”")
     expect line.detail
       == "Legal was owed 3.9 points: 1 carried, and 2.9 written off. "
         + "Service was 2.8 points ahead: 0.71 carried, and 2.09 written off. "
@@ -102,12 +104,13 @@ test "a developer can finish and reopen a closed period's task, but can't hand i
     take_large_task(dee)
     (before_close, carried) = (seen(dee, 1), each(0, 630))
     owner.send(closing(owner, "Q1", [carried, 0, carried]))
+    log = mark_log(dee)
     for shown in [before_close, seen(dee, 1)] {
       expect dee.send(Server.turns.hand_back(shown)) fails e and e.message == closed_refusal
     }
 
     tab = dee.open_tab("/")
-    expect tab.texts(css(".in-progress button")) == ["Finish"] and log_size(dee) == 4
+    expect tab.texts(css(".in-progress button")) == ["Finish"] and lines_since(log) == 0
     dee.send(Server.turns.finish(before_close))
     dee.send(Server.turns.reopen(seen(dee, 1)))
     expect balances(dee) == [carried, -2 * carried, carried]
@@ -119,6 +122,7 @@ test "a developer who is asking to hand a task back as its period closes is told
   play(() => {
     (dee, owner) = (invited("dee"), signed_in("owner"))
     take_large_task(dee)
+    log = mark_log(dee)
     tab = dee.open_tab("/")
     tab.click("More for Search")
     tab.click("Hand back")
@@ -126,7 +130,7 @@ test "a developer who is asking to hand a task back as its period closes is told
     wait(each(0s, 15s))
     tab.click("Hand it back")
     expect tab.screen().contains(closed_refusal)
-    expect balances(dee) == [0, 0, 0] and log_size(dee) == 4
+    expect balances(dee) == [0, 0, 0] and lines_since(log) == 1  // That's the close.
   })
 }
 
@@ -141,15 +145,16 @@ test "a close is refused, and logs nothing, unless an owner gives a fit name and
   play(() => {
     (dee, vic, owner) = (invited("dee"), invited("vic", :observer), signed_in("owner"))
     take_two_tasks(dee)
+    log = mark_log(owner)
     for person in [dee, vic] { expect post_close(person, "Q1", `"legal":100`) == 403 }
     for name in ["", "  ", "é".repeat(61)] { expect post_close(owner, name, `"legal":100`) == 400 }
     for chosen in [`"legal":391`, `"legal":-100`, `"legal":0.5`, `"service":-1`, `"upkeep":1`] {
       expect post_close(owner, "Q1", chosen) == 400
     }
 
-    expect log_size(owner) == 6 and owner.send(Server.mix.report()).open.period == 1
+    expect lines_since(log) == 0 and owner.send(Server.mix.report()).open.period == 1
     expect post_close(owner, "é".repeat(60), `"legal":390`) == 200
-    expect log_size(owner) == 7 and balances(owner) == [390, -280, -110]
+    expect lines_since(log) == 1 and balances(owner) == [390, -280, -110]
   })
 }
 
@@ -180,10 +185,10 @@ test "a close is refused if any figure has changed, even though the balances hav
       :closes => owner.send(closing(owner, "Spring", [390, 0, 0]))
     }
 
-    (figures, lines) = (owner.send(Server.mix.report()).open, log_size(owner))
+    (figures, log) = (owner.send(Server.mix.report()).open, mark_log(owner))
     expect (balances(owner) == [390, -280, -110]) == (change != :takes_more)
     expect owner.send(stale) fails e and e.code == "changed_elsewhere"
-    expect owner.send(Server.mix.report()).open == figures and log_size(owner) == lines
+    expect owner.send(Server.mix.report()).open == figures and lines_since(log) == 0
   })
 }
 
@@ -213,10 +218,11 @@ fn is_closed_by(owner: TestClient, call: calls.ExportCall<()>) -> Bool {
 test "two owners close an empty period together, and only one of them does" {
   play(() => {
     owners = [signed_in("owner"), invited("bea", :owner)]
+    log = mark_log(owners[0])
     call = closing(owners[0], "Q1", [0, 0, 0])
     closed = simulate(only: [], () => tasks.map_index(2, i => is_closed_by(owners[i], call)))
     expect closed.sorted() == [false, true]
-    expect owners[0].send(Server.mix.report()).open.period == 2 and log_size(owners[0]) == 2
+    expect owners[0].send(Server.mix.report()).open.period == 2 and lines_since(log) == 1
   })
 }
 
@@ -271,6 +277,7 @@ test "the form starts with all that's owed, and shows what a close will do" with
   play(() => {
     (dee, owner) = (invited("dee"), signed_in("owner"))
     take_two_tasks(dee)
+    log = mark_log(owner)
     tab = open_form(owner)
     expect tab.count(css("dialog input")) == 2 and tab.value(legal_field) == "3.9"
     expect outcome(tab) == ["+3.9 -2.8 -1.1", "+3.9 -2.8 -1.1", "0 0 0"]
@@ -281,7 +288,7 @@ test "the form starts with all that's owed, and shows what a close will do" with
     expect outcome(tab) == ["+3.9 -2.8 -1.1", "+1 -0.71 -0.29", "+2.9 -2.09 -0.81"]
     tab.click("Close this period")
     expect tab.is_visible("“Q1” is closed, and the next period has begun.")
-    expect tab.is_visible("Legal is owed 1 point") and log_size(owner) == 6
+    expect tab.is_visible("Legal is owed 1 point") and lines_since(log) == 1
 
     // Neither a close nor Cancel leaves anything in the form.
     for _ in 0..2 {
@@ -332,6 +339,7 @@ test "the form says what's wrong with a name or an amount" with test_tabs {
   play(() => {
     owner = signed_in("owner")
     take_two_tasks(invited("dee"))
+    log = mark_log(owner)
     tab = open_form(owner)
     for name in [" ", "n".repeat(61)] {
       tab.type("Its name", name)
@@ -348,11 +356,11 @@ test "the form says what's wrong with a name or an amount" with test_tabs {
       expect tab.texts(css(".field-error")) == ["Enter from 0 to 3.9, to a hundredth of a point."]
     }
 
-    expect log_size(owner) == 5
+    expect lines_since(log) == 0
     wait(2s)
     tab.type(legal_field, "3.9")
     tab.click("Close this period")
-    expect log_size(owner) == 6 and balances(owner) == [390, -280, -110]
+    expect lines_since(log) == 1 and balances(owner) == [390, -280, -110]
   })
 }
 

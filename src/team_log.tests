@@ -5,7 +5,8 @@ import test_tabs { BrowserTab, css }
 import server/scenarios { kill, start }
 import ./activity
 import ./helpers {
-  add_tasks, balances, column, id_of, invite, invited, joins_by, log_size, signed_in, take_tasks,
+  add_tasks, balances, column, id_of, invite, invited, joins_by, lines_since, mark_log, signed_in,
+  take_tasks,
 }
 import ./main { play }
 import ./people
@@ -113,6 +114,7 @@ test "a request that's refused or changes nothing logs nothing" {
   play(() => {
     (owner, dee) = (signed_in("owner"), invited("dee"))
     _ = invite(owner, "x")
+    log = mark_log(owner)
     [owner_id, dee_id, x_id] = ["owner", "dee", "x"].map(name => id_of(owner, name)) else never
     owner.send(Server.people.set_role(dee_id, :developer))
     owner.send(Server.people.set_disabled(dee_id, false))
@@ -130,17 +132,18 @@ test "a request that's refused or changes nothing logs nothing" {
       expect owner.send(call) fails e and e.kind is :invalid | :forbidden | :not_found
     }
 
-    expect log_size(owner) == 2
+    expect lines_since(log) == 0
     for _ in 0..2 { owner.send(Server.people.set_disabled(dee_id, true)) }
-    expect log_size(owner) == 3
+    expect lines_since(log) == 1
   })
 }
 
 test "two owners who disable someone together log it once" {
   play(() => {
     (owners, _) = ([signed_in("owner"), invited("bea", :owner)], invited("dee"))
+    log = mark_log(owners[0])
     call = Server.people.set_disabled(id_of(owners[0], "dee"), true)
     statuses = simulate(only: [], () => tasks.map_index(2, i => owners[i].post_call(call).status()))
-    expect statuses == [200, 200] and log_size(owners[0]) == 3
+    expect statuses == [200, 200] and lines_since(log) == 1
   })
 }
