@@ -28,12 +28,3 @@ test "the owner chooses from nothing to all that a kind is owed, and nothing for
     expect may_choose(accounts, each(:service, :upkeep), amount) == (amount == 0)
   }
 }
-
-test "a late refund moves the balances, but not the period's own due and taken" {
-  shares = ledger.Shares { legal: 30, service: 40, upkeep: 30 }
-  accounts = Ledger.bringing_forward(amounts([-630, 0, 630]))
-    .refunded_after_close(ledger.Charge { kind: :legal, points: 21, shares })
-  expect Amounts.by(kind => accounts.account(kind).refunds) == amounts([1470, -840, -630])
-  expect Amounts.by(kind => accounts.owed(kind)) == amounts([840, -840, 0])
-  expect accounts.total_points() == 0 and accounts.legal.earned == 0
-}

@@ -26,3 +26,11 @@ test "a correction after a close moves only the balances" {
   expect Kind.all.map(kind => Ledger {}.corrected_after_close(search, 1).owed(kind))
     == [-60, 120, -60]
 }
+
+test "a refund after a close moves the balances, but not the period's own due and taken" {
+  accounts = Ledger.bringing_forward(Amounts { legal: -630, upkeep: 630 })
+    .refunded_after_close(Charge { ..search, kind: :legal, points: 21 })
+  expect Kind.all.map(kind => accounts.account(kind).refunds) == [1470, -840, -630]
+  expect Kind.all.map(kind => accounts.owed(kind)) == [840, -840, 0]
+  expect accounts.total_points() == 0 and accounts.legal.earned == 0
+}

@@ -1,17 +1,161 @@
-// What an owner is told before they correct or hand back a task of a closed period. Each list has
-// an amount for legal, service and upkeep, and a balance is in hundredths of a point.
+// Correcting or handing back a task of a closed period. Each list has an amount for legal, service
+// and upkeep, and a balance is in hundredths of a point.
+import tasks
 import test_tabs { BrowserTab, css }
-import server/scenarios { becomes_true, wait }
+import server/scenarios { becomes_true, kill, start, wait }
 import ../share/words
 import ../share/work { Kind, Points }
+import ./board
 import ./helpers {
-  add_tasks, balances, closing, fill_in_correction, invited, lines_since, mark_log, share_out,
-  signed_in, take_large_task, take_tasks,
+  add_tasks, balances, card, chart_lines, closing, correct, fill_in_correction, invited,
+  is_closed_by, lines_since, mark_log, seen, share_out, signed_in, take_large_task, take_tasks,
+  take_two_tasks, take_urgent_task,
 }
 import ./main { play }
+import ./mix
 import ./periods
+import ./turns
 
-with scenarios, test_tabs
+with scenarios
+
+// ## What it does to the accounts
+
+test "a closed period's task is refunded whole, under the shares at which it was taken" {
+  play(() => {
+    (dee, owner) = (invited("dee"), signed_in("owner"))
+    take_urgent_task(dee, owner)
+    (before, cards) = (dee.send(Server.board.show()), [1, 2, 3].map(it => card(dee, it).summary))
+    expect balances(dee) == [-1470, 840, 630] and before.rota.next()?.number == 2
+    owner.send(closing(owner, "Q1", [0, 0, 630]))
+    expect balances(dee) == [-630, 0, 630]
+    expect dee.send(Server.board.show()).rota.next()?.number == 3
+    expect [1, 2, 3].map(it => card(dee, it).summary) == cards
+
+    share_out(owner, 50, 25, 25)
+    owner.send(Server.turns.hand_back(seen(owner, 1), was_warned: true))
+    refunded = dee.send(Server.mix.report()).open
+    expect balances(dee) == [840, -840, 0] and refunded.ledger.total_points() == 0
+    expect take_tasks(dee, 1) == [1]
+    expect balances(dee) == [-210, -315, 525]
+    dee.send(Server.turns.hand_back(seen(dee, 1)))
+    expect dee.send(Server.mix.report()).open == refunded
+  })
+}
+
+test "a closed period's task is corrected in the open period, and then refunded whole"
+    with test_tabs {
+  play(() => {
+    (dee, owner) = (invited("dee"), signed_in("owner"))
+    take_urgent_task(dee, owner)
+    owner.send(closing(owner, "Q1", [0, 0, 630]))
+    share_out(owner, 50, 25, 25)
+    as_closed = dee.send(Server.periods.show(1))
+
+    // That's 8 points fewer, at 30/40/30.
+    correct(owner, 1, 13)
+    tab = dee.open_tab("/mix")
+    expect tab.texts(css("tbody :is(th, td)")) == [
+      "Legal", "50%", "-6.3", "0", "0", "0", "+5.6", "0.7 points ahead",
+      "Service", "25%", "0", "0", "0", "0", "-3.2", "3.2 points ahead",
+      "Upkeep", "25%", "+6.3", "0", "0", "0", "-2.4", "Owed 3.9 points",
+    ]
+    expect chart_lines(tab) == [
+      "0,0 100,1470 200,630 300,70",
+      "0,0 100,-840 200,0 300,320",
+      "0,0 100,-630 200,-630 300,-390",
+    ]
+    expect tab.is_visible("1 turn ago") and tab.texts(css(".weeks .total")) == ["13"]
+    tab.click("All time")
+    expect tab.texts(css("tbody :is(th, td)")) == [
+      "Legal", "50%", "3.9", "13", "13", "-8.4", "0.7 points ahead",
+      "Service", "25%", "5.2", "0", "0", "+8.4", "3.2 points ahead",
+      "Upkeep", "25%", "3.9", "0", "0", "0", "Owed 3.9 points",
+    ]
+
+    correct(owner, 1, 21)
+    expect balances(dee) == [-630, 0, 630]
+    correct(owner, 1, 2)
+    owner.send(Server.turns.hand_back(seen(owner, 1), was_warned: true))
+    expect balances(dee) == [840, -840, 0] and dee.send(Server.periods.show(1)) == as_closed
+  })
+}
+
+// ## Who may make one
+
+test "an owner hands back a task from two periods ago, which its developer can't" {
+  play(() => {
+    (dee, owner) = (invited("dee"), signed_in("owner"))
+    take_two_tasks(dee)
+    dee.send(Server.turns.finish(seen(dee, 2)))
+    for name in ["Q1", "Q2"] { owner.send(closing(owner, name, [0, 0, 0])) }
+    expect dee.send(Server.turns.hand_back(seen(dee, 1))) fails e and e.kind is :forbidden
+    dee.send(Server.turns.reopen(seen(dee, 2)))
+    expect dee.send(Server.turns.hand_back(seen(dee, 2))) fails e and e.kind is :forbidden
+    owner.send(Server.turns.hand_back(seen(owner, 2), was_warned: true))
+    kill()
+    start([])
+    expect balances(dee) == [-150, -200, 350]
+  })
+}
+
+const closed_refusal = "This task's period has closed, so only the product owner can hand it back."
+
+test "a developer can finish and reopen a closed period's task, but can't hand it back"
+    with test_tabs {
+  play(() => {
+    (dee, owner) = (invited("dee"), signed_in("owner"))
+    take_large_task(dee)
+    (before_close, carried) = (seen(dee, 1), each(0, 630))
+    owner.send(closing(owner, "Q1", [carried, 0, carried]))
+    log = mark_log(dee)
+    for shown in [before_close, seen(dee, 1)] {
+      expect dee.send(Server.turns.hand_back(shown)) fails e and e.message == closed_refusal
+    }
+
+    tab = dee.open_tab("/")
+    expect tab.texts(css(".in-progress button")) == ["Finish"] and lines_since(log) == 0
+    dee.send(Server.turns.finish(before_close))
+    dee.send(Server.turns.reopen(seen(dee, 1)))
+    expect balances(dee) == [carried, -2 * carried, carried]
+  })
+}
+
+test "a developer who is asking to hand a task back as its period closes is told why they can't"
+    with test_tabs {
+  play(() => {
+    (dee, owner) = (invited("dee"), signed_in("owner"))
+    take_large_task(dee)
+    log = mark_log(dee)
+    tab = dee.open_tab("/")
+    tab.click("More for Search")
+    tab.click("Hand back")
+    owner.send(closing(owner, "Q1", [0, 0, 0]))
+    wait(each(0s, 15s))
+    tab.click("Hand it back")
+    expect tab.screen().contains(closed_refusal)
+    expect balances(dee) == [0, 0, 0] and lines_since(log) == 1  // That's the close.
+  })
+}
+
+test "a developer's hand-back as the period closes never becomes an adjustment" {
+  play(() => {
+    (dee, owner) = (invited("dee"), signed_in("owner"))
+    take_large_task(dee)
+    (close_call, hand_back) =
+      (closing(owner, "Q1", [0, 0, 0]), Server.turns.hand_back(seen(dee, 1)))
+    done = simulate(only: [], () => tasks.map_index(2, i => {
+      if i == 0 {
+        is_closed_by(owner, close_call)
+      } else {
+        dee.post_call(hand_back).status() == 200
+      }
+    }))
+
+    expect done[0] != done[1] and balances(dee) == [0, 0, 0]
+  })
+}
+
+// ## The warning
 
 fn warning(tab: BrowserTab) -> List<Text> { tab.texts(css("dialog .alert.warning")) }
 
@@ -28,7 +172,8 @@ fn ask_to(tab: BrowserTab, move: Str) {
   tab.click(move)
 }
 
-test "before a hand-back, an owner is told of the close and the balances that would result" {
+test "before a hand-back, an owner is told of the close and the balances that would result"
+    with test_tabs {
   play(() => {
     (dee, owner) = (invited("dee"), signed_in("owner"))
     take_large_task(dee)
@@ -53,7 +198,8 @@ test "before a hand-back, an owner is told of the close and the balances that wo
   })
 }
 
-test "the form for a closed period's task keeps the balances that would result current" {
+test "the form for a closed period's task keeps the balances that would result current"
+    with test_tabs {
   play(() => {
     (dee, owner) = (invited("dee"), signed_in("owner"))
     add_tasks(dee, [("Search", :service, 3), ("Patch", :upkeep, 5)])
@@ -83,7 +229,7 @@ test "the form for a closed period's task keeps the balances that would result c
   })
 }
 
-test "an owner who confirms as the period closes is stopped, and then warned" {
+test "an owner who confirms as the period closes is stopped, and then warned" with test_tabs {
   play(() => {
     (dee, owner) = (invited("dee"), signed_in("owner"))
     take_large_task(dee)
@@ -120,7 +266,7 @@ test "an owner is told of the close just when there was one, and of the balances
   rounds: [Round; 4],
   number: TaskNumber,
   new_size: Points,
-) {
+) with test_tabs {
   set_time_limit(120s)
   play(() => {
     owner = signed_in("owner")

@@ -1,5 +1,5 @@
 import test_tabs { BrowserTab, css, role }
-import server/scenarios { TestClient, wait }
+import server/scenarios { TestClient, kill, start, wait }
 import ../share/work { Kind, Points }
 import ./activity
 import ./helpers { add_five_tasks, add_tasks, card, invited, seen, signed_in, take_tasks }
@@ -176,6 +176,17 @@ test "once an owner has changed a task's size, its author can't, even after a ha
     expect edit_first(ann, it => { it.points = 3 }) fails e and e.message == size_is_fixed
     expect card(ann, 1).summary.details.points == 13
     ann.send(Server.backlog.withdraw(seen(ann, 1)))
+  })
+}
+
+test "an owner's size is still theirs after a restart" {
+  play(() => {
+    ann = invited("ann")
+    add_tasks(ann, [("Rates", :legal, 3)])
+    edit_first(signed_in("owner"), it => { it.points = 8 })
+    kill()
+    start([])
+    expect edit_first(ann, it => { it.points = 3 }) fails e and e.kind is :forbidden
   })
 }
 

@@ -1,3 +1,4 @@
+// Correcting a task of the open period. adjustments.tests has those of closed periods.
 // Each list has an amount for legal, service and upkeep, and a balance is in hundredths of a point.
 import calls { Edit }
 import tasks
@@ -7,11 +8,10 @@ import ./activity
 import ./backlog
 import ./board
 import ./helpers {
-  add_tasks, balances, card, chart_lines, closing, column, fill_in_correction, invited, lines_since,
-  mark_log, seen, share_out, signed_in, take_tasks, take_urgent_task,
+  add_tasks, balances, card, chart_lines, column, correct, fill_in_correction, invited, lines_since,
+  mark_log, seen, share_out, signed_in, take_tasks,
 }
 import ./main { play }
-import ./periods
 import ./steering
 import ./turns
 
@@ -30,12 +30,6 @@ fn set_up() -> (TestClient, TestClient) {
 }
 
 fn next_task(viewer: TestClient) -> Int? { viewer.send(Server.board.show()).rota.next()?.number }
-
-fn correct(owner: TestClient, number: Int, points: Points) {
-  owner.send(
-    Server.corrections.correct_size(seen(owner, number), points, "A wrong guess", was_warned: true)
-  )
-}
 
 fn log_details(viewer: TestClient, number: Int) -> List<Text> {
   viewer.send(Server.activity.of_task(number)).lines.map(line => line.detail)
@@ -180,57 +174,6 @@ test "the week in which a task was taken counts its new size, across a restart" 
     ]
     expect column(tab, "Taken") == ["0", "13", "5"]
     expect column(tab, "Balance") == ["Owed 5.4 points", "5.8 points ahead", "Owed 0.4 points"]
-  })
-}
-
-// ## Closed periods
-
-test "a closed period's task is corrected in the open period, and then refunded whole"
-    with test_tabs {
-  play(() => {
-    (dee, owner) = (invited("dee"), signed_in("owner"))
-    take_urgent_task(dee, owner)
-    owner.send(closing(owner, "Q1", [0, 0, 630]))
-    share_out(owner, 50, 25, 25)
-    as_closed = dee.send(Server.periods.show(1))
-
-    // That's 8 points fewer, at 30/40/30.
-    correct(owner, 1, 13)
-    tab = dee.open_tab("/mix")
-    expect tab.texts(css("tbody :is(th, td)")) == [
-      "Legal", "50%", "-6.3", "0", "0", "0", "+5.6", "0.7 points ahead",
-      "Service", "25%", "0", "0", "0", "0", "-3.2", "3.2 points ahead",
-      "Upkeep", "25%", "+6.3", "0", "0", "0", "-2.4", "Owed 3.9 points",
-    ]
-    expect chart_lines(tab) == [
-      "0,0 100,1470 200,630 300,70",
-      "0,0 100,-840 200,0 300,320",
-      "0,0 100,-630 200,-630 300,-390",
-    ]
-    expect tab.is_visible("1 turn ago") and tab.texts(css(".weeks .total")) == ["13"]
-    tab.click("All time")
-    expect tab.texts(css("tbody :is(th, td)")) == [
-      "Legal", "50%", "3.9", "13", "13", "-8.4", "0.7 points ahead",
-      "Service", "25%", "5.2", "0", "0", "+8.4", "3.2 points ahead",
-      "Upkeep", "25%", "3.9", "0", "0", "0", "Owed 3.9 points",
-    ]
-
-    correct(owner, 1, 21)
-    expect balances(dee) == [-630, 0, 630]
-    correct(owner, 1, 2)
-    owner.send(Server.turns.hand_back(seen(owner, 1), was_warned: true))
-    expect balances(dee) == [840, -840, 0] and dee.send(Server.periods.show(1)) == as_closed
-  })
-}
-
-test "a close is refused if a task of any period has been corrected since its form showed" {
-  play(() => {
-    (dee, owner) = set_up()
-    if each(false, true) { owner.send(closing(owner, "Q1", [0, 0, 0])) }
-    stale = closing(owner, "Q2", [0, 0, 0])
-    correct(owner, 1, 13)
-    expect owner.send(stale) fails e and e.code == "changed_elsewhere"
-    expect balances(dee) != [0, 0, 0]
   })
 }
 

@@ -81,6 +81,12 @@ pub fn take_tasks(developer: TestClient, count: Int) -> List<Int> {
   List.filled_by(count, _ => developer.send(Server.turns.take_next()).number)
 }
 
+pub fn correct(owner: TestClient, number: Int, points: Points) {
+  owner.send(
+    Server.corrections.correct_size(seen(owner, number), points, "A wrong guess", was_warned: true)
+  )
+}
+
 pub fn share_out(owner: TestClient, legal: Int, service: Int, upkeep: Int) {
   current = owner.send(Server.board.show()).rota.shares
   _ = owner.send(Server.steering.set_shares(Edit.of(current, Shares { legal, service, upkeep })))
@@ -90,6 +96,16 @@ pub fn share_out(owner: TestClient, legal: Int, service: Int, upkeep: Int) {
 pub fn closing(viewer: TestClient, name: PeriodName, chosen: [Int; 3]) -> calls.ExportCall<()> {
   figures = viewer.send(Server.mix.report()).open
   Server.periods.close(Seen.of(figures), name, Amounts.by(kind => chosen[Int(kind)]))
+}
+
+// Sends a close, and returns false if it's refused for being out of date.
+pub fn is_closed_by(owner: TestClient, call: calls.ExportCall<()>) -> Bool {
+  owner.send(call) catch e {
+    expect e.code == "changed_elsewhere"
+    return false
+  }
+
+  true
 }
 
 pub fn send_move(person: TestClient, move: Move, summary: Summary) {
@@ -186,14 +202,6 @@ pub fn take_120_turns(developer: TestClient) {
   }
 
   _ = take_tasks(developer, 120)
-}
-
-// Ann takes a task of 21 points, someone finishes it, and she reopens it.
-pub fn reopen_large_task(ann: TestClient, finisher: TestClient) {
-  add_tasks(ann, [("Patch", :upkeep, 21)])
-  expect take_tasks(ann, 1) == [1]
-  finisher.send(Server.turns.finish(seen(ann, 1)))
-  ann.send(Server.turns.reopen(seen(ann, 1)))
 }
 
 // ## The page

@@ -4,17 +4,12 @@ import tasks
 import test_tabs { css }
 import server/scenarios { TestClient, anonymous, checkpoint, kill, start, wait }
 import ../share/roles { Role }
-import ../share/work { Details }
 import ./account
 import ./activity
-import ./backlog
-import ./helpers {
-  add_tasks, card, id_of, invite, invited, joins_by, reopen_large_task, seen, signed_in,
-}
+import ./helpers { id_of, invite, invited, joins_by, signed_in }
 import ./main { play }
 import ./people
 import ./reset
-import ./turns
 
 with scenarios
 
@@ -148,20 +143,12 @@ test "an invitation that's sent or accepted as its sender is removed is never le
   })
 }
 
-test "who sent an invitation, what was finished and the owner's sizes outlast a restart" {
+test "who sent an invitation outlasts a restart" {
   play(() => {
-    (owner, ann) = (signed_in("owner"), invited("ann"))
+    owner = signed_in("owner")
     x = invite(invited("bea", :owner), "x")
-    reopen_large_task(ann, ann)
-    add_tasks(ann, [("Rates", :legal, 3)])
-    small = card(ann, 2).summary.details
-    large = owner.send(Server.backlog.revise(2, Edit.of(small, Details { ..small, points: 8 })))
     kill()
     start([])
-
-    expect ann.send(Server.turns.hand_back(seen(ann, 1))) fails e and e.kind is :forbidden
-    expect ann.send(Server.backlog.revise(2, Edit.of(large, small))) fails e
-      and e.kind is :forbidden
     owner.send(Server.people.set_disabled(id_of(owner, "bea"), true))
     expect not joins_by(x)
   })

@@ -8,7 +8,7 @@ import ./access { Move }
 import ./backlog
 import ./corrections
 import ./helpers {
-  add_tasks, card, closing, invited, is_accepted, seen, share_out, signed_in, take_tasks,
+  add_tasks, card, closing, correct, invited, is_accepted, seen, share_out, signed_in, take_tasks,
 }
 import ./main { play }
 import ./mix

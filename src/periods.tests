@@ -6,8 +6,8 @@ import server/scenarios { TestClient, becomes_true, kill, start, wait }
 import ./activity
 import ./board
 import ./helpers {
-  add_tasks, balances, card, closing, invited, lines_since, mark_log, seen, share_out, signed_in,
-  take_120_turns, take_large_task, take_tasks, take_two_tasks, take_urgent_task,
+  add_tasks, balances, card, closing, correct, invited, is_closed_by, lines_since, mark_log, seen,
+  share_out, signed_in, take_120_turns, take_tasks, take_two_tasks, take_urgent_task,
 }
 import ./main { play }
 import ./mix
@@ -54,83 +54,6 @@ test "a close is logged once, with what each kind carried and had written off" {
 
     owner.send(closing(owner, "Q2", [1, 0, 0]))
     expect balances(dee) == [1, 0, -1]
-  })
-}
-
-test "a closed period's task is refunded whole, under the shares at which it was taken" {
-  play(() => {
-    (dee, owner) = (invited("dee"), signed_in("owner"))
-    take_urgent_task(dee, owner)
-    (before, cards) = (dee.send(Server.board.show()), [1, 2, 3].map(it => card(dee, it).summary))
-    expect balances(dee) == [-1470, 840, 630] and before.rota.next()?.number == 2
-    owner.send(closing(owner, "Q1", [0, 0, 630]))
-    expect balances(dee) == [-630, 0, 630]
-    expect dee.send(Server.board.show()).rota.next()?.number == 3
-    expect [1, 2, 3].map(it => card(dee, it).summary) == cards
-
-    share_out(owner, 50, 25, 25)
-    owner.send(Server.turns.hand_back(seen(owner, 1), was_warned: true))
-    refunded = dee.send(Server.mix.report()).open
-    expect balances(dee) == [840, -840, 0] and refunded.ledger.total_points() == 0
-    expect take_tasks(dee, 1) == [1]
-    expect balances(dee) == [-210, -315, 525]
-    dee.send(Server.turns.hand_back(seen(dee, 1)))
-    expect dee.send(Server.mix.report()).open == refunded
-  })
-}
-
-test "an owner hands back a task from two periods ago, which its developer can't" {
-  play(() => {
-    (dee, owner) = (invited("dee"), signed_in("owner"))
-    take_two_tasks(dee)
-    dee.send(Server.turns.finish(seen(dee, 2)))
-    for name in ["Q1", "Q2"] { owner.send(closing(owner, name, [0, 0, 0])) }
-    expect dee.send(Server.turns.hand_back(seen(dee, 1))) fails e and e.kind is :forbidden
-    dee.send(Server.turns.reopen(seen(dee, 2)))
-    expect dee.send(Server.turns.hand_back(seen(dee, 2))) fails e and e.kind is :forbidden
-    owner.send(Server.turns.hand_back(seen(owner, 2), was_warned: true))
-    kill()
-    start([])
-    expect balances(dee) == [-150, -200, 350]
-  })
-}
-
-const closed_refusal = "This task's period has closed, so only the product owner can hand it back."
-
-test "a developer can finish and reopen a closed period's task, but can't hand it back"
-    with test_tabs {
-  play(() => {
-    (dee, owner) = (invited("dee"), signed_in("owner"))
-    take_large_task(dee)
-    (before_close, carried) = (seen(dee, 1), each(0, 630))
-    owner.send(closing(owner, "Q1", [carried, 0, carried]))
-    log = mark_log(dee)
-    for shown in [before_close, seen(dee, 1)] {
-      expect dee.send(Server.turns.hand_back(shown)) fails e and e.message == closed_refusal
-    }
-
-    tab = dee.open_tab("/")
-    expect tab.texts(css(".in-progress button")) == ["Finish"] and lines_since(log) == 0
-    dee.send(Server.turns.finish(before_close))
-    dee.send(Server.turns.reopen(seen(dee, 1)))
-    expect balances(dee) == [carried, -2 * carried, carried]
-  })
-}
-
-test "a developer who is asking to hand a task back as its period closes is told why they can't"
-    with test_tabs {
-  play(() => {
-    (dee, owner) = (invited("dee"), signed_in("owner"))
-    take_large_task(dee)
-    log = mark_log(dee)
-    tab = dee.open_tab("/")
-    tab.click("More for Search")
-    tab.click("Hand back")
-    owner.send(closing(owner, "Q1", [0, 0, 0]))
-    wait(each(0s, 15s))
-    tab.click("Hand it back")
-    expect tab.screen().contains(closed_refusal)
-    expect balances(dee) == [0, 0, 0] and lines_since(log) == 1  // That's the close.
   })
 }
 
@@ -192,6 +115,18 @@ test "a close is refused if any figure has changed, even though the balances hav
   })
 }
 
+test "a close is refused if a task of any period has been corrected since its form showed" {
+  play(() => {
+    (dee, owner) = (invited("dee"), signed_in("owner"))
+    take_two_tasks(dee)
+    if each(false, true) { owner.send(closing(owner, "Q1", [0, 0, 0])) }
+    stale = closing(owner, "Q2", [0, 0, 0])
+    correct(owner, 1, 13)
+    expect owner.send(stale) fails e and e.code == "changed_elsewhere"
+    expect balances(dee) != [0, 0, 0]
+  })
+}
+
 test "a close is accepted after changes that leave its figures as they were" {
   play(() => {
     (dee, owner) = (invited("dee"), signed_in("owner"))
@@ -204,15 +139,6 @@ test "a close is accepted after changes that leave its figures as they were" {
     share_out(owner, 50, 25, 25)
     expect owner.send(call) succeeds
   })
-}
-
-fn is_closed_by(owner: TestClient, call: calls.ExportCall<()>) -> Bool {
-  owner.send(call) catch e {
-    expect e.code == "changed_elsewhere"
-    return false
-  }
-
-  true
 }
 
 test "two owners close an empty period together, and only one of them does" {
@@ -237,24 +163,6 @@ test "a task that's taken as a period closes is charged once, to one period or t
     }))
 
     expect done[1] and balances(dee) == (if done[0] { [-110, 49, 61] } else { [180, -160, -20] })
-  })
-}
-
-test "a developer's hand-back as the period closes never becomes an adjustment" {
-  play(() => {
-    (dee, owner) = (invited("dee"), signed_in("owner"))
-    take_large_task(dee)
-    (close_call, hand_back) =
-      (closing(owner, "Q1", [0, 0, 0]), Server.turns.hand_back(seen(dee, 1)))
-    done = simulate(only: [], () => tasks.map_index(2, i => {
-      if i == 0 {
-        is_closed_by(owner, close_call)
-      } else {
-        dee.post_call(hand_back).status() == 200
-      }
-    }))
-
-    expect done[0] != done[1] and balances(dee) == [0, 0, 0]
   })
 }
 

@@ -3,9 +3,7 @@ import test_tabs { css }
 import server/scenarios { TestClient, anonymous, kill, start }
 import ../share/ledger { Ledger }
 import ./board
-import ./helpers {
-  add_five_tasks, add_tasks, card, id_of, invited, reopen_large_task, seen, signed_in, take_tasks,
-}
+import ./helpers { add_five_tasks, add_tasks, card, id_of, invited, seen, signed_in, take_tasks }
 import ./main { play }
 import ./people
 
@@ -142,6 +140,14 @@ test "a developer can hand back several tasks, latest first, which passes over n
   })
 }
 
+// Ann takes a task of 21 points, someone finishes it, and she reopens it.
+fn reopen_large_task(ann: TestClient, finisher: TestClient) {
+  add_tasks(ann, [("Patch", :upkeep, 21)])
+  expect take_tasks(ann, 1) == [1]
+  finisher.send(Server.turns.finish(seen(ann, 1)))
+  ann.send(Server.turns.reopen(seen(ann, 1)))
+}
+
 test "a developer can finish a reopened task again, but can't hand it back" with test_tabs {
   play(() => {
     ann = invited("ann")
@@ -156,6 +162,16 @@ test "a developer can finish a reopened task again, but can't hand it back" with
     tab.click("Finish Patch")
     expect tab.is_visible("#1 is done.") and tab.texts(css(".queue .standing")) == standings
     expect ann.send(Server.board.show()).rota.ledger.upkeep.spent_points == 21
+  })
+}
+
+test "a reopened task still counts as finished work after a restart" {
+  play(() => {
+    ann = invited("ann")
+    reopen_large_task(ann, ann)
+    kill()
+    start([])
+    expect ann.send(Server.turns.hand_back(seen(ann, 1))) fails e and e.kind is :forbidden
   })
 }
 
