@@ -1,13 +1,14 @@
 // Correcting or handing back a task of a closed period. Each list has an amount for legal, service
 // and upkeep, and a balance is in hundredths of a point.
 import tasks
-import test_tabs { BrowserTab, css }
+import test_tabs { BrowserTab, css, role }
 import server/scenarios { becomes_true, kill, start, wait }
 import ../share/words
 import ../share/work { Kind, Points }
 import ./board
+import ./corrections
 import ./helpers {
-  add_tasks, balances, card, chart_lines, closing, correct, fill_in_correction, invited,
+  add_tasks, balances, card, chart_lines, closing, column, correct, fill_in_correction, invited,
   is_closed_by, lines_since, mark_log, seen, share_out, signed_in, take_large_task, take_tasks,
   take_two_tasks, take_urgent_task,
 }
@@ -163,6 +164,8 @@ fn naming(period: Str) -> List<Text> {
   ["It was taken in “{period}”, which has closed. What was written off stays written off."]
 }
 
+fn balances_now(tab: BrowserTab) -> List<Text> { tab.texts(css("dialog tbody tr > :nth-child(2)")) }
+
 // The balances that the dialog says would result.
 fn preview(tab: BrowserTab) -> List<Text> { tab.texts(css("dialog tbody tr > :last-child")) }
 
@@ -195,6 +198,81 @@ test "before a hand-back, an owner is told of the close and the balances that wo
     expect not theirs.has_text(css("dialog"), "Q1") and preview(theirs).is_empty()
     theirs.click("Hand it back")
     expect balances(dee) == [-630, 1260, -630]
+  })
+}
+
+test "a task that's corrected in one later period and handed back in the next adjusts both"
+    with test_tabs {
+  play(() => {
+    (dee, owner) = (invited("dee"), signed_in("owner"))
+    add_tasks(dee, [("Search", :service, 8)])
+    expect take_tasks(dee, 1) == [1]
+    owner.send(closing(owner, "Q1", [0, 0, 0]))
+    correct(owner, 1, 13)
+    owner.send(closing(owner, "Q2", [100, 0, 0]))
+    tab = owner.open_tab("/mix")
+    expect column(tab, "Brought forward") == ["+1", "-1", "0"]
+    expect column(tab, "Adjustments") == ["0", "0", "0"]
+
+    tab.click("Board")
+    ask_to(tab, "Hand back")
+    expect tab.texts(css("dialog thead th")) == ["Kind", "Balance now", "Afterward"]
+    expect warning(tab) == naming("Q1") and balances_now(tab) == ["+1", "-1", "0"]
+    expect preview(tab) == ["-2.9", "+6.8", "-3.9"]
+    tab.click("Hand it back")
+
+    tab.click("Mix")
+    expect column(tab, "Adjustments") == ["-3.9", "+7.8", "-3.9"]
+    tab.visit("/mix/periods/2")
+    expect column(tab, "Taken") == ["0", "0", "0"]
+    expect column(tab, "Adjustments") == ["+1.5", "-3", "+1.5"]
+    expect column(tab, "Written off") == ["+0.5", "-2", "+1.5"]
+  })
+}
+
+test "the question for a hand-back follows the balances, and closes if the task is finished"
+    with test_tabs {
+  play(() => {
+    (dee, owner) = (invited("dee"), signed_in("owner"))
+    take_large_task(dee)
+    owner.send(closing(owner, "Q1", [0, 0, 0]))
+    tab = owner.open_tab("/")
+    ask_to(tab, "Hand back")
+    if each(true, false) {
+      add_tasks(dee, [("Rates", :legal, 2)])
+      expect take_tasks(dee, 1) == [2]
+      expect becomes_true(15s, () => balances_now(tab) == ["-1.4", "+0.8", "+0.6"])
+      expect preview(tab) == ["-7.7", "+13.4", "-5.7"]
+      tab.click("Hand it back")
+      expect balances(dee) == [-770, 1340, -570]
+    } else {
+      dee.send(Server.turns.finish(seen(dee, 1)))
+      expect becomes_true(15s, () => tab.count(css("dialog")) == 0)
+      expect balances(dee) == [0, 0, 0]
+    }
+  })
+}
+
+test "a dialog that's canceled leaves nothing for the next" with test_tabs {
+  play(() => {
+    (dee, owner) = (invited("dee"), signed_in("owner"))
+    take_large_task(dee)
+    owner.send(closing(owner, "Q1", [0, 0, 0]))
+    tab = owner.open_tab("/")
+    ask_to(tab, "Correct size")
+    fill_in_correction(tab, 3, "Less")
+    expect preview(tab) == ["-5.4", "+10.8", "-5.4"]
+    tab.click("Cancel")
+
+    ask_to(tab, "Hand back")
+    expect tab.texts(css("dialog h2")) == ["Hand back “Search”?"]
+    expect preview(tab) == ["-6.3", "+12.6", "-6.3"]
+    tab.click("Cancel")
+
+    ask_to(tab, "Correct size")
+    expect work.sizes.all(size => not tab.is_checked(role(:radio, "{size}")))
+    expect tab.value("Why is it changing?") == "" and preview(tab) == ["?", "?", "?"]
+    expect balances(dee) == [0, 0, 0]
   })
 }
 
@@ -250,6 +328,16 @@ test "an owner who confirms as the period closes is stopped, and then warned" wi
     tab.click(accept)
     expect balances(dee)
       == (if move == "Hand back" { [-630, 1260, -630] } else { [-600, 1200, -600] })
+  })
+}
+
+test "an owner who hasn't been warned hears of the close before any fault in the size" {
+  play(() => {
+    owner = signed_in("owner")
+    take_large_task(owner)
+    owner.send(closing(owner, "Q1", [0, 0, 0]))
+    expect owner.send(Server.corrections.correct_size(seen(owner, 1), 21, "The same")) fails e
+      and e.message.starts_with("This task's period has just closed")
   })
 }
 

@@ -6,7 +6,9 @@ import server/scenarios { TestClient, anonymous, checkpoint, kill, start, wait }
 import ../share/roles { Role }
 import ./account
 import ./activity
-import ./helpers { id_of, invite, invited, joins_by, signed_in }
+import ./helpers {
+  column, id_of, invite, invited, joins_by, lines_since, mailed_code, mark_log, signed_in,
+}
 import ./main { play }
 import ./people
 import ./reset
@@ -60,6 +62,24 @@ test "demoting an owner ends the invitations that they sent last, and whoever ha
     expect not joins_by(x)
     expect signed_in("y").send(Server.account.me()).name == "y"
     expect joins_by(z)
+  })
+}
+
+test "an invitee who joins by a link for a forgotten password has accepted" with test_tabs {
+  play(() => {
+    (owner, bea) = (signed_in("owner"), invited("bea", :owner))
+    invitation = invite(bea, "x")
+    wait(1h)
+    (log, since) = (mark_log(owner), checkpoint())
+    anonymous().send(Server.reset.send_link("x@example.com"))
+    expect joins_by(mailed_code("x", since))
+    expect not joins_by(invitation) and lines_since(log) == 0
+
+    owner.send(Server.people.set_disabled(id_of(owner, "bea"), true))
+    expect role_of("x") is :developer and lines_since(log) == 1
+    tab = owner.open_tab("/people")
+    expect column(tab, "Invited by") == ["Product owner", "", "bea"]
+    expect tab.texts(css("td .badge")) == ["Disabled"]
   })
 }
 

@@ -215,6 +215,19 @@ test "the actual bar adds up to 100%, wherever it's shown" with test_tabs {
   })
 }
 
+test "the actual bar has a part for a kind that rounds to 0%, but none for one with nothing"
+    with test_tabs {
+  play(() => {
+    dee = invited("dee")
+    take_all(dee, [(:legal, 1)])
+    for _ in 0..10 { take_all(dee, [(:service, 21)]) }
+    tab = dee.open_tab(each("/", "/mix"))
+    expect tab.count(css(".solid span")) == 2
+    expect tab.attribute(css(".solid .legal"), "data-tip") == "Legal changes, 0%"
+    expect tab.attribute(css(".solid .service"), "data-tip") == "Service improvements, 100%"
+  })
+}
+
 test "the agreed average adds up to 100%" with test_tabs {
   play(() => {
     owner = signed_in("owner")

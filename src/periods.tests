@@ -57,6 +57,20 @@ test "a close is logged once, with what each kind carried and had written off" {
   })
 }
 
+test "a close's line in the log says so if a kind was on its share" {
+  play(() => {
+    (dee, owner) = (invited("dee"), signed_in("owner"))
+    add_tasks(dee, [("Rates", :legal, 3), ("Search", :service, 2)])
+    _ = take_tasks(dee, 2)
+    owner.send(closing(owner, "Q1", [0, 0, 100]))
+    expect dee.send(Server.activity.latest(none)).lines[0].detail
+      == "Legal was 1.5 points ahead: 1 carried, and 0.5 written off. "
+        + "Service was on its share: 0 carried, and 0 written off. "
+        + "Upkeep was owed 1.5 points: 1 carried, and 0.5 written off."
+    expect balances(dee) == [-100, 0, 100]
+  })
+}
+
 // Sends a close of the open period, with none of the page's checks.
 fn post_close(person: TestClient, name: Str, chosen: Str) -> Int {
   figures = person.post_call(Server.mix.report()).json_at("open")

@@ -3,7 +3,9 @@ import test_tabs { css }
 import server/scenarios { TestClient, anonymous, kill, start }
 import ../share/ledger { Ledger }
 import ./board
-import ./helpers { add_five_tasks, add_tasks, card, id_of, invited, seen, signed_in, take_tasks }
+import ./helpers {
+  add_five_tasks, add_tasks, card, closing, id_of, invited, seen, signed_in, take_tasks,
+}
 import ./main { play }
 import ./people
 
@@ -184,6 +186,26 @@ test "the owner can hand back finished work, and whoever takes it next starts af
     expect take_tasks(ann, 1) == [1]
     ann.send(Server.turns.hand_back(seen(ann, 1)))
     expect ann.send(Server.board.show()).rota.ledger == Ledger {}
+  })
+}
+
+test "a refused hand-back gives a close as its reason first, then a finish, then a later turn" {
+  play(() => {
+    (dee, owner) = (invited("dee"), signed_in("owner"))
+    add_tasks(dee, [("Search", :service, 3), ("Letters", :service, 3)])
+    expect take_tasks(dee, 2) == [1, 2]
+    expect dee.send(Server.turns.hand_back(seen(dee, 1))) fails e
+      and e.message
+        == "You've taken another task since, so only the product owner can hand this one back."
+
+    dee.send(Server.turns.finish(seen(dee, 1)))
+    dee.send(Server.turns.reopen(seen(dee, 1)))
+    expect dee.send(Server.turns.hand_back(seen(dee, 1))) fails e
+      and e.message == "This task has been finished, so only the product owner can hand it back."
+
+    owner.send(closing(owner, "Q1", [0, 0, 0]))
+    expect dee.send(Server.turns.hand_back(seen(dee, 1))) fails e
+      and e.message == "This task's period has closed, so only the product owner can hand it back."
   })
 }
 

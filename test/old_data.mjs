@@ -88,6 +88,33 @@ async function removeAnOwner() {
   await assert.rejects(browser()("reset/set_password", { code, password }), /bad-link/);
 }
 
+// A developer took #1 (service, 8 points) in Q1. The owner corrected it to 13 in Q2, and handed it
+// back in the open period. The build that saved this called an account's adjustments `refunds`.
+async function readAdjustments() {
+  const owner = await signedIn("owner");
+  const [{ figures: second }, { open }] = [await owner("periods/show", { number: 2 }), await owner("mix/report")];
+  assert.deepEqual(column(second, (account) => account.refunds), [150, -300, 150]);
+  assert.deepEqual(column(open, (account) => account.refunds), [-390, 780, -390]);
+  assert.deepEqual(column(open, balance), [-290, 680, -390]);
+
+  const { lines } = await owner("activity/latest");
+  assert.deepEqual(lines.map((line) => `${line.actor} ${line.verb}: ${line.detail}`).reverse(), [
+    "Product owner invited “developer” as a developer: ",
+    "developer added: Service, 8 points.",
+    "developer took: Service was on its share, and was charged 8 points.",
+    "Product owner closed the period “Q1”: Legal was owed 2.4 points: 0 carried, and 2.4 written off. "
+      + "Service was 4.8 points ahead: 0 carried, and 4.8 written off. "
+      + "Upkeep was owed 2.4 points: 0 carried, and 2.4 written off.",
+    "Product owner corrected the size of: It went from 8 to 13, so Service was charged 5 points more. “Rebuilt”",
+    "Product owner closed the period “Q2”: Legal was owed 1.5 points: 1 carried, and 0.5 written off. "
+      + "Service was 3 points ahead: 1 carried, and 2 written off. "
+      + "Upkeep was owed 1.5 points: 0 carried, and 1.5 written off.",
+    "Product owner handed: Service was refunded 13 points.",
+  ]);
+  assert.deepEqual((await owner("people/list")).map((person) => person.invited_by), ["", "Product owner"]);
+}
+
 await withServer(closeAndRefund, (data) => unpack("saved_before_periods", data));
 await withServer(correctAndRestart, (data) => unpack("saved_before_corrections", data));
 await withServer(removeAnOwner, (data) => unpack("saved_before_team_log", data));
+await withServer(readAdjustments, (data) => unpack("saved_with_adjustments", data));
