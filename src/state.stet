@@ -1,5 +1,6 @@
 // What the server saves. rules.stet says how it may change.
 part rules
+part rules/team, rules/tasks, rules/order, rules/turns, rules/accounts, rules/periods, rules/log
 
 import server/members
 import server/saved_state { Tx }
