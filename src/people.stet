@@ -12,7 +12,7 @@ import ../share/roles { Role }
 import ./account { UserName }
 import ./account_mail
 import ./promises { ended_invitations, left_board_alone, logged, logged_change }
-import ./state { database, Sender, State, TeamChange }
+import ./state { database, Invitation, State, TeamChange }
 
 const gone = "They're no longer on the team."
 
@@ -56,25 +56,30 @@ export query list(staff: Staff) -> List<Person> {
 }
 
 fn inviter_of(db: State, id: Str) -> Text {
-  db.invitations.get(id).map(sender => account.name_of(db, sender.id)) else ""
+  db.invitations.get(id).map(invitation => account.name_of(db, invitation.sender_id)) else ""
 }
 
 // Adds a member, and mails them a link. Until they've used it, inviting them again sends a new one.
 // Checking the mail settings needs a port, which a transaction can't use. So this returns `After`,
-// and Invitation's `save` is the transaction.
-export mutation invite(_: Staff, name: UserName, email: Text, role: Role) -> After<Invitation, ()> {
+// and InviteRequest's `save` is the transaction.
+export mutation invite(
+  _: Staff,
+  name: UserName,
+  email: Text,
+  role: Role,
+) -> After<InviteRequest, ()> {
   account_mail.check_can_send()
-  After(Invitation { name, email, role })
+  After(InviteRequest { name, email, role })
 }
 
-data Invitation { name: UserName, email: Text, role: Role }
+data InviteRequest { name: UserName, email: Text, role: Role }
 
-Invitation is backend.Change {
+InviteRequest is backend.Change {
   fn save(self, staff: Staff, edit db: State, edit tx: Tx) {
     claim left_board_alone(old db, db)
     claim if succeeds {
       any password_reset.invite(_, _, _, _) returned invitee {
-        db.invitations.row(invitee.id)?.id == tx.user_id
+        db.invitations.row(invitee.id)?.sender_id == tx.user_id
           and db.invitations.differs_only_at((old db).invitations, invitee.id)
           and tx.members.new_roles().last() == members.NewRole { id: invitee.id, role: @role.rank }
       }
@@ -102,8 +107,8 @@ Invitation is backend.Change {
     }
 
     db.names.put(member.id, @name)
-    db.invitations.put(member.id, Sender { id: tx.user_id })
-    db.record(tx, none, :team_changed(member.id, @name, change))
+    db.invitations.put(member.id, Invitation { sender_id: tx.user_id })
+    db.record_team_change(tx, member.id, change)
   }
 }
 

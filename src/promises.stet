@@ -118,6 +118,6 @@ pub spec fn ended_invitations(before: State, after: State, sender_id: Str) -> Bo
   every invitee_id: Text {
     was = before.invitations.row(invitee_id)
     after.invitations.row(invitee_id)
-      == (if was?.id == sender_id and was?.is_accepted == false { none } else { was })
+      == (if was?.sender_id == sender_id and was?.is_accepted == false { none } else { was })
   }
 }

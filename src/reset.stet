@@ -14,6 +14,6 @@ export mutation send_link(edit session: Session, email: Text) by anyone {
 export mutation set_password(edit session: Session, code: Text, password: Password) by anyone {
   backend_password_reset.finish(session, code, password, database, (draft, _) => {
     // Whoever has accepted stays, whatever becomes of the owner who invited them.
-    _ = draft.state.invitations.update(draft.tx.user_id, sender => { sender.is_accepted = true })
+    _ = draft.state.invitations.update(draft.tx.user_id, it => { it.is_accepted = true })
   })
 }

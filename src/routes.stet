@@ -35,8 +35,8 @@ pub fn add(edit router: backend.Router) {
 
   // These log what they do, keep track of who sent each invitation, and end those of an owner who
   // is removed.
-  claim never uses password_reset.invite except [people.Invitation.save]
-  claim never uses members.set_role except [people.Invitation.save, people.set_role]
+  claim never uses password_reset.invite except [people.InviteRequest.save]
+  claim never uses members.set_role except [people.InviteRequest.save, people.set_role]
   claim never uses members.disable except [people.set_disabled]
   claim never uses members.enable except [people.set_disabled]
   claim never uses members.withdraw_invitation except [

@@ -54,13 +54,14 @@ pub EntryIndexes is store.Indexes<Int, Entry> {
   }
 }
 
-// Who sent an invitation last. The index has just those that haven't been accepted.
-pub data Sender { id: Text, is_accepted: Bool = false }
-pub data SenderIndexes { sender: store.Index<Text> }
+// `sender_id` is whoever sent it last. The index has just those that haven't been accepted.
+pub data Invitation { sender_id: Text, is_accepted: Bool = false }
+pub Invitation is store.Row { sender_id as "id" }  // the name that it was first saved under
+pub data InvitationIndexes { sender: store.Index<Text> }
 
-pub SenderIndexes is store.Indexes<Text, Sender> {
-  fn add_keys(edit self, _invitee_id: Text, sender: Sender) {
-    if not sender.is_accepted { @sender.add(sender.id) }
+pub InvitationIndexes is store.Indexes<Text, Invitation> {
+  fn add_keys(edit self, _invitee_id: Text, invitation: Invitation) {
+    if not invitation.is_accepted { @sender.add(invitation.sender_id) }
   }
 }
 
@@ -70,7 +71,7 @@ pub type State {
   pub names: store.Table<Text, UserName> = store.Table(),
 
   // By the invitee's id. README.md says which of an earlier build's invitations have no row.
-  pub invitations: store.Table<Text, Sender, store.InMemory, SenderIndexes> = store.Table(),
+  pub invitations: store.Table<Text, Invitation, store.InMemory, InvitationIndexes> = store.Table(),
 
   // By number. Those count from 1 in the order that tasks were added, so the lowest is the oldest.
   pub tasks: store.Table<Int, Task, store.InMemory, TaskIndexes> = store.Table(),
@@ -177,7 +178,8 @@ pub fn State.record(edit self, tx: Tx, task_number: Int?, take event: Event) {
   @log.insert(@next_entry_number(), Entry { at: tx.now, actor_id: tx.user_id, task_number, event })
 }
 
-// Call this before changing or removing their name, since the entry keeps the one that they have.
+// The entry keeps the name that its subject has now. So call this after an invitation has named
+// them, and before a renaming or a withdrawal.
 pub fn State.record_team_change(edit self, tx: Tx, subject_id: Text, take change: TeamChange) {
   @record(tx, none, :team_changed(subject_id, @names.get(subject_id) else "", change))
 }

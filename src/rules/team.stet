@@ -12,12 +12,12 @@ fn only_owner_renames(before: State, after: State, edit tx: Tx) {
 
 // Only its invitee accepts an invitation, and that leaves its sender on record.
 fn invitation_belongs_to_sender(before: State, after: State, edit tx: Tx) {
-  holds = after.invitations.all_changes(before.invitations, (invitee_id, was, new_sender) => {
-    sender = new_sender else return is_owner(tx)
-    if sender.is_accepted {
-      invitee_id == tx.user_id and was?.id == sender.id
+  holds = after.invitations.all_changes(before.invitations, (invitee_id, was, new_invitation) => {
+    invitation = new_invitation else return is_owner(tx)
+    if invitation.is_accepted {
+      invitee_id == tx.user_id and was?.sender_id == invitation.sender_id
     } else {
-      is_owner(tx) and sender.id == tx.user_id
+      is_owner(tx) and invitation.sender_id == tx.user_id
     }
   })
 
@@ -27,8 +27,8 @@ fn invitation_belongs_to_sender(before: State, after: State, edit tx: Tx) {
 
 fn team_change_is_logged(before: State, after: State, edit tx: Tx) {
   event = new_entry(before, after)?.event
-  holds = after.invitations.all_changes(before.invitations, (id, _, sender) => {
-    sender?.is_accepted != false or is_invitation_of(id, event, after)
+  holds = after.invitations.all_changes(before.invitations, (id, _, invitation) => {
+    invitation?.is_accepted != false or is_invitation_of(id, event, after)
   })
     and after.names.all_changes(before.names, (id, old_name, new_name) => {
       name = new_name else return true

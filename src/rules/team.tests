@@ -12,7 +12,7 @@ test "only the owner renames people" {
 
 fn invite_cy(edit db: State) {
   db.names.put("cy", "Cy")
-  db.invitations.put("cy", Sender { id: "pat" })
+  db.invitations.put("cy", Invitation { sender_id: "pat" })
 }
 
 test "an invitation belongs to the owner who sent it" {
@@ -22,8 +22,9 @@ test "an invitation belongs to the owner who sent it" {
     db.record(tx, none, :team_changed("cy", "Cy", :invited(:observer)))
   }) is none
 
-  expect broken_by(each("pat", "ann"), (db, _) => db.invitations.put("cy", Sender { id: "ann" }))
-    == rule
+  expect broken_by(each("pat", "ann"), (db, _) => db.invitations.put("cy", Invitation {
+    sender_id: "ann",
+  })) == rule
 
   var before = sample()
   invite_cy(edit before)
@@ -32,7 +33,7 @@ test "an invitation belongs to the owner who sent it" {
   for (user_id, sender_id, is_kept) in [
     ("cy", "pat", true), ("cy", "ann", false), ("pat", "pat", false),
   ] {
-    accepted = Sender { id: sender_id, is_accepted: true }
+    accepted = Invitation { sender_id, is_accepted: true }
     broken = broken_from(before, user_id, (db, _) => db.invitations.put("cy", accepted))
     expect if is_kept { broken is none } else { broken == rule }
   }
@@ -41,7 +42,8 @@ test "an invitation belongs to the owner who sent it" {
 test "every invitation and renaming is logged" {
   rule = "every invitation and renaming is logged"
   expect broken_by("pat", (db, _) => db.names.put(each("ann", "cy"), "Cy")) == rule
-  expect broken_by("pat", (db, _) => db.invitations.put("cy", Sender { id: "pat" })) == rule
+  expect broken_by("pat", (db, _) => db.invitations.put("cy", Invitation { sender_id: "pat" }))
+    == rule
   wrong: List<Event> = [
     :team_changed("bo", "Cy", :invited(:observer)),
     :team_changed("cy", "Bo", :invited(:observer)),
