@@ -1,6 +1,7 @@
 // A period's accounts. Each task that's taken is charged to its own kind, and every kind earns its
 // share of that task's points. A kind is owed what it has earned and not yet spent, on top of what
 // earlier periods have left it.
+import bytes { Bytes }
 import json { Json }
 import ./work { Kind, Points }
 
@@ -40,13 +41,13 @@ pub fn Amounts.get(self, kind: Kind) -> Int {
 
 pub fn Amounts.total(self) -> Int { @legal + @service + @upkeep }
 
-// `earned` and `spent_points` count only the period's own tasks. `refunds` is for earlier periods'
-// tasks that were handed back or corrected in this one.
+// `earned` and `spent_points` count only the period's own tasks. `adjustments` is for earlier
+// periods' tasks that were handed back or corrected in this one.
 pub data Account {
   earned: Hundredths = 0,
   spent_points: Int = 0,
   brought_forward: Hundredths = 0,
-  refunds: Hundredths = 0,
+  adjustments: Hundredths = 0,
 }
 
 pub data Ledger {
@@ -58,8 +59,11 @@ pub data Ledger {
 // These are saved, and the whole team may see every part of them.
 pub Shares is Json
 pub Amounts is Json
-pub Account is Json
 pub Ledger is Json
+
+// Saved data and replies still call adjustments by their first name.
+pub Account is Json { adjustments as "refunds" }
+pub Account is Bytes { adjustments as "refunds" }
 
 // The accounts of a period that has just begun.
 pub fn Ledger.bringing_forward(carried: Amounts) -> Ledger {
@@ -83,7 +87,7 @@ pub fn Ledger.account(self, kind: Kind) -> Account {
 // How far a kind is short of its share. It's negative for one that's ahead.
 pub fn Ledger.owed(self, kind: Kind) -> Hundredths {
   account = @account(kind)
-  account.brought_forward + account.earned - 100 * account.spent_points + account.refunds
+  account.brought_forward + account.earned - 100 * account.spent_points + account.adjustments
 }
 
 pub fn Ledger.total_points(self) -> Int {
@@ -114,8 +118,8 @@ pub fn Ledger.refunded(self, charge: Charge) -> Ledger {
 // Reverses the whole charge for a task of a closed period.
 pub fn Ledger.refunded_after_close(self, charge: Charge) -> Ledger {
   claim every kind: Kind {
-    result.account(kind).refunds
-      == @account(kind).refunds
+    result.account(kind).adjustments
+      == @account(kind).adjustments
         - charge.points * charge.shares.percent(kind)
         + (if kind == charge.kind { charge.points * 100 } else { 0 })
   }
@@ -166,9 +170,9 @@ fn Ledger.posted(self, kind: Kind, points: Int, shares: Shares) -> Ledger {
 fn Ledger.posted_after_close(self, kind: Kind, points: Int, shares: Shares) -> Ledger {
   change = Ledger {}.posted(kind, points, shares)
   Ledger {
-    legal: Account { ..@legal, refunds: @legal.refunds + change.owed(:legal) },
-    service: Account { ..@service, refunds: @service.refunds + change.owed(:service) },
-    upkeep: Account { ..@upkeep, refunds: @upkeep.refunds + change.owed(:upkeep) },
+    legal: Account { ..@legal, adjustments: @legal.adjustments + change.owed(:legal) },
+    service: Account { ..@service, adjustments: @service.adjustments + change.owed(:service) },
+    upkeep: Account { ..@upkeep, adjustments: @upkeep.adjustments + change.owed(:upkeep) },
   }
 }
 

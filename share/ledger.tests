@@ -18,9 +18,9 @@ test "a correction moves what's due and taken by the difference" {
 
 test "a correction after a close moves only the balances" {
   expect Ledger {}.corrected_after_close(search, 13) == Ledger {
-    legal: Account { refunds: 300 },
-    service: Account { refunds: -600 },
-    upkeep: Account { refunds: 300 },
+    legal: Account { adjustments: 300 },
+    service: Account { adjustments: -600 },
+    upkeep: Account { adjustments: 300 },
   }
 
   expect Kind.all.map(kind => Ledger {}.corrected_after_close(search, 1).owed(kind))
@@ -30,7 +30,7 @@ test "a correction after a close moves only the balances" {
 test "a refund after a close moves the balances, but not the period's own due and taken" {
   accounts = Ledger.bringing_forward(Amounts { legal: -630, upkeep: 630 })
     .refunded_after_close(Charge { ..search, kind: :legal, points: 21 })
-  expect Kind.all.map(kind => accounts.account(kind).refunds) == [1470, -840, -630]
+  expect Kind.all.map(kind => accounts.account(kind).adjustments) == [1470, -840, -630]
   expect Kind.all.map(kind => accounts.owed(kind)) == [840, -840, 0]
   expect accounts.total_points() == 0 and accounts.legal.earned == 0
 }

@@ -35,9 +35,9 @@ data ModelTurn {
 }
 
 // One kind's line in a period's table, in hundredths of a point.
-data ModelLine { brought: Int, due: Int, taken: Int, urgent: Int, refunds: Int }
+data ModelLine { brought: Int, due: Int, taken: Int, urgent: Int, adjustments: Int }
 
-fn ModelLine.balance(self) -> Int { @brought + @due - @taken + @refunds }
+fn ModelLine.balance(self) -> Int { @brought + @due - @taken + @adjustments }
 
 data ModelPeriod { lines: List<ModelLine>, percents: [Int; 3], carried: [Int; 3] }
 
@@ -48,7 +48,7 @@ data Model {
   turns: List<ModelTurn> = [],
   percents: [Int; 3] = [30, 40, 30],
   closed: List<ModelPeriod> = [],
-  refunds: [Int; 3] = [0, 0, 0],  // in the open period
+  adjustments: [Int; 3] = [0, 0, 0],  // in the open period
 }
 
 fn Model.open_period(self) -> Int { @closed.size + 1 }
@@ -61,7 +61,7 @@ fn Model.line_for(self, kind: Kind, turns: [ModelTurn]) -> ModelLine {
     due: turns.sum(turn => @tasks[turn.number - 1].points * turn.percents[Int(kind)]),
     taken: own.sum(task => 100 * task.points),
     urgent: own.filter(task => @pushes.has(task.number)).sum(task => 100 * task.points),
-    refunds: 0,
+    adjustments: 0,
   }
 }
 
@@ -69,7 +69,7 @@ fn Model.open_line(self, kind: Kind) -> ModelLine {
   ModelLine {
     ..@line_for(kind, @turns.filter(turn => turn.period == @open_period())),
     brought: @closed.last().map(period => period.carried[Int(kind)]) else 0,
-    refunds: @refunds[Int(kind)],
+    adjustments: @adjustments[Int(kind)],
   }
 }
 
@@ -90,7 +90,7 @@ fn Model.close(edit self, chosen: [Int; 3]) {
   }
 
   @closed.push(ModelPeriod { lines, percents: @percents, carried })
-  @refunds = [0, 0, 0]
+  @adjustments = [0, 0, 0]
 }
 
 fn Model.next(self) -> Int? {
@@ -158,9 +158,9 @@ fn Model.resize(edit self, actor: Actor, number: Int, points: Int) {
 // The open period's due and taken are added up afresh, so only a closed period's task needs more.
 fn Model.correct(edit self, number: Int, points: Int) {
   late = @turns.filter(turn => turn.number == number and turn.period != @open_period())
-  for kind in Kind.all { @refunds[Int(kind)] -= @line_for(kind, late).balance() }
+  for kind in Kind.all { @adjustments[Int(kind)] -= @line_for(kind, late).balance() }
   @resize(:owner, number, points)
-  for kind in Kind.all { @refunds[Int(kind)] += @line_for(kind, late).balance() }
+  for kind in Kind.all { @adjustments[Int(kind)] += @line_for(kind, late).balance() }
 }
 
 fn Model.make(edit self, actor: Actor, move: Move, number: Int) {
@@ -176,7 +176,7 @@ fn Model.make(edit self, actor: Actor, move: Move, number: Int) {
     :hand_back => {
       task.status = :waiting
       late = @turns.filter(turn => turn.number == number and turn.period != @open_period())
-      for kind in Kind.all { @refunds[Int(kind)] -= @line_for(kind, late).balance() }
+      for kind in Kind.all { @adjustments[Int(kind)] -= @line_for(kind, late).balance() }
       @turns.retain(turn => turn.number != number)
     }
     :correct => @correct(number, if task.points == 13 { 5 } else { 13 })  // as `is_accepted` asks
@@ -434,7 +434,7 @@ fn lines_of(figures: Figures) -> List<ModelLine> {
       due: account.earned,
       taken: 100 * account.spent_points,
       urgent: 100 * figures.urgent_points.get(kind),
-      refunds: account.refunds,
+      adjustments: account.adjustments,
     }
   })
 }

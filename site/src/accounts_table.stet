@@ -17,7 +17,7 @@ data AccountRow {
   due: Hundredths,
   taken: Int,
   urgent: Int,
-  refunds: Hundredths,
+  adjustments: Hundredths,
   owed: Hundredths,
   written_off: Hundredths = 0,
   carried: Hundredths = 0,
@@ -34,7 +34,7 @@ fn row_for(accounts: Ledger, urgent_points: Amounts, shares: Shares, kind: Kind)
     due: account.earned,
     taken: account.spent_points,
     urgent: urgent_points.get(kind),
-    refunds: account.refunds,
+    adjustments: account.adjustments,
     owed: accounts.owed(kind),
   }
 }
@@ -47,7 +47,7 @@ fn period_columns(share_label: Str) -> List<Column> {
     data_table.column("due", "Due"),
     data_table.column("taken", "Taken"),
     data_table.column("urgent", "Of that, urgent"),
-    data_table.column("refunds", "Adjustments"),
+    data_table.column("adjustments", "Adjustments"),
     data_table.column("owed", "Balance"),
   ]
 }
@@ -99,7 +99,7 @@ view AccountsTable(rows: List<AccountRow>, columns: List<Column>) {
         "share" => "{row.share}%"
         "brought_forward" => "{words.signed(row.brought_forward)}"
         "due" => "{words.decimal(row.due)}"
-        "refunds" => "{words.signed(row.refunds)}"
+        "adjustments" => "{words.signed(row.adjustments)}"
         "owed" => <strong>{words.standing(row.owed)}</strong>
         "written_off" => "{words.signed(row.written_off)}"
         "carried" => "{words.signed(row.carried)}"

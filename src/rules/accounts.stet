@@ -15,7 +15,9 @@ fn only_owner_adjusts(before: State, after: State, edit tx: Tx) {
 }
 
 fn makes_no_adjustment(before: State, after: State) -> Bool {
-  Kind.all.all(kind => after.ledger.account(kind).refunds == before.ledger.account(kind).refunds)
+  Kind.all.all(
+    kind => after.ledger.account(kind).adjustments == before.ledger.account(kind).adjustments
+  )
     and after.tasks.all_changes(before.tasks, (_, old_task, new_task) => {
       turn = old_task?.turn() else return true
       turn.period == before.open_period() or new_task?.turn() is not none

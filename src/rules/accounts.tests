@@ -60,8 +60,8 @@ fn pad(edit account: Account) {
 
 test "a balance is what all the tasks left, less what closes wrote off" {
   expect broken_by("pat", (db, _) => {
-    db.ledger.legal.refunds -= 1
-    db.ledger.upkeep.refunds += 1
+    db.ledger.legal.adjustments -= 1
+    db.ledger.upkeep.adjustments += 1
   }) == "a balance is what all the tasks left, less what closes wrote off"
 }
 

@@ -84,7 +84,7 @@ export async function withServer(run, prepare = () => {}) {
 
 export const kinds = ["legal", "service", "upkeep"];
 
-// In hundredths of a point.
+// In hundredths of a point. A reply calls an account's adjustments `refunds`.
 export function balance(account) {
   return account.brought_forward + account.earned - 100 * account.spent_points + account.refunds;
 }
