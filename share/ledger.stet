@@ -24,6 +24,17 @@ pub type Hundredths = Int
 // One task's entry in the accounts, with the shares that held when it was taken.
 pub data Charge { kind: Kind, points: Points, shares: Shares }
 
+// The points by which a charge changes, when its task is handed back or corrected.
+pub data Difference { kind: Kind, points: Int, shares: Shares }
+
+pub fn Charge.refund(self) -> Difference {
+  Difference { kind: @kind, points: -@points, shares: @shares }
+}
+
+pub fn Charge.correction(self, new_size: Points) -> Difference {
+  Difference { kind: @kind, points: new_size - @points, shares: @shares }
+}
+
 // A number for each kind.
 pub data Amounts { legal: Int = 0, service: Int = 0, upkeep: Int = 0 }
 
@@ -110,53 +121,58 @@ pub fn Ledger.charged(self, charge: Charge) -> Ledger {
   @posted(charge.kind, charge.points, charge.shares)
 }
 
-// Removes one of this period's own tasks.
-pub fn Ledger.refunded(self, charge: Charge) -> Ledger {
-  @posted(charge.kind, -charge.points, charge.shares)
+// For one of this period's own tasks. It changes what's due and taken.
+pub fn Ledger.amended(self, difference: Difference) -> Ledger {
+  @posted(difference.kind, difference.points, difference.shares)
 }
 
-// Reverses the whole charge for a task of a closed period.
-pub fn Ledger.refunded_after_close(self, charge: Charge) -> Ledger {
+// For a task of a closed period. It moves the balances as far, but not what's due or taken.
+pub fn Ledger.adjusted(self, difference: Difference) -> Ledger {
   claim every kind: Kind {
     result.account(kind).adjustments
       == @account(kind).adjustments
-        - charge.points * charge.shares.percent(kind)
-        + (if kind == charge.kind { charge.points * 100 } else { 0 })
+        + difference.points * difference.shares.percent(kind)
+        - (if kind == difference.kind { difference.points * 100 } else { 0 })
   }
 
-  @posted_after_close(charge.kind, -charge.points, charge.shares)
-}
-
-// Gives one of this period's own tasks a new size. `charge` has the size that it had.
-pub fn Ledger.corrected(self, charge: Charge, points: Points) -> Ledger {
-  @posted(charge.kind, points - charge.points, charge.shares)
-}
-
-// The same for a task of a closed period. It moves the balances, but not what's due or taken.
-pub fn Ledger.corrected_after_close(self, charge: Charge, points: Points) -> Ledger {
-  @posted_after_close(charge.kind, points - charge.points, charge.shares)
+  change = Ledger {}.amended(difference)
+  Ledger {
+    legal: Account { ..@legal, adjustments: @legal.adjustments + change.owed(:legal) },
+    service: Account { ..@service, adjustments: @service.adjustments + change.owed(:service) },
+    upkeep: Account { ..@upkeep, adjustments: @upkeep.adjustments + change.owed(:upkeep) },
+  }
 }
 
 // Nobody can move the accounts by taking a task and handing it back.
 pub proof fn refund_undoes_charge(ledger: Ledger, charge: Charge) {
-  claim ledger.charged(charge).refunded(charge) == ledger
+  claim ledger.charged(charge).amended(charge.refund()) == ledger
 }
 
 // Nor by correcting a size and then correcting it back.
 pub proof fn correcting_back_undoes_correction(ledger: Ledger, charge: Charge, points: Points) {
-  spec resized = Charge { ..charge, points }
-  claim ledger.corrected(charge, points).corrected(resized, charge.points) == ledger
-  claim ledger.corrected_after_close(charge, points).corrected_after_close(resized, charge.points)
-    == ledger
+  spec back = Charge { ..charge, points }.correction(charge.points)
+  claim ledger.amended(charge.correction(points)).amended(back) == ledger
+  claim ledger.adjusted(charge.correction(points)).adjusted(back) == ledger
 }
 
 // A refund after a correction leaves the accounts as a refund without it would have. So it does
 // after any number of them.
 pub proof fn refund_undoes_correction(ledger: Ledger, charge: Charge, points: Points) {
   spec resized = Charge { ..charge, points }
-  claim ledger.corrected(charge, points).refunded(resized) == ledger.refunded(charge)
-  claim ledger.corrected_after_close(charge, points).refunded_after_close(resized)
-    == ledger.refunded_after_close(charge)
+  claim ledger.amended(charge.correction(points)).amended(resized.refund())
+    == ledger.amended(charge.refund())
+  claim ledger.adjusted(charge.correction(points)).adjusted(resized.refund())
+    == ledger.adjusted(charge.refund())
+}
+
+// A close doesn't make a refund any smaller.
+pub proof fn adjustment_refunds_whole_charge(ledger: Ledger, charge: Charge) {
+  claim every kind: Kind {
+    ledger.adjusted(charge.refund()).account(kind).adjustments
+      == ledger.account(kind).adjustments
+        - charge.points * charge.shares.percent(kind)
+        + (if kind == charge.kind { charge.points * 100 } else { 0 })
+  }
 }
 
 fn Ledger.posted(self, kind: Kind, points: Int, shares: Shares) -> Ledger {
@@ -164,15 +180,6 @@ fn Ledger.posted(self, kind: Kind, points: Int, shares: Shares) -> Ledger {
     legal: @legal.posted(points, shares.legal, is_own: kind is :legal),
     service: @service.posted(points, shares.service, is_own: kind is :service),
     upkeep: @upkeep.posted(points, shares.upkeep, is_own: kind is :upkeep),
-  }
-}
-
-fn Ledger.posted_after_close(self, kind: Kind, points: Int, shares: Shares) -> Ledger {
-  change = Ledger {}.posted(kind, points, shares)
-  Ledger {
-    legal: Account { ..@legal, adjustments: @legal.adjustments + change.owed(:legal) },
-    service: Account { ..@service, adjustments: @service.adjustments + change.owed(:service) },
-    upkeep: Account { ..@upkeep, adjustments: @upkeep.adjustments + change.owed(:upkeep) },
   }
 }
 

@@ -1,10 +1,10 @@
 // A task as the page gets it.
 import calls { Seen }
 import server/backend { Tx, User }
-import ../share/ledger { Charge, Ledger }
 import ../share/work { Details, Lock, Status }
 import ./access { Move }
 import ./account
+import ./adjustments { ClosedTurn }
 import ./saved_task { Task }
 import ./state { State }
 
@@ -14,10 +14,6 @@ import ./state { State }
 pub data Summary { number: Int, details: Details, status: Status, turn: Int?, revision: Int }
 
 pub data Stamp { name: Text, at: Moment, is_me: Bool }
-
-// A task's turn in a period that has closed, and the open period's accounts, which would be
-// adjusted if it were corrected or handed back.
-pub data ClosedTurn { period_name: Text, charge: Charge, accounts: Ledger }
 
 pub data Card {
   summary: Summary,
@@ -35,15 +31,6 @@ pub fn seen_task(db: State, tx: Tx, seen: Seen<Summary>, move: Move) -> (Int, Ta
   task = access.task_to(move, db, tx, number)
   seen.check_unchanged(summary_of(number, task))
   (number, task)
-}
-
-// A close isn't a change to a task, so a Summary can't tell whether its screen had shown one.
-pub fn check_warned(db: State, task: Task, was_warned: Bool) {
-  if db.is_in_closed_period(task) and not was_warned {
-    fail calls.invalid(
-      "This task's period has just closed, so nothing changed. Check the balances, and try again."
-    )
-  }
 }
 
 fn summary_of(number: Int, task: Task) -> Summary {
@@ -64,18 +51,12 @@ pub fn card_of(db: State, user: User, number: Int, task: Task) -> Card {
     taken: task.turn().map(turn => stamp(db, user, turn.developer_id, turn.at)),
     urgent_reason: task.urgency?.reason,
     locks: if moves.has(:revise) { access.locks(db, user, number, task) } else { [] },
-    closed_turn: if moves.has(:correct) { closed_turn_of(db, user, task) } else { none },
+    closed_turn: if moves.has(:correct) {
+      adjustments.closed_turn_of(db, user, task)
+    } else {
+      none
+    },
     moves,
-  }
-}
-
-fn closed_turn_of(db: State, user: User, task: Task) -> ClosedTurn? {
-  if not db.is_in_closed_period(task) { return none }
-  period = access.closed_period(db, user, try task.turn()?.period)
-  ClosedTurn {
-    period_name: period.name,
-    charge: try task.charge(),
-    accounts: access.open_accounts(db, user),
   }
 }
 

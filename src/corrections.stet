@@ -2,13 +2,13 @@
 import calls { Seen }
 import server/backend { Tx }
 import ../share/work { Details, Kind, Points, Reason }
-import ./cards { Summary, check_warned, seen_task }
-import ./promises { is_no_surprise, is_valid, saved }
+import ./adjustments
+import ./cards { Summary, seen_task }
+import ./promises { is_valid, saved, was_warned_of_any_adjustment }
 import ./saved_task { Task }
 import ./state { State }
 
 // The task's kind is charged or refunded the difference, under the shares at which it was taken.
-// `was_warned` says that the form named the task's closed period.
 export mutation correct_size(
   edit db: State,
   edit tx: Tx,
@@ -19,7 +19,7 @@ export mutation correct_size(
 ) {
   claim succeeds
     == (is_valid(:correct, old db, tx, seen.value)
-      and is_no_surprise(old db, seen.value.number, was_warned)
+      and was_warned_of_any_adjustment(old db, seen.value.number, was_warned)
       and points != seen.value.details.points)
   claim if succeeds {
     (old db).tasks.row(seen.value.number) is some(was)
@@ -45,18 +45,13 @@ export mutation correct_size(
   }
 
   (number, task) = seen_task(db, tx, seen, :correct)
-  check_warned(db, task, was_warned)
+  charge = task.charge() else panic("it has been taken")
+  accounts = adjustments.ledger_after(db, task, charge.correction(points), was_warned)
   if points == task.details.points {
     fail calls.invalid("That's the size that it has. Choose another.", field: "points")
   }
 
-  charge = task.charge() else panic("it has been taken")
-  db.ledger = if db.is_in_closed_period(task) {
-    db.ledger.corrected_after_close(charge, points)
-  } else {
-    db.ledger.corrected(charge, points)
-  }
-
+  db.ledger = accounts
   resized = Task { ..task, details: Details { ..task.details, points }, was_resized_by_owner: true }
   db.save_task(tx, number, resized, :corrected(charge, points, reason))
 }

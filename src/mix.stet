@@ -18,7 +18,7 @@ pub data Week { monday: time.Date, points: List<Int> }
 // `ledger` counts each task that's now taken, whichever period it's in.
 pub data AllTime { ledger: Ledger, urgent_points: Amounts, written_off: Amounts }
 
-// Something that moved the balances. A refund or a correction is for a closed period's task.
+// Something that moved the balances. A refund or a correction here is always an adjustment.
 pub type Step =
   | turn(Charge)
   | refund(Charge)
@@ -122,8 +122,8 @@ fn balances_through(steps: [Step]) -> List<Ledger> {
   for place, step in steps {
     balances.push(match step {
       :turn(charge) => balances[place].charged(charge)
-      :refund(charge) => balances[place].refunded_after_close(charge)
-      :correction(was, points) => balances[place].corrected_after_close(was, points)
+      :refund(charge) => balances[place].adjusted(charge.refund())
+      :correction(was, points) => balances[place].adjusted(was.correction(points))
       :close(_, carried) => Ledger.bringing_forward(carried)
     })
   }

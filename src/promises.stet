@@ -1,8 +1,8 @@
 // The terms in which each mutation claims that it accepts just the valid requests, and does what
 // they ask. rules.stet can't say that, since a server that refused everything would keep its rules.
 //
-// These follow NOTES.md and read the saved fields. Don't have them call access.stet or cards.stet,
-// or a mistake there would change the claims too.
+// These follow NOTES.md and read the saved fields. Don't have them call access.stet, cards.stet or
+// adjustments.stet, or a mistake there would change the claims too.
 import server/backend { Tx }
 import ../share/ledger { Amounts }
 import ../share/roles { Role }
@@ -56,7 +56,7 @@ spec fn is_latest(db: State, turn: Turn) -> Bool {
 }
 
 // If this task's period has closed, the caller was told so before they confirmed.
-pub spec fn is_no_surprise(db: State, number: Int, was_warned: Bool) -> Bool {
+pub spec fn was_warned_of_any_adjustment(db: State, number: Int, was_warned: Bool) -> Bool {
   was_warned or db.tasks.row(number)?.turn()?.period == db.periods.size() + 1
 }
 

@@ -53,7 +53,10 @@ fn broken_by_saving(user_id: Str, number: Int, task: Task) -> Text? {
 }
 
 fn save_with_accounts(edit db: State, tx: Tx, number: Int, task: Task) {
-  if db.tasks.get(number)?.charge() is some(charge) { db.ledger = db.ledger.refunded(charge) }
+  if db.tasks.get(number)?.charge() is some(charge) {
+    db.ledger = db.ledger.amended(charge.refund())
+  }
+
   if task.charge() is some(charge) { db.ledger = db.ledger.charged(charge) }
   event: Event = if task.urgency is none { :added(patch) } else { :pushed_ahead("Now") }
   db.save_task(tx, number, task, event)

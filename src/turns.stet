@@ -5,8 +5,9 @@ import ../share/ledger { Charge }
 import ../share/roles { Role }
 import ../share/work { Details }
 import ./access
-import ./cards { Summary, check_warned, seen_task }
-import ./promises { is_no_surprise, is_valid, saved }
+import ./adjustments
+import ./cards { Summary, seen_task }
+import ./promises { is_valid, saved, was_warned_of_any_adjustment }
 import ./saved_task { Task, Turn }
 import ./state { State }
 
@@ -118,8 +119,7 @@ export mutation reopen(edit db: State, edit tx: Tx, seen: Seen<Summary>) {
   db.save_task(tx, number, Task { ..task, stage: :reopened(turn) }, :reopened)
 }
 
-// The task keeps its number and any urgency, and so its place in the queue. `was_warned` says
-// that the question named the task's closed period.
+// The task keeps its number and any urgency, and so its place in the queue.
 export mutation hand_back(
   edit db: State,
   edit tx: Tx,
@@ -128,7 +128,7 @@ export mutation hand_back(
 ) {
   claim succeeds
     == (is_valid(:hand_back, old db, tx, seen.value)
-      and is_no_surprise(old db, seen.value.number, was_warned))
+      and was_warned_of_any_adjustment(old db, seen.value.number, was_warned))
   claim if succeeds {
     (old db).tasks.row(seen.value.number) is some(was)
       and was.charge() is some(refund)
@@ -142,13 +142,7 @@ export mutation hand_back(
   }
 
   (number, task) = seen_task(db, tx, seen, :hand_back)
-  check_warned(db, task, was_warned)
   charge = task.charge() else panic("it's in progress")
-  db.ledger = if db.is_in_closed_period(task) {
-    db.ledger.refunded_after_close(charge)
-  } else {
-    db.ledger.refunded(charge)
-  }
-
+  db.ledger = adjustments.ledger_after(db, task, charge.refund(), was_warned)
   db.save_task(tx, number, Task { ..task, stage: :waiting }, :handed_back(charge))
 }

@@ -4,7 +4,7 @@ import extra/data_table
 import ../../share/ledger { Ledger }
 import ../../share/words
 import ../../share/work { Kind }
-import ../../src/cards { ClosedTurn }
+import ../../src/adjustments { ClosedTurn }
 import ./task_card { KindBadge }
 
 data BalanceRow { kind: Kind, now: Text, afterward: Text }

@@ -113,7 +113,7 @@ pub view HandBackDialog(card: Card, on.confirm, on.close) {
         "{words.points(@details.points)} back."
       </p>
       if card.closed_turn is some(turn) {
-        <CloseWarning turn={turn} outcome={turn.accounts.refunded_after_close(turn.charge)}/>
+        <CloseWarning turn={turn} outcome={turn.accounts.adjusted(turn.charge.refund())}/>
       }
       <footer>
         <button type="button" on.click={on.close()}>"Cancel"</button>
@@ -160,7 +160,7 @@ pub view CorrectSizeDialog(card: Card, on.close) {
         }
       </fieldset>
       if card.closed_turn is some(turn) {
-        outcome = @chosen.map(points => turn.accounts.corrected_after_close(turn.charge, points))
+        outcome = @chosen.map(points => turn.accounts.adjusted(turn.charge.correction(points)))
         <CloseWarning turn={turn} outcome={outcome}/>
       }
       <Field label="Why is it changing?" name="reason" required autocomplete="off"/>

@@ -19,7 +19,7 @@ test "only the owner makes an adjustment, or hands back a closed period's task" 
   charge = taken_by("bo").charge() else never
   (adjusts, hands_back) = each((true, true), (true, false), (false, true))
   expect broken_from(closed_sample(), "bo", (db, tx) => {
-    if adjusts { db.ledger = db.ledger.refunded_after_close(charge) }
+    if adjusts { db.ledger = db.ledger.adjusted(charge.refund()) }
     if hands_back { db.save_task(tx, 4, task_by("ann"), :handed_back(charge)) }
   }) == rule
 }
@@ -69,8 +69,8 @@ test "a closed period's task is refunded whole, and not out of the open period's
   charge = taken_by("bo").charge() else never
   accounts = closed_sample().ledger
   for (ledger, rule) in [
-    (accounts.refunded_after_close(charge), ""),
-    (accounts.refunded(charge), "the accounts are the sum of the tasks taken"),
+    (accounts.adjusted(charge.refund()), ""),
+    (accounts.amended(charge.refund()), "the accounts are the sum of the tasks taken"),
     (accounts, "a balance is what all the tasks left, less what closes wrote off"),
   ] {
     broken = broken_from(closed_sample(), "pat", (db, tx) => {
@@ -86,10 +86,10 @@ test "a correction is charged in full, and to due and taken only in the task's o
   (charge, is_closed) = (taken_by("bo").charge() else never, each(false, true))
   before = if is_closed { closed_sample() } else { sample() }
   for (ledger, is_kept) in [
-    (before.ledger.corrected(charge, 13), not is_closed),
-    (before.ledger.corrected_after_close(charge, 13), is_closed),
-    (before.ledger.corrected(charge, 8), false),
-    (before.ledger.corrected_after_close(charge, 8), false),
+    (before.ledger.amended(charge.correction(13)), not is_closed),
+    (before.ledger.adjusted(charge.correction(13)), is_closed),
+    (before.ledger.amended(charge.correction(8)), false),
+    (before.ledger.adjusted(charge.correction(8)), false),
     (before.ledger, false),
   ] {
     broken = broken_from(before, "pat", (db, tx) => {
