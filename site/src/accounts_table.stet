@@ -8,7 +8,7 @@ import ../../share/work { Kind }
 import ../../src/mix { AllTime }
 import ../../src/periods { Closed }
 import ../../src/state { Figures }
-import ./task_card { KindBadge }
+import ./badges { KindBadge }
 
 data AccountRow {
   kind: Kind,

@@ -5,7 +5,8 @@ import ../../share/work { Kind }
 import ../../src/account
 import ../../src/board { Board }
 import ./layout { Shell }
-import ./mix_bars { MixBars, open_since }
+import ./mix_bars { MixBars }
+import ./open_period { open_since }
 import ./shares_form { ChangeShares }
 import ./task_card { TaskCard }
 import ./up_next { UpNext }

@@ -10,8 +10,8 @@ import ../../share/words
 import ../../share/work { Kind, PeriodName }
 import ../../src/periods
 import ../../src/state { Figures }
+import ./badges { KindBadge }
 import ./layout { Field }
-import ./task_card { KindBadge }
 
 pub view ClosePeriod(figures: Figures) {
   var is_open = false

@@ -5,7 +5,7 @@ import ../../share/ledger { Ledger }
 import ../../share/words
 import ../../share/work { Kind }
 import ../../src/adjustments { ClosedTurn }
-import ./task_card { KindBadge }
+import ./badges { KindBadge }
 
 data BalanceRow { kind: Kind, now: Text, afterward: Text }
 

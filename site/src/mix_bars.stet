@@ -1,5 +1,4 @@
 // The chart of the agreed mix against the actual one.
-import locale
 import ../../share/ledger { Amounts, Ledger, Shares }
 import ../../share/percentages
 import ../../share/work { Kind }
@@ -60,9 +59,4 @@ pub view Legend() {
   <ul class="row legend">
     for kind in Kind.all { <li class={kind.name}>{kind.label}</li> }
   </ul>
-}
-
-pub fn open_since(began_at: Moment?) -> Text {
-  at = began_at else return "The first period is open, and nothing has happened in it yet."
-  "The open period began on {locale.date_time(at)}."
 }

@@ -9,7 +9,8 @@ import ../../src/periods
 import ./accounts_table { AllTimeAccounts, ClosedAccounts, OpenAccounts }
 import ./close_form { ClosePeriod }
 import ./history_charts { BalanceLines, WeeklyColumns }
-import ./mix_bars { MixBars, open_since }
+import ./mix_bars { MixBars }
+import ./open_period { open_since }
 import ./owed_bars { OwedBars }
 import ./period_picker { PeriodPicker }
 import ./shares_form { ChangeShares }

@@ -3,8 +3,8 @@ import locale
 import extra/data_table { FilterOption, Query }
 import ../../share/work { Kind, Status }
 import ../../src/register { Row }
+import ./badges { KindBadge, StatusBadge }
 import ./layout { Shell }
-import ./task_card { KindBadge, StatusBadge }
 
 fn columns() -> List<data_table.Column> {
   kinds = Kind.all.map(kind => FilterOption { value: kind.name, label: kind.label })

@@ -3,8 +3,8 @@ import avatar { Avatar }
 import icons { Icon }
 import widgets/relative_time { RelativeTime }
 import ../../share/words
-import ../../share/work { Kind, Status }
 import ../../src/cards { Card }
+import ./badges { KindBadge }
 import ./task_actions { TaskActions }
 
 // `turns_before` is how many tasks will be taken ahead of this one, if that's known.
@@ -42,16 +42,6 @@ pub view TaskCard(card: Card, turns_before: Int? = none) {
       </div>
     }
   </li>
-}
-
-pub view KindBadge(kind: Kind) {
-  <span class="badge kind-badge {kind.name}">{kind.short_label}</span>
-}
-
-pub view StatusBadge(status: Status) {
-  <span class="badge" class.primary={status is :in_progress} class.success={status is :done}>
-    {status.label}
-  </span>
 }
 
 pub view UrgentNote(reason: Str) {

@@ -3,9 +3,10 @@ import locale
 import ../../share/words
 import ../../src/account
 import ../../src/activity
+import ./badges { KindBadge, StatusBadge }
 import ./layout { Shell }
 import ./task_actions { TaskActions }
-import ./task_card { KindBadge, StatusBadge, UrgentNote }
+import ./task_card { UrgentNote }
 import ./timeline { Timeline }
 
 view TaskScreen(number: Int) at "/tasks/{number}" in Shell {

@@ -6,7 +6,8 @@ import ../../share/words
 import ../../src/access { Action }
 import ../../src/board { Board }
 import ../../src/turns
-import ./task_card { KindBadge, UrgentNote }
+import ./badges { KindBadge }
+import ./task_card { UrgentNote }
 import ./task_forms { NewTask }
 
 pub view UpNext(shown: Board, may: List<Action>) {
