@@ -101,6 +101,8 @@ pub fn Ledger.owed(self, kind: Kind) -> Hundredths {
   account.brought_forward + account.earned - 100 * account.spent_points + account.adjustments
 }
 
+pub fn Ledger.balances(self) -> Amounts { Amounts.by(kind => @owed(kind)) }
+
 pub fn Ledger.total_points(self) -> Int {
   @legal.spent_points + @service.spent_points + @upkeep.spent_points
 }

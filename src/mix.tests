@@ -394,6 +394,8 @@ test "a closed period stays as it was, while all time follows its task" with tes
     expect tab.texts(css("main")) == as_closed
     tab.click("All time")
     expect tab.is_visible("The team has taken 21 points of work so far.")
+    expect tab.texts(css("thead th"))
+      == ["Kind", "Share now", "Due", "Taken", "Of that, urgent", "Written off", "Balance"]
     expect tab.texts(css("tbody :is(th, td)")) == [
       "Legal", "50%", "10.5", "21", "21", "-8.4", "2.1 points ahead",
       "Service", "25%", "5.25", "0", "0", "+8.4", "3.15 points ahead",

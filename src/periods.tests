@@ -202,6 +202,7 @@ test "the form starts with all that's owed, and shows what a close will do" with
     log = mark_log(owner)
     tab = open_form(owner)
     expect tab.count(css("dialog input")) == 2 and tab.value(legal_field) == "3.9"
+    expect tab.texts(css("dialog thead th")) == ["Kind", "Balance", "Carried", "Written off"]
     expect outcome(tab) == ["+3.9 -2.8 -1.1", "+3.9 -2.8 -1.1", "0 0 0"]
     expect tab.is_visible("A close can't be undone.")
 

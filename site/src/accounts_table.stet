@@ -52,6 +52,17 @@ fn period_columns(share_label: Str) -> List<Column> {
   ]
 }
 
+// All time counts the tasks themselves, so nothing is brought forward or adjusted. What has been
+// written off goes just before the balance, which it's part of.
+fn all_time_columns() -> List<Column> {
+  var columns = period_columns("Share now")
+  columns.retain(column => column.field is not ("brought_forward" | "adjustments"))
+  columns.insert(columns.size - 1, written_off_column())
+  columns
+}
+
+fn written_off_column() -> Column { data_table.column("written_off", "Written off") }
+
 pub view OpenAccounts(figures: Figures, shares: Shares) {
   live rows = Kind.all.map(kind => row_for(figures.ledger, figures.urgent_points, shares, kind))
 
@@ -60,7 +71,7 @@ pub view OpenAccounts(figures: Figures, shares: Shares) {
 
 pub view ClosedAccounts(period: Closed) {
   live columns = period_columns("Share at close")
-    + [data_table.column("written_off", "Written off"), data_table.column("carried", "Carried")]
+    + [written_off_column(), data_table.column("carried", "Carried")]
   live rows = Kind.all.map(kind => AccountRow {
     ..row_for(period.figures.ledger, period.figures.urgent_points, period.shares, kind),
     written_off: carry.written_off(period.figures.ledger, period.carried).get(kind),
@@ -71,22 +82,13 @@ pub view ClosedAccounts(period: Closed) {
 }
 
 pub view AllTimeAccounts(totals: AllTime, shares: Shares) {
-  live columns = [
-    data_table.column("kind", "Kind"),
-    data_table.column("share", "Share now"),
-    data_table.column("due", "Due"),
-    data_table.column("taken", "Taken"),
-    data_table.column("urgent", "Of that, urgent"),
-    data_table.column("written_off", "Written off"),
-    data_table.column("owed", "Balance"),
-  ]
   live rows = Kind.all.map(kind => AccountRow {
     ..row_for(totals.ledger, totals.urgent_points, shares, kind),
     written_off: totals.written_off.get(kind),
     owed: totals.ledger.owed(kind) - totals.written_off.get(kind),
   })
 
-  <AccountsTable rows={@rows} columns={@columns}/>
+  <AccountsTable rows={@rows} columns={all_time_columns()}/>
 }
 
 view AccountsTable(rows: List<AccountRow>, columns: List<Column>) {

@@ -1,7 +1,5 @@
 // Where the owner closes the open period, and sees what would be carried and written off.
 import calls
-import fields
-import extra/data_table
 import widgets/dialog
 import widgets/toasts
 import ../../share/carry
@@ -10,7 +8,7 @@ import ../../share/words
 import ../../share/work { Kind, PeriodName }
 import ../../src/periods
 import ../../src/state { Figures }
-import ./badges { KindBadge }
+import ./balances_table { BalanceColumn, BalancesTable }
 import ./layout { Field }
 
 pub view ClosePeriod(figures: Figures) {
@@ -107,32 +105,14 @@ fn limits(accounts: Ledger, kind: Kind) -> Text {
   "Enter from 0 to {words.decimal(accounts.owed(kind))}, to a hundredth of a point."
 }
 
-data OutcomeRow { kind: Kind, balance: Text, carried: Text, written_off: Text }
-
-OutcomeRow is fields.Fields
-
 view Outcome(accounts: Ledger, chosen: Amounts?) {
   live carried = chosen.map(it => carry.carried(accounts, it))
   live written_off = @carried.map(it => carry.written_off(accounts, it))
-  live rows = Kind.all.map(kind => OutcomeRow {
-    kind,
-    balance: words.signed(accounts.owed(kind)),
-    carried: @carried.map(it => words.signed(it.get(kind))) else "?",
-    written_off: @written_off.map(it => words.signed(it.get(kind))) else "?",
-  })
-
-  live columns = [
-    data_table.column("kind", "Kind", sortable: false),
-    data_table.column("balance", "Balance", sortable: false, numeric: true),
-    data_table.column("carried", "Carried", sortable: false, numeric: true),
-    data_table.column("written_off", "Written off", sortable: false, numeric: true),
+  live columns: List<BalanceColumn> = [
+    BalanceColumn { heading: "Balance", amounts: accounts.balances() },
+    BalanceColumn { heading: "Carried", amounts: @carried },
+    BalanceColumn { heading: "Written off", amounts: @written_off },
   ]
-  live table = data_table.table(@rows, row => row.kind.name, @columns)
 
-  <data_table.Table table={@table} label="What the close will do" cards={false}>
-    view cell(row, field) {
-      if field == "kind" { <KindBadge kind={row.kind}/> } else { "{@table.cell_text(row, field)}" }
-    }
-  </data_table.Table>
-  <small class="muted">{words.signs}</small>
+  <BalancesTable label="What the close will do" columns={@columns}/>
 }

@@ -10,7 +10,7 @@ import ../../src/account
 import ../../src/backlog
 import ../../src/cards { Card }
 import ../../src/corrections
-import ./close_warning { CloseWarning }
+import ./adjustment_warning { AdjustmentWarning }
 import ./layout { Field }
 
 pub view NewTask() {
@@ -113,7 +113,7 @@ pub view HandBackDialog(card: Card, on.confirm, on.close) {
         "{words.points(@details.points)} back."
       </p>
       if card.closed_turn is some(turn) {
-        <CloseWarning turn={turn} outcome={turn.accounts.adjusted(turn.charge.refund())}/>
+        <AdjustmentWarning turn={turn} difference={turn.charge.refund()}/>
       }
       <footer>
         <button type="button" on.click={on.close()}>"Cancel"</button>
@@ -160,8 +160,7 @@ pub view CorrectSizeDialog(card: Card, on.close) {
         }
       </fieldset>
       if card.closed_turn is some(turn) {
-        outcome = @chosen.map(points => turn.accounts.adjusted(turn.charge.correction(points)))
-        <CloseWarning turn={turn} outcome={outcome}/>
+        <AdjustmentWarning turn={turn} difference={@chosen.map(it => turn.charge.correction(it))}/>
       }
       <Field label="Why is it changing?" name="reason" required autocomplete="off"/>
       <footer>
