@@ -1,10 +1,11 @@
 // The whole team makes moves at random.
 import calls { Edit }
-import server/scenarios { TestClient }
+import test_tabs { css }
+import server/scenarios { wait }
 import ./board
 import ./helpers {
-  add_five_tasks, add_tasks, card, invited, is_accepted, send_move, share_out, signed_in,
-  take_tasks,
+  add_five_tasks, add_tasks, card, fill_in_correction, invited, is_accepted, lines_since, mark_log,
+  send_move, share_out, signed_in, take_tasks,
 }
 import ./main { play }
 import ./mix
@@ -83,6 +84,37 @@ test "a comment, or a change to another task, doesn't get a decision refused" wi
     owner.send(Server.activity.comment(1, "Is this still needed?"))
     expect take_tasks(owner, 1) == [4]
     expect is_accepted(owner, :withdraw, shown)
+  })
+}
+
+test "a change from before its dialog opened stops a push or a hand-back, but not a correction"
+    with scenarios, test_tabs {
+  play(() => {
+    owner = signed_in("owner")
+    add_tasks(owner, [("Patch", :upkeep, 2)])
+    (move, accept, is_stopped) = each(
+      ("Push ahead", "Push it ahead", true),
+      ("Hand back", "Hand it back", true),
+      ("Correct size", "Correct it", false),
+    )
+
+    if move != "Push ahead" { _ = take_tasks(owner, 1) }
+    tab = owner.open_tab("/tasks/1")
+    send_move(owner, if move == "Push ahead" { :revise } else { :correct }, card(owner, 1).summary)
+    wait(15s)
+
+    log = mark_log(owner)
+    tab.click("{move} Patch")
+    if move == "Push ahead" { tab.type("Why is it urgent?", "Now") }
+    if move == "Correct size" { fill_in_correction(tab, 5, "Less") }
+    tab.click(accept)
+    if is_stopped {
+      expect tab.has_text(css("dialog .form-error"), "this has changed") and lines_since(log) == 0
+      wait(5s)
+      tab.click(accept)
+    }
+
+    expect lines_since(log) == 1 and tab.count(css("dialog")) == 0
   })
 }
 
