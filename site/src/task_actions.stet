@@ -23,38 +23,35 @@ table label_of(move: Move) -> Str {
   :restore    => "Restore"
 }
 
+type TaskDialog = revise | push_ahead | hand_back | correct
+
 // Unless it `has_room`, every move but Finish goes in a menu.
 pub view TaskActions(card: Card, has_room: Bool = false) {
   live decision = calls.deciding_on(card.summary)
   live details = card.summary.details
   live in_menu = card.moves.filter(move => not has_room and move != :finish)
-  var is_pushing = false
-  var is_editing = false
-  var is_correcting = false
-  var is_handing_back = false
+  var open_dialog: TaskDialog? = none
 
   fn make(move: Move) {
     match move {
       :finish => await finish()
       :reopen => await Server.turns.reopen(@decision.seen)
-      :hand_back => @is_handing_back = true
-      :correct => @is_correcting = true
-      :push_ahead => @is_pushing = true
+      :hand_back => @open_dialog = :hand_back
+      :correct => @open_dialog = :correct
+      :push_ahead => @open_dialog = :push_ahead
       :put_back => await Server.steering.put_back(@decision.seen)
-      :revise => @is_editing = true
+      :revise => @open_dialog = :revise
       :withdraw => await withdraw()
       :restore => await Server.backlog.restore(@decision.seen)
     }
   }
 
+  fn close() { @open_dialog = none }
+
   fn finish() {
     news = "#{card.summary.number} is done."
     await Server.turns.finish(@decision.seen)
     toasts.show(news, kind: :success)
-  }
-
-  fn hand_back() {
-    await Server.turns.hand_back(@decision.seen, was_warned: card.closed_turn is not none)
   }
 
   fn withdraw() {
@@ -85,20 +82,11 @@ pub view TaskActions(card: Card, has_room: Bool = false) {
       </menus.Menu>
     }
   </div>
-  if @is_editing {
-    <EditTaskDialog card={card} on.close={@is_editing = false}/>
-  }
-  if @is_correcting {
-    <CorrectSizeDialog card={card} on.close={@is_correcting = false}/>
-  }
-  if @is_handing_back {
-    <HandBackDialog card={card} on.confirm={await hand_back()} on.close={@is_handing_back = false}/>
-  }
-  if @is_pushing {
-    <PushDialog
-      details={@details}
-      on.push={await Server.steering.push_ahead(@decision.seen, value)}
-      on.close={@is_pushing = false}
-    />
+  match @open_dialog {
+    some(:revise) => <EditTaskDialog card={card} on.close={close()}/>
+    some(:push_ahead) => <PushDialog card={card} seen={@decision.seen} on.close={close()}/>
+    some(:hand_back) => <HandBackDialog card={card} seen={@decision.seen} on.close={close()}/>
+    some(:correct) => <CorrectSizeDialog card={card} on.close={close()}/>
+    none => {}
   }
 }

@@ -1,5 +1,10 @@
-// The dialogs in which a task is described, or a move on it is confirmed.
-import calls
+// The dialogs in which a task is described, or a move on it is confirmed. Each calls the server
+// itself, and then `on.close`.
+//
+// A push and a hand-back are decided on the card, so their dialogs take its `seen`, and a change
+// from before they opened stops a press too. An edit and a correction start from the task as their
+// form first shows it.
+import calls { Seen }
 import editing { Draft }
 import icons { Icon }
 import widgets/dialog
@@ -8,8 +13,10 @@ import ../../share/words
 import ../../share/work { Details, Kind, Lock, Points, Reason, sizes }
 import ../../src/account
 import ../../src/backlog
-import ../../src/cards { Card }
+import ../../src/cards { Card, Summary }
 import ../../src/corrections
+import ../../src/steering
+import ../../src/turns
 import ./adjustment_warning { AdjustmentWarning }
 import ./layout { Field }
 
@@ -71,21 +78,21 @@ pub view EditTaskDialog(card: Card, on.close) {
   </dialog.AlertDialog>
 }
 
-pub view PushDialog(details: Details, on.push: Reason, on.close) {
-  fn push(reason: Reason) { await on.push(reason) }
+pub view PushDialog(card: Card, seen: Seen<Summary>, on.close) {
+  live details = card.summary.details
 
   <dialog.AlertDialog aria-label="Urgent work" on.close={on.close()}>
     <form
       on.submit={
-        await push(form)
+        await Server.steering.push_ahead(seen, form)
         form.reset()
         on.close()
       }
     >
-      <h2>"Push “{details.title}” ahead?"</h2>
+      <h2>"Push “{@details.title}” ahead?"</h2>
       <p class="muted">
-        "It will go before everything but earlier urgent work. {details.kind.short_label} will be "
-        "charged its {words.points(details.points)}, so the other kinds catch up afterward."
+        "It will go before everything but earlier urgent work. {@details.kind.short_label} will be "
+        "charged its {words.points(@details.points)}, so the other kinds catch up afterward."
       </p>
       <Field label="Why is it urgent?" name="reason" required autofocus autocomplete="off"/>
       <footer>
@@ -97,13 +104,13 @@ pub view PushDialog(details: Details, on.push: Reason, on.close) {
 }
 
 // This isn't a `dialog.confirm`, since the balances that it shows may change while it's open.
-pub view HandBackDialog(card: Card, on.confirm, on.close) {
+pub view HandBackDialog(card: Card, seen: Seen<Summary>, on.close) {
   live details = card.summary.details
 
   <dialog.AlertDialog aria-label="Handing the task back" on.close={on.close()}>
     <form
       on.submit={
-        await on.confirm()
+        await Server.turns.hand_back(seen, was_warned: shows_warning(card))
         on.close()
       }
     >
@@ -132,8 +139,7 @@ pub view CorrectSizeDialog(card: Card, on.close) {
     <form
       key={card.summary.number}
       on.submit={
-        was_warned = card.closed_turn is not none
-        await Server.corrections.correct_size(@decision.seen, form, was_warned: was_warned)
+        await Server.corrections.correct_size(@decision.seen, form, was_warned: shows_warning(card))
         form.reset()
         on.close()
       }
@@ -143,22 +149,11 @@ pub view CorrectSizeDialog(card: Card, on.close) {
         "It's {card.summary.status.label.lower_ascii()}, and has {words.points(@details.points)}. "
         "{@details.kind.short_label} will be charged or refunded the difference."
       </p>
-      <fieldset class="choices" name="points">
-        <legend>"New size in points"</legend>
-        for size in sizes {
-          <label>
-            <input
-              type="radio"
-              name="points"
-              value={size}
-              on.change={@chosen = size}
-              disabled={size == @details.points}
-              required
-            />
-            "{size}"
-          </label>
+      <SizeRow legend="New size in points">
+        view radio(size) {
+          <SizeRadio size={size} on.change={@chosen = size} disabled={size == @details.points}/>
         }
-      </fieldset>
+      </SizeRow>
       if card.closed_turn is some(turn) {
         <AdjustmentWarning turn={turn} difference={@chosen.map(it => turn.charge.correction(it))}/>
       }
@@ -170,6 +165,10 @@ pub view CorrectSizeDialog(card: Card, on.close) {
     </form>
   </dialog.AlertDialog>
 }
+
+// Whether the two dialogs above draw an AdjustmentWarning, without which the server refuses to
+// adjust.
+fn shows_warning(card: Card) -> Bool { card.closed_turn is not none }
 
 // `card` is the task that's being edited, if it isn't a new one.
 view TaskFields(edit details: Draft<Details>, may_choose_kind: Bool, card: read Card? = none) {
@@ -205,20 +204,9 @@ view TaskFields(edit details: Draft<Details>, may_choose_kind: Bool, card: read 
       <small class="muted">"Only the product owner can change this."</small>
     }
   </fieldset>
-  <fieldset class="choices" name="points">
-    <legend>"Size in points"</legend>
-    for size in sizes {
-      <label>
-        <input
-          type="radio"
-          name="points"
-          value={size}
-          checked={edit @details.points}
-          disabled={@is_size_locked}
-          required
-        />
-        "{size}"
-      </label>
+  <SizeRow legend="Size in points">
+    view radio(size) {
+      <SizeRadio size={size} checked={edit @details.points} disabled={@is_size_locked}/>
     }
     if @is_size_locked and card?.summary.details.points is some(saved) {
       <LockNote
@@ -227,8 +215,21 @@ view TaskFields(edit details: Draft<Details>, may_choose_kind: Bool, card: read 
         on.undo={@details.points.set(saved)}
       />
     }
-  </fieldset>
+  </SizeRow>
   <div><label>"Notes (optional)" <textarea value={edit @details.notes}></textarea></label></div>
+}
+
+// The caller draws each SizeRadio, since only a form that edits a draft ties them to one.
+view SizeRow(legend: Str, radio: view(Points), children: view() = view() {}) {
+  <fieldset class="choices" name="points">
+    <legend>{legend}</legend>
+    for size in sizes { <label>radio(size) "{size}"</label> }
+    children()
+  </fieldset>
+}
+
+view SizeRadio(size: Points, ...input) {
+  <input type="radio" name="points" value={size} required .../>
 }
 
 // A field can lock after it has been changed. The change stays until the person undoes it, so that
