@@ -2,25 +2,20 @@ import test_tabs { BrowserTab, css, role }
 import server/scenarios { TestClient, kill, start, wait }
 import ../share/work { Kind, Points }
 import ./activity
-import ./helpers { add_five_tasks, add_tasks, card, invited, seen, signed_in, take_tasks }
+import ./helpers {
+  add_five_tasks, add_tasks, card, fill_in_new_task, invited, seen, signed_in, take_tasks,
+}
 import ./main { play }
 import ./steering
 import ./turns
 
 with scenarios
 
-fn fill_in(tab: BrowserTab, title: Str, kind: Str, points: Int) {
-  tab.click("New task")
-  tab.type("Title", title)
-  tab.click(role(:radio, kind))
-  tab.click(role(:radio, "{points}"))
-}
-
 test "a new task joins the back of its own kind's queue" with test_tabs {
   play(() => {
     tab = invited("ann").open_tab("/")
     for at, (title, kind) in [("Patch", "Upkeep"), ("New rates", "Legal"), ("Backups", "Upkeep")] {
-      fill_in(tab, title, kind, 5)
+      fill_in_new_task(tab, title, kind, 5)
       tab.click("Add task")
       expect tab.is_visible("Task #{at + 1} has joined the queue.")
     }
@@ -34,7 +29,7 @@ test "a new task joins the back of its own kind's queue" with test_tabs {
 test "a blank title is explained, and the rest of the form stays" with test_tabs {
   play(() => {
     tab = invited("ann").open_tab("/")
-    fill_in(tab, " ", "Legal", 8)
+    fill_in_new_task(tab, " ", "Legal", 8)
     tab.click("Add task")
     expect tab.is_visible("Enter a title of up to 120 characters.")
     expect tab.is_checked(role(:radio, "8"))
@@ -44,7 +39,7 @@ test "a blank title is explained, and the rest of the form stays" with test_tabs
 test "a task is added once, whatever the network does" with test_tabs {
   play(() => {
     tab = invited("ann").open_tab("/")
-    fill_in(tab, "Patch", "Upkeep", 3)
+    fill_in_new_task(tab, "Patch", "Upkeep", 3)
     tab.set_network(each(:lost_request(1), :lost_reply(1), :repeat(5s)))
     tab.click("Add task")
     wait(45s)

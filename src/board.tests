@@ -1,10 +1,48 @@
 // These read the board back, and compare it with answers that were worked out by hand.
-import test_tabs { css }
+import test_tabs { css, open_tab }
 import server/scenarios { TestClient, becomes_true, wait }
-import ./helpers { add_five_tasks, add_tasks, invited, take_tasks }
+import ./helpers {
+  add_five_tasks, add_tasks, fill_in_new_task, invited, sign_in_by_form, take_tasks,
+}
 import ./main { play }
 
 with scenarios
+
+test "the example in README.md runs as shown" with test_tabs {
+  play(() => {
+    tab = open_tab("/")
+    sign_in_by_form(tab, "owner", "a-password")
+    for (title, kind, points) in [
+      ("Patch the servers", "Upkeep", 2), ("Apply the new rates", "Legal", 5),
+      ("Speed up search", "Service", 8), ("Shorten the letters", "Service", 1),
+    ] {
+      fill_in_new_task(tab, title, kind, points)
+      tab.click("Add task")
+    }
+
+    for (title, reason, standings) in [
+      ("Speed up search", "It's a tie", "Owed 2.4 points, 4.8 points ahead, Owed 2.4 points"),
+      ("Patch the servers", "It's a tie", "Owed 3 points, 4 points ahead, Owed 1 point"),
+      (
+        "Apply the new rates",
+        "Legal is 3 points short",
+        "0.5 points ahead, 2 points ahead, Owed 2.5 points",
+      ),
+      (
+        "Shorten the letters",
+        "Upkeep is owed more, but has nothing waiting.",
+        "0.2 points ahead, 2.6 points ahead, Owed 2.8 points",
+      ),
+    ] {
+      expect tab.texts(css(".next-title")) == [title] and tab.has_text(css(".why"), reason)
+      wait(2s)
+      tab.click("Take the next task")
+      expect tab.texts(css(".queue .standing")).join(", ") == standings
+    }
+
+    expect tab.count(css(".in-progress .task")) == 4
+  })
+}
 
 test "an empty board says so, and has nothing to take" with test_tabs {
   play(() => {

@@ -212,6 +212,14 @@ pub fn sign_in_by_form(tab: BrowserTab, name: Str, password: Str) {
   tab.click("Sign in")
 }
 
+// Opens the form for a new task, and fills it in.
+pub fn fill_in_new_task(tab: BrowserTab, title: Str, kind: Str, points: Int) {
+  tab.click("New task")
+  tab.type("Title", title)
+  tab.click(role(:radio, kind))
+  tab.click(role(:radio, "{points}"))
+}
+
 // Fills in the form for a correction, which has to be open.
 pub fn fill_in_correction(tab: BrowserTab, points: Int, reason: Str) {
   tab.click(role(:radio, "{points}"))
