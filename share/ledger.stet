@@ -152,9 +152,16 @@ pub proof fn refund_undoes_charge(ledger: Ledger, charge: Charge) {
 
 // Nor by correcting a size and then correcting it back.
 pub proof fn correcting_back_undoes_correction(ledger: Ledger, charge: Charge, points: Points) {
-  spec back = Charge { ..charge, points }.correction(charge.points)
-  claim ledger.amended(charge.correction(points)).amended(back) == ledger
-  claim ledger.adjusted(charge.correction(points)).adjusted(back) == ledger
+  spec resized = Charge { ..charge, points }
+  claim ledger.amended(charge.correction(points)).amended(resized.correction(charge.points))
+    == ledger
+}
+
+// The same after a close.
+pub proof fn correcting_back_undoes_adjustment(ledger: Ledger, charge: Charge, points: Points) {
+  spec resized = Charge { ..charge, points }
+  claim ledger.adjusted(charge.correction(points)).adjusted(resized.correction(charge.points))
+    == ledger
 }
 
 // A refund after a correction leaves the accounts as a refund without it would have. So it does
@@ -163,6 +170,11 @@ pub proof fn refund_undoes_correction(ledger: Ledger, charge: Charge, points: Po
   spec resized = Charge { ..charge, points }
   claim ledger.amended(charge.correction(points)).amended(resized.refund())
     == ledger.amended(charge.refund())
+}
+
+// The same after a close.
+pub proof fn refund_undoes_adjustment(ledger: Ledger, charge: Charge, points: Points) {
+  spec resized = Charge { ..charge, points }
   claim ledger.adjusted(charge.correction(points)).adjusted(resized.refund())
     == ledger.adjusted(charge.refund())
 }
