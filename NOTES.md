@@ -35,7 +35,7 @@ There are none.
 
 ### Hand-backs, corrections and adjustments
 - A hand-back reverses all that a task has been charged, however often it was corrected. The task then waits at its present size, still urgent if it was, and whoever takes it next starts afresh.
-- A correction gives a task that's in progress or done a different size, with a reason, and may be repeated. That's the only edit that can be made to such a task. Its kind is charged or refunded the difference, and each kind gains or loses its share of that.
+- A correction gives a task that's in progress or done a different size, with a reason, and may be repeated. That's the only edit that can be made to such a task. Its kind is charged or refunded the difference, and each kind gains or loses its share of that. Correcting it back undoes that exactly, though what a close has written off in between stays written off.
 - If the task was taken in the open period, either of those changes that period's due, taken and urgent points.
 - If its period has closed, the whole amount goes into the open period as an *adjustment*, whatever has been written off since. Only an owner makes one. Before they confirm, the dialog names the closed period, says that what was written off stays written off, and shows the three balances that would result.
 
